@@ -1,0 +1,173 @@
+// Reads a scenario: where the radios and the walls are, and who sends what to whom. README.md
+// describes the format.
+import ./phy { Payload, Rate }
+import ./threshold { Threshold }
+
+// Positions are whole millimeters, so that whether a path crosses a wall has an exact answer.
+type Millimeters = Int where -1_000_000_000 <= it <= 1_000_000_000
+pub data Point { x: Millimeters, y: Millimeters }
+
+pub data Radio { name: Text, place: Point, power_dbm: F64 = 15.0 }
+pub data Wall { from: Point, to: Point, loss_db: F64 }
+
+pub type Sizes = List<Payload> where it.size > 0
+
+// `from` and `to` are positions in the scenario's list of radios.
+pub data Link {
+  from: Size,
+  to: Size,
+  rate: Rate = :mbit24,
+  sizes: Sizes = [1500],
+  load_megabits: F64? = none,  // With none, the sender always has another packet.
+  threshold: Threshold = threshold.reserve_never,
+}
+
+pub data Scenario {
+  radios: List<Radio> = [],
+  walls: List<Wall> = [],
+  links: List<Link> = [],
+  noise_dbm: F64 = -94.0,
+  hearing_dbm: F64 = -82.0,
+  exponent: F64 = 3.0,
+}
+
+pub fn Scenario.name_of(self, link: Link) -> Text {
+  "{@radios[link.from].name}>{@radios[link.to].name}"
+}
+
+pub data BadLine { number: Int, message: Text }
+
+pub fn parse(text: Str) -> Scenario {
+  var reader = Reader {}
+  for index, line in text.trim_prefix("\u{feff}").lines() {
+    (content, _) = line.cut('#')
+    reader.add_line(content.words().list()) catch mistake {
+      fail BadLine { number: index + 1, message: mistake.message }
+    }
+  }
+
+  reader.scenario
+}
+
+type Mistake { message: Text }
+
+type Reader {
+  scenario: Scenario = Scenario {},
+  radio_ids: Map<Text, Size> = Map(),
+  linked: Set<(Size, Size)> = Set(),
+  settings_given: Set<Text> = Set(),
+}
+
+fn Reader.add_line(edit self, words: [Str]) {
+  keyword = words.first() else return
+  match keyword {
+    "radio" => @add_radio(words[1..])
+    "wall" => @add_wall(words[1..])
+    "link" => @add_link(words[1..])
+    "noise" => @scenario.noise_dbm = @read_setting(words, -110.0, -30.0)
+    "hearing" => @scenario.hearing_dbm = @read_setting(words, -110.0, -30.0)
+    "exponent" => @scenario.exponent = @read_setting(words, 1.0, 10.0)
+    else => fail Mistake {
+      message: "expected radio, wall, link, noise, hearing or exponent, but found {keyword}",
+    }
+  }
+}
+
+fn Reader.read_setting(edit self, words: [Str], low: F64, high: F64) -> F64 {
+  [name, value] = words else fail Mistake { message: "expected: {words[0]} NUMBER" }
+  if not @settings_given.add(name) { fail Mistake { message: "{name} is given twice" } }
+  read_number(name, value, low, high)
+}
+
+fn Reader.add_radio(edit self, words: [Str]) {
+  [name, x, y, ..] = words else fail Mistake { message: "expected: radio NAME X Y [power DBM]" }
+  if name.has('>') or name.char_list().any(c => c.is_unsafe_to_print()) {
+    fail Mistake { message: "a name can't hold > or a control character" }
+  }
+
+  if @radio_ids.has(name) {
+    fail Mistake { message: "there's already a radio named {name}" }
+  }
+
+  var radio = Radio { name, place: read_point(x, y) }
+  for option, value in read_options(words[3..]) {
+    if option != "power" { fail Mistake { message: "a radio has no option {option}" } }
+    radio.power_dbm = read_number("power", value, -40.0, 40.0)
+  }
+
+  @radio_ids[name] = @scenario.radios.size
+  @scenario.radios.push(radio)
+}
+
+fn Reader.add_wall(edit self, words: [Str]) {
+  [x1, y1, x2, y2, loss] = words else fail Mistake { message: "expected: wall X1 Y1 X2 Y2 LOSS" }
+  wall = Wall {
+    from: read_point(x1, y1),
+    to: read_point(x2, y2),
+    loss_db: read_number("a wall's loss", loss, 0.0, 1000.0),
+  }
+
+  if wall.from == wall.to { fail Mistake { message: "a wall needs two different ends" } }
+  @scenario.walls.push(wall)
+}
+
+fn Reader.add_link(edit self, words: [Str]) {
+  [from, to, ..] = words else fail Mistake { message: "expected: link FROM TO [OPTION VALUE]..." }
+  var link = Link { from: @radio_id(from), to: @radio_id(to) }
+  if link.from == link.to { fail Mistake { message: "a radio can't send to itself" } }
+  if not @linked.add((link.from, link.to)) {
+    fail Mistake { message: "there's already a link from {from} to {to}" }
+  }
+
+  for option, value in read_options(words[2..]) {
+    match option {
+      "rate" => link.rate = read_rate(value)
+      "sizes" => link.sizes = read_sizes(value)
+      "load" => link.load_megabits = read_number("load", value, 0.000001, 10_000.0)
+      "threshold" => link.threshold = threshold.parse(value)
+        else fail Mistake { message: "threshold {Threshold.misfit}" }
+      else => fail Mistake { message: "a link has no option {option}" }
+    }
+  }
+
+  @scenario.links.push(link)
+}
+
+fn Reader.radio_id(self, name: Str) -> Size {
+  @radio_ids.get(name) else fail Mistake { message: "no radio named {name} is above this line" }
+}
+
+fn read_options(words: [Str]) -> Map<Text, Text> {
+  var options = Map<Text, Text>()
+  for pair in words.chunks(2) {
+    [name, value] = pair else fail Mistake { message: "{pair[0]} needs a value" }
+    if options.has(name) { fail Mistake { message: "{name} is given twice" } }
+    options[name] = value
+  }
+
+  options
+}
+
+fn read_number(what: Str, word: Str, low: F64, high: F64) -> F64 {
+  if word.to_float() is some(number) and low <= number <= high { return number }
+  fail Mistake { message: "{what} must be a number from {low} to {high}, but is {word}" }
+}
+
+fn read_point(x: Str, y: Str) -> Point { Point { x: read_coordinate(x), y: read_coordinate(y) } }
+
+fn read_coordinate(word: Str) -> Millimeters {
+  meters = read_number("a coordinate", word, -1_000_000.0, 1_000_000.0)
+  (meters * 1000.0).round().to_int(-1_000_000_000, 1_000_000_000) else panic("it was in range")
+}
+
+fn read_rate(word: Str) -> Rate {
+  Rate.all.first_where(rate => word.to_int() == rate.megabits)
+    else fail Mistake { message: "rate must be 6, 9, 12, 18, 24, 36, 48 or 54, but is {word}" }
+}
+
+fn read_sizes(word: Str) -> Sizes {
+  word.split(',').map(part => {
+    if part.to_int() is some(bytes) and Payload.of(bytes) is some(payload) { return payload }
+    fail Mistake { message: "sizes must be 1 to 2304 bytes, with commas between, but are {word}" }
+  })
+}

@@ -1,0 +1,83 @@
+const whole_format = """
+  # Comments and blank lines are skipped.
+
+  noise -90
+  hearing -80.5
+  exponent 3.5
+  radio ap 0 0 power 20  # So is the end of this line.
+  radio café -1.5 2.0004
+  wall 1 -5 1 5 12
+  link café ap
+  link ap café threshold 500 load 2.5 sizes 100,1500,100 rate 54
+  """
+
+test "every kind of line is read" {
+  expect parse(whole_format) == Scenario {
+    radios: [
+      Radio { name: "ap", place: Point { x: 0, y: 0 }, power_dbm: 20.0 },
+      Radio { name: "café", place: Point { x: -1500, y: 2000 } },
+    ],
+    walls: [
+      Wall { from: Point { x: 1000, y: -5000 }, to: Point { x: 1000, y: 5000 }, loss_db: 12.0 },
+    ],
+    links: [
+      Link { from: 1, to: 0 },
+      Link {
+        from: 0,
+        to: 1,
+        rate: :mbit54,
+        sizes: [100, 1500, 100],
+        load_megabits: 2.5,
+        threshold: Threshold { bytes: 500 },
+      },
+    ],
+    noise_dbm: -90.0,
+    hearing_dbm: -80.5,
+    exponent: 3.5,
+  }
+}
+
+test "a file from Windows reads the same" {
+  expect parse("\u{feff}" + whole_format.replace("\n", "\r\n")) == parse(whole_format)
+}
+
+test "a mistake is refused, with its line" {
+  (line, message) = each(
+    ("door 1 2", "expected radio, wall, link, noise, hearing or exponent, but found door"),
+    ("radio c 1", "expected: radio NAME X Y [power DBM]"),
+    ("radio a 1 1", "there's already a radio named a"),
+    ("radio c>d 1 1", "a name can't hold > or a control character"),
+    ("radio c\u{1b} 1 1", "a name can't hold > or a control character"),
+    ("radio c 1 nan", "a coordinate must be a number from -1000000 to 1000000, but is nan"),
+    ("radio c 1 1 power 41", "power must be a number from -40 to 40, but is 41"),
+    ("radio c 1 1 power", "power needs a value"),
+    ("radio c 1 1 gain 3", "a radio has no option gain"),
+    ("wall 0 0 1 1", "expected: wall X1 Y1 X2 Y2 LOSS"),
+    ("wall 0 0 1 1 -3", "a wall's loss must be a number from 0 to 1000, but is -3"),
+    ("wall 1 1 1 1 3", "a wall needs two different ends"),
+    ("link a", "expected: link FROM TO [OPTION VALUE]..."),
+    ("link a c", "no radio named c is above this line"),
+    ("link a a", "a radio can't send to itself"),
+    ("link b a", "there's already a link from b to a"),
+    ("link a b rate 11", "rate must be 6, 9, 12, 18, 24, 36, 48 or 54, but is 11"),
+    ("link a b rate 6 rate 9", "rate is given twice"),
+    ("link a b sizes 5,", "sizes must be 1 to 2304 bytes, with commas between, but are 5,"),
+    ("link a b sizes 0", "sizes must be 1 to 2304 bytes, with commas between, but are 0"),
+    ("link a b load 0", "load must be a number from 0.000001 to 10000, but is 0"),
+    ("link a b threshold x", "threshold must be always, never, or 0 to 2304 bytes"),
+    ("link a b speed 6", "a link has no option speed"),
+    ("noise -91", "noise is given twice"),
+    ("hearing", "expected: hearing NUMBER"),
+    ("exponent 0", "exponent must be a number from 1 to 10, but is 0"),
+  )
+  text = "noise -90\nradio a 0 0\nradio b 5 0\nlink b a\n{line}"
+  expect parse(text) fails BadLine { number: 5, message: found } and found == message
+}
+
+test "a damaged file is read or refused, without a panic" (position: u16, new_byte: u8?) {
+  var bytes = copy whole_format.bytes
+  index = Int(position) % bytes.size
+  if new_byte is some(byte) { bytes[index] = byte } else { bytes.truncate(index) }
+  scenario = parse(bytes.utf8_lossy()) catch _ { return }
+  expect scenario.links.all(link => max(link.from, link.to) < scenario.radios.size)
+}
