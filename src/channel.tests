@@ -1,0 +1,47 @@
+import arrays
+
+// Whether radio 0's signal reaches radio 1 with this strength.
+fn arrives_at(dbm: F64, text: Str) -> Bool {
+  (Channel(scenario.parse(text)).signal(0, 1) - phy.power_of(dbm)).abs() <= 1
+}
+
+test "a signal fades with distance" {
+  expect arrives_at(-61.7, "radio a 0 0\nradio b 6 8")
+  expect arrives_at(-91.7, "radio a 0 0\nradio b 100 0")
+  expect arrives_at(-71.7, "exponent 2\nradio a 0 0\nradio b 100 0")
+  expect arrives_at(-6.7, "radio a 0 0 power 40\nradio b 0 0")
+}
+
+test "each direction has its own sender's power" {
+  channel = Channel(scenario.parse("radio loud 0 0 power 20\nradio soft 30 0 power 0"))
+  expect channel.hears(1, 0) and not channel.hears(0, 1)
+}
+
+test "each wall in the way takes its loss" {
+  (walls, loss) = each(
+    ("wall 5 -1 5 1 7", 7.0),
+    ("wall 5 -1 5 1 7\nwall 6 1 7 -1 4", 11.0),
+    ("wall 5 1 5 2 7", 0.0),                   // Beside the path.
+    ("wall 11 -1 11 1 7", 0.0),                // Behind a radio.
+    ("wall 10 -1 10 1 7", 0.0),                // A radio is on it.
+    ("wall 2 0 8 0 7", 0.0),                   // Along the path.
+    ("wall 5 -1 5 0 7\nwall 5 0 5 1 7", 7.0),  // Through a joint.
+    ("wall 5 -1000000 5 1000000 7", 7.0),
+  )
+  expect arrives_at(-61.7 - loss, "radio a 0 0\nradio b 10 0\n{walls}")
+}
+
+type Near = Int where -2 <= it <= 2
+
+test "splitting a wall changes nothing, from either end" (points: [(Near, Near); 4]) {
+  [a, b, from, to] = arrays.map(points, ((x, y)) => Point { x: 2 * x, y: 2 * y })
+  middle = Point { x: (from.x + to.x) / 2, y: (from.y + to.y) / 2 }
+  halves = Int(is_between(Wall { from, to: middle, loss_db: 1.0 }, a, b))
+    + Int(is_between(Wall { from: middle, to, loss_db: 1.0 }, a, b))
+  expect halves == Int(is_between(Wall { from, to, loss_db: 1.0 }, b, a))
+}
+
+test "the farthest corners don't overflow" {
+  text = "radio a -1e6 -1e6\nradio b 1e6 1e6\nwall -1e6 1e6 1e6 -1e6 1000"
+  expect Channel(scenario.parse(text)).signal(0, 1) == 0
+}
