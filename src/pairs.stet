@@ -1,0 +1,70 @@
+// Finds, from signal strengths alone, where listening before sending gives the wrong answer.
+import ./channel { Channel }
+import ./phy
+import ./scenario { Link }
+
+// Two senders of which one at least can't hear the other, and the links that suffer for it.
+pub data Hidden { radios: (Size, Size), victims: List<Victim> }
+
+// `is_warned` says whether the other sender is near enough to decode this link's CTS.
+pub data Victim { link: Size, is_warned: Bool }
+
+// Two links that could both be in use at once, though `listener`, which is the sender of one, keeps
+// quiet for `talker`, which is an end of the other.
+pub data Silenced { links: (Size, Size), listener: Size, talker: Size }
+
+// Whether the link's data gets there and its ACK gets back, with this much interference at each
+// end.
+fn works_despite(channel: Channel, link: Link, at_sender: Size, at_receiver: Size) -> Bool {
+  channel.receiver.decodes(channel.signal(link.from, link.to), at_receiver, link.rate)
+    and channel.receiver.decodes(channel.signal(link.to, link.from), at_sender, phy.control_rate)
+}
+
+// Whether the link works when nobody else sends.
+pub fn is_in_range(channel: Channel, link: Link) -> Bool { works_despite(channel, link, 0, 0) }
+
+pub fn hidden(channel: Channel, links: [Link]) -> List<Hidden> {
+  senders = Set.of(links.map(link => link.from))
+  var victims = Map<(Size, Size), List<Victim>>()
+  for index, link in links {
+    if not is_in_range(channel, link) { continue }
+    for other in senders {
+      if channel.hears(other, link.from) and channel.hears(link.from, other) { continue }
+      if works_despite(channel, link, 0, channel.signal(other, link.to)) { continue }
+      is_warned = channel.receiver.decodes(channel.signal(link.to, other), 0, phy.control_rate)
+      radios = (min(link.from, other), max(link.from, other))
+      victims.get_or_insert(radios, []).push(Victim { link: index, is_warned })
+    }
+  }
+
+  victims.map((radios, found) => Hidden { radios, victims: found }).sorted_by(pair => pair.radios)
+}
+
+pub fn silenced(channel: Channel, links: [Link]) -> List<Silenced> {
+  var found = List<Silenced>()
+  for i, a in links {
+    for j in i + 1..links.size {
+      b = links[j]
+      (listener, talker) = who_keeps_quiet(channel, a, b) else continue
+      if works_beside(channel, a, b) and works_beside(channel, b, a) {
+        found.push(Silenced { links: (i, j), listener, talker })
+      }
+    }
+  }
+
+  found
+}
+
+// A sender keeps quiet for the other link's data, or else for its receiver's CTS and ACK.
+fn who_keeps_quiet(channel: Channel, a: Link, b: Link) -> (Size, Size)? {
+  [(a.from, b.from), (b.from, a.from), (a.from, b.to), (b.from, a.to)].first_where(
+    ((listener, talker)) => channel.hears(listener, talker)
+  )
+}
+
+// Whether `link` works whichever end of `other` is sending. It never does if they share a radio.
+fn works_beside(channel: Channel, link: Link, other: Link) -> Bool {
+  [other.from, other.to].all(radio => {
+    works_despite(channel, link, channel.signal(radio, link.from), channel.signal(radio, link.to))
+  })
+}
