@@ -4,21 +4,30 @@ import ./scenario { Point, Scenario, Wall }
 
 const loss_at_one_meter_db = 46.7  // In free space, at 5.15 GHz.
 
+// Radios are handled in blocks, each of which fills one word of a bit mask.
+pub const block_size = 64
+pub type Block = [Power; block_size]
+
+// A radio at which some sender's signal is strong enough to hear.
+pub data Hearer { radio: Size, signal: Power }
+
 pub type Channel {
   pub readonly receiver: Receiver,
-  rows: List<List<Power>>,  // One for each sender, with its signal at each radio.
+  pub readonly rows: List<List<Block>>,      // For each sender, its signal at each radio.
+  pub readonly hearers: List<List<Hearer>>,  // For each sender, the other radios that hear it.
 }
 
 pub fn Channel.new(scenario: Scenario) -> Channel {
   count = scenario.radios.size
 
-  // A radio's own signal drowns anything else, which is why it can't receive while it sends.
-  var rows = List.filled(count, List<Power>.filled(count, phy.one_milliwatt))
+  var rows = List.filled(count, List<Block>.filled(count.ceil_div(block_size), [0; block_size]))
   for i, a in scenario.radios {
+    // A radio's own signal drowns anything else, which is why it can't receive while it sends.
+    rows[i][i / block_size][i % block_size] = phy.one_milliwatt
     for j, b in scenario.radios[..i] {
       loss = path_loss_db(scenario, a.place, b.place)
-      rows[i][j] = phy.power_of(a.power_dbm - loss)
-      rows[j][i] = phy.power_of(b.power_dbm - loss)
+      rows[i][j / block_size][j % block_size] = phy.power_of(a.power_dbm - loss)
+      rows[j][i / block_size][i % block_size] = phy.power_of(b.power_dbm - loss)
     }
   }
 
@@ -27,12 +36,29 @@ pub fn Channel.new(scenario: Scenario) -> Channel {
     hearing: phy.power_of(scenario.hearing_dbm),
   }
 
-  Channel { receiver, rows }
+  hearers = List.filled_by(count, sender => hearers_of(sender, rows[sender], receiver))
+  Channel { receiver, rows, hearers }
+}
+
+fn hearers_of(sender: Size, row: [Block], receiver: Receiver) -> List<Hearer> {
+  var hearers = List<Hearer>()
+  for index, block in row {
+    for lane, signal in block {
+      radio = index * block_size + lane
+      if radio != sender and receiver.hears(signal) { hearers.push(Hearer { radio, signal }) }
+    }
+  }
+
+  hearers
 }
 
 pub fn Channel.radio_count(self) -> Size { @rows.size }
 
-pub fn Channel.signal(self, from: Size, at: Size) -> Power { @rows[from][at] }
+pub fn Channel.block_count(self) -> Size { @rows.size.ceil_div(block_size) }
+
+pub fn Channel.signal(self, from: Size, at: Size) -> Power {
+  @rows[from][at / block_size][at % block_size]
+}
 
 pub fn Channel.hears(self, listener: Size, sender: Size) -> Bool {
   @receiver.hears(@signal(sender, listener))
