@@ -1,3 +1,5 @@
+import ./samples { Sample }
+
 const second = 1_000_000
 
 fn tallies_of(text: Str, length: Micros) -> List<Tally> {
@@ -44,3 +46,73 @@ test "a packet whose ACKs are all lost is delivered once" {
 test "a scenario with no links ends at once" {
   expect tallies_of(each("", "radio a 0 0"), Int.max_value()) == []
 }
+
+// A frame, and the radios at which it survived.
+data Logged { frame: Frame, decoded_by: List<Size> }
+
+fn log_of(scenario: Scenario, channel: Channel, seed: Int, length: Micros) -> List<Logged> {
+  plan = scenario.links.map(link => link.threshold)
+  var simulation = Simulation(scenario, channel, plan, seed), log = List<Logged>()
+  while simulation.next_frame(length) is some(frame) {
+    log.push(Logged { frame, decoded_by: simulation.decoded_by })
+  }
+
+  log
+}
+
+// Checks the spec's first two rules against a log, knowing nothing of how it was made. A frame that
+// ends in the last millisecond may have met one that hasn't ended, and so isn't in the log.
+fn audit(scenario: Scenario, seed: Int, length: Micros) {
+  channel = Channel(scenario)
+  log = log_of(scenario, channel, seed, length)
+  for entry in log {
+    if entry.frame.end < length - 1000 { audit_survival(channel, log, entry) }
+    audit_reservation(log, entry)
+  }
+}
+
+fn audit_survival(channel: Channel, log: [Logged], entry: Logged) {
+  frame = entry.frame
+  others = log
+    .map(each => each.frame)
+    .filter(other => other != frame and other.start < frame.end and frame.start < other.end)
+  for radio in 0..channel.radio_count() {
+    signal = channel.signal(frame.from, radio)
+    var survives = signal >= channel.receiver.hearing
+      and radio != frame.from
+      and others.all(other => other.from != radio)
+
+    // The interference only rises when a frame begins.
+    for moment in [frame.start] + others.map(other => max(other.start, frame.start)) {
+      if not survives { break }
+      on_air = others.filter(other => other.start <= moment < other.end)
+      rest = channel.receiver.noise + on_air.sum(other => channel.signal(other.from, radio))
+      survives = signal * 1000 >= rest * frame.rate.margin
+    }
+
+    expect entry.decoded_by.has(radio) == survives
+  }
+}
+
+fn audit_reservation(log: [Logged], heard: Logged) {
+  for entry in log {
+    frame = entry.frame
+    if not heard.frame.end <= frame.start < heard.frame.reserved_until { continue }
+    if not heard.decoded_by.has(frame.from) { continue }
+
+    // All that it may send is the answer to a frame that has just reached it.
+    expect frame.kind is not :rts
+    expect log.any(cause => {
+      cause.frame.end + 16 == frame.start
+        and cause.frame.link == frame.link
+        and Int(cause.frame.kind) + 1 == Int(frame.kind)
+        and cause.decoded_by.has(frame.from)
+    })
+  }
+}
+
+test "frames survive just when they should, and reservations are kept" (sample: Sample) {
+  audit(sample.scenario(), sample.seed, 15_000)
+}
+
+test "the same holds in a crowd" { audit(samples.crowd(), 1, 15_000) }

@@ -1,0 +1,54 @@
+// Small generated scenarios, crowded enough for hidden radios, ties and one-way links.
+import random
+import ./phy { Rate }
+import ./scenario { Link, Point, Radio, Scenario, Wall }
+import ./threshold { Threshold }
+
+type Cell = Int where 0 <= it <= 5
+type Choice = Int where 0 <= it < 3
+
+pub data SampleRadio { x: Cell, y: Choice, power: Choice }
+pub data SampleLink { from: Cell, step: Choice, rate: Choice, threshold: Choice, is_light: Bool }
+pub data Sample { radios: [SampleRadio; 6], links: [SampleLink; 5], has_wall: Bool, seed: u8 }
+
+pub fn Sample.scenario(self) -> Scenario {
+  radios = List.filled_by(6, i => {
+    radio = @radios[i]
+    place = Point { x: 9_000 * i + 5_000 * radio.x, y: 12_000 * radio.y }
+    Radio { name: "r{i}", place, power_dbm: [15.0, 20.0, 8.0][radio.power] }
+  })
+
+  var links = List<Link>()
+  for i, link in @links {
+    from = (link.from + i) % 6
+    to = (from + [1, 5, 2][link.step]) % 6
+    if links.any(other => other.from == from and other.to == to) { continue }
+    links.push(Link {
+      from,
+      to,
+      rate: [Rate.mbit6, Rate.mbit18, Rate.mbit54][link.rate],
+      sizes: [1, 100, 400],
+      load_megabits: if link.is_light { 1.0 } else { none },
+      threshold: Threshold { bytes: [100, 0, 2304][link.threshold] },
+    })
+  }
+
+  wall = Wall { from: Point { x: 35_500, y: -1 }, to: Point { x: 35_500, y: 15_000 }, loss_db: 9.0 }
+  Scenario { radios, links, walls: if @has_wall { [wall] } else { [] } }
+}
+
+// A crowd that fills more than two blocks, with its links running across them.
+pub fn crowd() -> Scenario {
+  var rng = random.new(7)
+  radios = List.filled_by(140, i => {
+    place = Point { x: i % 70 % 10 * 25_000 + rng.below(20_000), y: i % 70 / 10 * 25_000 }
+    Radio { name: "r{i}", place }
+  })
+
+  links = List.filled_by(70, i => {
+    (from, to) = if i % 2 == 0 { (i, i + 70) } else { (i + 70, i) }
+    Link { from, to, rate: :mbit12, sizes: [50, 600], threshold: Threshold { bytes: i % 3 * 300 } }
+  })
+
+  Scenario { radios, links }
+}
