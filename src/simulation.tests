@@ -1,3 +1,4 @@
+import ./model { Logged }
 import ./samples { Sample }
 
 const second = 1_000_000
@@ -46,9 +47,6 @@ test "a packet whose ACKs are all lost is delivered once" {
 test "a scenario with no links ends at once" {
   expect tallies_of(each("", "radio a 0 0"), Int.max_value()) == []
 }
-
-// A frame, and the radios at which it survived.
-data Logged { frame: Frame, decoded_by: List<Size> }
 
 fn log_of(scenario: Scenario, channel: Channel, seed: Int, length: Micros) -> List<Logged> {
   plan = scenario.links.map(link => link.threshold)
@@ -116,3 +114,22 @@ test "frames survive just when they should, and reservations are kept" (sample: 
 }
 
 test "the same holds in a crowd" { audit(samples.crowd(), 1, 15_000) }
+
+fn compare_with_model(scenario: Scenario, seed: Int, length: Micros) {
+  expected = model.run(scenario, seed, length)
+  channel = Channel(scenario)
+  plan = scenario.links.map(link => link.threshold)
+  expect log_of(scenario, channel, seed, length) == expected.log
+  expect run(scenario, channel, plan, seed, length) == expected.tallies
+}
+
+test "every frame and count is the plain model's" (sample: Sample) {
+  compare_with_model(sample.scenario(), sample.seed, 8_000)
+}
+
+test "a crowd's frames are the plain model's" { compare_with_model(samples.crowd(), 1, 8_000) }
+
+test "a run long enough to drop packets is the plain model's" {
+  parsed = scenario.parse(two_uplinks(30, "never") + "\nlink ap a load 1 threshold 0\nlink a b")
+  compare_with_model(parsed, each(1, 2), 400_000)
+}
