@@ -5,12 +5,25 @@ import system
 import ./channel { Channel }
 import ./report
 import ./scenario { Scenario }
+import ./simulation { Simulation }
+import ./threshold { Threshold }
 
 // Studies radios that can't all hear one another. FILE is a scenario, or - for standard input.
 type Command =
-  | pairs(file: cli.FileOrDash)  // list hidden and needlessly silenced pairs
+  | pairs(file: cli.FileOrDash)               // list hidden and needlessly silenced pairs
+  | simulate(file: cli.FileOrDash, Simulate)  // run the scenario, and say how each link did
+
+type Length = Duration where it > 0s, "must be more than 0s"
+
+data Simulate {
+  time: Length = 2s,      // how much time to simulate
+  seed: Int = 1,          // chooses the traffic and the backoff counters
+  threshold: Threshold?,  // always, never or a size in bytes, in place of every link's own
+  trace: Bool,            // list every frame instead
+}
 
 Command is cli.Cli
+Simulate is cli.Cli { threshold as "--threshold SIZE" }
 
 // The ways that a run can fail, each with its exit code and the message for the user.
 data Failure { exit_code: u8, message: Text }
@@ -32,6 +45,24 @@ fn run(command: Command, print: fn([u8]) fails io.Error) {
       loaded = load(file)
       print(report.problem_pairs(loaded, Channel(loaded)))
     }
+    :simulate(file, options) => simulate(load(file), options, print)
+  }
+}
+
+fn simulate(loaded: Scenario, options: Simulate, print: fn([u8]) fails io.Error) {
+  channel = Channel(loaded)
+  plan = loaded.links.map(link => options.threshold else link.threshold)
+  length = options.time.micros()
+  if not options.trace {
+    tallies = simulation.run(loaded, channel, plan, options.seed, length)
+    print(report.tallies(loaded, channel, plan, tallies, length))
+    return
+  }
+
+  var running = Simulation(loaded, channel, plan, options.seed)
+  print(report.trace_heading)
+  while running.next_frame(length) is some(frame) {
+    print(report.trace_line(loaded, frame, running.decoded_by))
   }
 }
 

@@ -48,6 +48,38 @@ test "pairs says who is deaf, whom a CTS misses, and what's out of range" with s
   })
 }
 
+test "simulate says how each link did" with scenarios {
+  expected = """
+    link      threshold  Mbit/s  delivered  dropped  data lost  RTS unanswered
+    ann>ap    60          3.768       1205       17      11.1%           17.3%
+    bob>ap    60          3.741       1187       18      11.8%           14.3%
+    cat>tv    60          7.950       1325        0       0.0%            0.0%
+    dan>disk  60          8.028       1338        0       0.0%            0.0%
+
+    Total: 23.487 Mbit/s
+
+    """
+  with_tool(() => {
+    expect run_command("simulate hidden.txt --threshold 60") == CommandResult { stdout: expected }
+    expect run_command("simulate hidden.txt --threshold 60 --seed -2").stdout != expected
+  })
+}
+
+test "a trace lists each frame as it ends" with scenarios {
+  input = "radio ap 0 0\nradio ann -30 0\nradio bob 30 0\nlink ann ap rate 6 threshold always"
+  expected = [
+    "start\tend\tframe\tfrom\tto\treserves until\toutcome\tdecoded by",
+    "70\t122\trts\tann\tap\t2322\tarrived\tap",
+    "138\t182\tcts\tap\tann\t2322\tarrived\tann bob",
+    "198\t2262\tdata\tann\tap\t2322\tarrived\tap",
+    "2278\t2322\tack\tap\tann\t2322\tarrived\tann bob",
+  ]
+  with_tool(() => {
+    expect run_command("simulate - --trace --time 2400us", input: input)
+      == CommandResult { stdout: expected.join("\n") + "\n" }
+  })
+}
+
 test "each failure has its exit code" with scenarios {
   with_tool(() => {
     expect run_command("pairs x")
@@ -60,6 +92,8 @@ test "each failure has its exit code" with scenarios {
     expect run_command("pairs -", input: [255])
       == CommandResult { exit_code: 1, stderr: "airtime: the scenario isn't UTF-8\n" }
     expect run_command("").exit_code == 2
+    expect run_command("simulate hidden.txt --time 0s").exit_code == 2
+    expect run_command("simulate hidden.txt --threshold 2305").exit_code == 2
     expect run_command("--help").stdout.contains("usage")
   })
 }

@@ -1,8 +1,12 @@
 // Words the results for a reader.
 import unicode { Align }
 import ./channel { Channel }
+import ./frame { Frame }
 import ./pairs { Hidden, Silenced }
+import ./phy { Micros }
 import ./scenario { Scenario }
+import ./simulation { Tally }
+import ./threshold { Threshold }
 
 pub fn problem_pairs(scenario: Scenario, channel: Channel) -> Text {
   hidden = pairs.hidden(channel, scenario.links).map(pair => hidden_row(scenario, channel, pair))
@@ -36,6 +40,59 @@ fn silenced_row(scenario: Scenario, pair: Silenced) -> List<Text> {
     "{scenario.name_of(a)} {scenario.name_of(b)}",
     "{scenario.radios[pair.listener].name} hears {scenario.radios[pair.talker].name}",
   ]
+}
+
+pub fn tallies(
+  scenario: Scenario,
+  channel: Channel,
+  plan: [Threshold],
+  all: [Tally],
+  length: Micros,
+) -> Text {
+  rows = List.filled_by(all.size, link => {
+    tally = all[link]
+    row: List<Text> = [
+      scenario.name_of(scenario.links[link]),
+      "{plan[link]}",
+      megabits(tally.bytes_delivered, length),
+      "{tally.packets_delivered}",
+      "{tally.packets_dropped}",
+      percent(tally.data_lost, tally.data_sent),
+      percent(tally.rts_unanswered, tally.rts_sent),
+    ]
+    row
+  })
+
+  headings: List<Text> = [
+    "link", "threshold", "Mbit/s", "delivered", "dropped", "data lost", "RTS unanswered",
+  ]
+  table_of(headings, rows, numbers_after(2, headings.size))
+    + "\nTotal: {total_megabits(all, length)} Mbit/s\n"
+    + out_of_range(scenario, channel)
+}
+
+pub const trace_heading = "start\tend\tframe\tfrom\tto\treserves until\toutcome\tdecoded by\n"
+
+pub fn trace_line(scenario: Scenario, frame: Frame, decoded_by: [Size]) -> Text {
+  (from, to) = (scenario.radios[frame.from], scenario.radios[frame.to])
+  outcome = if decoded_by.has(frame.to) { "arrived" } else { "lost" }
+  names = decoded_by.map(radio => scenario.radios[radio].name).join(" ")
+  "{frame.start}\t{frame.end}\t{frame.kind.name}\t{from.name}\t{to.name}\t"
+    + "{frame.reserved_until}\t{outcome}\t{names}\n"
+}
+
+fn megabits(bytes: Int, length: Micros) -> Text { (8.0 * F64(bytes) / F64(length)).to_fixed(3) }
+
+fn total_megabits(all: [Tally], length: Micros) -> Text {
+  megabits(all.sum(tally => tally.bytes_delivered), length)
+}
+
+fn percent(part: Int, whole: Int) -> Text {
+  if whole == 0 { "-" } else { "{(100.0 * F64(part) / F64(whole)).to_fixed(1)}%" }
+}
+
+fn numbers_after(word_columns: Size, columns: Size) -> List<Align> {
+  List<Align>.filled_by(columns, column => if column < word_columns { :left } else { :right })
 }
 
 fn out_of_range(scenario: Scenario, channel: Channel) -> Text {
