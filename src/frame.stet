@@ -20,7 +20,7 @@ pub data Frame {
 pub const answer_time = reply_gap + reply_time
 
 // What an exchange's frames have in common.
-pub data Exchange { link: Size, sender: Size, receiver: Size, rate: Rate, data_time: Micros }
+pub data Exchange { link: Size, sender: Size, receiver: Size, rate: Rate, data_time: Size }
 
 pub fn Exchange.frame(self, kind: Kind, start: Micros) -> Frame {
   (length, rest) = match kind {
