@@ -22,6 +22,8 @@ pub data Link {
   threshold: Threshold = threshold.reserve_never,
 }
 
+pub fn Link.mean_size(self) -> F64 { F64(@sizes.sum()) / F64(@sizes.size) }
+
 pub data Scenario {
   radios: List<Radio> = [],
   walls: List<Wall> = [],

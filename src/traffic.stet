@@ -22,8 +22,7 @@ type Source {
 }
 
 fn Source.new(index: Size, link: Link, seed: Int) -> Source {
-  mean_bits = 8.0 * F64(link.sizes.sum()) / F64(link.sizes.size)
-  mean_gap = if link.load_megabits is some(load) { mean_bits / load } else { 0.0 }
+  mean_gap = if link.load_megabits is some(load) { 8.0 * link.mean_size() / load } else { 0.0 }
   var source = Source { link: index, sizes: link.sizes, mean_gap, rng: link_stream(seed, index) }
   source.draw_arrival()
   source

@@ -1,0 +1,65 @@
+// The record of every plan that was tried. The recommendation is read from here and nowhere else,
+// so the search that proposes plans can be as clever as it likes without breaking the rule.
+import ./simulation { Plan }
+import ./threshold { Threshold }
+
+pub data Trial { plan: Plan, score: Int }
+
+pub type Trials { pub readonly all: List<Trial>, pub readonly best_index: Size }
+  claim @best_index < @all.size
+  claim every trial in @all { trial.score <= @all[@best_index].score }
+
+  // Of plans that tie, the first one wins.
+  claim every i in 0..@best_index { @all[i].score < @all[@best_index].score }
+
+pub fn Trials.new(take first: Trial) -> Trials {
+  claim result.all == [old first]
+
+  Trials { all: [first], best_index: 0 }
+}
+
+pub fn Trials.record(edit self, take trial: Trial) {
+  claim @all == old @all + [old trial]
+
+  is_best = trial.score > @all[@best_index].score
+  @all.push(trial)
+  if is_best { @best_index = @all.size - 1 }
+}
+
+pub fn Trials.best(self) -> read Trial {
+  claim @all.has(result)
+  claim every trial in @all { trial.score <= result.score }
+
+  @all[@best_index]
+}
+
+// Returns the best score of the plans in which `link` had `threshold`, or none if it never did.
+pub fn Trials.best_score_with(self, link: Size, threshold: Threshold) -> Int? {
+  claim every trial in @all {
+    if trial.plan.get(link) == threshold { result is some(score) and trial.score <= score }
+  }
+
+  claim if result is some(score) {
+    any trial in @all { trial.plan.get(link) == threshold and trial.score == score }
+  }
+
+  @all.filter(trial => trial.plan.get(link) == threshold).map(trial => trial.score).max()
+}
+
+// Link by link, the recommended threshold was tried, and no other that was tried did better.
+pub proof fn recommended_scored_best(trials: Trials, link: Size, other: Threshold) {
+  require link < trials.best().plan.size
+  claim trials.best_score_with(link, trials.best().plan[link]) == trials.best().score
+  claim if trials.best_score_with(link, other) is some(score) { score <= trials.best().score }
+}
+
+test "the first of the best plans is recommended" {
+  (on, off) = (threshold.reserve_always, threshold.reserve_never)
+  var trials = Trials(Trial { plan: [off, off], score: 5 })
+  expect trials.best_score_with(0, on) is none
+  trials.record(Trial { plan: [on, off], score: 9 })
+  trials.record(Trial { plan: [on, on], score: 9 })
+  trials.record(Trial { plan: [off, on], score: 7 })
+  expect trials.best() == Trial { plan: [on, off], score: 9 }
+  expect trials.best_score_with(0, off) == 7
+}
