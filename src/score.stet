@@ -1,5 +1,5 @@
 // How good a plan is: the geometric mean of what the links deliver. Doubling one link's throughput
-// is worth just as much as halving another's costs, so starving a link never pays.
+// is worth just as much as halving another's costs, so fair shares score well.
 import ./phy { Micros }
 import ./scenario { Link }
 import ./simulation { Tally }
@@ -10,12 +10,17 @@ import ./threshold { Threshold }
 // load.
 const reservation_charge = 0.02
 
-// Returns the logarithm of a link's bits per second. It's credited with one packet more than it
-// delivered, so that one dead link doesn't make every plan's score zero.
+// Each link is credited with this many Mbit/s more than it delivered, or a tenth of its load if
+// that's less. Otherwise whether a starved link got one packet through or two would outweigh all
+// the rest.
+const credit = 0.1
+
+// Returns the logarithm of a link's bits per second, after the credit and the charge.
 pub fn merit(link: Link, threshold: Threshold, tally: Tally, length: Micros) -> F64 {
-  bytes = F64(tally.bytes_delivered) + link.mean_size()
+  megabits = 8.0 * F64(tally.bytes_delivered) / F64(length)
+  credited = if link.load_megabits is some(load) { min(credit, load / 10.0) } else { credit }
   reserved_share = F64(link.sizes.count(size => threshold.reserves(size))) / F64(link.sizes.size)
-  (8e6 * bytes / F64(length)).ln() - reservation_charge * reserved_share
+  (1e6 * (megabits + credited)).ln() - reservation_charge * reserved_share
 }
 
 // Returns whole bits per second, so that any two scores can be compared exactly.
