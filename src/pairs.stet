@@ -55,6 +55,23 @@ pub fn silenced(channel: Channel, links: [Link]) -> List<Silenced> {
   found
 }
 
+// Returns, for each link, the links that its threshold is likely to matter to, including itself.
+pub fn neighbors(channel: Channel, links: [Link]) -> List<List<Size>> {
+  links.map(a => {
+    List<Size>.filled_by(links.size, index => index).filter(index => {
+      b = links[index]
+      a == b
+        or who_keeps_quiet(channel, a, b) is not none
+        or disturbs(channel, a, b)
+        or disturbs(channel, b, a)
+    })
+  })
+}
+
+fn disturbs(channel: Channel, other: Link, link: Link) -> Bool {
+  is_in_range(channel, link) and not works_beside(channel, link, other)
+}
+
 // A sender keeps quiet for the other link's data, or else for its receiver's CTS and ACK.
 fn who_keeps_quiet(channel: Channel, a: Link, b: Link) -> (Size, Size)? {
   [(a.from, b.from), (b.from, a.from), (a.from, b.to), (b.from, a.to)].first_where(

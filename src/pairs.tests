@@ -63,3 +63,11 @@ test "links that would collide, or that don't hear each other, aren't needlessly
   // Both frames of data would arrive, but each sender would drown the other's ACK.
   expect silenced_in("radio a 0 0\nradio b 15 0\nradio x -15 0\nradio y 30 0\n{two_links}") == []
 }
+
+test "links are neighbors if one silences or disturbs the other" {
+  (b_at, expected) = each((30, true), (60, true), (200, false))
+  text = "radio a -10 0\nradio x 10 0\nradio b {b_at} 0\nradio y {b_at + 5} 0\nlink a x\nlink b y"
+  parsed = scenario.parse(text)
+  expect neighbors(Channel(parsed), parsed.links)
+    == if expected { [[0, 1], [0, 1]] } else { [[0], [1]] }
+}

@@ -1,0 +1,165 @@
+// Proposes plans, and tries them.
+//
+// Changing one link at a time would take a run for each link, and in a large network the change
+// would be lost in the noise. So each run varies all the links at once, at random, and a link
+// judges its thresholds by how it and its neighbors did over all the runs.
+import parallel
+import random { Rng }
+import ./candidates
+import ./channel { Channel }
+import ./pairs
+import ./phy { Micros }
+import ./scenario { Scenario }
+import ./score
+import ./simulation { Plan, Tally }
+import ./threshold { Threshold }
+import ./trials { Trial, Trials }
+
+const runs_per_round = 32
+const max_polishing_runs = 64
+
+// Half of a round's runs have to be enough for all of a link's candidates.
+expect candidates.max_count <= runs_per_round / 2
+
+// What every run of a study has in common.
+pub data Bench { scenario: read Scenario, channel: read Channel, seed: Int, length: Micros }
+
+pub fn Bench.run(self, plan: [Threshold]) -> List<Tally> {
+  simulation.run(@scenario, @channel, plan, @seed, @length)
+}
+
+pub fn Bench.merits(self, plan: [Threshold], tallies: [Tally]) -> List<F64> {
+  List.filled_by(plan.size, i => score.merit(@scenario.links[i], plan[i], tallies[i], @length))
+}
+
+pub fn Bench.uniform_plan(self, threshold: Threshold) -> Plan {
+  @scenario.links.map(link => candidates.usual_name(link, threshold))
+}
+
+type Search {
+  bench: Bench,
+  candidates: List<List<Threshold>>,  // For each link.
+  trials: Trials,
+  merits: Map<Plan, List<F64>>,  // For each plan that was tried, each link's merit.
+}
+
+pub fn search(bench: Bench, rounds: Size) -> Trials {
+  links = bench.scenario.links
+
+  // This is tried first, so that it wins a tie.
+  plain = bench.uniform_plan(threshold.reserve_never)
+  merits = bench.merits(plain, bench.run(plain))
+  var state = Search {
+    bench,
+    candidates: links.map(link => candidates.for_link(link)),
+    trials: Trials(Trial { plan: plain, score: score.of_merits(merits) }),
+    merits: Map.of_pairs([(plain, merits)]),
+  }
+
+  var first_plans = candidates.common.map(bytes => bench.uniform_plan(Threshold { bytes }))
+  first_plans.push(links.map(link => candidates.usual_name(link, link.threshold)))
+  state.try_plans(first_plans)
+  state.explore(rounds)
+  state.polish()
+  state.trials
+}
+
+// Runs those of the plans that are new, side by side, and records them in the order given.
+fn Search.try_plans(edit self, plans: [Plan]) {
+  fresh = Set.of(plans.filter(plan => not @merits.has(plan))).keys()
+  bench = @bench
+  for i, merits in take parallel.map(fresh, plan => bench.merits(plan, bench.run(plan))) {
+    @trials.record(Trial { plan: fresh[i], score: score.of_merits(merits) })
+    @merits[fresh[i]] = merits
+  }
+}
+
+// Each round varies the best plan so far, and then tries the changes that the evidence favors.
+fn Search.explore(edit self, rounds: Size) {
+  neighbors = pairs.neighbors(@bench.channel, @bench.scenario.links)
+  var rng = random.new(@bench.seed)
+
+  // For each link and candidate, the neighborhood's mean merit, summed over the rounds.
+  var evidence = @candidates.map(options => List.filled(options.size, 0.0))
+  for _ in 0..rounds {
+    leader = copy @trials.best().plan
+    schedules =
+      List.filled_by(leader.size, link => schedule(@candidates[link], leader[link], edit rng))
+    plans = List.filled_by(runs_per_round, run => schedules.map(thresholds => thresholds[run]))
+    @try_plans(plans)
+    results = plans.map(plan => copy (@merits.get(plan) else panic("the plan was just tried")))
+    for link, thresholds in schedules {
+      nearby = results.map(merits => neighbors[link].sum(other => merits[other]))
+      for index, option in @candidates[link] {
+        evidence[link][index] += mean_where(nearby, run => thresholds[run] == option)
+      }
+    }
+
+    @try_plans(@proposals(leader, evidence))
+  }
+}
+
+fn mean_where(values: [F64], is_included: fn(Int) -> Bool) -> F64 {
+  var sum = 0.0, count = 0
+  for index, value in values {
+    if is_included(index) { (sum, count) = (sum + value, count + 1) }
+  }
+
+  sum / F64(count)
+}
+
+data Change { link: Size, threshold: Threshold, gain: F64 }
+
+// A small gain may be luck, so this proposes all the changes that seem to gain, and also just the
+// best half, quarter and eighth of them.
+fn Search.proposals(self, leader: Plan, evidence: [List<F64>]) -> List<Plan> {
+  var changes = List<Change>()
+  for link, sums in evidence {
+    winner = sums.find_max_by(sum => sum) else panic("a link has candidates")
+    current = @candidates[link].find(leader[link]) else panic("every plan is made of candidates")
+    if winner != current {
+      changes.push(Change {
+        link,
+        threshold: @candidates[link][winner],
+        gain: sums[winner] - sums[current],
+      })
+    }
+  }
+
+  changes.sort_by(change => -change.gain)
+  [1, 2, 4, 8].map(divisor => {
+    var plan = copy leader
+    for change in changes[..changes.size.ceil_div(divisor)] { plan[change.link] = change.threshold }
+    plan
+  })
+}
+
+// Returns a link's threshold in each run of a round. It keeps its favorite in half of them, so that
+// the other links are judged among likely neighbors.
+fn schedule(options: [Threshold], favorite: Threshold, edit rng: Rng) -> List<Threshold> {
+  var thresholds = List.filled_by(runs_per_round, run => {
+    if run < runs_per_round / 2 { options[run % options.size] } else { favorite }
+  })
+
+  rng.shuffle(edit thresholds)
+  thresholds
+}
+
+// In a small network, tries every change of one link in the best plan, until none is better.
+fn Search.polish(edit self) {
+  if @candidates.sum(options => options.size - 1) > max_polishing_runs { return }
+  loop {
+    leader = @trials.best_index
+    var plans = List<Plan>()
+    for link, options in @candidates {
+      for option in options {
+        var plan = copy @trials.best().plan
+        plan[link] = option
+        plans.push(plan)
+      }
+    }
+
+    @try_plans(plans)
+    if @trials.best_index == leader { return }
+  }
+}

@@ -1,0 +1,64 @@
+import ./samples { Sample }
+
+fn recommended(text: Str, seed: Int) -> List<Text> {
+  parsed = scenario.parse(text)
+  channel = Channel(parsed)
+  trials = search(Bench { scenario: parsed, channel, seed, length: 500_000 }, 2)
+  trials.best().plan.map(threshold => "{threshold}")
+}
+
+fn uplinks(name: Str, y: Int, meters: Int, options: Str) -> Text {
+  "radio {name} 0 {y}\nradio {name}1 -{meters} {y}\nradio {name}2 {meters} {y}\n"
+    + "link {name}1 {name} {options}\nlink {name}2 {name} {options}\n"
+}
+
+test "hidden senders reserve for long packets, and senders that hear each other don't" {
+  seed = each(1..=3)
+  expect recommended(uplinks("ap", 0, 30, "rate 6"), seed) == ["always", "always"]
+  expect recommended(uplinks("ap", 0, 5, "rate 54"), seed) == ["never", "never"]
+  expect recommended(uplinks("ap", 0, 30, "rate 12 sizes 1,1500"), seed) == ["1", "1"]
+}
+
+test "nobody reserves where it makes no difference" {
+  expect recommended(uplinks("ap", 0, 30, "rate 6 load 0.1"), each(1..=3)) == ["never", "never"]
+}
+
+test "in a network too large to polish, each link still gets its own answer" {
+  set_time_limit(120s)
+  var text = "", expected = List<Text>()
+  for cell in 0..34 {
+    is_hidden = cell % 2 == 0
+    (meters, options) = if is_hidden { (30, "rate 6") } else { (5, "rate 54") }
+    text.add(uplinks("ap{cell}.", 1000 * cell, meters, options))
+    expected.grow_by(2, if is_hidden { "always" } else { "never" })
+  }
+
+  expect recommended(text, 1) == expected
+}
+
+test "each plan is recorded once, with the score that running it gives" (sample: Sample) {
+  generated = sample.scenario()
+  channel = Channel(generated)
+  bench = Bench { scenario: generated, channel, seed: sample.seed, length: 3_000 }
+  trials = search(bench, 1)
+  expect Set.of(trials.all.map(trial => trial.plan)).size == trials.all.size
+  for trial in trials.all {
+    expect trial.score == score.of_merits(bench.merits(trial.plan, bench.run(trial.plan)))
+  }
+
+  // In a network this small, no change of one link is left untried.
+  best = trials.best()
+  for link, settings in generated.links {
+    for option in candidates.for_link(settings) {
+      var changed = copy best.plan
+      changed[link] = option
+      expect trials.all.any(trial => trial.plan == changed and trial.score <= best.score)
+    }
+  }
+}
+
+test "a link with every size there is can be searched" {
+  sizes = List.filled_by(2304, i => "{i + 1}").join(",")
+  expect recommended(uplinks("ap", 0, 30, "rate 6 threshold 77 sizes {sizes}"), 1)
+    .all(name => name != "never")
+}
