@@ -5,13 +5,16 @@ import system
 import ./channel { Channel }
 import ./report
 import ./scenario { Scenario }
+import ./search { Bench }
 import ./simulation { Simulation }
+import ./study
 import ./threshold { Threshold }
 
 // Studies radios that can't all hear one another. FILE is a scenario, or - for standard input.
 type Command =
-  | pairs(file: cli.FileOrDash)               // list hidden and needlessly silenced pairs
-  | simulate(file: cli.FileOrDash, Simulate)  // run the scenario, and say how each link did
+  | pairs(file: cli.FileOrDash)                 // list hidden and needlessly silenced pairs
+  | simulate(file: cli.FileOrDash, Simulate)    // run the scenario, and say how each link did
+  | recommend(file: cli.FileOrDash, Recommend)  // find a reservation threshold for each link
 
 type Length = Duration where it > 0s, "must be more than 0s"
 
@@ -22,8 +25,16 @@ data Simulate {
   trace: Bool,            // list every frame instead
 }
 
+data Recommend {
+  time: Length = 2s,  // how much time to simulate for each plan
+  seed: Int = 1,      // chooses the traffic, the backoff counters and the plans to try
+  rounds: Size = 4,   // how long to search: each round tries up to 36 plans
+  trials: Bool,       // also list every plan that was tried
+}
+
 Command is cli.Cli
 Simulate is cli.Cli { threshold as "--threshold SIZE" }
+Recommend is cli.Cli
 
 // The ways that a run can fail, each with its exit code and the message for the user.
 data Failure { exit_code: u8, message: Text }
@@ -46,6 +57,7 @@ fn run(command: Command, print: fn([u8]) fails io.Error) {
       print(report.problem_pairs(loaded, Channel(loaded)))
     }
     :simulate(file, options) => simulate(load(file), options, print)
+    :recommend(file, options) => recommend(load(file), options, print)
   }
 }
 
@@ -64,6 +76,14 @@ fn simulate(loaded: Scenario, options: Simulate, print: fn([u8]) fails io.Error)
   while running.next_frame(length) is some(frame) {
     print(report.trace_line(loaded, frame, running.decoded_by))
   }
+}
+
+fn recommend(loaded: Scenario, options: Recommend, print: fn([u8]) fails io.Error) {
+  channel = Channel(loaded)
+  bench = Bench { scenario: loaded, channel, seed: options.seed, length: options.time.micros() }
+  found = study.conduct(bench, options.rounds)
+  print(report.recommendation(bench, found))
+  if options.trials { print(report.all_trials(found.trials)) }
 }
 
 fn main() -> u8 {

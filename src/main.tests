@@ -80,6 +80,57 @@ test "a trace lists each frame as it ends" with scenarios {
   })
 }
 
+test "recommend gives each link its threshold, and the scores behind it" with scenarios {
+  expected = """
+    link      threshold  Mbit/s  if nobody reserves  best score with each threshold
+    ann>ap    60          3.768               1.938  never=5087317 60=6059513 always=5927273
+    bob>ap    60          3.741               1.374  never=5012493 60=6059513 always=5904894
+    cat>tv    never       9.432               9.432  never=6059513 always=5761200
+    dan>disk  never       9.612               9.612  never=6059513 always=5759225
+
+    plan                total Mbit/s    score  score with seed 2
+    recommended               26.553  6059513            6034072
+    nobody reserves           22.355  4083244            4001966
+    everybody reserves        22.896  5254777            5249419
+
+    Tried 27 plans.
+
+    """
+  with_tool(() => {
+    expect run_command("recommend hidden.txt") == CommandResult { stdout: expected }
+  })
+}
+
+// Runs this short are mostly luck, so that the best plan could be any of them.
+test "what's printed is the best trial, and doubt is voiced when it's due" with scenarios {
+  with_tool(() => {
+    var doubts = 0
+    for seed in 1..=20 {
+      output = run_command("recommend hidden.txt --trials --time 5ms --seed {seed}").stdout
+      rows = output.lines().map(line => line.words().list())
+      best = row_score(rows[7], 2)
+      plan = rows[1..5].map(row => row[1])
+      trials = rows[(rows.find_where(row => row.first() == "score") else panic("no trials")) + 1..]
+      expect trials.all(row => row_score(row, 0) <= best)
+      expect trials.any(row => row_score(row, 0) == best and row[1..] == plan)
+
+      is_beaten = row_score(rows[7], 3) < max(row_score(rows[8], 4), row_score(rows[9], 4))
+      expect output.contains("may be luck") == is_beaten
+      doubts += Int(is_beaten)
+    }
+
+    expect 0 < doubts < 20
+  })
+}
+
+fn row_score(row: [Str], column: Size) -> Int { row[column].to_int() else panic("not a score") }
+
+test "an empty scenario has empty reports" with scenarios {
+  with_tool(() => {
+    expect run_command("{each("pairs", "simulate", "recommend")} -").exit_code == 0
+  })
+}
+
 test "each failure has its exit code" with scenarios {
   with_tool(() => {
     expect run_command("pairs x")

@@ -1,12 +1,16 @@
 // Words the results for a reader.
 import unicode { Align }
+import ./candidates
 import ./channel { Channel }
 import ./frame { Frame }
 import ./pairs { Hidden, Silenced }
 import ./phy { Micros }
 import ./scenario { Scenario }
+import ./search { Bench }
 import ./simulation { Tally }
+import ./study { Outcome, Study }
 import ./threshold { Threshold }
+import ./trials { Trials }
 
 pub fn problem_pairs(scenario: Scenario, channel: Channel) -> Text {
   hidden = pairs.hidden(channel, scenario.links).map(pair => hidden_row(scenario, channel, pair))
@@ -79,6 +83,61 @@ pub fn trace_line(scenario: Scenario, frame: Frame, decoded_by: [Size]) -> Text 
   names = decoded_by.map(radio => scenario.radios[radio].name).join(" ")
   "{frame.start}\t{frame.end}\t{frame.kind.name}\t{from.name}\t{to.name}\t"
     + "{frame.reserved_until}\t{outcome}\t{names}\n"
+}
+
+pub fn recommendation(bench: Bench, study: Study) -> Text {
+  links = List.filled_by(bench.scenario.links.size, link => recommended_row(bench, study, link))
+  plans = [
+    plan_row("recommended", study.recommended, bench.length),
+    plan_row("nobody reserves", study.none_reserve, bench.length),
+    plan_row("everybody reserves", study.all_reserve, bench.length),
+  ]
+  table_of(
+    ["link", "threshold", "Mbit/s", "if nobody reserves", "best score with each threshold"],
+    links,
+    [:left, :left, :right, :right],
+  )
+    + "\n"
+    + table_of(
+      ["plan", "total Mbit/s", "score", "score with seed {study.fresh_seed}"],
+      plans,
+      numbers_after(1, 4),
+    )
+    + "\nTried {study.trials.all.size.with_noun("plan", "plans")}.\n"
+    + doubt(study)
+    + out_of_range(bench.scenario, bench.channel)
+}
+
+fn doubt(study: Study) -> Text {
+  if not study.is_doubtful() { return "" }
+  "The best plan's lead didn't hold with seed {study.fresh_seed}, so it may be luck. Try a longer --time.\n"
+}
+
+fn recommended_row(bench: Bench, study: Study, link: Size) -> List<Text> {
+  scores = candidates.for_link(bench.scenario.links[link]).filter_map(threshold => {
+    study.trials.best_score_with(link, threshold).map(score => "{threshold}={score}")
+  })
+
+  [
+    bench.scenario.name_of(bench.scenario.links[link]),
+    "{study.recommended.plan[link]}",
+    megabits(study.recommended.tallies[link].bytes_delivered, bench.length),
+    megabits(study.none_reserve.tallies[link].bytes_delivered, bench.length),
+    scores.join(" "),
+  ]
+}
+
+fn plan_row(name: Str, outcome: Outcome, length: Micros) -> List<Text> {
+  [name, total_megabits(outcome.tallies, length), "{outcome.score}", "{outcome.fresh_score}"]
+}
+
+pub fn all_trials(trials: Trials) -> Text {
+  var text = "\nscore\tthresholds, in the order of the links\n"
+  for trial in trials.all {
+    text.add("{trial.score}\t{trial.plan.map(threshold => "{threshold}").join(" ")}\n")
+  }
+
+  text
 }
 
 fn megabits(bytes: Int, length: Micros) -> Text { (8.0 * F64(bytes) / F64(length)).to_fixed(3) }
