@@ -6,6 +6,7 @@ import ./frame { Frame }
 import ./pairs { Hidden, Silenced }
 import ./phy { Micros }
 import ./scenario { Scenario }
+import ./score { bits_per_second }
 import ./search { Bench }
 import ./simulation { Tally }
 import ./study { Outcome, Study }
@@ -115,7 +116,7 @@ fn doubt(study: Study) -> Text {
 
 fn recommended_row(bench: Bench, study: Study, link: Size) -> List<Text> {
   scores = candidates.for_link(bench.scenario.links[link]).filter_map(threshold => {
-    study.trials.best_score_with(link, threshold).map(score => "{threshold}={score}")
+    study.trials.best_score_with(link, threshold).map(best => "{threshold}={bits_per_second(best)}")
   })
 
   [
@@ -128,13 +129,20 @@ fn recommended_row(bench: Bench, study: Study, link: Size) -> List<Text> {
 }
 
 fn plan_row(name: Str, outcome: Outcome, length: Micros) -> List<Text> {
-  [name, total_megabits(outcome.tallies, length), "{outcome.score}", "{outcome.fresh_score}"]
+  [
+    name,
+    total_megabits(outcome.tallies, length),
+    "{bits_per_second(outcome.score)}",
+    "{bits_per_second(outcome.fresh_score)}",
+  ]
 }
 
 pub fn all_trials(trials: Trials) -> Text {
   var text = "\nscore\tthresholds, in the order of the links\n"
   for trial in trials.all {
-    text.add("{trial.score}\t{trial.plan.map(threshold => "{threshold}").join(" ")}\n")
+    text.add(
+      "{bits_per_second(trial.score)}\t{trial.plan.map(threshold => "{threshold}").join(" ")}\n"
+    )
   }
 
   text

@@ -23,8 +23,15 @@ pub fn merit(link: Link, threshold: Threshold, tally: Tally, length: Micros) -> 
   (1e6 * (megabits + credited)).ln() - reservation_charge * reserved_share
 }
 
-// Returns whole bits per second, so that any two scores can be compared exactly.
+// A score is a whole number, so that any two can be compared exactly. Its unit is small because
+// links with very light loads pull the mean down to a few bits per second, where plans still have
+// to differ.
+const units_per_bit = 1_000_000
+
+pub fn bits_per_second(score: Int) -> Int { (score + units_per_bit / 2) / units_per_bit }
+
 pub fn of_merits(merits: [F64]) -> Int {
   if merits.is_empty() { return 0 }
-  (merits.sum() / F64(merits.size)).exp().round().to_int() else panic("a merit is finite")
+  mean = (merits.sum() / F64(merits.size)).exp()
+  (mean * F64(units_per_bit)).round().to_int() else panic("a merit is finite")
 }

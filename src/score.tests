@@ -1,7 +1,8 @@
 // The score of a second in which each link delivered this many packets of 1,000 bits.
 fn score_of(packets: [Int], chosen: Threshold = threshold.reserve_never) -> Int {
   link = Link { from: 0, to: 1, sizes: [125] }
-  of_merits(packets.map(n => merit(link, chosen, Tally { bytes_delivered: 125 * n }, 1_000_000)))
+  merits = packets.map(n => merit(link, chosen, Tally { bytes_delivered: 125 * n }, 1_000_000))
+  bits_per_second(of_merits(merits))
 }
 
 test "the score is a geometric mean, after each link's credit" {
@@ -12,7 +13,8 @@ test "the score is a geometric mean, after each link's credit" {
 
 test "a light link's credit doesn't hide its losses" {
   link = Link { from: 0, to: 1, load_megabits: 0.001 }
-  expect of_merits([merit(link, threshold.reserve_never, Tally {}, 1_000_000)]) == 100
+  expect bits_per_second(of_merits([merit(link, threshold.reserve_never, Tally {}, 1_000_000)]))
+    == 100
 }
 
 test "fair shares beat a larger total that starves a link" {
@@ -22,4 +24,11 @@ test "fair shares beat a larger total that starves a link" {
 test "a reservation has to earn 2%" {
   expect score_of([1015], threshold.reserve_always) < score_of([1000])
   expect score_of([1025], threshold.reserve_always) > score_of([1000])
+}
+
+test "a gain of 1% on one link still shows among many with the lightest load" {
+  idle =
+    merit(Link { from: 0, to: 1, load_megabits: 0.000001 }, threshold.reserve_never, Tally {}, 1)
+  others = List.filled(99, idle)
+  expect of_merits(others + [14.01]) > of_merits(others + [14.0])
 }
