@@ -3,6 +3,7 @@
 ## Open questions
 - SPEC.md names no radio standard. The timing and rates are those of 802.11a, on one channel.
 - SPEC.md doesn't say what a threshold's score is. Links affect one another, so a whole plan, with a threshold for every link, gets one score. It favors fair shares over the largest total, which a plan could reach by starving a link.
+- SPEC.md doesn't say what hearing a reservation is. Here a radio has heard one if it decoded the frame that carried it.
 - 802.11 lets a bystander drop a reservation whose request went unanswered. SPEC.md says "never", so here it's kept to its end. That makes reserving look a little worse in a crowd than it would on radios that drop them.
 
 ## Rules that must always hold
@@ -13,3 +14,21 @@
 5. The running sum of interference is exactly what adding it up afresh would give, however long the run.
 6. A packet is counted as delivered once at most, however often it's sent.
 7. The same scenario, options and seed give the same report, on any number of cores.
+
+## Other rules
+- The margins are 6, 8, 9, 11, 15, 18, 22 and 24 dB, from the slowest rate to the fastest. An RTS, a CTS and an ACK go at 6 Mbit/s.
+- A frame that keeps its margin survives even if a weaker one began first. A radio receives nothing while it sends.
+- The air is busy at a radio when the signals there add up to `hearing`. It takes 4 us to notice, so a counter that runs out sooner still sends.
+- Data frames reserve the air too, for their ACK. After a frame that it hears but can't decode, a radio waits 60 us longer.
+- During a reservation between two other radios, a radio doesn't answer an RTS. It still acknowledges data.
+- Every packet waits for a backoff of 0 to 15 slots, even on clear air. The range doubles with each failure, and a packet is given up after seven tries.
+- Queues have no limit, and a radio's links take turns, a packet each.
+- A packet is delivered when its data first arrives, even if the ACK is lost. It's dropped only if it never arrived. A frame that's still on the air when time runs out isn't counted.
+- Two senders are hidden if at least one can't hear the other, and one alone can ruin the other's data. Harm that takes several senders together, or that comes from a CTS or an ACK, is simulated but isn't listed as a pair.
+- Two links are needlessly silenced if a sender hears either end of the other link, and yet each link's data and ACK would survive whichever end of the other was sending.
+- A link that fails even in silence, in either direction, is reported as out of range. It's still simulated, and its sender can still be hidden from others.
+- Positions are rounded to millimeters, and radios less than a meter apart lose as much as at a meter. A radio that's exactly on a wall isn't behind it, and a path through the joint of two walls crosses one of them.
+- The search always tries each link's own threshold, and plans with never, 0, 128, 256, 512, 1024 or 2048 on every link. Of plans that tie, the first wins, and never is tried first.
+- A recommended threshold is never, always, or the longest of the link's sizes that goes unreserved. If a link has more than seven sizes, only some are tried.
+- A scenario is refused if it repeats a radio's name, a link, a setting or an option, or if a name holds `>` or a control character.
+- It's also refused outside these ranges: coordinates within 1,000 km of zero, power -40 to 40 dBm, noise and hearing -110 to -30 dBm, exponent 1 to 10, a wall's loss 0 to 1,000 dB, and load 0.000001 to 10,000 Mbit/s.
