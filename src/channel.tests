@@ -1,5 +1,3 @@
-import arrays
-
 // Whether radio 0's signal reaches radio 1 with this strength.
 fn arrives_at(dbm: F64, text: Str) -> Bool {
   (Channel(scenario.parse(text)).signal(0, 1) - phy.power_of(dbm)).abs() <= 1
@@ -34,7 +32,8 @@ test "each wall in the way takes its loss" {
 type Near = Int where -2 <= it <= 2
 
 test "splitting a wall changes nothing, from either end" (points: [(Near, Near); 4]) {
-  [a, b, from, to] = arrays.map(points, ((x, y)) => Point { x: 2 * x, y: 2 * y })
+  even = points.map(((x, y)) => Point { x: 2 * x, y: 2 * y })
+  (a, b, from, to) = (even[0], even[1], even[2], even[3])
   middle = Point { x: (from.x + to.x) / 2, y: (from.y + to.y) / 2 }
   halves = Int(is_between(Wall { from, to: middle, loss_db: 1.0 }, a, b))
     + Int(is_between(Wall { from: middle, to, loss_db: 1.0 }, a, b))
