@@ -43,7 +43,7 @@ pub fn Backoff.resume(edit self, now: Micros) -> Micros {
 // The air has become busy. Returns false if the counter will reach zero before the radio notices,
 // in which case it runs on.
 pub fn Backoff.freeze(edit self, now: Micros) -> Bool {
-  claim @quiet_until == old @quiet_until
+  claim @quiet_until == old @quiet_until and @slots <= old @slots
   claim if result { @runs_from is none } else { self == old self }
   claim if old @runs_from is some(start) {
     result == (start + old @slots * slot >= now + sensing_delay)
