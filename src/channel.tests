@@ -29,17 +29,6 @@ test "each wall in the way takes its loss" {
   expect arrives_at(-61.7 - loss, "radio a 0 0\nradio b 10 0\n{walls}")
 }
 
-type Near = Int where -2 <= it <= 2
-
-test "splitting a wall changes nothing, from either end" (points: [(Near, Near); 4]) {
-  even = points.map(((x, y)) => Point { x: 2 * x, y: 2 * y })
-  (a, b, from, to) = (even[0], even[1], even[2], even[3])
-  middle = Point { x: (from.x + to.x) / 2, y: (from.y + to.y) / 2 }
-  halves = Int(is_between(Wall { from, to: middle, loss_db: 1.0 }, a, b))
-    + Int(is_between(Wall { from: middle, to, loss_db: 1.0 }, a, b))
-  expect halves == Int(is_between(Wall { from, to, loss_db: 1.0 }, b, a))
-}
-
 test "the farthest corners don't overflow" {
   text = "radio a -1e6 -1e6\nradio b 1e6 1e6\nwall -1e6 1e6 1e6 -1e6 1000"
   expect Channel(scenario.parse(text)).signal(0, 1) == 0

@@ -1,0 +1,124 @@
+// How strongly a sender's signal arrives at each radio.
+//
+// `signal` defines it. `Survey` gives the same whole numbers much sooner: it estimates them eight
+// at a time, and only asks `signal` where an estimate is too near a half to be sure of its
+// rounding.
+import ./phy { Power }
+import ./scenario { Point, Radio, Scenario, Wall }
+import ./shadows { Shadows, Site }
+
+const loss_at_one_meter_db = 46.7  // In free space, at 5.15 GHz.
+
+pub fn signal(scenario: Scenario, sender: Radio, place: Point) -> Power {
+  phy.power_of(sender.power_dbm - path_loss_db(scenario, sender.place, place))
+}
+
+// Radios that are less than a meter apart lose as much as at one meter.
+fn path_loss_db(scenario: Scenario, a: Point, b: Point) -> F64 {
+  meters = F64(a.x - b.x).hypot(F64(a.y - b.y)) / 1000.0
+  var loss = loss_at_one_meter_db + 10.0 * scenario.exponent * max(meters, 1.0).log10()
+  for wall in scenario.walls {
+    if is_between(wall, a, b) { loss += wall.loss_db }
+  }
+
+  loss
+}
+
+// A path that touches the very end of a wall is taken to pass just to one side of that point. So
+// where two walls are joined, it goes through one of them, and not through both or neither.
+fn is_between(wall: Wall, a: Point, b: Point) -> Bool {
+  (first, last) = if (a.x, a.y) <= (b.x, b.y) { (a, b) } else { (b, a) }
+  (side(first, last, wall.from) > 0) != (side(first, last, wall.to) > 0)
+    and side(wall.from, wall.to, first) * side(wall.from, wall.to, last) < 0
+}
+
+// Returns 1 if `point` is to the left of the line from `a` to `b`, -1 if to the right, or 0 if on
+// it.
+fn side(a: Point, b: Point, point: Point) -> Int {
+  ((b.x - a.x) * (point.y - a.y) - (b.y - a.y) * (point.x - a.x)).sign()
+}
+
+pub type Survey { shadows: Shadows }
+
+pub fn Survey.new(site: Site) -> Survey { Survey { shadows: Shadows(site) } }
+
+// Fills `signals` with the sender's signal at each of the site's places.
+pub simd fn Survey.measure(
+  edit self,
+  scenario: Scenario,
+  site: Site,
+  sender: Radio,
+  edit signals: [Int],
+) {
+  require signals.size == site.places.size
+
+  @shadows.cast(site, sender.place)
+  count = signals.size
+  (xs, ys, walls_db) = (site.points.x[..count], site.points.y[..count], @shadows.loss_db[..count])
+  (from_x, from_y) = (F64(sender.place.x), F64(sender.place.y))
+  at_one_meter_db = sender.power_dbm - loss_at_one_meter_db + 10.0 * F64(phy.one_milliwatt).log10()
+  fading = scenario.exponent / 2.0
+
+  // As a share of the signal, this is far more than the estimate and `signal` can differ by. They
+  // add the walls up in different ways, and each addition may be off by 1.5e-14 dB.
+  error = 1e-11 + 1e-14 * F64(site.walls.size)
+  var doubts = 0
+  for i in 0..count {
+    (x, y) = (xs[i] - from_x, ys[i] - from_y)
+    meters_squared = (x * x + y * y) * 1e-6
+    octaves = (at_one_meter_db - walls_db[i]) * octaves_per_db
+      - fading * rough_log2(if meters_squared > 1.0 { meters_squared } else { 1.0 })
+
+    // Anything below a quarter rounds to zero.
+    estimate = rough_exp2(if octaves > -2.0 { octaves } else { -2.0 })
+    rounded = estimate.round_half_even()
+    is_sure = (estimate - rounded).abs() + estimate * error < 0.5
+    signals[i] = if is_sure { rounded.to_int_clamped(0, phy.one_milliwatt) } else { -1 }
+    doubts += Int(not is_sure)
+  }
+
+  if doubts == 0 { return }
+  for i, edit found in signals {
+    if found < 0 { found = signal(scenario, sender, site.places[i]) }
+  }
+}
+
+const octaves_per_db = F64(10).log2() / 10.0
+const ln_2 = F64(2).ln()
+
+// These two have no branches or tables, so they vectorize. Both are good to 1e-13.
+
+// For `x` of at least 1.
+inline fn rough_log2(x: F64) -> F64 {
+  // x is `fraction` times 2 to the `whole`, and the fraction is within a factor of √2 of 1.
+  biased = (x * F64(2).sqrt()).bits() >> 52
+  fraction = x * F64.from_bits((2047 - (biased & 2047)) << 52) * 0.5
+  s = (fraction - 1.0) / (fraction + 1.0)
+  var series = 0.0
+  for k in reverse 0..9 { series = series.mul_add(s * s, 2.0 / ln_2 / F64(2 * k + 1)) }
+  series.mul_add(s, F64(Int(biased) - 1023))
+}
+
+// For `x` from -1000 to 1000.
+inline fn rough_exp2(x: F64) -> F64 {
+  whole = x.round_half_even()
+  rest = (x - whole) * ln_2
+  var series = 0.0
+  for k in reverse 0..12 { series = series.mul_add(rest, inverse_factorials[k]) }
+  series * F64.from_bits(u64(whole.to_int_clamped(-1000, 1000) + 1023) << 52)
+}
+
+const inverse_factorials = [
+  1.0,
+  1.0,
+  1.0 / 2.0,
+  1.0 / 6.0,
+  1.0 / 24.0,
+  1.0 / 120.0,
+  1.0 / 720.0,
+  1.0 / 5_040.0,
+  1.0 / 40_320.0,
+  1.0 / 362_880.0,
+  1.0 / 3_628_800.0,
+  1.0 / 39_916_800.0,
+]
