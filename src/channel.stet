@@ -68,3 +68,12 @@ pub fn Channel.signal(self, from: Size, at: Size) -> Power {
 pub fn Channel.hears(self, listener: Size, sender: Size) -> Bool {
   @receiver.hears(@signal(sender, listener))
 }
+
+// Visits the radios that the sender's signal reaches, itself included, with its strength at each.
+pub inline fn Channel.each_signal(self, sender: Size, visit: fn(Size, Power)) {
+  for index, block in @rows[sender] {
+    for lane, signal in block {
+      if signal > 0 { visit(index * block_size + lane, signal) }
+    }
+  }
+}

@@ -1,75 +1,141 @@
 // Finds, from signal strengths alone, where listening before sending gives the wrong answer.
+//
+// Most signals are too weak to matter where they arrive. So this follows each radio's stronger ones
+// to the links that they reach, and never looks at the other pairs.
+import bitset { BitSet }
+import parallel
 import ./channel { Channel }
 import ./phy
 import ./scenario { Link }
 
-// Two senders of which one at least can't hear the other, and the links that suffer for it.
-pub data Hidden { radios: (Size, Size), victims: List<Victim> }
+const task_count = 16
 
-// `is_warned` says whether the other sender is near enough to decode this link's CTS.
-pub data Victim { link: Size, is_warned: Bool }
+// A link that suffers because one at least of two senders can't hear the other. `is_warned` says
+// whether the other sender is near enough to decode this link's CTS.
+pub data Victim { radios: (u32, u32), link: u32, is_warned: Bool }
 
 // Two links that could both be in use at once, though `listener`, which is the sender of one, keeps
 // quiet for `talker`, which is an end of the other.
-pub data Silenced { links: (Size, Size), listener: Size, talker: Size }
+pub data Silenced { links: (u32, u32), listener: u32, talker: u32 }
 
-// Whether the link's data gets there and its ACK gets back, with this much interference at each
-// end.
-fn works_despite(channel: Channel, link: Link, at_sender: Size, at_receiver: Size) -> Bool {
-  channel.receiver.decodes(channel.signal(link.from, link.to), at_receiver, link.rate)
-    and channel.receiver.decodes(channel.signal(link.to, link.from), at_sender, phy.control_rate)
+// The most interference at each end with which a link's data gets there and its ACK gets back.
+data Tolerance { at_sender: Int, at_receiver: Int }
+
+fn tolerance_of(channel: Channel, link: Link) -> Tolerance {
+  Tolerance {
+    at_sender: channel.receiver.tolerance(channel.signal(link.to, link.from), phy.control_rate),
+    at_receiver: channel.receiver.tolerance(channel.signal(link.from, link.to), link.rate),
+  }
 }
+
+fn Tolerance.is_in_range(self) -> Bool { @at_sender >= 0 and @at_receiver >= 0 }
 
 // Whether the link works when nobody else sends.
-pub fn is_in_range(channel: Channel, link: Link) -> Bool { works_despite(channel, link, 0, 0) }
+pub fn is_in_range(channel: Channel, link: Link) -> Bool {
+  tolerance_of(channel, link).is_in_range()
+}
 
-pub fn hidden(channel: Channel, links: [Link]) -> List<Hidden> {
-  senders = Set.of(links.map(link => link.from))
-  var victims = Map<(Size, Size), List<Victim>>()
+type Network {
+  channel: read Channel,
+  links: [Link],
+  tolerances: List<Tolerance>,  // For each link.
+  links_at: List<List<Size>>,   // For each radio, the links that it's an end of.
+  floors: List<Int>,            // For each radio, the weakest signal that it hears or suffers from.
+}
+
+fn Network.new(channel: Channel, links: [Link]) -> Network {
+  tolerances = links.map(link => tolerance_of(channel, link))
+  var links_at = List.filled(channel.radio_count(), List<Size>())
+  var floors = List<Int>.filled(channel.radio_count(), channel.receiver.hearing)
   for index, link in links {
-    if not is_in_range(channel, link) { continue }
-    for other in senders {
-      if channel.hears(other, link.from) and channel.hears(link.from, other) { continue }
-      if works_despite(channel, link, 0, channel.signal(other, link.to)) { continue }
-      is_warned = channel.receiver.decodes(channel.signal(link.to, other), 0, phy.control_rate)
-      radios = (min(link.from, other), max(link.from, other))
-      victims.get_or_insert(radios, []).push(Victim { link: index, is_warned })
-    }
+    links_at[link.from].push(index)
+    links_at[link.to].push(index)
+    if not tolerances[index].is_in_range() { continue }
+    floors[link.from] = min(floors[link.from], tolerances[index].at_sender + 1)
+    floors[link.to] = min(floors[link.to], tolerances[index].at_receiver + 1)
   }
 
-  victims.map((radios, found) => Hidden { radios, victims: found }).sorted_by(pair => pair.radios)
+  Network { channel, links, tolerances, links_at, floors }
 }
 
-pub fn silenced(channel: Channel, links: [Link]) -> List<Silenced> {
-  var found = List<Silenced>()
-  for i, a in links {
-    for j in i + 1..links.size {
-      b = links[j]
-      (listener, talker) = who_keeps_quiet(channel, a, b) else continue
-      if works_beside(channel, a, b) and works_beside(channel, b, a) {
-        found.push(Silenced { links: (i, j), listener, talker })
-      }
+// Visits each link that the talker's signal may matter to, with the end that it reaches and its
+// strength there.
+inline fn Network.each_link_reached(self, talker: Size, visit: fn(Size, Size, Int)) {
+  @channel.each_signal(talker, (radio, signal) => {
+    if signal >= @floors[radio] {
+      for link in @links_at[radio] { visit(link, radio, signal) }
     }
-  }
-
-  found
+  })
 }
 
-// Returns, for each link, the links that its threshold is likely to matter to, including itself.
-pub fn neighbors(channel: Channel, links: [Link]) -> List<List<Size>> {
-  links.map(a => {
-    List<Size>.filled_by(links.size, index => index).filter(index => {
-      b = links[index]
-      a == b
-        or who_keeps_quiet(channel, a, b) is not none
-        or disturbs(channel, a, b)
-        or disturbs(channel, b, a)
+// Whether a link that works in silence fails with this much interference at one of its ends.
+fn Network.is_ruined(self, link: Size, end: Size, interference: Int) -> Bool {
+  tolerance = @tolerances[link]
+  most = if end == @links[link].from { tolerance.at_sender } else { tolerance.at_receiver }
+  tolerance.is_in_range() and interference > most
+}
+
+// Returns the victims in the order of their pairs of radios.
+pub fn hidden(channel: Channel, links: [Link]) -> List<Victim> {
+  network = Network(channel, links)
+  var victims = parallel.fold(
+    channel.radio_count(),
+    task_count,
+    List<Victim>(),
+    (edit found, radio) => network.add_victims(radio, edit found),
+    (edit found, take later) => found.append(later),
+  )
+
+  victims.sort_by(victim => (victim.radios.0, victim.radios.1, victim.link))
+  victims
+}
+
+fn Network.add_victims(self, other: Size, edit victims: List<Victim>) {
+  if not @links_at[other].any(link => @links[link].from == other) { return }
+  @each_link_reached(other, (index, end, signal) => {
+    link = @links[index]
+    if end != link.to or not @is_ruined(index, end, signal) { return }
+    if @channel.hears(other, link.from) and @channel.hears(link.from, other) { return }
+    victims.push(Victim {
+      radios: (u32(min(link.from, other)), u32(max(link.from, other))),
+      link: u32(index),
+      is_warned: @channel.receiver.decodes(@channel.signal(link.to, other), 0, phy.control_rate),
     })
   })
 }
 
-fn disturbs(channel: Channel, other: Link, link: Link) -> Bool {
-  is_in_range(channel, link) and not works_beside(channel, link, other)
+pub fn silenced(channel: Channel, links: [Link]) -> List<Silenced> {
+  network = Network(channel, links)
+  var pairs = parallel.fold(
+    channel.radio_count(),
+    task_count,
+    List<Silenced>(),
+    (edit found, radio) => network.add_silenced(radio, edit found),
+    (edit found, take later) => found.append(later),
+  )
+
+  pairs.sort_by(pair => pair.links)
+  pairs
+}
+
+fn Network.add_silenced(self, talker: Size, edit pairs: List<Silenced>) {
+  @each_link_reached(talker, (quiet, listener, signal) => {
+    if listener != @links[quiet].from or not @channel.receiver.hears(signal) { return }
+    if @is_ruined(quiet, listener, signal) { return }
+    for busy in @links_at[talker] {
+      if not (@works_beside(quiet, busy) and @works_beside(busy, quiet)) { continue }
+
+      // A pair can be found in up to four ways, and is listed for the first.
+      (a, b) = (min(quiet, busy), max(quiet, busy))
+      if who_keeps_quiet(@channel, @links[a], @links[b]) == (listener, talker) {
+        pairs.push(Silenced {
+          links: (u32(a), u32(b)),
+          listener: u32(listener),
+          talker: u32(talker),
+        })
+      }
+    }
+  })
 }
 
 // A sender keeps quiet for the other link's data, or else for its receiver's CTS and ACK.
@@ -79,9 +145,30 @@ fn who_keeps_quiet(channel: Channel, a: Link, b: Link) -> (Size, Size)? {
   )
 }
 
-// Whether `link` works whichever end of `other` is sending. It never does if they share a radio.
-fn works_beside(channel: Channel, link: Link, other: Link) -> Bool {
-  [other.from, other.to].all(radio => {
-    works_despite(channel, link, channel.signal(radio, link.from), channel.signal(radio, link.to))
+// Whether a link works whichever end of `other` is sending. It never does if they share a radio.
+fn Network.works_beside(self, index: Size, other: Size) -> Bool {
+  (link, tolerance) = (@links[index], @tolerances[index])
+  [@links[other].from, @links[other].to].all(radio => {
+    @channel.signal(radio, link.to) <= tolerance.at_receiver
+      and @channel.signal(radio, link.from) <= tolerance.at_sender
   })
+}
+
+// Returns, for each link, the links that its threshold is likely to matter to. Those are the ones
+// that it silences or disturbs, or that do so to it, and they include itself.
+pub fn neighbors(channel: Channel, links: [Link]) -> List<BitSet> {
+  network = Network(channel, links)
+  var all = List.filled(links.size, BitSet())
+  for talker, talking in network.links_at {
+    network.each_link_reached(talker, (link, end, signal) => {
+      keeps_quiet = end == links[link].from and channel.receiver.hears(signal)
+      if not keeps_quiet and not network.is_ruined(link, end, signal) { return }
+      for other in talking {
+        all[link].add(other)
+        all[other].add(link)
+      }
+    })
+  }
+
+  all
 }

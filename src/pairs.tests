@@ -1,6 +1,8 @@
-import ./scenario
+import ./plain_pairs
+import ./samples { Sample }
+import ./scenario { Scenario }
 
-fn hidden_in(text: Str) -> List<Hidden> {
+fn hidden_in(text: Str) -> List<Victim> {
   parsed = scenario.parse(text)
   hidden(Channel(parsed), parsed.links)
 }
@@ -12,30 +14,29 @@ fn silenced_in(text: Str) -> List<Silenced> {
 
 const uplinks = "radio ap 0 0\nlink a ap rate 6\nlink b ap rate 6\n"
 
-const both_suffer = Hidden {
-  radios: (0, 1),
-  victims: [Victim { link: 0, is_warned: true }, Victim { link: 1, is_warned: true }],
-}
+const both_suffer = [
+  Victim { radios: (0, 1), link: 0, is_warned: true },
+  Victim { radios: (0, 1), link: 1, is_warned: true },
+]
 
 test "distance or a wall hides two senders from each other" {
-  expect hidden_in("radio a -30 0\nradio b 30 0\n{uplinks}") == [both_suffer]
+  expect hidden_in("radio a -30 0\nradio b 30 0\n{uplinks}") == both_suffer
   expect hidden_in("radio a -10 9\nradio b 10 9\n{uplinks}") == []
-  expect hidden_in("radio a -10 9\nradio b 10 9\n{uplinks}wall 0 2 0 20 20") == [both_suffer]
+  expect hidden_in("radio a -10 9\nradio b 10 9\n{uplinks}wall 0 2 0 20 20") == both_suffer
 }
 
 test "the much nearer of two hidden senders doesn't suffer" {
   expect hidden_in("radio a -10 0\nradio b 42 0\n{uplinks}")
-    == [Hidden { radios: (0, 1), victims: [Victim { link: 1, is_warned: true }] }]
+    == [Victim { radios: (0, 1), link: 1, is_warned: true }]
 }
 
 test "a pair is hidden even if one of the two hears the other" {
-  expect hidden_in("radio a -30 0 power 20\nradio b 30 0\n{uplinks}") == [both_suffer]
+  expect hidden_in("radio a -30 0 power 20\nradio b 30 0\n{uplinks}") == both_suffer
 }
 
 test "a sender can ruin a link from beyond the reach of its CTS" {
   text = "radio a -20 0\nradio b 55 0\nradio ap 0 0\nradio c 56 0\nlink a ap\nlink b c"
-  expect hidden_in(text)
-    == [Hidden { radios: (0, 1), victims: [Victim { link: 0, is_warned: false }] }]
+  expect hidden_in(text) == [Victim { radios: (0, 1), link: 0, is_warned: false }]
 }
 
 test "a radio that only receives, or a link that's out of range, makes no pair" {
@@ -68,6 +69,24 @@ test "links are neighbors if one silences or disturbs the other" {
   (b_at, expected) = each((30, true), (60, true), (200, false))
   text = "radio a -10 0\nradio x 10 0\nradio b {b_at} 0\nradio y {b_at + 5} 0\nlink a x\nlink b y"
   parsed = scenario.parse(text)
-  expect neighbors(Channel(parsed), parsed.links)
+  expect neighbors(Channel(parsed), parsed.links).map(set => set.list())
     == if expected { [[0, 1], [0, 1]] } else { [[0], [1]] }
+}
+
+fn compare_with_plain(scenario: Scenario) {
+  (channel, links) = (Channel(scenario), scenario.links)
+  expect hidden(channel, links) == plain_pairs.hidden(channel, links)
+  expect silenced(channel, links) == plain_pairs.silenced(channel, links)
+  expect neighbors(channel, links).map(set => set.list()) == plain_pairs.neighbors(channel, links)
+  expect links.all(link => is_in_range(channel, link) == plain_pairs.is_in_range(channel, link))
+}
+
+test "the pairs are those that trying every one finds" (sample: Sample) {
+  compare_with_plain(sample.scenario())
+}
+
+test "the same holds in a crowd" { compare_with_plain(samples.crowd()) }
+
+test "the same holds at extremes of power and distance" (seed: u16) {
+  compare_with_plain(samples.unusual(seed))
 }

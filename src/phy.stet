@@ -64,6 +64,15 @@ pub fn Receiver.decodes(self, signal: Power, interference: Size, rate: Rate) -> 
   @hears(signal) and i128(signal) * 1000 >= i128(@noise + interference) * i128(rate.margin)
 }
 
+// Returns the most interference that a signal survives, or -1 if it's lost even in silence.
+pub fn Receiver.tolerance(self, signal: Power, rate: Rate) -> Int {
+  claim every interference: Size {
+    @decodes(signal, interference, rate) == (interference <= result)
+  }
+
+  if @hears(signal) { max(signal * 1000 / rate.margin - @noise, -1) } else { -1 }
+}
+
 // Two frames that overlap at a radio can't both survive there, so it only has to follow one.
 pub proof fn one_frame_at_a_time(receiver: Receiver, a: Power, b: Power, rates: (Rate, Rate)) {
   require receiver.noise > 0

@@ -3,7 +3,7 @@ import unicode { Align }
 import ./candidates
 import ./channel { Channel }
 import ./frame { Frame }
-import ./pairs { Hidden, Silenced }
+import ./pairs { Silenced, Victim }
 import ./phy { Micros }
 import ./scenario { Scenario }
 import ./score { bits_per_second }
@@ -14,7 +14,9 @@ import ./threshold { Threshold }
 import ./trials { Trials }
 
 pub fn problem_pairs(scenario: Scenario, channel: Channel) -> Text {
-  hidden = pairs.hidden(channel, scenario.links).map(pair => hidden_row(scenario, channel, pair))
+  victims = pairs.hidden(channel, scenario.links)
+  hidden =
+    victims.chunks_by(victim => victim.radios).map(pair => hidden_row(scenario, channel, pair))
   silenced = pairs.silenced(channel, scenario.links).map(pair => silenced_row(scenario, pair))
   counted_table("Hidden pairs", ["radios", "why", "frames ruined on"], hidden)
     + "\n"
@@ -22,8 +24,8 @@ pub fn problem_pairs(scenario: Scenario, channel: Channel) -> Text {
     + out_of_range(scenario, channel)
 }
 
-fn hidden_row(scenario: Scenario, channel: Channel, pair: Hidden) -> List<Text> {
-  (a, b) = pair.radios
+fn hidden_row(scenario: Scenario, channel: Channel, pair: [Victim]) -> List<Text> {
+  (a, b) = pair[0].radios
   (a_name, b_name) = (scenario.radios[a].name, scenario.radios[b].name)
   why = match (channel.hears(a, b), channel.hears(b, a)) {
     (false, false) => "neither hears the other"
@@ -31,7 +33,7 @@ fn hidden_row(scenario: Scenario, channel: Channel, pair: Hidden) -> List<Text> 
     (true, _) => "{b_name} can't hear {a_name}"
   }
 
-  victims = pair.victims.map(victim => {
+  victims = pair.map(victim => {
     name = scenario.name_of(scenario.links[victim.link])
     if victim.is_warned { name } else { "{name} (its CTS doesn't reach)" }
   })

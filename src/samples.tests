@@ -52,3 +52,48 @@ pub fn crowd() -> Scenario {
 
   Scenario { radios, links }
 }
+
+// Up to 70 radios in clusters, with settings from all over their ranges. Some radios are so close
+// or so strong that their signals need over 32 bits.
+pub fn unusual(seed: Int) -> Scenario {
+  var rng = random.new(seed)
+  count = 2 + rng.below([6, 20, 69][rng.below(3)])
+  (width, spread) = ([5_000, 60_000, 400_000][rng.below(3)], [1, 4_000, 20_000][rng.below(3)])
+  centers = List.filled_by(1 + rng.below(8), _ => (rng.below(width), rng.below(width)))
+  is_mixed = rng.chance(0.5)
+  radios = List.filled_by(count, i => {
+    (x, y) = centers[i / 2 % centers.size]
+    place = Point { x: x + rng.below(spread), y: y + rng.below(spread) }
+    Radio {
+      name: "r{i}",
+      place,
+      power_dbm: if is_mixed { F64(rng.between(-10, 40)) } else { 15.0 },
+    }
+  })
+
+  var links = List<Link>()
+  for _ in 0..count {
+    from = rng.below(count)
+    to = if rng.chance(0.7) { from ^ 1 } else { rng.below(count) }
+    if to == from or to == count or links.any(link => link.from == from and link.to == to) {
+      continue
+    }
+
+    links.push(Link {
+      from,
+      to,
+      rate: Rate.all[rng.below(8)],
+      sizes: if rng.chance(0.8) { [1, 40, 300] } else { [1, 2304] },
+      load_megabits: if rng.chance(0.5) { [0.001, 0.05, 2.0][rng.below(3)] } else { none },
+      threshold: Threshold { bytes: [0, 40, 2304][rng.below(3)] },
+    })
+  }
+
+  Scenario {
+    radios,
+    links,
+    noise_dbm: [-94.0, -94.0, -110.0, -70.0, -30.0][rng.below(5)],
+    hearing_dbm: [-82.0, -82.0, -110.0, -62.0, -30.0][rng.below(5)],
+    exponent: [3.0, 3.0, 1.0, 2.0, 10.0][rng.below(5)],
+  }
+}

@@ -89,7 +89,8 @@ fn Search.explore(edit self, rounds: Size) {
     @try_plans(plans)
     results = plans.map(plan => copy (@merits.get(plan) else panic("the plan was just tried")))
     for link, thresholds in schedules {
-      nearby = results.map(merits => neighbors[link].sum(other => merits[other]))
+      others = neighbors[link].list()
+      nearby = results.map(merits => others.sum(other => merits[other]))
       for index, option in @candidates[link] {
         evidence[link][index] += mean_where(nearby, run => thresholds[run] == option)
       }
