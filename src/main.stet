@@ -54,7 +54,7 @@ fn run(command: Command, print: fn([u8]) fails io.Error) {
   match command {
     :pairs(file) => {
       loaded = load(file)
-      print(report.problem_pairs(loaded, Channel(loaded)))
+      report.problem_pairs(loaded, Channel(loaded), print)
     }
     :simulate(file, options) => simulate(load(file), options, print)
     :recommend(file, options) => recommend(load(file), options, print)
@@ -67,7 +67,7 @@ fn simulate(loaded: Scenario, options: Simulate, print: fn([u8]) fails io.Error)
   length = options.time.micros()
   if not options.trace {
     tallies = simulation.run(loaded, channel, plan, options.seed, length)
-    print(report.tallies(loaded, channel, plan, tallies, length))
+    report.tallies(loaded, channel, plan, tallies, length, print)
     return
   }
 
@@ -82,8 +82,8 @@ fn recommend(loaded: Scenario, options: Recommend, print: fn([u8]) fails io.Erro
   channel = Channel(loaded)
   bench = Bench { scenario: loaded, channel, seed: options.seed, length: options.time.micros() }
   found = study.conduct(bench, options.rounds)
-  print(report.recommendation(bench, found))
-  if options.trials { print(report.all_trials(found.trials)) }
+  report.recommendation(bench, found, print)
+  if options.trials { report.all_trials(found.trials, print) }
 }
 
 fn main() -> u8 {

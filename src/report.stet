@@ -2,6 +2,7 @@
 import unicode { Align }
 import ./candidates
 import ./channel { Channel }
+import ./columns { print_table }
 import ./frame { Frame }
 import ./pairs { Silenced, Victim }
 import ./phy { Micros }
@@ -9,73 +10,100 @@ import ./scenario { Scenario }
 import ./score { bits_per_second }
 import ./search { Bench }
 import ./simulation { Tally }
-import ./study { Outcome, Study }
+import ./study { Study }
 import ./threshold { Threshold }
 import ./trials { Trials }
 
-pub fn problem_pairs(scenario: Scenario, channel: Channel) -> Text {
+pub fn problem_pairs<E>(scenario: Scenario, channel: Channel, print: fn([u8]) fails E) {
+  hidden_pairs(scenario, channel, print)
+  print("\n")
+  silenced_pairs(scenario, channel, print)
+  print(out_of_range(scenario, channel))
+}
+
+fn hidden_pairs<E>(scenario: Scenario, channel: Channel, print: fn([u8]) fails E) {
   victims = pairs.hidden(channel, scenario.links)
-  hidden =
-    victims.chunks_by(victim => victim.radios).map(pair => hidden_row(scenario, channel, pair))
-  silenced = pairs.silenced(channel, scenario.links).map(pair => silenced_row(scenario, pair))
-  counted_table("Hidden pairs", ["radios", "why", "frames ruined on"], hidden)
-    + "\n"
-    + counted_table("Needlessly silenced pairs", ["links", "why"], silenced)
-    + out_of_range(scenario, channel)
+  found = victims.chunks_by(victim => victim.radios)
+  counted_table(
+    "Hidden pairs",
+    ["radios", "why", "frames ruined on"],
+    found.size,
+    (row, column, edit cell) => add_hidden_cell(scenario, channel, found[row], column, edit cell),
+    print,
+  )
 }
 
-fn hidden_row(scenario: Scenario, channel: Channel, pair: [Victim]) -> List<Text> {
-  (a, b) = pair[0].radios
-  (a_name, b_name) = (scenario.radios[a].name, scenario.radios[b].name)
-  why = match (channel.hears(a, b), channel.hears(b, a)) {
-    (false, false) => "neither hears the other"
-    (false, true) => "{a_name} can't hear {b_name}"
-    (true, _) => "{b_name} can't hear {a_name}"
+fn add_hidden_cell(
+  scenario: Scenario,
+  channel: Channel,
+  victims: [Victim],
+  column: Size,
+  edit cell: Text,
+) {
+  (a, b) = victims[0].radios
+  (a_name, b_name) = (scenario.radios[a].name[..], scenario.radios[b].name[..])
+  match column {
+    0 => cell.add("{a_name} {b_name}")
+    1 => match (channel.hears(a, b), channel.hears(b, a)) {
+      (false, false) => cell.add("neither hears the other")
+      (false, true) => cell.add("{a_name} can't hear {b_name}")
+      (true, _) => cell.add("{b_name} can't hear {a_name}")
+    }
+    else => for i, victim in victims {
+      if i > 0 { cell.add(", ") }
+      scenario.add_link_name(victim.link, edit cell)
+      if not victim.is_warned { cell.add(" (its CTS doesn't reach)") }
+    }
   }
-
-  victims = pair.map(victim => {
-    name = scenario.name_of(scenario.links[victim.link])
-    if victim.is_warned { name } else { "{name} (its CTS doesn't reach)" }
-  })
-
-  ["{a_name} {b_name}", why, victims.join(", ")]
 }
 
-fn silenced_row(scenario: Scenario, pair: Silenced) -> List<Text> {
-  (a, b) = (scenario.links[pair.links.0], scenario.links[pair.links.1])
-  [
-    "{scenario.name_of(a)} {scenario.name_of(b)}",
-    "{scenario.radios[pair.listener].name} hears {scenario.radios[pair.talker].name}",
-  ]
+fn silenced_pairs<E>(scenario: Scenario, channel: Channel, print: fn([u8]) fails E) {
+  found = pairs.silenced(channel, scenario.links)
+  counted_table(
+    "Needlessly silenced pairs",
+    ["links", "why"],
+    found.size,
+    (row, column, edit cell) => add_silenced_cell(scenario, found[row], column, edit cell),
+    print,
+  )
 }
 
-pub fn tallies(
+fn add_silenced_cell(scenario: Scenario, pair: Silenced, column: Size, edit cell: Text) {
+  if column == 0 {
+    scenario.add_link_name(pair.links.0, edit cell)
+    cell.add(" ")
+    scenario.add_link_name(pair.links.1, edit cell)
+  } else {
+    cell.add("{scenario.radios[pair.listener].name} hears {scenario.radios[pair.talker].name}")
+  }
+}
+
+pub fn tallies<E>(
   scenario: Scenario,
   channel: Channel,
   plan: [Threshold],
   all: [Tally],
   length: Micros,
-) -> Text {
-  rows = List.filled_by(all.size, link => {
-    tally = all[link]
-    row: List<Text> = [
-      scenario.name_of(scenario.links[link]),
-      "{plan[link]}",
-      megabits(tally.bytes_delivered, length),
-      "{tally.packets_delivered}",
-      "{tally.packets_dropped}",
-      percent(tally.data_lost, tally.data_sent),
-      percent(tally.rts_unanswered, tally.rts_sent),
-    ]
-    row
-  })
+  print: fn([u8]) fails E,
+) {
+  print_table(
+    ["link", "threshold", "Mbit/s", "delivered", "dropped", "data lost", "RTS unanswered"],
+    [:left, :left, :right, :right, :right, :right, :right],
+    all.size,
+    (link, column, edit cell) => match column {
+      0 => scenario.add_link_name(link, edit cell)
+      1 => cell.add("{plan[link]}")
+      2 => cell.add(megabits(all[link].bytes_delivered, length))
+      3 => cell.add_int(all[link].packets_delivered)
+      4 => cell.add_int(all[link].packets_dropped)
+      5 => cell.add(percent(all[link].data_lost, all[link].data_sent))
+      else => cell.add(percent(all[link].rts_unanswered, all[link].rts_sent))
+    },
+    print,
+  )
 
-  headings: List<Text> = [
-    "link", "threshold", "Mbit/s", "delivered", "dropped", "data lost", "RTS unanswered",
-  ]
-  table_of(headings, rows, numbers_after(2, headings.size))
-    + "\nTotal: {total_megabits(all, length)} Mbit/s\n"
-    + out_of_range(scenario, channel)
+  print("\nTotal: {total_megabits(all, length)} Mbit/s\n")
+  print(out_of_range(scenario, channel))
 }
 
 pub const trace_heading = "start\tend\tframe\tfrom\tto\treserves until\toutcome\tdecoded by\n"
@@ -88,27 +116,39 @@ pub fn trace_line(scenario: Scenario, frame: Frame, decoded_by: [Size]) -> Text 
     + "{frame.reserved_until}\t{outcome}\t{names}\n"
 }
 
-pub fn recommendation(bench: Bench, study: Study) -> Text {
-  links = List.filled_by(bench.scenario.links.size, link => recommended_row(bench, study, link))
-  plans = [
-    plan_row("recommended", study.recommended, bench.length),
-    plan_row("nobody reserves", study.none_reserve, bench.length),
-    plan_row("everybody reserves", study.all_reserve, bench.length),
-  ]
-  table_of(
+pub fn recommendation<E>(bench: Bench, study: Study, print: fn([u8]) fails E) {
+  print_table(
     ["link", "threshold", "Mbit/s", "if nobody reserves", "best score with each threshold"],
-    links,
-    [:left, :left, :right, :right],
+    [:left, :left, :right, :right, :left],
+    bench.scenario.links.size,
+    (link, column, edit cell) => match column {
+      0 => bench.scenario.add_link_name(link, edit cell)
+      1 => cell.add("{study.recommended.plan[link]}")
+      2 => cell.add(megabits(study.recommended.tallies[link].bytes_delivered, bench.length))
+      3 => cell.add(megabits(study.none_reserve.tallies[link].bytes_delivered, bench.length))
+      else => cell.add(best_scores(bench, study.trials, link))
+    },
+    print,
   )
-    + "\n"
-    + table_of(
-      ["plan", "total Mbit/s", "score", "score with seed {study.fresh_seed}"],
-      plans,
-      numbers_after(1, 4),
-    )
-    + "\nTried {study.trials.all.size.with_noun("plan", "plans")}.\n"
-    + doubt(study)
-    + out_of_range(bench.scenario, bench.channel)
+
+  print("\n")
+  outcomes = [study.recommended, study.none_reserve, study.all_reserve]
+  print_table(
+    ["plan", "total Mbit/s", "score", "score with seed {study.fresh_seed}"],
+    [:left, :right, :right, :right],
+    outcomes.size,
+    (row, column, edit cell) => match column {
+      0 => cell.add(["recommended", "nobody reserves", "everybody reserves"][row])
+      1 => cell.add(total_megabits(outcomes[row].tallies, bench.length))
+      2 => cell.add_int(bits_per_second(outcomes[row].score))
+      else => cell.add_int(bits_per_second(outcomes[row].fresh_score))
+    },
+    print,
+  )
+
+  print("\nTried {study.trials.all.size.with_noun("plan", "plans")}.\n")
+  print(doubt(study))
+  print(out_of_range(bench.scenario, bench.channel))
 }
 
 fn doubt(study: Study) -> Text {
@@ -116,38 +156,21 @@ fn doubt(study: Study) -> Text {
   "The best plan's lead didn't hold with seed {study.fresh_seed}, so it may be luck. Try a longer --time.\n"
 }
 
-fn recommended_row(bench: Bench, study: Study, link: Size) -> List<Text> {
+fn best_scores(bench: Bench, trials: Trials, link: Size) -> Text {
   scores = candidates.for_link(bench.scenario.links[link]).filter_map(threshold => {
-    study.trials.best_score_with(link, threshold).map(best => "{threshold}={bits_per_second(best)}")
+    trials.best_score_with(link, threshold).map(best => "{threshold}={bits_per_second(best)}")
   })
 
-  [
-    bench.scenario.name_of(bench.scenario.links[link]),
-    "{study.recommended.plan[link]}",
-    megabits(study.recommended.tallies[link].bytes_delivered, bench.length),
-    megabits(study.none_reserve.tallies[link].bytes_delivered, bench.length),
-    scores.join(" "),
-  ]
+  scores.join(" ")
 }
 
-fn plan_row(name: Str, outcome: Outcome, length: Micros) -> List<Text> {
-  [
-    name,
-    total_megabits(outcome.tallies, length),
-    "{bits_per_second(outcome.score)}",
-    "{bits_per_second(outcome.fresh_score)}",
-  ]
-}
-
-pub fn all_trials(trials: Trials) -> Text {
-  var text = "\nscore\tthresholds, in the order of the links\n"
+pub fn all_trials<E>(trials: Trials, print: fn([u8]) fails E) {
+  print("\nscore\tthresholds, in the order of the links\n")
   for trial in trials.all {
-    text.add(
+    print(
       "{bits_per_second(trial.score)}\t{trial.plan.map(threshold => "{threshold}").join(" ")}\n"
     )
   }
-
-  text
 }
 
 fn megabits(bytes: Int, length: Micros) -> Text { (8.0 * F64(bytes) / F64(length)).to_fixed(3) }
@@ -160,21 +183,25 @@ fn percent(part: Int, whole: Int) -> Text {
   if whole == 0 { "-" } else { "{(100.0 * F64(part) / F64(whole)).to_fixed(1)}%" }
 }
 
-fn numbers_after(word_columns: Size, columns: Size) -> List<Align> {
-  List<Align>.filled_by(columns, column => if column < word_columns { :left } else { :right })
-}
-
 fn out_of_range(scenario: Scenario, channel: Channel) -> Text {
-  links = scenario.links.filter(link => not pairs.is_in_range(channel, link))
-  if links.is_empty() { return "" }
-  "\nOut of range, even in silence: {links.map(link => scenario.name_of(link)).join(", ")}\n"
+  var names = ""
+  for index, link in scenario.links {
+    if pairs.is_in_range(channel, link) { continue }
+    if not names.is_empty() { names.add(", ") }
+    scenario.add_link_name(index, edit names)
+  }
+
+  if names.is_empty() { "" } else { "\nOut of range, even in silence: {names}\n" }
 }
 
-fn counted_table(title: Str, take headings: List<Text>, rows: [List<Text>]) -> Text {
-  if rows.is_empty() { return "{title}: none\n" }
-  "{title}: {rows.size}\n{table_of(headings, rows, [])}"
-}
-
-fn table_of(take headings: List<Text>, rows: [List<Text>], alignments: [Align]) -> Text {
-  unicode.format_table([headings] + rows, alignments)
+fn counted_table<E>(
+  title: Str,
+  headings: [Str],
+  row_count: Size,
+  add_cell: fn(Size, Size, edit Text),
+  print: fn([u8]) fails E,
+) {
+  if row_count == 0 { return print("{title}: none\n") }
+  print("{title}: {row_count}\n")
+  print_table(headings, List.filled(headings.size, Align.left), row_count, add_cell, print)
 }

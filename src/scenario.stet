@@ -33,8 +33,8 @@ pub data Scenario {
   exponent: F64 = 3.0,
 }
 
-pub fn Scenario.name_of(self, link: Link) -> Text {
-  "{@radios[link.from].name}>{@radios[link.to].name}"
+pub fn Scenario.add_link_name(self, link: Size, edit text: Text) {
+  text.add("{@radios[@links[link].from].name}>{@radios[@links[link].to].name}")
 }
 
 pub data BadLine { number: Int, message: Text }
