@@ -17,15 +17,15 @@ pub fn usual_name(link: Link, threshold: Threshold) -> Threshold {
 
   if not link.sizes.any(size => threshold.reserves(size)) { return reserve_never }
   longest = link.sizes.filter(size => not threshold.reserves(size)).max() else return reserve_always
-  Threshold { bytes: longest }
+  Threshold { bytes: u16(longest) }
 }
 
 // Returns them from never down to always. If the link has many sizes, only some are used.
 pub fn for_link(link: Link) -> List<Threshold> {
   sizes = Set<Int>.of(link.sizes.map(size => Int(size)) + [0]).keys().sorted()
   spread = List.filled_by(max_spread, i => sizes[i * (sizes.size - 1) / (max_spread - 1)])
-  wanted = (spread + common + [link.threshold.bytes]).sorted().reversed()
-  var all = wanted.map(bytes => usual_name(link, Threshold { bytes }))
+  wanted = (spread + common + [Int(link.threshold.bytes)]).sorted().reversed()
+  var all = wanted.map(bytes => usual_name(link, Threshold { bytes: u16(bytes) }))
   all.dedup()
   all
 }
@@ -47,5 +47,5 @@ test "a link's own threshold and the common ones are among its candidates" (
   all = for_link(link)
   expect all.size <= max_count and Set.of(all).size == all.size
   expect all.has(usual_name(link, own))
-  expect common.all(bytes => all.has(usual_name(link, Threshold { bytes })))
+  expect common.all(bytes => all.has(usual_name(link, Threshold { bytes: u16(bytes) })))
 }

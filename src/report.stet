@@ -102,7 +102,7 @@ pub fn tallies<E>(
     print,
   )
 
-  print("\nTotal: {total_megabits(all, length)} Mbit/s\n")
+  print("\nTotal: {megabits(all.sum(tally => tally.bytes_delivered), length)} Mbit/s\n")
   print(out_of_range(scenario, channel))
 }
 
@@ -124,8 +124,8 @@ pub fn recommendation<E>(bench: Bench, study: Study, print: fn([u8]) fails E) {
     (link, column, edit cell) => match column {
       0 => bench.scenario.add_link_name(link, edit cell)
       1 => cell.add("{study.recommended.plan[link]}")
-      2 => cell.add(megabits(study.recommended.tallies[link].bytes_delivered, bench.length))
-      3 => cell.add(megabits(study.none_reserve.tallies[link].bytes_delivered, bench.length))
+      2 => cell.add(megabits(study.recommended.delivered[link], bench.length))
+      3 => cell.add(megabits(study.none_reserve.delivered[link], bench.length))
       else => cell.add(best_scores(bench, study.trials, link))
     },
     print,
@@ -139,7 +139,7 @@ pub fn recommendation<E>(bench: Bench, study: Study, print: fn([u8]) fails E) {
     outcomes.size,
     (row, column, edit cell) => match column {
       0 => cell.add(["recommended", "nobody reserves", "everybody reserves"][row])
-      1 => cell.add(total_megabits(outcomes[row].tallies, bench.length))
+      1 => cell.add(megabits(outcomes[row].delivered.sum(), bench.length))
       2 => cell.add_int(bits_per_second(outcomes[row].score))
       else => cell.add_int(bits_per_second(outcomes[row].fresh_score))
     },
@@ -174,10 +174,6 @@ pub fn all_trials<E>(trials: Trials, print: fn([u8]) fails E) {
 }
 
 fn megabits(bytes: Int, length: Micros) -> Text { (8.0 * F64(bytes) / F64(length)).to_fixed(3) }
-
-fn total_megabits(all: [Tally], length: Micros) -> Text {
-  megabits(all.sum(tally => tally.bytes_delivered), length)
-}
 
 fn percent(part: Int, whole: Int) -> Text {
   if whole == 0 { "-" } else { "{(100.0 * F64(part) / F64(whole)).to_fixed(1)}%" }

@@ -29,7 +29,7 @@ pub fn Sample.scenario(self) -> Scenario {
       rate: [Rate.mbit6, Rate.mbit18, Rate.mbit54][link.rate],
       sizes: [1, 100, 400],
       load_megabits: if link.is_light { 1.0 } else { none },
-      threshold: Threshold { bytes: [100, 0, 2304][link.threshold] },
+      threshold: Threshold { bytes: u16([100, 0, 2304][link.threshold]) },
     })
   }
 
@@ -47,7 +47,13 @@ pub fn crowd() -> Scenario {
 
   links = List.filled_by(70, i => {
     (from, to) = if i % 2 == 0 { (i, i + 70) } else { (i + 70, i) }
-    Link { from, to, rate: :mbit12, sizes: [50, 600], threshold: Threshold { bytes: i % 3 * 300 } }
+    Link {
+      from,
+      to,
+      rate: :mbit12,
+      sizes: [50, 600],
+      threshold: Threshold { bytes: u16(i % 3 * 300) },
+    }
   })
 
   Scenario { radios, links }
@@ -85,7 +91,7 @@ pub fn unusual(seed: Int) -> Scenario {
       rate: Rate.all[rng.below(8)],
       sizes: if rng.chance(0.8) { [1, 40, 300] } else { [1, 2304] },
       load_megabits: if rng.chance(0.5) { [0.001, 0.05, 2.0][rng.below(3)] } else { none },
-      threshold: Threshold { bytes: [0, 40, 2304][rng.below(3)] },
+      threshold: Threshold { bytes: u16([0, 40, 2304][rng.below(3)]) },
     })
   }
 

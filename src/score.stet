@@ -2,7 +2,6 @@
 // is worth just as much as halving another's costs, so fair shares score well.
 import ./phy { Micros }
 import ./scenario { Link }
-import ./simulation { Tally }
 import ./threshold { Threshold }
 
 // A link that reserves for all its packets gives up this much of its logarithm, or about 2%.
@@ -16,8 +15,8 @@ const reservation_charge = 0.02
 const credit = 0.1
 
 // Returns the logarithm of a link's bits per second, after the credit and the charge.
-pub fn merit(link: Link, threshold: Threshold, tally: Tally, length: Micros) -> F64 {
-  megabits = 8.0 * F64(tally.bytes_delivered) / F64(length)
+pub fn merit(link: Link, threshold: Threshold, bytes_delivered: Int, length: Micros) -> F64 {
+  megabits = 8.0 * F64(bytes_delivered) / F64(length)
   credited = if link.load_megabits is some(load) { min(credit, load / 10.0) } else { credit }
   reserved_share = F64(link.sizes.count(size => threshold.reserves(size))) / F64(link.sizes.size)
   (1e6 * (megabits + credited)).ln() - reservation_charge * reserved_share

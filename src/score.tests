@@ -1,7 +1,7 @@
 // The score of a second in which each link delivered this many packets of 1,000 bits.
 fn score_of(packets: [Int], chosen: Threshold = threshold.reserve_never) -> Int {
   link = Link { from: 0, to: 1, sizes: [125] }
-  merits = packets.map(n => merit(link, chosen, Tally { bytes_delivered: 125 * n }, 1_000_000))
+  merits = packets.map(n => merit(link, chosen, 125 * n, 1_000_000))
   bits_per_second(of_merits(merits))
 }
 
@@ -13,8 +13,7 @@ test "the score is a geometric mean, after each link's credit" {
 
 test "a light link's credit doesn't hide its losses" {
   link = Link { from: 0, to: 1, load_megabits: 0.001 }
-  expect bits_per_second(of_merits([merit(link, threshold.reserve_never, Tally {}, 1_000_000)]))
-    == 100
+  expect bits_per_second(of_merits([merit(link, threshold.reserve_never, 0, 1_000_000)])) == 100
 }
 
 test "fair shares beat a larger total that starves a link" {
@@ -27,8 +26,7 @@ test "a reservation has to earn 2%" {
 }
 
 test "a gain of 1% on one link still shows among many with the lightest load" {
-  idle =
-    merit(Link { from: 0, to: 1, load_megabits: 0.000001 }, threshold.reserve_never, Tally {}, 1)
+  idle = merit(Link { from: 0, to: 1, load_megabits: 0.000001 }, threshold.reserve_never, 0, 1)
   others = List.filled(99, idle)
   expect of_merits(others + [14.01]) > of_merits(others + [14.0])
 }

@@ -3,6 +3,7 @@
 // Changing one link at a time would take a run for each link, and in a large network the change
 // would be lost in the noise. So each run varies all the links at once, at random, and a link
 // judges its thresholds by how it and its neighbors did over all the runs.
+import leb128
 import parallel
 import random { Rng }
 import ./candidates
@@ -11,7 +12,7 @@ import ./pairs
 import ./phy { Micros }
 import ./scenario { Scenario }
 import ./score
-import ./simulation { Plan, Tally }
+import ./simulation { Plan }
 import ./threshold { Threshold }
 import ./trials { Trial, Trials }
 
@@ -24,54 +25,86 @@ expect candidates.max_count <= runs_per_round / 2
 // What every run of a study has in common.
 pub data Bench { scenario: read Scenario, channel: read Channel, seed: Int, length: Micros }
 
-pub fn Bench.run(self, plan: [Threshold]) -> List<Tally> {
-  simulation.run(@scenario, @channel, plan, @seed, @length)
+// Returns the bytes that each link delivers.
+pub fn Bench.run(self, plan: [Threshold]) -> List<Int> {
+  simulation.run(@scenario, @channel, plan, @seed, @length).map(tally => tally.bytes_delivered)
 }
 
-pub fn Bench.merits(self, plan: [Threshold], tallies: [Tally]) -> List<F64> {
-  List.filled_by(plan.size, i => score.merit(@scenario.links[i], plan[i], tallies[i], @length))
+pub fn Bench.merits(self, plan: [Threshold], delivered: [Int]) -> List<F64> {
+  List.filled_by(plan.size, i => score.merit(@scenario.links[i], plan[i], delivered[i], @length))
+}
+
+pub fn Bench.score(self, plan: [Threshold], delivered: [Int]) -> Int {
+  score.of_merits(@merits(plan, delivered))
 }
 
 pub fn Bench.uniform_plan(self, threshold: Threshold) -> Plan {
   @scenario.links.map(link => candidates.usual_name(link, threshold))
 }
 
-type Search {
+pub type Search {
   bench: Bench,
   candidates: List<List<Threshold>>,  // For each link.
-  trials: Trials,
-  merits: Map<Plan, List<F64>>,  // For each plan that was tried, each link's merit.
+  pub readonly trials: Trials,
+  results: Map<Plan, Packed>,  // For each plan that was tried, what each link delivered.
 }
 
-pub fn search(bench: Bench, rounds: Size) -> Trials {
+// Numbers in LEB128, which takes about a third of the room.
+type Packed = List<u8>
+
+pub fn search(bench: Bench, rounds: Size) -> Search {
   links = bench.scenario.links
 
-  // This is tried first, so that it wins a tie.
-  plain = bench.uniform_plan(threshold.reserve_never)
-  merits = bench.merits(plain, bench.run(plain))
+  // Reserving nowhere comes first, so that it wins a tie.
+  var first_plans: List<Plan> = [bench.uniform_plan(threshold.reserve_never)]
+  for bytes in candidates.common {
+    first_plans.push(bench.uniform_plan(Threshold { bytes: u16(bytes) }))
+  }
+
+  first_plans.push(links.map(link => candidates.usual_name(link, link.threshold)))
+  runs = run_side_by_side(bench, Set.of(first_plans).keys())
   var state = Search {
     bench,
     candidates: links.map(link => candidates.for_link(link)),
-    trials: Trials(Trial { plan: plain, score: score.of_merits(merits) }),
-    merits: Map.of_pairs([(plain, merits)]),
+    trials: Trials(runs[0].trial),
+    results: Map.of_pairs([(runs[0].trial.plan, runs[0].result)]),
   }
 
-  var first_plans = candidates.common.map(bytes => bench.uniform_plan(Threshold { bytes }))
-  first_plans.push(links.map(link => candidates.usual_name(link, link.threshold)))
-  state.try_plans(first_plans)
+  for run in runs[1..] { state.record(run) }
   state.explore(rounds)
   state.polish()
-  state.trials
+  state
 }
 
-// Runs those of the plans that are new, side by side, and records them in the order given.
+// Returns the bytes that each link delivered under a plan that was tried.
+pub fn Search.delivered(self, plan: Plan) -> List<Int> {
+  packed = @results.get(plan) else panic("the plan was tried")
+  var at = 0
+  List.filled_by(plan.size, _ => Int(leb128.read(packed, edit at) else panic("each link has one")))
+}
+
+data Run { trial: Trial, result: Packed }
+
+fn run_side_by_side(bench: Bench, plans: [Plan]) -> List<Run> {
+  parallel.map(plans, plan => {
+    delivered = bench.run(plan)
+    var result = Packed()
+    for bytes in delivered { leb128.put(edit result, u64(bytes)) }
+    result.shrink_to_fit()
+    Run { trial: Trial { plan, score: bench.score(plan, delivered) }, result }
+  })
+}
+
+fn Search.record(edit self, take run: Run) {
+  Run { trial, result } = take run
+  @results[trial.plan] = result
+  @trials.record(trial)
+}
+
+// Runs those of the plans that are new, and records them in the order given.
 fn Search.try_plans(edit self, plans: [Plan]) {
-  fresh = Set.of(plans.filter(plan => not @merits.has(plan))).keys()
-  bench = @bench
-  for i, merits in take parallel.map(fresh, plan => bench.merits(plan, bench.run(plan))) {
-    @trials.record(Trial { plan: fresh[i], score: score.of_merits(merits) })
-    @merits[fresh[i]] = merits
-  }
+  fresh = Set.of(plans.filter(plan => not @results.has(plan))).keys()
+  for run in take run_side_by_side(@bench, fresh) { @record(run) }
 }
 
 // Each round varies the best plan so far, and then tries the changes that the evidence favors.
@@ -87,10 +120,13 @@ fn Search.explore(edit self, rounds: Size) {
       List.filled_by(leader.size, link => schedule(@candidates[link], leader[link], edit rng))
     plans = List.filled_by(runs_per_round, run => schedules.map(thresholds => thresholds[run]))
     @try_plans(plans)
-    results = plans.map(plan => copy (@merits.get(plan) else panic("the plan was just tried")))
+    merits = @merits_by_link(plans)
     for link, thresholds in schedules {
-      others = neighbors[link].list()
-      nearby = results.map(merits => others.sum(other => merits[other]))
+      var nearby = [0.0; runs_per_round]
+      neighbors[link].each_in(0, merits.size, other => {
+        for run in 0..runs_per_round { nearby[run] += merits[other][run] }
+      })
+
       for index, option in @candidates[link] {
         evidence[link][index] += mean_where(nearby, run => thresholds[run] == option)
       }
@@ -98,6 +134,15 @@ fn Search.explore(edit self, rounds: Size) {
 
     @try_plans(@proposals(leader, evidence))
   }
+}
+
+fn Search.merits_by_link(self, plans: [Plan]) -> List<[F64; runs_per_round]> {
+  var merits = List.filled(@candidates.size, [0.0; runs_per_round])
+  for run, plan in plans {
+    for link, merit in @bench.merits(plan, @delivered(plan)) { merits[link][run] = merit }
+  }
+
+  merits
 }
 
 fn mean_where(values: [F64], is_included: fn(Int) -> Bool) -> F64 {

@@ -3,7 +3,7 @@ import ./samples { Sample }
 fn recommended(text: Str, seed: Int) -> List<Text> {
   parsed = scenario.parse(text)
   channel = Channel(parsed)
-  trials = search(Bench { scenario: parsed, channel, seed, length: 500_000 }, 2)
+  trials = search(Bench { scenario: parsed, channel, seed, length: 500_000 }, 2).trials
   trials.best().plan.map(threshold => "{threshold}")
 }
 
@@ -40,10 +40,13 @@ test "each plan is recorded once, with the score that running it gives" (sample:
   generated = sample.scenario()
   channel = Channel(generated)
   bench = Bench { scenario: generated, channel, seed: sample.seed, length: 3_000 }
-  trials = search(bench, 1)
+  found = search(bench, 1)
+  trials = found.trials
   expect Set.of(trials.all.map(trial => trial.plan)).size == trials.all.size
   for trial in trials.all {
-    expect trial.score == score.of_merits(bench.merits(trial.plan, bench.run(trial.plan)))
+    delivered = bench.run(trial.plan)
+    expect trial.score == score.of_merits(bench.merits(trial.plan, delivered))
+    expect found.delivered(trial.plan) == delivered
   }
 
   // In a network this small, no change of one link is left untried.

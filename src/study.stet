@@ -1,14 +1,13 @@
 // A recommendation, and what it takes to judge it.
 import parallel
-import ./score
-import ./search { Bench }
-import ./simulation { Plan, Tally }
+import ./search { Bench, Search }
+import ./simulation { Plan }
 import ./threshold { reserve_always, reserve_never }
 import ./trials { Trials }
 
 // How a plan did. The best of many scores is partly luck, so `fresh_score` is from a seed that
 // played no part in the choice.
-pub data Outcome { plan: Plan, tallies: List<Tally>, score: Int, fresh_score: Int }
+pub data Outcome { plan: Plan, delivered: List<Int>, score: Int, fresh_score: Int }
 
 pub data Study {
   trials: Trials,
@@ -21,13 +20,19 @@ pub data Study {
 pub fn conduct(bench: Bench, rounds: Size) -> Study {
   claim result.recommended.plan == result.trials.best().plan
 
-  trials = search.search(bench, rounds)
+  found = search.search(bench, rounds)
   fresh = Bench { ..bench, seed: bench.seed +% 1 }
+  plans = [
+    found.trials.best().plan,
+    bench.uniform_plan(reserve_never),
+    bench.uniform_plan(reserve_always),
+  ]
+  fresh_scores = parallel.map(plans, plan => fresh.score(plan, fresh.run(plan)))
   Study {
-    recommended: outcome_of(trials.best().plan, bench, fresh),
-    none_reserve: outcome_of(bench.uniform_plan(reserve_never), bench, fresh),
-    all_reserve: outcome_of(bench.uniform_plan(reserve_always), bench, fresh),
-    trials,
+    recommended: outcome_of(found.trials.best().plan, bench, found, fresh_scores[0]),
+    none_reserve: outcome_of(plans[1], bench, found, fresh_scores[1]),
+    all_reserve: outcome_of(plans[2], bench, found, fresh_scores[2]),
+    trials: found.trials,
     fresh_seed: fresh.seed,
   }
 }
@@ -37,14 +42,9 @@ pub fn Study.is_doubtful(self) -> Bool {
   @recommended.fresh_score < max(@none_reserve.fresh_score, @all_reserve.fresh_score)
 }
 
-fn outcome_of(plan: Plan, bench: Bench, fresh: Bench) -> Outcome {
+fn outcome_of(plan: Plan, bench: Bench, found: Search, fresh_score: Int) -> Outcome {
   claim result.plan == plan
 
-  (tallies, fresh_tallies) = parallel.both_complete(() => bench.run(plan), () => fresh.run(plan))
-  Outcome {
-    plan,
-    score: score.of_merits(bench.merits(plan, tallies)),
-    fresh_score: score.of_merits(fresh.merits(plan, fresh_tallies)),
-    tallies,
-  }
+  delivered = found.delivered(plan)
+  Outcome { plan, score: bench.score(plan, delivered), fresh_score, delivered }
 }

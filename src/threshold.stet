@@ -1,7 +1,7 @@
 // A link's reservation threshold, which says which of its packets are worth an RTS and a CTS.
 import ./phy { Payload, max_payload }
 
-type Bytes = Int where 0 <= it <= max_payload
+type Bytes = u16 where 0 <= it <= max_payload
 
 // The air is reserved for payloads that are longer than `bytes`.
 pub data Threshold { bytes: Bytes }

@@ -43,7 +43,12 @@ pub fn Trials.best_score_with(self, link: Size, threshold: Threshold) -> Int? {
     any trial in @all { trial.plan.get(link) == threshold and trial.score == score }
   }
 
-  @all.filter(trial => trial.plan.get(link) == threshold).map(trial => trial.score).max()
+  var best: Int? = none
+  for trial in @all {
+    if trial.plan.get(link) == threshold { best = max(best else trial.score, trial.score) }
+  }
+
+  best
 }
 
 // Link by link, the recommended threshold was tried, and no other that was tried did better.
