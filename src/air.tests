@@ -6,7 +6,7 @@ fn channel_along(meters: [Int]) -> Channel {
 }
 
 fn Air.survives_at(self, channel: Channel, sender: Size, radio: Size, rate: Rate) -> Bool {
-  channel.hearers[sender].any(
+  @hearers[sender].any(
     hearer => hearer.radio == radio and @has_survived(channel, sender, hearer, rate)
   )
 }
@@ -55,9 +55,10 @@ test "the running sums agree with adding everything up afresh" (steps: List<Step
     totals = List.filled_by(70, radio => intact.keys().sum(from => channel.signal(from, radio)))
     for radio, total in totals {
       is_busy = total >= channel.receiver.hearing
-      expect air.totals[radio / 64][radio % 64] == total
-      expect air.is_busy(radio) == is_busy
-      expect ((air.changed[radio / 64] >> (radio % 64)) & 1) == u64(is_busy != was_busy[radio])
+      seat = Int(channel.seats[radio])
+      expect air.totals[seat / 32][seat % 32] == total
+      expect air.is_busy(seat) == is_busy
+      expect ((air.changed[seat / 32] >> (seat % 32)) & 1) == u32(is_busy != was_busy[radio])
       was_busy[radio] = is_busy
     }
 
@@ -68,7 +69,7 @@ test "the running sums agree with adding everything up afresh" (steps: List<Step
       })
 
       expect radios
-        == channel.hearers[from]
+        == air.hearers[from]
           .filter(hearer => air.has_survived(channel, from, hearer, rate))
           .map(hearer => hearer.radio)
     }

@@ -1,68 +1,178 @@
-// How strongly each radio's signal arrives at each other radio.
+// How strongly each radio's signal arrives at each other radio. Every signal is exact, but a row
+// leaves out the blocks that it doesn't reach, and has 16 bits a seat in those where it's faint.
 import ./phy { Power, Receiver }
 import ./propagation { Survey }
 import ./scenario { Scenario }
+import ./seating { block_size }
 import ./shadows { Site }
 
 const senders_per_task = 32
 
-// Radios are handled in blocks, each of which fills one word of a bit mask.
-pub const block_size = 64
-pub type Block = [Power; block_size]
+pub type Wide = [u32; block_size]
+pub type Narrow = [u16; block_size]
 
-// A radio at which some sender's signal is strong enough to hear.
-pub data Hearer { radio: Size, signal: Power }
+// The signals in the rows' blocks add up to no more than this at any seat.
+pub const max_sum = u32.max_value() - 1
+
+// A signal that's above its seat's cap. Its block only holds the cap.
+pub data Loud { seat: Size, signal: Power }
+
+// One sender's signals. Whoever hears it is in a near block.
+pub data Row {
+  blocks: List<u32> = [],  // The number of each near block, in order, and then of each far one.
+  near: List<Wide> = [],
+  far: List<Narrow> = [],
+  loud: List<Loud> = [],  // In order, and including the sender's own seat.
+}
 
 pub type Channel {
   pub readonly receiver: Receiver,
-  pub readonly rows: List<List<Block>>,      // For each sender, its signal at each radio.
-  pub readonly hearers: List<List<Hearer>>,  // For each sender, the other radios that hear it.
+  pub readonly seats: List<u32>,   // For each radio.
+  pub readonly radios: List<u32>,  // For each seat.
+  pub readonly rows: List<Row>,    // For each seat.
+  pub readonly caps: List<Wide>,   // For each block.
 }
 
 pub fn Channel.new(scenario: Scenario) -> Channel {
-  count = scenario.radios.size
-
-  site = Site(scenario.radios.map(radio => radio.place), scenario.walls)
-
-  var rows = List.filled(count, List<Block>.filled(count.ceil_div(block_size), [0; block_size]))
-  rows.parallel_chunks(senders_per_task, (first, edit part) => {
-    var survey = Survey(site), signals = List.filled(count, 0)
-    for i, edit row in part {
-      survey.measure(scenario, site, scenario.radios[first + i], edit signals)
-
-      // A radio's own signal drowns anything else, which is why it can't receive while it sends.
-      signals[first + i] = phy.one_milliwatt
-      for at, signal in signals { row[at / block_size][at % block_size] = signal }
-    }
-  })
-
   receiver = Receiver {
     noise: phy.power_of(scenario.noise_dbm),
     hearing: phy.power_of(scenario.hearing_dbm),
   }
 
-  hearers = List.filled_by(count, sender => hearers_of(sender, rows[sender], receiver))
-  Channel { receiver, rows, hearers }
+  count = scenario.radios.size
+  radios = seating.arrange(scenario.radios.map(radio => radio.place))
+  var seats = List.filled(count, u32(0))
+  for seat, radio in radios { seats[radio] = u32(seat) }
+
+  // Far signals can't be capped, so they're left half of the room in a sum.
+  far_below = min(min(receiver.hearing, 1 << 16), Int(max_sum) / 2 / max(count, 1))
+  site = Site(radios.map(radio => scenario.radios[radio].place), scenario.walls)
+  var rows = List.filled(count, Row {})
+  rows.parallel_chunks(senders_per_task, (first, edit part) => {
+    var survey = Survey(site), signals = List.filled(count.round_up(block_size), 0)
+    for i, edit row in part {
+      survey.measure(scenario, site, scenario.radios[radios[first + i]], edit signals[..count])
+
+      // A radio's own signal drowns anything else, which is why it can't receive while it sends.
+      signals[first + i] = phy.one_milliwatt
+      row = pack(signals, far_below)
+    }
+  })
+
+  caps = choose_caps(rows)
+  for edit row in rows { row.apply(caps) }
+  Channel { receiver, seats, radios, rows, caps }
 }
 
-fn hearers_of(sender: Size, row: [Block], receiver: Receiver) -> List<Hearer> {
-  var hearers = List<Hearer>()
-  for index, block in row {
-    for lane, signal in block {
-      radio = index * block_size + lane
-      if radio != sender and receiver.hears(signal) { hearers.push(Hearer { radio, signal }) }
+// Until the caps are known, a signal is loud if 32 bits can't hold it.
+const too_loud = u32.max_value()
+
+simd fn pack(signals: [Int], far_below: Int) -> Row {
+  var near = List<u32>(), far = List<u32>()
+  for block in 0..signals.size / block_size {
+    var strongest = 0
+    for signal in signals.chunk(block, block_size) { strongest = max(strongest, signal) }
+    if strongest >= far_below {
+      near.push(u32(block))
+    } else if strongest > 0 {
+      far.push(u32(block))
     }
   }
 
-  hearers
+  var row = Row {
+    blocks: near + far,
+    near: List<Wide>.filled(near.size, [0; block_size]),
+    far: List<Narrow>.filled(far.size, [0; block_size]),
+  }
+
+  for i, block in near {
+    for k, signal in signals.chunk(block, block_size) {
+      row.near[i][k] = u32(min(signal, too_loud))
+      if signal >= too_loud {
+        row.loud.push(Loud { seat: Int(block) * block_size + k, signal })
+      }
+    }
+  }
+
+  for i, block in far {
+    lanes = signals.chunk(block, block_size)
+    edit narrow = row.far[i]
+    for k in 0..block_size { narrow[k] = u16(lanes[k]) }
+  }
+
+  row
+}
+
+// Halves each seat's cap until its sum would fit even if everyone sent at once.
+simd fn choose_caps(rows: [Row]) -> List<Wide> {
+  block_count = rows.size.ceil_div(block_size)
+  var caps = List<Wide>.filled(block_count, [1 << 31; block_size])
+  var far_sums = List.filled(block_count, [u32(0); block_size])
+  for row in rows {
+    for i, signals in row.far {
+      edit sums = far_sums[row.blocks[row.near.size + i]]
+      for k in 0..block_size { sums[k] += signals[k] }
+    }
+  }
+
+  loop {
+    var near_sums = List.filled(block_count, [0; block_size]), all_fit = true
+    for row in rows {
+      for i, signals in row.near {
+        block = row.blocks[i]
+        for k in 0..block_size { near_sums[block][k] += min(signals[k], caps[block][k]) }
+      }
+    }
+
+    for block, sums in near_sums {
+      for k, sum in sums {
+        if sum + far_sums[block][k] <= max_sum { continue }
+        caps[block][k] /= 2
+        all_fit = false
+      }
+    }
+
+    if all_fit { return caps }
+  }
+}
+
+fn Row.apply(edit self, caps: [Wide]) {
+  for i, edit signals in @near {
+    block = Int(@blocks[i])
+    for k, edit signal in signals {
+      cap = caps[block][k]
+      if cap < signal < too_loud { @loud.push(Loud { seat: block * block_size + k, signal }) }
+      signal = min(signal, cap)
+    }
+  }
+
+  @loud.sort_by_int(loud => loud.seat)
+  @loud.shrink_to_fit()
+}
+
+// Returns which of the near blocks holds a seat.
+pub fn Row.find_near(self, seat: Size) -> Size? {
+  @blocks[..@near.size].find(u32(seat / block_size))
 }
 
 pub fn Channel.radio_count(self) -> Size { @rows.size }
 
-pub fn Channel.block_count(self) -> Size { @rows.size.ceil_div(block_size) }
+pub fn Channel.block_count(self) -> Size { @caps.size }
+
+pub fn Channel.cap(self, seat: Size) -> u32 { @caps[seat / block_size][seat % block_size] }
+
+// Returns the whole of a signal, given what a near block holds of it.
+pub fn Channel.uncapped(self, row: Row, seat: Size, held: u32) -> Power {
+  if held < @cap(seat) { return held }
+  at = row.loud.partition_point(loud => loud.seat < seat)
+  if row.loud.get(at) is some(loud) and loud.seat == seat { loud.signal } else { held }
+}
 
 pub fn Channel.signal(self, from: Size, at: Size) -> Power {
-  @rows[from][at / block_size][at % block_size]
+  (row, seat) = (@rows[@seats[from]], Int(@seats[at]))
+  if row.find_near(seat) is some(i) { return @uncapped(row, seat, row.near[i][seat % block_size]) }
+  i = row.blocks[row.near.size..].find(u32(seat / block_size)) else return 0
+  row.far[i][seat % block_size]
 }
 
 pub fn Channel.hears(self, listener: Size, sender: Size) -> Bool {
@@ -71,9 +181,17 @@ pub fn Channel.hears(self, listener: Size, sender: Size) -> Bool {
 
 // Visits the radios that the sender's signal reaches, itself included, with its strength at each.
 pub inline fn Channel.each_signal(self, sender: Size, visit: fn(Size, Power)) {
-  for index, block in @rows[sender] {
-    for lane, signal in block {
-      if signal > 0 { visit(index * block_size + lane, signal) }
+  row = @rows[@seats[sender]]
+  for i, block in row.blocks {
+    for k in 0..block_size {
+      seat = Int(block) * block_size + k
+      signal: Power = if i < row.near.size {
+        @uncapped(row, seat, row.near[i][k])
+      } else {
+        row.far[i - row.near.size][k]
+      }
+
+      if signal > 0 { visit(@radios[seat], signal) }
     }
   }
 }

@@ -1,3 +1,5 @@
+import ./samples
+
 // Whether radio 0's signal reaches radio 1 with this strength.
 fn arrives_at(dbm: F64, text: Str) -> Bool {
   (Channel(scenario.parse(text)).signal(0, 1) - phy.power_of(dbm)).abs() <= 1
@@ -33,3 +35,41 @@ test "the farthest corners don't overflow" {
   text = "radio a -1e6 -1e6\nradio b 1e6 1e6\nwall -1e6 1e6 1e6 -1e6 1000"
   expect Channel(scenario.parse(text)).signal(0, 1) == 0
 }
+
+fn compare_with_plain(scenario: Scenario) {
+  channel = Channel(scenario)
+  for from, sender in scenario.radios {
+    var visited = List.filled(scenario.radios.size, 0)
+    channel.each_signal(from, (at, signal) => { visited[at] += signal })
+    for at, radio in scenario.radios {
+      signal = if at == from {
+        phy.one_milliwatt
+      } else {
+        propagation.signal(scenario, sender, radio.place)
+      }
+
+      expect channel.signal(from, at) == signal and visited[at] == signal
+    }
+  }
+
+  var sums = List.filled(channel.block_count() * block_size, 0)
+  for row in channel.rows {
+    for i, block in row.blocks {
+      for k in 0..block_size {
+        sums[Int(block) * block_size + k] += if i < row.near.size {
+          Int(row.near[i][k])
+        } else {
+          Int(row.far[i - row.near.size][k])
+        }
+      }
+    }
+  }
+
+  expect sums.all(sum => sum <= max_sum)
+}
+
+test "rows keep every signal exactly, and their sums fit" (seed: u16) {
+  compare_with_plain(samples.unusual(seed))
+}
+
+test "the same holds in a crowd" { compare_with_plain(samples.crowd()) }

@@ -3,10 +3,11 @@ import masks
 import random { Rng }
 import ./air { Air }
 import ./backoff { Backoff, Slots }
-import ./channel { Channel, block_size }
+import ./channel { Channel }
 import ./frame { Exchange, Frame, Kind, answer_time }
 import ./phy { Micros, Payload, reply_gap, slot }
 import ./scenario { Scenario }
+import ./seating { block_size }
 import ./threshold { Threshold }
 import ./timers { Timers }
 import ./traffic { Outbox }
@@ -66,7 +67,7 @@ pub type Simulation {
   air: Air,
   timers: Timers,
   stations: List<Station>,
-  contenders: List<u64>,  // A bit for each radio whose phase is `:contending`.
+  contenders: List<u32>,  // A bit for each seat whose phase is `:contending`.
   pub readonly tallies: List<Tally>,
   pub readonly decoded_by: List<Size>,  // The radios at which the last frame survived.
 }
@@ -91,7 +92,7 @@ pub fn Simulation.new(
     air: Air(channel),
     timers: Timers(3 * stations.size),
     stations,
-    contenders: List.filled(channel.block_count(), u64(0)),
+    contenders: List.filled(channel.block_count(), u32(0)),
     tallies: List.filled(plan.size, Tally {}),
     decoded_by: [],
   }
@@ -166,8 +167,9 @@ fn Simulation.contend(edit self, radio: Size, now: Micros) {
   edit station = @stations[radio]
   station.phase = :contending
   station.backoff.wind_up(station.rng.below(station.current_job().window + 1))
-  @contenders[radio / block_size] |= u64(1) << (radio % block_size)
-  if not @air.is_busy(radio) { @resume_counter(radio, now) }
+  seat = Int(@channel.seats[radio])
+  @contenders[seat / block_size] |= u32(1) << (seat % block_size)
+  if not @air.is_busy(seat) { @resume_counter(radio, now) }
 }
 
 fn Simulation.start_exchange(edit self, radio: Size, now: Micros) {
@@ -177,7 +179,8 @@ fn Simulation.start_exchange(edit self, radio: Size, now: Micros) {
   job = station.current_job()
   station.frame = job.exchange.frame(job.opener, now)
   station.phase = if job.opener is :rts { :awaiting_cts } else { :awaiting_ack }
-  @contenders[radio / block_size] &= ~(u64(1) << (radio % block_size))
+  seat = Int(@channel.seats[radio])
+  @contenders[seat / block_size] &= ~(u32(1) << (seat % block_size))
   @begin_frame(radio)
 }
 
@@ -216,7 +219,7 @@ fn Simulation.end_frame(edit self, radio: Size) -> Frame {
 fn Simulation.tell_hearers(edit self, frame: Frame) -> Bool {
   @decoded_by.clear()
   var has_arrived = false
-  for hearer in @channel.hearers[frame.from] {
+  for hearer in @air.hearers[frame.from] {
     edit station = @stations[hearer.radio]
     if @air.has_survived(@channel, frame.from, hearer, frame.rate) {
       @decoded_by.push(hearer.radio)
@@ -238,11 +241,12 @@ fn Simulation.tell_hearers(edit self, frame: Frame) -> Bool {
 // Freezes or resumes the counter of each contender at which the air has just become busy or clear.
 fn Simulation.follow_the_air(edit self, now: Micros) {
   for index in 0..@contenders.size {
-    var radios = @air.changed[index] & @contenders[index]
-    while radios != 0 {
-      radio = index * block_size + masks.first_set_bit(radios)
-      radios = masks.clear_first_set_bit(radios)
-      if not @air.is_busy(radio) {
+    var seats: u64 = @air.changed[index] & @contenders[index]
+    while seats != 0 {
+      seat = index * block_size + masks.first_set_bit(seats)
+      seats = masks.clear_first_set_bit(seats)
+      radio = @channel.radios[seat]
+      if not @air.is_busy(seat) {
         @resume_counter(radio, now)
       } else if @stations[radio].backoff.freeze(now) {
         @timers.cancel(@timer(:turn, radio))
