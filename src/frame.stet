@@ -1,5 +1,6 @@
 // The frames of an exchange, which is RTS, CTS, data and ACK, or just the last two.
 import ./phy { Micros, Rate, reply_gap, reply_time }
+import ./scenario { Link }
 
 pub type Kind = rts | cts | data | ack
 
@@ -18,6 +19,15 @@ pub data Frame {
 
 // From the end of a frame to the end of the CTS or ACK that answers it.
 pub const answer_time = reply_gap + reply_time
+
+// Returns who sends this kind of frame on a link, to whom, and at what rate.
+pub fn direction(link: Link, kind: Kind) -> (Size, Size, Rate) {
+  match kind {
+    :rts => (link.from, link.to, phy.control_rate)
+    :data => (link.from, link.to, link.rate)
+    :cts | :ack => (link.to, link.from, phy.control_rate)
+  }
+}
 
 // What an exchange's frames have in common.
 pub data Exchange { link: Size, sender: Size, receiver: Size, rate: Rate, data_time: Size }

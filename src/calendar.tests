@@ -1,0 +1,32 @@
+type Owner = u32 where it < 6
+type Delay = Int where 0 <= it < 6
+type Step = add(owner: Owner, delay: Delay, edge: Edge) | take_first
+
+test "events come as they would from a sorted list" (steps: List<Step>) {
+  var calendar = Calendar(6), pending = List<Event>(), now = 0
+  for step in steps {
+    match step {
+      :add(owner, delay, edge) => {
+        if pending.any(event => event.owner == owner) { continue }
+        event = Event { time: now + [0, 1, 16, 32, 3000, reach][delay], edge, owner }
+        calendar.add(event)
+        pending.push(event)
+      }
+      :take_first => {
+        window = calendar.next_window(now.round_down(window_length), Int.max_value())
+        expect (window is none) == pending.is_empty()
+        event = calendar.take_first(window else continue) else panic("the window has an event")
+        pending.remove(pending.find(event) else panic("the event was added"))
+        expect pending.all(other => (event.time, Int(event.edge)) <= (other.time, Int(other.edge)))
+        now = event.time
+      }
+    }
+  }
+}
+
+test "a window at the limit isn't found" {
+  var calendar = Calendar(1)
+  expect calendar.take_first(0) is none and calendar.next_window(0, Int.max_value()) is none
+  calendar.add(Event { time: 70, edge: :end, owner: 0 })
+  expect calendar.next_window(0, 64) is none and calendar.next_window(0, 65) == 64
+}
