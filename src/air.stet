@@ -1,101 +1,235 @@
-// What's on the air at each radio. When a frame begins or ends, its sender's row of signals is
-// added to the running sums or taken from them, so the cost doesn't depend on how many others are
-// sending.
-import masks
-import ./channel { Channel }
-import ./phy { Power, Rate }
+// What's on the air at each seat, and what the radio there has made of it. When a frame begins or
+// ends, its sender's row of signals is added to the running sums or taken from them, so the cost
+// doesn't depend on how many others are sending.
+import ./backoff { Due, Tick, not_due }
+import ./channel { Narrow, Row, Wide, max_sum }
+import ./medium { Hop, Medium, no_limit, unheard }
+import ./phy { Rate }
 import ./seating { block_size }
 
-const nobody = -1
+// The state of one block of seats.
+pub data Block {
+  totals: Wide,  // The summed power, with each signal capped.
 
-type Sums = [Size; block_size]
+  // A frame can only survive if it's stronger than all the rest together. So this is the highest
+  // total since one began that way, and is too high for any other frame that's on the air.
+  peaks: Wide,
 
-// A radio at which some sender's signal is strong enough to hear.
-pub data Hearer { radio: Size, seat: Size, signal: Power }
-
-pub type Air {
-  pub readonly hearers: List<List<Hearer>>,  // For each sender, the other radios that hear it.
-  totals: List<Sums>,                        // The summed power at each radio.
-
-  // A frame can only survive at a radio if it's stronger than all the rest together, so each radio
-  // follows the last frame that began that way. Its peak is the highest total since then.
-  following: List<Int>,
-  peaks: List<Sums>,
-
-  busy: List<u32>,                  // A bit for each radio whose total is enough to hear.
-  pub readonly changed: List<u32>,  // The bits of `busy` that the last `begin` or `end` flipped.
+  busy_from: Wide,  // The least total at which the air is busy.
+  noticed_at: [Due; block_size],  // When busy air was first noticed since the counters settled.
+  quiet_until: [Tick; block_size],  // The end of the last reservation, or of the last busy air.
+  reserved_until: [Tick; block_size],  // The end of the last reservation between other radios.
 }
 
-pub fn Air.new(channel: Channel) -> Air {
-  blocks = channel.block_count()
+// What the caps hide at one seat: the rest of its sum, and the true peak as far as it's known.
+data Excess { total: Int = 0, peak: Int = 0 }
+
+pub type Air { medium: read Medium, pub blocks: List<Block>, excesses: List<Excess> }
+
+pub fn Air.new(medium: Medium) -> Air {
+  silent = Block {
+    totals: [0; block_size],
+    peaks: [0; block_size],
+    busy_from: [busy_from(medium, 0); block_size],
+    noticed_at: [0; block_size],
+    quiet_until: [0; block_size],
+    reserved_until: [0; block_size],
+  }
+
   Air {
-    hearers: List.filled_by(channel.radio_count(), sender => hearers_of(channel, sender)),
-    totals: List<Sums>.filled(blocks, [0; block_size]),
-    following: List.filled(channel.radio_count(), nobody),
-    peaks: List<Sums>.filled(blocks, [0; block_size]),
-    busy: List.filled(blocks, u32(0)),
-    changed: List.filled(blocks, u32(0)),
+    medium,
+    blocks: List.filled(medium.channel.block_count(), silent),
+    excesses: List.filled(medium.channel.radio_count(), Excess {}),
   }
 }
 
-fn hearers_of(channel: Channel, sender: Size) -> List<Hearer> {
-  var hearers = List<Hearer>()
-  channel.each_signal(sender, (radio, signal) => {
-    if radio != sender and channel.receiver.hears(signal) {
-      hearers.push(Hearer { radio, seat: channel.seats[radio], signal })
+fn busy_from(medium: Medium, excess: Int) -> u32 {
+  u32((medium.channel.receiver.hearing - excess).clamp(0, max_sum + 1))
+}
+
+// `noticed_at` is when the radios at which this makes the air busy will notice.
+pub inline fn Air.begin(edit self, sender: Size, noticed_at: Tick) {
+  row = @medium.channel.rows[sender]
+  is_loud = @medium.is_loud[sender]
+  if is_loud { @add_excesses(row) }
+  add_near(edit @blocks, row.blocks[..row.near.size], row.near, noticed_at)
+  add_far(edit @blocks, row.blocks[row.near.size..], row.far, noticed_at)
+  if is_loud { @restart_peaks(row) }
+}
+
+// Returns whether a frame that's about to end has survived at the seat that it's meant for.
+pub inline fn Air.judge(edit self, hop: Hop) -> Bool {
+  if @medium.is_loud[hop.from] { @judge_loud(@medium.channel.rows[hop.from], hop.rate) }
+  @blocks[hop.to / block_size].peaks[hop.to % block_size] < hop.limit
+}
+
+// Returns the seats at which a frame that has just been judged has survived.
+pub fn Air.decoders(self, hop: Hop) -> List<Size> {
+  row = @medium.channel.rows[hop.from]
+  var seats = List<Size>()
+  for i, block in row.blocks[..row.near.size] {
+    for k, limit in @medium.limits[hop.limits + i] {
+      if @blocks[block].peaks[k] < limit { seats.push(Int(block) * block_size + k) }
     }
-  })
+  }
 
-  hearers.sorted_by(hearer => hearer.radio)
+  seats
 }
 
-pub fn Air.is_busy(self, seat: Size) -> Bool {
-  ((@busy[seat / block_size] >> (seat % block_size)) & 1) == 1
+// The end of a frame, and how long those who decode it and those who only hear it keep quiet.
+pub data Ending { now: Tick, if_decoded: Tick, if_garbled: Tick }
+
+// Takes a frame that has just been judged off the air. Returns until when the air at its addressee
+// is reserved by other radios.
+pub inline fn Air.end(edit self, hop: Hop, ending: Ending) -> Tick {
+  row = @medium.channel.rows[hop.from]
+  reserved_until = @blocks[hop.to / block_size].reserved_until[hop.to % block_size]
+  limits = @medium.limits[hop.limits..][..row.near.size]
+  remove_near(edit @blocks, row.blocks[..row.near.size], row.near, limits, ending)
+  remove_far(edit @blocks, row.blocks[row.near.size..], row.far, ending.now)
+  if @medium.is_loud[hop.from] { @remove_excesses(row) }
+  @blocks[hop.to / block_size].reserved_until[hop.to % block_size] = reserved_until
+  reserved_until
 }
 
-pub simd fn Air.begin(edit self, channel: Channel, sender: Size) {
-  @add_row(channel, sender, 1)
-  for hearer in @hearers[sender] {
-    (index, lane) = (hearer.seat / block_size, hearer.seat % block_size)
-    total = @totals[index][lane]
-    if 2 * hearer.signal > total {
-      @following[hearer.radio] = sender
-      @peaks[index][lane] = total
+// Moves the origin of the ticks forward. A time before the new origin becomes the origin.
+pub simd fn Air.shift(edit self, by: Tick) {
+  for edit block in @blocks {
+    for k in 0..block_size {
+      noticed_at = block.noticed_at[k]
+      block.noticed_at[k] = if noticed_at == not_due { not_due } else { max(noticed_at - by, 0) }
+      block.quiet_until[k] = max(block.quiet_until[k] - by, 0)
+      block.reserved_until[k] = max(block.reserved_until[k] - by, 0)
     }
   }
 }
 
-pub simd fn Air.end(edit self, channel: Channel, sender: Size) { @add_row(channel, sender, -1) }
+inline fn add_near(edit blocks: [Block], numbers: [u32], near: [Wide], noticed_at: Tick) {
+  require numbers.size == near.size
 
-// Whether the frame that `sender` is sending has been decodable at `hearer` ever since it began.
-pub fn Air.has_survived(self, channel: Channel, sender: Size, hearer: Hearer, rate: Rate) -> Bool {
-  peak = @peaks[hearer.seat / block_size][hearer.seat % block_size]
-  @following[hearer.radio] == sender
-    and channel.receiver.decodes(hearer.signal, peak - hearer.signal, rate)
+  for i, signals in near {
+    edit block = blocks[numbers[i]]
+    var totals = copy block.totals, peaks = copy block.peaks
+    for k in 0..block_size { totals[k] += signals[k] }
+    for k in 0..block_size {
+      peaks[k] = if signals[k] > block.totals[k] { totals[k] } else { max(peaks[k], totals[k]) }
+    }
+
+    block.rise(totals, peaks, noticed_at)
+  }
 }
 
-inline fn Air.add_row(edit self, channel: Channel, sender: Size, sign: Int) {
-  row = channel.rows[channel.seats[sender]]
+inline fn add_far(edit blocks: [Block], numbers: [u32], far: [Narrow], noticed_at: Tick) {
+  require numbers.size == far.size
+
+  for i, signals in far {
+    edit block = blocks[numbers[i]]
+    var totals = copy block.totals, peaks = copy block.peaks
+    for k in 0..block_size { totals[k] += signals[k] }
+    for k in 0..block_size { peaks[k] = max(peaks[k], totals[k]) }
+    block.rise(totals, peaks, noticed_at)
+  }
+}
+
+inline fn Block.rise(edit self, totals: Wide, peaks: Wide, noticed_at: Tick) {
+  var noticed = @noticed_at
+  for k in 0..block_size {
+    noticed[k] = if totals[k] >= @busy_from[k] { min(noticed[k], noticed_at) } else { noticed[k] }
+  }
+
+  @totals = totals
+  @peaks = peaks
+  @noticed_at = noticed
+}
+
+inline fn remove_near(
+  edit blocks: [Block],
+  numbers: [u32],
+  near: [Wide],
+  limits: [Wide],
+  ending: Ending,
+) {
+  require numbers.size == near.size, limits.size == near.size
+
+  for i, signals in near {
+    edit block = blocks[numbers[i]]
+    var totals = block.totals, quiet = block.quiet_until, reserved = block.reserved_until
+    for k in 0..block_size {
+      is_decoded = block.peaks[k] < limits[i][k]
+      if_busy: Tick = if totals[k] >= block.busy_from[k] { ending.now } else { 0 }
+      if_heard = if limits[i][k] != unheard { ending.if_garbled } else { if_busy }
+      quiet[k] = max(quiet[k], if is_decoded { ending.if_decoded } else { if_heard })
+      reserved[k] = if is_decoded { max(reserved[k], ending.if_decoded) } else { reserved[k] }
+    }
+
+    for k in 0..block_size { totals[k] -= signals[k] }
+    block.totals = totals
+    block.quiet_until = quiet
+    block.reserved_until = reserved
+  }
+}
+
+inline fn remove_far(edit blocks: [Block], numbers: [u32], far: [Narrow], now: Tick) {
+  require numbers.size == far.size
+
+  for i, signals in far {
+    edit block = blocks[numbers[i]]
+    var totals = block.totals, quiet = block.quiet_until
+    for k in 0..block_size {
+      quiet[k] = if totals[k] >= block.busy_from[k] { max(quiet[k], now) } else { quiet[k] }
+    }
+
+    for k in 0..block_size { totals[k] -= signals[k] }
+    block.totals = totals
+    block.quiet_until = quiet
+  }
+}
+
+// The rest is for loud signals, which are rare. While one is on the air at a seat, nothing quieter
+// can survive there, and its block's peak only covers the time since the excess last changed.
+
+fn Air.add_excesses(edit self, row: Row) {
   for loud in row.loud {
-    excess = loud.signal - channel.cap(loud.seat)
-    @totals[loud.seat / block_size][loud.seat % block_size] += sign * excess
+    (block, k) = (loud.seat / block_size, loud.seat % block_size)
+    edit excess = @excesses[loud.seat]
+    is_strongest = loud.signal > excess.total + @blocks[block].totals[k]
+    excess.peak = if is_strongest {
+      0
+    } else {
+      max(excess.peak, excess.total + @blocks[block].peaks[k])
+    }
+
+    excess.total += loud.signal - @medium.channel.cap(loud.seat)
+    @blocks[block].busy_from[k] = busy_from(@medium, excess.total)
+  }
+}
+
+fn Air.judge_loud(edit self, row: Row, rate: Rate) {
+  for loud in row.loud {
+    edit peak = @blocks[loud.seat / block_size].peaks[loud.seat % block_size]
+    edit excess = @excesses[loud.seat]
+    excess.peak = max(excess.peak, excess.total + peak)
+    if not @medium.channel.receiver.decodes(loud.signal, excess.peak - loud.signal, rate) {
+      peak = no_limit
+    }
+  }
+}
+
+fn Air.remove_excesses(edit self, row: Row) {
+  for loud in row.loud {
+    edit excess = @excesses[loud.seat]
+    excess.total -= loud.signal - @medium.channel.cap(loud.seat)
+    @blocks[loud.seat / block_size].busy_from[loud.seat % block_size] =
+      busy_from(@medium, excess.total)
   }
 
-  @changed.fill(0)
-  for i, block in row.blocks {
-    edit totals = @totals[block]
-    edit peaks = @peaks[block]
-    if i < row.near.size {
-      for k in 0..block_size { totals[k] += sign * Int(row.near[i][k]) }
-    } else {
-      for k in 0..block_size { totals[k] += sign * Int(row.far[i - row.near.size][k]) }
-    }
+  @restart_peaks(row)
+}
 
-    if sign > 0 {
-      for k in 0..block_size { peaks[k] = max(peaks[k], totals[k]) }
-    }
-
-    busy = masks.bitmask_x32(k => totals[k] >= channel.receiver.hearing)
-    @changed[block] = busy ^ replace(edit @busy[block], busy)
+fn Air.restart_peaks(edit self, row: Row) {
+  for loud in row.loud {
+    edit block = @blocks[loud.seat / block_size]
+    k = loud.seat % block_size
+    if @excesses[loud.seat].total > 0 { block.peaks[k] = block.totals[k] }
   }
 }

@@ -1,77 +1,59 @@
 // One radio's wait for its turn: a counter of slots that only runs while the air is clear and no
 // reservation is in force.
-import ./phy { Micros, idle_gap, sensing_delay, slot }
+//
+// A counter doesn't run until the air has been clear for an idle gap. So for less time than that,
+// it's enough to note when the air first became busy and when it was last clear, and then to settle
+// every counter at once. Times are in 16 bits, so that a vector holds many.
+import ./phy { idle_gap, slot }
+
+// Microseconds since an origin, which the simulation moves forward from time to time.
+pub const max_tick = 20_000
+pub type Tick = i16 where 0 <= it <= max_tick
+
+pub const not_due: i16 = i16.max_value()
+pub type Due = i16 where it >= 0
 
 pub const max_slots = 1023
-pub type Slots = Int where 0 <= it <= max_slots
+pub const switched_off: i16 = -1  // The slots of a radio that isn't waiting for a turn.
+pub type Slots = i16 where switched_off <= it <= max_slots
 
-pub type Backoff {
-  pub readonly slots: Slots = 0,           // What was left when the counter last stood still.
-  pub readonly runs_from: Micros? = none,  // None while it stands still.
-  pub readonly quiet_until: Micros = 0,    // The end of the latest reservation.
-}
-  claim if @runs_from is some(start) { start >= @quiet_until + idle_gap }
-
-pub fn Backoff.new() -> Backoff { Backoff {} }
-
-pub fn Backoff.wind_up(edit self, slots: Slots) {
-  require @runs_from is none
-  claim self == Backoff { ..old self, slots }
-
-  @slots = slots
+pub data Counter {
+  slots: Slots,  // What was left when it last stood still.
+  due: Due,      // When it reaches zero, or `not_due` while it stands still.
 }
 
-// A radio learns of a reservation from a frame that it has been hearing, so its counter is frozen.
-pub fn Backoff.keep_quiet(edit self, until: Micros) {
-  require @runs_from is none
-  claim self == Backoff { ..old self, quiet_until: max(old @quiet_until, until) }
+// Whether the counter reaches zero before the radio notices that the air has become busy.
+pub inline fn runs_out(due: Due, noticed_at: Due) -> Bool { due < noticed_at }
 
-  @quiet_until = max(@quiet_until, until)
-}
-
-// The air is clear. Returns when the counter will reach zero, if it stays so.
-pub fn Backoff.resume(edit self, now: Micros) -> Micros {
-  claim @slots == old @slots and @quiet_until == old @quiet_until
-  claim @runs_from is some(start) and result == start + @slots * slot
-  claim if old @runs_from is none { result == max(now, @quiet_until) + idle_gap + @slots * slot }
-
-  start = @runs_from else (max(now, @quiet_until) + idle_gap)
-  @runs_from = start
-  start + @slots * slot
-}
-
-// The air has become busy. Returns false if the counter will reach zero before the radio notices,
-// in which case it runs on.
-pub fn Backoff.freeze(edit self, now: Micros) -> Bool {
-  claim @quiet_until == old @quiet_until and @slots <= old @slots
-  claim if result { @runs_from is none } else { self == old self }
-  claim if old @runs_from is some(start) {
-    result == (start + old @slots * slot >= now + sensing_delay)
-  } else {
-    result and @slots == old @slots
-  }
-
-  // The slots that are counted off are just those that end before the radio notices.
-  claim if result and old @runs_from is some(start) {
-    every k in 1..=old @slots {
-      (k <= old @slots - @slots) == (start + k * slot < now + sensing_delay)
+// Takes off the slots that ended before the radio noticed the busy air. If it's clear again, the
+// counter goes on from there, an idle gap after `quiet_until`.
+pub inline fn Counter.settled(self, noticed_at: Due, is_busy: Bool, quiet_until: Tick) -> Counter {
+  tested claim if runs_out(@due, noticed_at) { result == self }
+  tested claim result.slots <= @slots and (result.slots == switched_off) == (@slots == switched_off)
+  tested claim if @due == not_due and noticed_at <= max_tick { result.slots == @slots }
+  tested claim if not runs_out(@due, noticed_at) {
+    every k in 1..=@slots {
+      (k <= @slots - result.slots) == (@due - (@slots - k) * slot < noticed_at)
     }
   }
 
-  start = @runs_from else return true
-  elapsed = now + sensing_delay - 1 - start
-  if elapsed >= @slots * slot { return false }
-  @slots -= max(elapsed, 0) / slot
-  @runs_from = none
-  true
-}
+  tested claim if not runs_out(@due, noticed_at) {
+    if is_busy or @slots == switched_off {
+      result.due == not_due
+    } else {
+      result.due == quiet_until + idle_gap + result.slots * slot
+    }
+  }
 
-// The counter has reached zero, and the radio starts an exchange.
-pub fn Backoff.expire(edit self, now: Micros) {
-  require @runs_from is some(start) and now == start + @slots * slot
-  claim now > @quiet_until and @quiet_until == old @quiet_until
-  claim @runs_from is none
+  // How long before zero the counter was stopped. It has one slot more left than fit in that.
+  is_stopped = not runs_out(@due, noticed_at)
+  early = u16(max(@due - noticed_at, 0))
+  slots = if is_stopped { min(@slots, i16(early / slot) + 1) } else { @slots }
+  resumed = if is_busy | (slots == switched_off) {
+    not_due
+  } else {
+    quiet_until + idle_gap + slots * slot
+  }
 
-  @slots = 0
-  @runs_from = none
+  Counter { slots, due: if is_stopped { resumed } else { @due } }
 }

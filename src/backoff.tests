@@ -1,33 +1,33 @@
-fn wound_up(slots: Slots) -> Backoff {
-  var backoff = Backoff()
-  backoff.wind_up(slots)
-  backoff
-}
+// A counter whose air has been clear, and unreserved, since time 0.
+fn running(slots: Slots) -> Counter { Counter { slots, due: not_due }.settled(0, false, 0) }
+
+// The air became busy at `now`, and still is.
+fn Counter.frozen_at(self, now: i16) -> Counter { @settled(now + phy.sensing_delay, true, 0) }
 
 test "a frozen counter goes on from where it stopped" {
-  var backoff = wound_up(10)
-  expect backoff.resume(0) == 34 + 90
-  expect backoff.freeze(34 + 3 * 9 + 2)
-  expect backoff.resume(5000) == 5000 + 34 + 7 * 9
+  expect running(10).due == 34 + 90
+  frozen = running(10).frozen_at(34 + 3 * 9 + 2)
+  expect frozen.due == not_due and frozen.settled(0, true, 4000) == frozen
+  expect frozen.settled(0, false, 5000).due == 5000 + 34 + 7 * 9
+}
+
+test "a counter that was stopped and freed since it last settled loses no time" {
+  expect running(10).settled(34 + 3 * 9 + 6, false, 70)
+    == Counter { slots: 7, due: 70 + 34 + 7 * 9 }
 }
 
 test "no slot is counted during the idle gap" {
-  var backoff = wound_up(10)
-  _ = backoff.resume(0)
-  expect backoff.freeze(20) and backoff.slots == 10
+  expect running(10).frozen_at(20) == Counter { slots: 10, due: not_due }
 }
 
 test "a radio that's about to send doesn't notice another one start" {
-  var backoff = wound_up(2)
-  due = backoff.resume(0)
-  expect not backoff.freeze(due - 3)
-  expect backoff.resume(due - 1) == due
-  backoff.expire(due)
+  counter = running(2)
+  expect counter.frozen_at(counter.due - 3) == counter
+  expect counter.frozen_at(counter.due - 4) == Counter { slots: 1, due: not_due }
 }
 
-test "a short reservation doesn't cut a longer one short" {
-  var backoff = wound_up(0)
-  backoff.keep_quiet(3000)
-  backoff.keep_quiet(200)
-  expect backoff.resume(100) == 3034
+test "a counter waits out a reservation" {
+  expect Counter { slots: 0, due: not_due }.settled(0, false, 3000).due == 3034
 }
+
+test "a counter that's switched off never runs" { expect running(switched_off).due == not_due }

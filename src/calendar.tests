@@ -3,19 +3,20 @@ type Delay = Int where 0 <= it < 6
 type Step = add(owner: Owner, delay: Delay, edge: Edge) | take_first
 
 test "events come as they would from a sorted list" (steps: List<Step>) {
-  var calendar = Calendar(6), pending = List<Event>(), now = 0
+  var calendar = Calendar(6), pending = List<Event>(), now = 0, opened = 0
   for step in steps {
     match step {
       :add(owner, delay, edge) => {
         if pending.any(event => event.owner == owner) { continue }
-        event = Event { time: now + [0, 1, 16, 32, 3000, reach][delay], edge, owner }
+        event = Event { time: now + [1, 2, 16, 32, 3000, reach][delay], edge, owner }
         calendar.add(event)
         pending.push(event)
       }
       :take_first => {
-        window = calendar.next_window(now.round_down(window_length), Int.max_value())
+        window = calendar.next_window(opened, Int.max_value())
         expect (window is none) == pending.is_empty()
-        event = calendar.take_first(window else continue) else panic("the window has an event")
+        opened = window else continue
+        event = calendar.take_first(opened) else panic("the window has an event")
         pending.remove(pending.find(event) else panic("the event was added"))
         expect pending.all(other => (event.time, Int(event.edge)) <= (other.time, Int(other.edge)))
         now = event.time

@@ -1,5 +1,5 @@
 // The frames of an exchange, which is RTS, CTS, data and ACK, or just the last two.
-import ./phy { Micros, Rate, reply_gap, reply_time }
+import ./phy { Micros, Rate, reply_gap, reply_time, request_time }
 import ./scenario { Link }
 
 pub type Kind = rts | cts | data | ack
@@ -29,30 +29,38 @@ pub fn direction(link: Link, kind: Kind) -> (Size, Size, Rate) {
   }
 }
 
-// What an exchange's frames have in common.
-pub data Exchange { link: Size, sender: Size, receiver: Size, rate: Rate, data_time: Size }
+// These two are tables and not matches, since the next frame's kind is hard to predict.
+pub inline fn length(kind: Kind, data_time: u16) -> Micros {
+  fixed: [u8; 4] = [u8(request_time), u8(reply_time), 0, u8(reply_time)]
+  Int(fixed[Int(kind)]) + Int(kind is :data) * data_time
+}
 
-pub fn Exchange.frame(self, kind: Kind, start: Micros) -> Frame {
-  (length, rest) = match kind {
-    :rts => (phy.request_time, answer_time + reply_gap + @data_time + answer_time)
-    :cts => (reply_time, reply_gap + @data_time + answer_time)
-    :data => (@data_time, answer_time)
-    :ack => (reply_time, 0)
-  }
+// How long the exchange goes on after this frame has ended.
+pub inline fn reservation(kind: Kind, data_time: u16) -> Micros {
+  fixed: [u8; 4] = [
+    u8(2 * answer_time + reply_gap),
+    u8(reply_gap + answer_time),
+    u8(answer_time),
+    0,
+  ]
+  Int(fixed[Int(kind)]) + Int(Int(kind) < Int(Kind.data)) * data_time
+}
 
-  (from, to) = if kind is :rts | :data { (@sender, @receiver) } else { (@receiver, @sender) }
-  rate = if kind is :data { @rate } else { phy.control_rate }
-  end = start + length
-  Frame { kind, link: @link, from, to, rate, start, end, reserved_until: end + rest }
+// `index` is the link's position in its scenario.
+pub fn Frame.new(index: Size, link: Link, kind: Kind, data_time: u16, start: Micros) -> Frame {
+  (from, to, rate) = direction(link, kind)
+  end = start + length(kind, data_time)
+  reserved_until = end + reservation(kind, data_time)
+  Frame { kind, link: index, from, to, rate, start, end, reserved_until }
 }
 
 // Every frame reserves the air to exactly the end of the ACK.
-pub proof fn reservations_cover_the_exchange(exchange: Exchange, start: Micros) {
+pub proof fn reservations_cover_the_exchange(link: Link, data_time: u16, start: Micros) {
   claim {
-    rts = exchange.frame(:rts, start)
-    cts = exchange.frame(:cts, rts.end + reply_gap)
-    payload = exchange.frame(:data, cts.end + reply_gap)
-    ack = exchange.frame(:ack, payload.end + reply_gap)
+    rts = Frame(0, link, :rts, data_time, start)
+    cts = Frame(0, link, :cts, data_time, rts.end + reply_gap)
+    payload = Frame(0, link, :data, data_time, cts.end + reply_gap)
+    ack = Frame(0, link, :ack, data_time, payload.end + reply_gap)
     every frame in [rts, cts, payload, ack] { frame.reserved_until == ack.end }
   }
 }

@@ -3,6 +3,7 @@ import cli
 import io
 import system
 import ./channel { Channel }
+import ./medium { Medium }
 import ./report
 import ./scenario { Scenario }
 import ./search { Bench }
@@ -63,24 +64,30 @@ fn run(command: Command, print: fn([u8]) fails io.Error) {
 
 fn simulate(loaded: Scenario, options: Simulate, print: fn([u8]) fails io.Error) {
   channel = Channel(loaded)
+  medium = Medium(channel, loaded.links)
   plan = loaded.links.map(link => options.threshold else link.threshold)
   length = options.time.micros()
   if not options.trace {
-    tallies = simulation.run(loaded, channel, plan, options.seed, length)
+    tallies = simulation.run(loaded, medium, plan, options.seed, length)
     report.tallies(loaded, channel, plan, tallies, length, print)
     return
   }
 
-  var running = Simulation(loaded, channel, plan, options.seed)
+  var running = Simulation(loaded, medium, plan, options.seed, length)
   print(report.trace_heading)
-  while running.next_frame(length) is some(frame) {
-    print(report.trace_line(loaded, frame, running.decoded_by))
+  loop {
+    entries = running.next_frames()
+    if entries.is_empty() { return }
+    for entry in entries {
+      print(report.trace_line(loaded, entry.frame, entry.decoded_by))
+    }
   }
 }
 
 fn recommend(loaded: Scenario, options: Recommend, print: fn([u8]) fails io.Error) {
   channel = Channel(loaded)
-  bench = Bench { scenario: loaded, channel, seed: options.seed, length: options.time.micros() }
+  medium = Medium(channel, loaded.links)
+  bench = Bench { scenario: loaded, medium, seed: options.seed, length: options.time.micros() }
   found = study.conduct(bench, options.rounds)
   report.recommendation(bench, found, print)
   if options.trials { report.all_trials(found.trials, print) }

@@ -20,6 +20,7 @@ pub data Hop {
   to: u32,
   limits: u32,  // Where its limits start. There's a block of them for each of the row's near ones.
   limit: u32,   // The one at `to`.
+  rate: Rate,
 }
 
 pub data Route { hops: [Hop; Kind.all.size] }
@@ -53,7 +54,7 @@ pub fn Medium.new(channel: Channel, links: [Link]) -> Medium {
       (from, to) = (channel.seats[sender], channel.seats[addressee])
       start = starts.get((from, rate)) else panic("each sender and rate was given a start")
       limit = channel.rows[from].find_near(to).map(i => limits[Int(start) + i][to % block_size])
-      Hop { from, to, limits: start, limit: limit else unheard }
+      Hop { from, to, limits: start, limit: limit else unheard, rate }
     }),
   })
 

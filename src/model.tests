@@ -5,11 +5,8 @@ import random { Rng }
 import ./channel { Channel }
 import ./frame { Frame, Kind }
 import ./scenario { Scenario }
-import ./simulation { Tally }
+import ./simulation { Logged, Tally }
 import ./traffic { Outbox, Packet }
-
-// A frame, and the radios at which it survived.
-pub data Logged { frame: Frame, decoded_by: List<Size> }
 
 type Node {
   outbox: Outbox,

@@ -148,7 +148,7 @@ pub fn recommendation<E>(bench: Bench, study: Study, print: fn([u8]) fails E) {
 
   print("\nTried {study.trials.all.size.with_noun("plan", "plans")}.\n")
   print(doubt(study))
-  print(out_of_range(bench.scenario, bench.channel))
+  print(out_of_range(bench.scenario, bench.medium.channel))
 }
 
 fn doubt(study: Study) -> Text {

@@ -7,7 +7,7 @@ import leb128
 import parallel
 import random { Rng }
 import ./candidates
-import ./channel { Channel }
+import ./medium { Medium }
 import ./pairs
 import ./phy { Micros }
 import ./scenario { Scenario }
@@ -23,11 +23,11 @@ const max_polishing_runs = 64
 expect candidates.max_count <= runs_per_round / 2
 
 // What every run of a study has in common.
-pub data Bench { scenario: read Scenario, channel: read Channel, seed: Int, length: Micros }
+pub data Bench { scenario: read Scenario, medium: read Medium, seed: Int, length: Micros }
 
 // Returns the bytes that each link delivers.
 pub fn Bench.run(self, plan: [Threshold]) -> List<Int> {
-  simulation.run(@scenario, @channel, plan, @seed, @length).map(tally => tally.bytes_delivered)
+  simulation.run(@scenario, @medium, plan, @seed, @length).map(tally => tally.bytes_delivered)
 }
 
 pub fn Bench.merits(self, plan: [Threshold], delivered: [Int]) -> List<F64> {
@@ -109,7 +109,7 @@ fn Search.try_plans(edit self, plans: [Plan]) {
 
 // Each round varies the best plan so far, and then tries the changes that the evidence favors.
 fn Search.explore(edit self, rounds: Size) {
-  neighbors = pairs.neighbors(@bench.channel, @bench.scenario.links)
+  neighbors = pairs.neighbors(@bench.medium.channel, @bench.scenario.links)
   var rng = random.new(@bench.seed)
 
   // For each link and candidate, the neighborhood's mean merit, summed over the rounds.

@@ -1,9 +1,11 @@
+import ./channel { Channel }
 import ./samples { Sample }
 
 fn recommended(text: Str, seed: Int) -> List<Text> {
   parsed = scenario.parse(text)
   channel = Channel(parsed)
-  trials = search(Bench { scenario: parsed, channel, seed, length: 500_000 }, 2).trials
+  medium = Medium(channel, parsed.links)
+  trials = search(Bench { scenario: parsed, medium, seed, length: 500_000 }, 2).trials
   trials.best().plan.map(threshold => "{threshold}")
 }
 
@@ -39,7 +41,8 @@ test "in a network too large to polish, each link still gets its own answer" {
 test "each plan is recorded once, with the score that running it gives" (sample: Sample) {
   generated = sample.scenario()
   channel = Channel(generated)
-  bench = Bench { scenario: generated, channel, seed: sample.seed, length: 3_000 }
+  medium = Medium(channel, generated.links)
+  bench = Bench { scenario: generated, medium, seed: sample.seed, length: 3_000 }
   found = search(bench, 1)
   trials = found.trials
   expect Set.of(trials.all.map(trial => trial.plan)).size == trials.all.size

@@ -1,11 +1,13 @@
-import ./model { Logged }
+import ./channel { Channel }
+import ./model
 import ./samples { Sample }
 
 const second = 1_000_000
 
 fn tallies_of(text: Str, length: Micros) -> List<Tally> {
   parsed = scenario.parse(text)
-  run(parsed, Channel(parsed), parsed.links.map(link => link.threshold), 1, length)
+  channel = Channel(parsed)
+  run(parsed, Medium(channel, parsed.links), parsed.links.map(link => link.threshold), 1, length)
 }
 
 fn total_bytes(text: Str) -> Int { tallies_of(text, second).sum(tally => tally.bytes_delivered) }
@@ -50,12 +52,13 @@ test "a scenario with no links ends at once" {
 
 fn log_of(scenario: Scenario, channel: Channel, seed: Int, length: Micros) -> List<Logged> {
   plan = scenario.links.map(link => link.threshold)
-  var simulation = Simulation(scenario, channel, plan, seed), log = List<Logged>()
-  while simulation.next_frame(length) is some(frame) {
-    log.push(Logged { frame, decoded_by: simulation.decoded_by })
+  medium = Medium(channel, scenario.links)
+  var simulation = Simulation(scenario, medium, plan, seed, length), log = List<Logged>()
+  loop {
+    entries = simulation.next_frames()
+    if entries.is_empty() { return log }
+    log.append(entries)
   }
-
-  log
 }
 
 // Checks the spec's first two rules against a log, knowing nothing of how it was made. A frame that
@@ -120,7 +123,7 @@ fn compare_with_model(scenario: Scenario, seed: Int, length: Micros) {
   channel = Channel(scenario)
   plan = scenario.links.map(link => link.threshold)
   expect log_of(scenario, channel, seed, length) == expected.log
-  expect run(scenario, channel, plan, seed, length) == expected.tallies
+  expect run(scenario, Medium(channel, scenario.links), plan, seed, length) == expected.tallies
 }
 
 test "every frame and count is the plain model's" (sample: Sample) {
@@ -132,4 +135,33 @@ test "a crowd's frames are the plain model's" { compare_with_model(samples.crowd
 test "a run long enough to drop packets is the plain model's" {
   parsed = scenario.parse(two_uplinks(30, "never") + "\nlink ap a load 1 threshold 0\nlink a b")
   compare_with_model(parsed, each(1, 2), 400_000)
+}
+
+test "at extremes of power, distance and load, the frames are the plain model's" (seed: u16) {
+  compare_with_model(samples.unusual(seed), seed, 4_000)
+}
+
+test "long waits for packets, and the longest frames and counters, are the plain model's" {
+  text = "radio a 0 0\nradio b 20 0\nradio c 40 0\nradio far 900 0\n"
+    + "link a b rate 6 sizes 1,2304 load {each("0.05", "0.4")} threshold 1\n"
+    + "link c b load 0.1\nlink c far rate 6 sizes 2304 load 0.08"
+  compare_with_model(scenario.parse(text), 1, 500_000)
+}
+
+test "a run can end at any microsecond of an exchange that fails" {
+  parsed = scenario.parse("radio a 0 0\nradio b 900 0\nlink a b threshold always")
+  compare_with_model(parsed, 1, each(100..260))
+}
+
+test "years of the lightest load take no time" {
+  year = 365 * 24 * 3600 * second
+  tally = tallies_of("radio a 0 0\nradio b 9 0\nlink a b load 0.000001", 3 * year)[0]
+  expect (tally.packets_delivered - 7_884).abs() < 300 and tally.data_lost == 0
+}
+
+test "a counter that's nearly out when the air gets busy runs on, even within one window" {
+  // With this seed, the air clears at 12,224, a draws no slots, and c starts 31 us later.
+  text = "radio a 0 0 power -20\nradio b 1 0 power -20\nradio c 30 0\nradio d 31 0\n"
+    + "link a b rate 6 sizes 1\nlink c d rate 54 sizes 1 load 0.02"
+  compare_with_model(scenario.parse(text), 2122, 13_000)
 }

@@ -65,3 +65,15 @@ pub fn Outbox.next(edit self, now: Micros) -> Next {
 
   :wait_until(soonest)
 }
+
+// Waits for the next packet if there's none yet, and returns it with the time at which it's taken.
+pub inline fn Outbox.take_next(edit self, now: Micros) -> (Packet, Micros)? {
+  var time = now
+  loop {
+    match @next(time) {
+      :send(packet) => return (packet, time)
+      :wait_until(arrival) => time = arrival
+      :nothing => return none
+    }
+  }
+}

@@ -1,0 +1,95 @@
+// Every radio's backoff counter, by its seat.
+import masks
+import ./air { Block }
+import ./backoff { Counter, Due, Slots, Tick, not_due, switched_off }
+import ./seating { block_size }
+
+data Lanes { slots: [Slots; block_size], due: [Due; block_size] }
+
+// Some seats of one block.
+data Found { first_seat: u32 = 0, lanes: u32 = 0 }
+
+pub type Counters { blocks: List<Lanes>, found: List<Found> }
+
+pub fn Counters.new(block_count: Size) -> Counters {
+  off = Lanes { slots: [switched_off; block_size], due: [not_due; block_size] }
+  Counters { blocks: List.filled(block_count, off), found: List.filled(block_count, Found {}) }
+}
+
+pub inline fn Counters.at(self, seat: Size) -> Counter {
+  lanes = @blocks[seat / block_size]
+  Counter { slots: lanes.slots[seat % block_size], due: lanes.due[seat % block_size] }
+}
+
+// The counter starts to run once it's settled on clear air.
+pub inline fn Counters.wind_up(edit self, seat: Size, slots: Slots) {
+  @blocks[seat / block_size].slots[seat % block_size] = slots
+}
+
+pub inline fn Counters.switch_off(edit self, seat: Size) {
+  edit lanes = @blocks[seat / block_size]
+  lanes.slots[seat % block_size] = switched_off
+  lanes.due[seat % block_size] = not_due
+}
+
+// Brings every counter up to date with the air, and visits the seats and times of those that will
+// run out before `horizon` unless they're stopped.
+pub inline fn Counters.settle(edit self, edit air: [Block], horizon: Tick, visit: fn(Size, Due)) {
+  require air.size == @blocks.size
+
+  var count = 0
+  for i, edit lanes in @blocks {
+    edit block = air[i]
+    var slots = lanes.slots, due = lanes.due, noticed_at = block.noticed_at
+    for k in 0..block_size {
+      is_busy = block.totals[k] >= block.busy_from[k]
+      counter = Counter { slots: slots[k], due: due[k] }.settled(
+        noticed_at[k],
+        is_busy,
+        block.quiet_until[k],
+      )
+      slots[k] = counter.slots
+      due[k] = counter.due
+
+      // One that stands still counts as stopped already, so that it's looked at again next time.
+      noticed_at[k] = if counter.due == not_due { 0 } else { not_due }
+    }
+
+    lanes.slots = slots
+    lanes.due = due
+    block.noticed_at = noticed_at
+    soon = masks.bitmask_x32(k => due[k] < horizon)
+    @found[count] = Found { first_seat: u32(i * block_size), lanes: soon }
+    count += Int(soon != 0)
+  }
+
+  // One loop for all the blocks mispredicts less than a loop for each.
+  var at = 0
+  while at < count {
+    edit found = @found[at]
+    seat = Int(found.first_seat) + found.lanes.trailing_zeros()
+    found.lanes &= found.lanes - 1
+    at += Int(found.lanes == 0)
+    visit(seat, @blocks[seat / block_size].due[seat % block_size])
+  }
+}
+
+pub simd fn Counters.soonest(self) -> Due {
+  var soonest = [not_due; block_size]
+  for lanes in @blocks {
+    for k in 0..block_size { soonest[k] = min(soonest[k], lanes.due[k]) }
+  }
+
+  var first = not_due
+  for due in soonest { first = min(first, due) }
+  first
+}
+
+// Moves the origin of the ticks forward, to no later than any counter is due.
+pub simd fn Counters.shift(edit self, by: Tick) {
+  for edit lanes in @blocks {
+    for k in 0..block_size {
+      lanes.due[k] -= if lanes.due[k] == not_due { 0 } else { by }
+    }
+  }
+}
