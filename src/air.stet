@@ -122,7 +122,8 @@ inline fn add_near(edit blocks: [Block], numbers: [u32], near: [Wide], noticed_a
 inline fn add_far(edit blocks: [Block], numbers: [u32], far: [Narrow], noticed_at: Tick) {
   require numbers.size == far.size
 
-  for i, signals in far {
+  for i, narrow in far {
+    signals = narrow.widened()
     edit block = blocks[numbers[i]]
     var totals = copy block.totals, peaks = copy block.peaks
     for k in 0..block_size { totals[k] += signals[k] }
@@ -172,7 +173,8 @@ inline fn remove_near(
 inline fn remove_far(edit blocks: [Block], numbers: [u32], far: [Narrow], now: Tick) {
   require numbers.size == far.size
 
-  for i, signals in far {
+  for i, narrow in far {
+    signals = narrow.widened()
     edit block = blocks[numbers[i]]
     var totals = block.totals, quiet = block.quiet_until
     for k in 0..block_size {

@@ -9,7 +9,23 @@ import ./shadows { Site }
 const senders_per_task = 32
 
 pub type Wide = [u32; block_size]
-pub type Narrow = [u16; block_size]
+
+// Signals of 16 bits. The first half of the block is in the words' low bits and the rest in their
+// high bits, which is quicker to widen than a row of u16s.
+pub data Narrow { words: [u32; half_block] }
+
+const half_block = block_size / 2
+
+pub inline fn Narrow.at(self, k: Size) -> u32 {
+  (@words[k % half_block] >> (k / half_block * 16)) & 0xffff
+}
+
+pub inline fn Narrow.widened(self) -> Wide {
+  var wide: Wide = [0; block_size]
+  for k in 0..half_block { wide[k] = @words[k] & 0xffff }
+  for k in 0..half_block { wide[half_block + k] = @words[k] >> 16 }
+  wide
+}
 
 // The signals in the rows' blocks add up to no more than this at any seat.
 pub const max_sum = u32.max_value() - 1
@@ -82,7 +98,7 @@ simd fn pack(signals: [Int], far_below: Int) -> Row {
   var row = Row {
     blocks: near + far,
     near: List<Wide>.filled(near.size, [0; block_size]),
-    far: List<Narrow>.filled(far.size, [0; block_size]),
+    far: List.filled(far.size, Narrow { words: [0; half_block] }),
   }
 
   for i, block in near {
@@ -97,7 +113,9 @@ simd fn pack(signals: [Int], far_below: Int) -> Row {
   for i, block in far {
     lanes = signals.chunk(block, block_size)
     edit narrow = row.far[i]
-    for k in 0..block_size { narrow[k] = u16(lanes[k]) }
+    for k in 0..half_block {
+      narrow.words[k] = u32(u16(lanes[k])) | (u32(u16(lanes[half_block + k])) << 16)
+    }
   }
 
   row
@@ -109,7 +127,8 @@ simd fn choose_caps(rows: [Row]) -> List<Wide> {
   var caps = List<Wide>.filled(block_count, [1 << 31; block_size])
   var far_sums = List.filled(block_count, [u32(0); block_size])
   for row in rows {
-    for i, signals in row.far {
+    for i, narrow in row.far {
+      signals = narrow.widened()
       edit sums = far_sums[row.blocks[row.near.size + i]]
       for k in 0..block_size { sums[k] += signals[k] }
     }
@@ -172,7 +191,7 @@ pub fn Channel.signal(self, from: Size, at: Size) -> Power {
   (row, seat) = (@rows[@seats[from]], Int(@seats[at]))
   if row.find_near(seat) is some(i) { return @uncapped(row, seat, row.near[i][seat % block_size]) }
   i = row.blocks[row.near.size..].find(u32(seat / block_size)) else return 0
-  row.far[i][seat % block_size]
+  row.far[i].at(seat % block_size)
 }
 
 pub fn Channel.hears(self, listener: Size, sender: Size) -> Bool {
@@ -188,7 +207,7 @@ pub inline fn Channel.each_signal(self, sender: Size, visit: fn(Size, Power)) {
       signal: Power = if i < row.near.size {
         @uncapped(row, seat, row.near[i][k])
       } else {
-        row.far[i - row.near.size][k]
+        row.far[i - row.near.size].at(k)
       }
 
       if signal > 0 { visit(@radios[seat], signal) }

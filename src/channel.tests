@@ -59,7 +59,7 @@ fn compare_with_plain(scenario: Scenario) {
         sums[Int(block) * block_size + k] += if i < row.near.size {
           Int(row.near[i][k])
         } else {
-          Int(row.far[i - row.near.size][k])
+          Int(row.far[i - row.near.size].at(k))
         }
       }
     }
