@@ -2,8 +2,8 @@
 // ends, its sender's row of signals is added to the running sums or taken from them, so the cost
 // doesn't depend on how many others are sending.
 import ./backoff { Due, Tick, not_due }
-import ./channel { Narrow, Row, Wide, max_sum }
-import ./medium { Hop, Medium, no_limit, unheard }
+import ./channel { Narrow, Wide, max_sum }
+import ./medium { Beam, Hop, Medium, no_limit, unheard }
 import ./phy { Rate }
 import ./seating { block_size }
 
@@ -24,7 +24,13 @@ pub data Block {
 // What the caps hide at one seat: the rest of its sum, and the true peak as far as it's known.
 data Excess { total: Int = 0, peak: Int = 0 }
 
-pub type Air { medium: read Medium, pub blocks: List<Block>, excesses: List<Excess> }
+pub type Air {
+  medium: read Medium,
+  beams: [Beam],  // These two are the medium's, and save a load in each frame.
+  limits: [Wide],
+  pub blocks: List<Block>,
+  excesses: List<Excess>,
+}
 
 pub fn Air.new(medium: Medium) -> Air {
   silent = Block {
@@ -38,6 +44,8 @@ pub fn Air.new(medium: Medium) -> Air {
 
   Air {
     medium,
+    beams: medium.beams,
+    limits: medium.limits,
     blocks: List.filled(medium.channel.block_count(), silent),
     excesses: List.filled(medium.channel.radio_count(), Excess {}),
   }
@@ -47,28 +55,29 @@ fn busy_from(medium: Medium, excess: Int) -> u32 {
   u32((medium.channel.receiver.hearing - excess).clamp(0, max_sum + 1))
 }
 
+pub inline fn Air.prefetch(self, sender: Int) { @beams.prefetch(sender) }
+
 // `noticed_at` is when the radios at which this makes the air busy will notice.
 pub inline fn Air.begin(edit self, sender: Size, noticed_at: Tick) {
-  row = @medium.channel.rows[sender]
-  is_loud = @medium.is_loud[sender]
-  if is_loud { @add_excesses(row) }
-  add_near(edit @blocks, row.blocks[..row.near.size], row.near, noticed_at)
-  add_far(edit @blocks, row.blocks[row.near.size..], row.far, noticed_at)
-  if is_loud { @restart_peaks(row) }
+  beam = @beams[sender]
+  if not beam.loud.is_empty() { @add_excesses(beam) }
+  add_near(edit @blocks, beam.blocks[..beam.near.size], beam.near, noticed_at)
+  add_far(edit @blocks, beam.blocks[beam.near.size..], beam.far, noticed_at)
+  if not beam.loud.is_empty() { @restart_peaks(beam) }
 }
 
 // Returns whether a frame that's about to end has survived at the seat that it's meant for.
 pub inline fn Air.judge(edit self, hop: Hop) -> Bool {
-  if @medium.is_loud[hop.from] { @judge_loud(@medium.channel.rows[hop.from], hop.rate) }
+  if not @beams[hop.from].loud.is_empty() { @judge_loud(@beams[hop.from], hop.rate) }
   @blocks[hop.to / block_size].peaks[hop.to % block_size] < hop.limit
 }
 
 // Returns the seats at which a frame that has just been judged has survived.
 pub fn Air.decoders(self, hop: Hop) -> List<Size> {
-  row = @medium.channel.rows[hop.from]
+  beam = @beams[hop.from]
   var seats = List<Size>()
-  for i, block in row.blocks[..row.near.size] {
-    for k, limit in @medium.limits[hop.limits + i] {
+  for i, block in beam.blocks[..beam.near.size] {
+    for k, limit in @limits[hop.limits + i] {
       if @blocks[block].peaks[k] < limit { seats.push(Int(block) * block_size + k) }
     }
   }
@@ -82,12 +91,12 @@ pub data Ending { now: Tick, if_decoded: Tick, if_garbled: Tick }
 // Takes a frame that has just been judged off the air. Returns until when the air at its addressee
 // is reserved by other radios.
 pub inline fn Air.end(edit self, hop: Hop, ending: Ending) -> Tick {
-  row = @medium.channel.rows[hop.from]
+  beam = @beams[hop.from]
   reserved_until = @blocks[hop.to / block_size].reserved_until[hop.to % block_size]
-  limits = @medium.limits[hop.limits..][..row.near.size]
-  remove_near(edit @blocks, row.blocks[..row.near.size], row.near, limits, ending)
-  remove_far(edit @blocks, row.blocks[row.near.size..], row.far, ending.now)
-  if @medium.is_loud[hop.from] { @remove_excesses(row) }
+  limits = @limits[hop.limits..][..beam.near.size]
+  remove_near(edit @blocks, beam.blocks[..beam.near.size], beam.near, limits, ending)
+  remove_far(edit @blocks, beam.blocks[beam.near.size..], beam.far, ending.now)
+  if not beam.loud.is_empty() { @remove_excesses(beam) }
   @blocks[hop.to / block_size].reserved_until[hop.to % block_size] = reserved_until
   reserved_until
 }
@@ -190,8 +199,8 @@ inline fn remove_far(edit blocks: [Block], numbers: [u32], far: [Narrow], now: T
 // The rest is for loud signals, which are rare. While one is on the air at a seat, nothing quieter
 // can survive there, and its block's peak only covers the time since the excess last changed.
 
-fn Air.add_excesses(edit self, row: Row) {
-  for loud in row.loud {
+fn Air.add_excesses(edit self, beam: Beam) {
+  for loud in beam.loud {
     (block, k) = (loud.seat / block_size, loud.seat % block_size)
     edit excess = @excesses[loud.seat]
     is_strongest = loud.signal > excess.total + @blocks[block].totals[k]
@@ -206,8 +215,8 @@ fn Air.add_excesses(edit self, row: Row) {
   }
 }
 
-fn Air.judge_loud(edit self, row: Row, rate: Rate) {
-  for loud in row.loud {
+fn Air.judge_loud(edit self, beam: Beam, rate: Rate) {
+  for loud in beam.loud {
     edit peak = @blocks[loud.seat / block_size].peaks[loud.seat % block_size]
     edit excess = @excesses[loud.seat]
     excess.peak = max(excess.peak, excess.total + peak)
@@ -217,19 +226,19 @@ fn Air.judge_loud(edit self, row: Row, rate: Rate) {
   }
 }
 
-fn Air.remove_excesses(edit self, row: Row) {
-  for loud in row.loud {
+fn Air.remove_excesses(edit self, beam: Beam) {
+  for loud in beam.loud {
     edit excess = @excesses[loud.seat]
     excess.total -= loud.signal - @medium.channel.cap(loud.seat)
     @blocks[loud.seat / block_size].busy_from[loud.seat % block_size] =
       busy_from(@medium, excess.total)
   }
 
-  @restart_peaks(row)
+  @restart_peaks(beam)
 }
 
-fn Air.restart_peaks(edit self, row: Row) {
-  for loud in row.loud {
+fn Air.restart_peaks(edit self, beam: Beam) {
+  for loud in beam.loud {
     edit block = @blocks[loud.seat / block_size]
     k = loud.seat % block_size
     if @excesses[loud.seat].total > 0 { block.peaks[k] = block.totals[k] }

@@ -1,6 +1,5 @@
 import random
 import ./channel { Channel }
-import ./frame { Kind }
 import ./samples
 import ./scenario { Link, Scenario }
 
@@ -15,7 +14,7 @@ fn links_for(channel: Channel, rate: Rate) -> List<Link> {
   List.filled_by(count, from => Link { from, to: (from + 1) % count, rate })
 }
 
-fn Air.hop_of(self, sender: Size) -> Hop { @medium.routes[sender].hops[Int(Kind.data)] }
+fn Air.hop_of(self, sender: Size) -> Hop { @medium.routes[sender].hop(:data) }
 
 fn Air.start(edit self, sender: Size, noticed_at: Tick = 0) {
   @begin(@hop_of(sender).from, noticed_at)
@@ -93,7 +92,8 @@ fn compare_with_fresh_sums(scenario: Scenario, senders: [Int], rate: Rate) {
       (block, k) = (air.blocks[seat / block_size], seat % block_size)
       is_busy = total >= receiver.hearing
       expect block.totals[k] + air.excesses[seat].total == total
-        or (intact.has(radio) and not medium.is_loud[seat])  // Then its own signal stays capped.
+        // Then its own signal stays capped.
+        or (intact.has(radio) and medium.beams[seat].loud.is_empty())
       expect air.is_busy(radio) == is_busy
       if is_busy and not was_busy[radio] { expect block.noticed_at[k] == 5 }
       if not is_busy { expect block.noticed_at[k] == not_due }

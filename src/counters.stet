@@ -34,7 +34,7 @@ pub inline fn Counters.switch_off(edit self, seat: Size) {
 
 // Brings every counter up to date with the air, and visits the seats and times of those that will
 // run out before `horizon` unless they're stopped.
-pub inline fn Counters.settle(edit self, edit air: [Block], horizon: Tick, visit: fn(Size, Due)) {
+pub inline fn Counters.settle(edit self, edit air: [Block], horizon: Tick, visit: fn(u32, Due)) {
   require air.size == @blocks.size
 
   var count = 0
@@ -67,7 +67,7 @@ pub inline fn Counters.settle(edit self, edit air: [Block], horizon: Tick, visit
   var at = 0
   while at < count {
     edit found = @found[at]
-    seat = Int(found.first_seat) + found.lanes.trailing_zeros()
+    seat = found.first_seat + u32(found.lanes.trailing_zeros())
     found.lanes &= found.lanes - 1
     at += Int(found.lanes == 0)
     visit(seat, @blocks[seat / block_size].due[seat % block_size])

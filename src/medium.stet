@@ -2,8 +2,7 @@
 //
 // A frame survives at a seat if the summed signals there, its own among them, stay below its limit.
 // So deciding who decodes it takes one comparison for a whole block.
-import arrays
-import ./channel { Channel, Wide }
+import ./channel { Channel, Loud, Narrow, Wide }
 import ./frame { Kind }
 import ./phy { Power, Rate, Receiver }
 import ./scenario { Link }
@@ -14,6 +13,10 @@ pub const unheard: u32 = 0
 // No sum reaches this, so a loud signal is judged in another way.
 pub const no_limit = channel.max_sum + 1
 
+// A sender's row, in one cache line. `loud` is empty if the caps hide nothing that matters.
+pub data Beam { blocks: [u32], near: [Wide], far: [Narrow], loud: [Loud] }
+  where blocks.size == near.size + far.size
+
 // One kind of frame on one link.
 pub data Hop {
   from: u32,  // These two are seats.
@@ -23,15 +26,32 @@ pub data Hop {
   rate: Rate,
 }
 
-pub data Route { hops: [Hop; Kind.all.size] }
+// A link's hops, by their kinds.
+pub data Route {
+  ends: [u32; 2] = [0; 2],
+  limits: [u32; Kind.all.size] = [0; Kind.all.size],
+  limit: [u32; Kind.all.size] = [unheard; Kind.all.size],
+  data_rate: Rate = phy.control_rate,
+}
+
+// The two ends take turns to send.
+pub inline fn Route.sender(self, kind: Kind) -> u32 { @ends[Int(kind) % 2] }
+
+pub inline fn Route.hop(self, kind: Kind) -> Hop {
+  Hop {
+    from: @sender(kind),
+    to: @ends[1 - Int(kind) % 2],
+    limits: @limits[Int(kind)],
+    limit: @limit[Int(kind)],
+    rate: if kind is :data { @data_rate } else { phy.control_rate },
+  }
+}
 
 pub type Medium {
   pub readonly channel: read Channel,
+  pub readonly beams: List<Beam>,  // For each seat.
   pub readonly limits: List<Wide>,
   pub readonly routes: List<Route>,  // For each link.
-
-  // For each seat, whether the caps hide anything that matters of its signals.
-  pub readonly is_loud: List<Bool>,
 }
 
 pub fn Medium.new(channel: Channel, links: [Link]) -> Medium {
@@ -48,17 +68,32 @@ pub fn Medium.new(channel: Channel, links: [Link]) -> Medium {
   var limits = List<Wide>.filled(size, [unheard; block_size])
   for (seat, rate), start in starts { find_limits(channel, seat, rate, edit limits[start..]) }
 
-  routes = links.map(link => Route {
-    hops: arrays.map(Kind.all, kind => {
-      (sender, addressee, rate) = frame.direction(link, kind)
-      (from, to) = (channel.seats[sender], channel.seats[addressee])
-      start = starts.get((from, rate)) else panic("each sender and rate was given a start")
-      limit = channel.rows[from].find_near(to).map(i => limits[Int(start) + i][to % block_size])
-      Hop { from, to, limits: start, limit: limit else unheard, rate }
-    }),
+  routes = links.map(link => {
+    var route = Route {
+      ends: [channel.seats[link.from], channel.seats[link.to]],
+      data_rate: link.rate,
+    }
+
+    for i, kind in Kind.all {
+      hop = route.hop(kind)
+      start = starts.get((hop.from, hop.rate)) else panic("each sender and rate was given a start")
+      route.limits[i] = start
+      if channel.rows[hop.from].find_near(hop.to) is some(near) {
+        route.limit[i] = limits[Int(start) + near][hop.to % block_size]
+      }
+    }
+
+    route
   })
 
-  Medium { channel, limits, routes, is_loud: find_loud(channel) }
+  var beams = List<Beam>()
+  for seat, is_loud in find_loud(channel) {
+    row = channel.rows[seat]
+    loud = row.loud[..if is_loud { row.loud.size } else { 0 }]
+    beams.push(Beam { blocks: row.blocks, near: row.near, far: row.far, loud })
+  }
+
+  Medium { channel, beams, limits, routes }
 }
 
 fn find_limits(channel: Channel, sender: Size, rate: Rate, edit limits: [Wide]) {

@@ -4,13 +4,15 @@
 // were running as it opened. A radio has one event in the calendar at most: the end of its counter,
 // or the next edge of the exchange that it started. Nothing else needs an event. A radio that has
 // to wait for a packet, or for an answer that won't come, just keeps quiet until then.
+import hint
 import random { Rng }
+import cpu/simd512
 import ./air { Air, Ending }
-import ./backoff { Tick, max_tick, not_due, switched_off }
-import ./calendar { Calendar, Event, Time, window_length }
+import ./backoff { max_tick, not_due, switched_off }
+import ./calendar { Calendar, Event, window_length }
 import ./counters { Counters }
 import ./frame { Frame, Kind, answer_time }
-import ./medium { Hop, Medium }
+import ./medium { Hop, Medium, Route }
 import ./phy { Micros, reply_gap, sensing_delay, slot }
 import ./scenario { Scenario }
 import ./seating { block_size }
@@ -22,6 +24,8 @@ const max_attempts = 7
 
 // How far the simulation gets from the origin of the ticks before it moves that.
 const epoch = 1 << 14
+
+type Window = Int where 0 <= it <= epoch
 
 const longest_data_time = phy.data_time(phy.max_payload, phy.control_rate)
 
@@ -48,32 +52,48 @@ pub data Tally {
 // A frame, and the radios at which it survived.
 pub data Logged { frame: Frame, decoded_by: List<Size> }
 
-// A radio, and the packet that it's trying to get through.
+// A radio, and the packet that it's trying to get through. It fills one cache line.
 type Station {
-  rng: Rng,
+  route: Route = Route {},
   link: u32 = 0,
   payload: u16 = 0,
-  data_time: u16 = 0,
-  failures: u8 = 0,
+  data_time: DataTime = 0,
   opener: Kind = :data,
-  kind: Kind = :data,         // Of the exchange's frame that's on the air, or is next.
+  kind: Kind = :data,  // Of the exchange's frame that's on the air, or is next.
+  failures: u8 = 0,
   has_arrived: Bool = false,  // If only the ACK is lost, the packet is sent again but counts once.
+
+  // The packet's frames by their kinds, and those of them that ended an attempt.
+  sent: [u8; Kind.all.size] = [0; Kind.all.size],
+  failed: [u8; Kind.all.size] = [0; Kind.all.size],
+}
+
+type DataTime = u16 where it <= longest_data_time
+
+inline fn Tally.add_packet(edit self, station: Station) {
+  @packets_delivered += Int(station.has_arrived)
+  @bytes_delivered += Int(station.has_arrived) * station.payload
+  @rts_sent += station.sent[Int(Kind.rts)]
+  @rts_unanswered += Int(station.failed[Int(Kind.rts)]) + station.failed[Int(Kind.cts)]
+  @data_sent += station.sent[Int(Kind.data)]
+  @data_lost += station.failed[Int(Kind.data)]
 }
 
 // A radio whose packet arrives too late for a tick to say when.
-data Sleeper { seat: Size, until: Micros }
+data Sleeper { seat: u32, until: Micros }
 
 pub type Simulation {
   scenario: read Scenario,
   medium: read Medium,
   plan: [Threshold],
-  length: Micros,
-  window: Time = 0,  // When the next one opens.
-  origin: Time = 0,
+  origin: Micros = 0,
+  window: Window = 0,  // When the next one opens. This and `stop` count from the origin.
+  stop: Micros,
   air: Air,
   counters: Counters,
   calendar: Calendar,
   stations: List<Station>,  // For each seat.
+  rngs: List<Rng>,          // For each seat.
   outboxes: List<Outbox>,   // For each radio.
   sleepers: List<Sleeper> = [],
   tallies: List<Tally>,
@@ -93,18 +113,17 @@ pub fn Simulation.new(
     scenario,
     medium,
     plan,
-    length,
+    stop: length,
     air: Air(medium),
     counters: Counters(medium.channel.block_count()),
     calendar: Calendar(medium.channel.radio_count()),
-    stations: medium.channel.radios.map(radio => Station {
-      rng: traffic.radio_stream(seed, radio),
-    }),
+    stations: List.filled(medium.channel.radio_count(), Station {}),
+    rngs: medium.channel.radios.map(radio => traffic.radio_stream(seed, radio)),
     outboxes: traffic.outboxes(scenario, seed),
     tallies: List.filled(plan.size, Tally {}),
   }
 
-  for seat in 0..simulation.stations.size { simulation.take_next_packet(seat, 0) }
+  for seat in 0..simulation.stations.size { simulation.take_next_packet(u32(seat), 0) }
   simulation
 }
 
@@ -117,6 +136,10 @@ pub fn run(
 ) -> List<Tally> {
   var simulation = Simulation(scenario, medium, plan, seed, length)
   simulation.advance()
+  for station in simulation.stations {
+    if station.sent.any(count => count > 0) { simulation.tallies[station.link].add_packet(station) }
+  }
+
   simulation.tallies
 }
 
@@ -132,161 +155,175 @@ pub fn Simulation.next_frames(edit self) -> List<Logged> {
 
 // Runs until the time is up, or a window has put something in the log.
 simd fn Simulation.advance(edit self) {
-  while @window < @length {
-    if @window - @origin > epoch { @move_origin() }
-    (window, origin) = (@window, @origin)
-    @counters.settle(edit @air.blocks, @tick(window + window_length), (seat, due) => {
-      @calendar.add(Event { time: origin + due, edge: :begin, owner: u32(seat) })
+  simd512.enable()
+  while @window < @stop {
+    window = @window
+    @calendar.prefetch(window)
+    @counters.settle(edit @air.blocks, i16(window + window_length), (seat, due) => {
+      @stations.prefetch(seat)
+      @calendar.add(Event { time: due, edge: :begin, owner: seat, sender: seat })
     })
 
     if not @calendar.has_any(window) {
-      @window = @next_eventful_window()
+      @skip_idle_windows()
       continue
     }
 
-    while @calendar.take_first(window) is some(event) and event.time < @length {
-      match event.edge {
-        :begin => @begin_frame(event.owner, event.time)
-        :end => @end_frame(event.owner, event.time)
+    var next = @calendar.take_before(window, @stop)
+    while next is some(event) {
+      // An event adds none within a reply gap, so the next one can be fetched while it's handled.
+      next = @calendar.take_before(window, min(event.time + reply_gap, @stop))
+      if next is some(later) {
+        @stations.prefetch(later.owner)
+        @air.prefetch(later.sender)
       }
+
+      match event.edge {
+        :begin => @begin_frame(event)
+        :end => @end_frame(event)
+      }
+
+      if next is none { next = @calendar.take_before(window, @stop) }
     }
 
-    @window += window_length
+    @go_to(window + window_length)
     if @log is some(log) and not log.is_empty() { return }
   }
 }
 
-inline fn Simulation.tick(self, time: Micros) -> Tick { i16(time - @origin) }
-
-fn Simulation.next_eventful_window(self) -> Time {
+fn Simulation.skip_idle_windows(edit self) {
+  hint.no_inline()
   due = @counters.soonest()
-  horizon = @origin + min(Int(due), epoch + window_length)
-  if @calendar.next_window(@window, horizon) is some(window) { return window }
-  if due != not_due or @calendar.next_window(@window, Int.max_value()) is not none {
-    return horizon.round_down(window_length)
+  horizon = min(Int(due), epoch + window_length)
+  if @calendar.next_window(@window, horizon) is some(window) {
+    @go_to(window)
+  } else if due != not_due or not @calendar.is_empty() {
+    @go_to(horizon.round_down(window_length))
+  } else if @sleepers.min_by(sleeper => sleeper.until) is some(first) {
+    @go_to((first.until - @origin).round_down(window_length))
+  } else {
+    @stop = @window
   }
-
-  first = @sleepers.min_by(sleeper => sleeper.until) else return @length
-  first.until.round_down(window_length)
 }
 
-// The new origin is a window ago, since the counters haven't been settled for that one yet.
-fn Simulation.move_origin(edit self) {
-  by = i16(min(@window - window_length - @origin, max_tick))
-  @air.shift(by)
-  @counters.shift(by)
-  @origin = @window - window_length
-  for sleeper in replace(edit @sleepers, []) { @contend_from(sleeper.seat, sleeper.until) }
+inline fn Simulation.go_to(edit self, window: Micros) {
+  if window <= epoch { @window = window } else { @move_origin(window) }
 }
 
-// `sender` started the exchange, or does so now if its counter wasn't stopped in time.
-inline fn Simulation.begin_frame(edit self, sender: u32, now: Time) {
-  tick = @tick(now)
-  (block, k) = (sender / block_size, sender % block_size)
-  is_opening = @counters.at(sender).slots != switched_off
-  if is_opening & (not backoff.runs_out(tick, @air.blocks[block].noticed_at[k])) { return }
-  if is_opening & (tick < @air.blocks[block].quiet_until[k]) {
+// The new origin is at least a window ago, since the counters haven't been settled for that one.
+fn Simulation.move_origin(edit self, window: Micros) {
+  hint.no_inline()
+  by = (window - window_length).round_down(calendar.period)
+  @air.shift(i16(min(by, max_tick)))
+  @counters.shift(i16(min(by, max_tick)))
+  @origin += by
+  @window = window - by
+  @stop -= by
+  for sleeper in replace(edit @sleepers, []) {
+    @contend_from(sleeper.seat, sleeper.until - @origin)
+  }
+}
+
+// The event's owner has started an exchange, or does so now if its counter wasn't stopped in time.
+inline fn Simulation.begin_frame(edit self, event: Event) {
+  (seat, now) = (event.owner, i16(event.time))
+  (block, k) = (seat / block_size, seat % block_size)
+  is_opening = @counters.at(seat).slots != switched_off
+  if is_opening & (not backoff.runs_out(now, @air.blocks[block].noticed_at[k])) { return }
+  if is_opening & (now < @air.blocks[block].quiet_until[k]) {
     panic("no counter runs out during a reservation")
   }
 
-  @counters.switch_off(sender)
-  station = @stations[sender]
-  end = now + frame.length(station.kind, station.data_time)
-  @calendar.add(Event { time: end, edge: :end, owner: sender })
-  @air.begin(@hop_of(station).from, @tick(now + sensing_delay))
+  @counters.switch_off(seat)
+  @air.begin(event.sender, now + sensing_delay)
+  end = event.time + frame.length(@stations[seat].kind, @stations[seat].data_time)
+  @calendar.add(Event { ..event, time: end, edge: :end })
 }
 
-inline fn Simulation.hop_of(self, station: Station) -> Hop {
-  @medium.routes[station.link].hops[Int(station.kind)]
-}
-
-inline fn Simulation.end_frame(edit self, sender: u32, now: Time) {
-  hop = @hop_of(@stations[sender])
+inline fn Simulation.end_frame(edit self, event: Event) {
+  (seat, now) = (event.owner, event.time)
+  (kind, data_time) = (@stations[seat].kind, @stations[seat].data_time)
+  hop = Hop { ..@stations[seat].route.hop(kind), from: event.sender }
   has_arrived = @air.judge(hop)
-  if @log is not none { @write_log(sender, now) }
-  (kind, data_time) = (@stations[sender].kind, @stations[sender].data_time)
+  if @log is not none { @write_log(seat, now) }
   ending = Ending {
-    now: @tick(now),
-    if_decoded: @tick(now + frame.reservation(kind, data_time)),
+    now: i16(now),
+    if_decoded: i16(now + frame.reservation(kind, data_time)),
 
     // EIFS: a radio that can't tell what the frame was leaves room for an answer.
-    if_garbled: @tick(now + answer_time),
+    if_garbled: i16(now + answer_time),
   }
 
   is_refused = (kind is :rts) & (ending.now < @air.end(hop, ending))
 
-  edit station = @stations[sender]
-  edit tally = @tallies[station.link]
-  is_delivery = (kind is :data) & has_arrived & (not station.has_arrived)
-  station.has_arrived |= is_delivery
-  tally.rts_sent += Int(kind is :rts)
-  tally.data_sent += Int(kind is :data)
-  tally.data_lost += Int((kind is :data) & (not has_arrived))
-  tally.packets_delivered += Int(is_delivery)
-  tally.bytes_delivered += Int(is_delivery) * station.payload
-
+  edit station = @stations[seat]
+  station.sent[Int(kind)] += 1
+  station.has_arrived |= (kind is :data) & has_arrived
   if (not has_arrived) | is_refused {
     // The sender gives up one slot after the answer that it's waiting for would have ended.
-    @retry(sender, now + Int(hop.from == sender) * answer_time + slot)
+    @retry(seat, now + Int(hop.from == seat) * answer_time + slot)
   } else if kind is :ack {
-    @take_next_packet(sender, now)
+    @finish_packet(seat, now)
   } else {
     // The next frame is sent without listening first.
     station.kind = Kind.all[Int(kind) + 1]
-    @calendar.add(Event { time: now + reply_gap, edge: :begin, owner: sender })
+    @air.prefetch(hop.to)
+    @calendar.add(Event { time: now + reply_gap, edge: :begin, owner: seat, sender: hop.to })
   }
 }
 
-fn Simulation.write_log(edit self, sender: Size, now: Micros) {
-  station = @stations[sender]
-  start = now - frame.length(station.kind, station.data_time)
-  decoders = @air.decoders(@hop_of(station))
+fn Simulation.write_log(edit self, seat: Size, now: Micros) {
+  hint.no_inline()
+  station = @stations[seat]
+  (link, kind) = (@scenario.links[station.link], station.kind)
+  start = @origin + now - frame.length(kind, station.data_time)
+  decoders = @air.decoders(station.route.hop(kind))
   entry = Logged {
-    frame: Frame(
-      station.link,
-      @scenario.links[station.link],
-      station.kind,
-      station.data_time,
-      start,
-    ),
-    decoded_by: decoders.map(seat => Size(@medium.channel.radios[seat])).sorted(),
+    frame: Frame(station.link, link, kind, station.data_time, start),
+    decoded_by: decoders.map(decoder => Size(@medium.channel.radios[decoder])).sorted(),
   }
 
   if edit @log is some(log) { log.push(entry) }
 }
 
-// `time` is still to come, so what happens then only counts if the run gets that far.
-inline fn Simulation.retry(edit self, seat: Size, time: Micros) {
+// `time` is still to come, so giving up only counts if the run gets that far. Lost data counts now.
+inline fn Simulation.retry(edit self, seat: u32, time: Micros) {
   edit station = @stations[seat]
-  edit tally = @tallies[station.link]
-  counts = time < @length
-  tally.rts_unanswered += Int(counts & (Int(station.kind) < Int(Kind.data)))
+  station.failed[Int(station.kind)] += u8((time < @stop) | (station.kind is :data))
   station.failures += 1
-  if station.failures == max_attempts {
-    tally.packets_dropped += Int(counts & (not station.has_arrived))
-    @take_next_packet(seat, time)
-  } else {
-    @contend_from(seat, time)
+  if station.failures < max_attempts { return @contend_from(seat, time) }
+  @tallies[station.link].packets_dropped += Int(time < @stop and not station.has_arrived)
+  @finish_packet(seat, time)
+}
+
+fn Simulation.finish_packet(edit self, seat: u32, now: Micros) {
+  hint.no_inline()  // Inlined, it costs `advance` its version for AVX-512.
+  @tallies[@stations[seat].link].add_packet(@stations[seat])
+  @take_next_packet(seat, now)
+}
+
+fn Simulation.take_next_packet(edit self, seat: u32, now: Micros) {
+  (packet, time) = @outboxes[@medium.channel.radios[seat]].take_next(@origin + now) else return
+  route = @medium.routes[packet.link]
+  @stations[seat] = Station {
+    route,
+    link: u32(packet.link),
+    payload: u16(packet.payload),
+    data_time: u16(phy.data_time(packet.payload, route.data_rate)),
+    opener: if @plan[packet.link].reserves(packet.payload) { :rts } else { :data },
   }
+
+  @contend_from(seat, time - @origin)
 }
 
-fn Simulation.take_next_packet(edit self, seat: Size, now: Micros) {
-  (packet, time) = @outboxes[@medium.channel.radios[seat]].take_next(now) else return
-  edit station = @stations[seat]
-  station.link = u32(packet.link)
-  station.payload = u16(packet.payload)
-  station.data_time = u16(phy.data_time(packet.payload, @scenario.links[packet.link].rate))
-  station.opener = if @plan[packet.link].reserves(packet.payload) { :rts } else { :data }
-  station.failures = 0
-  station.has_arrived = false
-  @contend_from(seat, time)
-}
+inline fn Simulation.contend_from(edit self, seat: u32, time: Micros) {
+  if time > max_tick {
+    return @sleepers.push(Sleeper { seat, until: @origin + time })
+  }
 
-inline fn Simulation.contend_from(edit self, seat: Size, time: Micros) {
-  if time - @origin > max_tick { return @sleepers.push(Sleeper { seat, until: time }) }
   edit station = @stations[seat]
   station.kind = station.opener
-  @counters.wind_up(seat, i16(station.rng.below(first_slot_choices << station.failures)))
+  @counters.wind_up(seat, i16(@rngs[seat].below(first_slot_choices << station.failures)))
   edit quiet_until = @air.blocks[seat / block_size].quiet_until[seat % block_size]
-  quiet_until = max(quiet_until, i16(time - @origin))
+  quiet_until = max(quiet_until, i16(time))
 }
