@@ -6,10 +6,9 @@ import ./channel { Channel }
 import ./frame { Frame, Kind }
 import ./scenario { Scenario }
 import ./simulation { Logged, Tally }
-import ./traffic { Outbox, Packet }
+import ./traffic { Packet, Traffic }
 
 type Node {
-  outbox: Outbox,
   rng: Rng,
   packet: Packet? = none,
   failures: Int = 0,
@@ -27,6 +26,7 @@ type Node {
 pub data Model {
   scenario: Scenario,
   channel: Channel,
+  traffic: Traffic,
   nodes: List<Node>,
   pending: List<Logged> = [],  // Frames that are on the air, or about to be.
   log: List<Logged> = [],
@@ -34,13 +34,12 @@ pub data Model {
 }
 
 pub fn run(scenario: Scenario, seed: Int, length: Int) -> Model {
-  outboxes = traffic.outboxes(scenario, seed)
+  count = scenario.radios.size
   var model = Model {
     scenario,
     channel: Channel(scenario),
-    nodes: List.filled_by(outboxes.size, radio => {
-      Node { outbox: outboxes[radio], rng: traffic.radio_stream(seed, radio) }
-    }),
+    traffic: Traffic(scenario.links, List.filled_by(count, radio => u32(radio)), seed),
+    nodes: List.filled_by(count, radio => { Node { rng: traffic.radio_stream(seed, radio) } }),
     tallies: List.filled(scenario.links.size, Tally {}),
   }
 
@@ -48,8 +47,8 @@ pub fn run(scenario: Scenario, seed: Int, length: Int) -> Model {
     ended = model.pending.filter(each => each.frame.end == now).sorted_by(each => each.frame.from)
     model.pending.retain(each => each.frame.end != now)
     for entry in ended { model.finish(entry) }
-    for radio in 0..outboxes.size { model.act(radio, now) }
-    for radio in 0..outboxes.size { model.listen(radio, now) }
+    for radio in 0..count { model.act(radio, now) }
+    for radio in 0..count { model.listen(radio, now) }
   }
 
   model
@@ -70,7 +69,7 @@ fn Model.act(edit self, radio: Size, now: Int) {
     }
   }
 
-  if node.packet is none and node.outbox.next(now) is :send(packet) {
+  if node.packet is none and @traffic.next(radio, now) is :send(packet) {
     (node.packet, node.failures, node.has_arrived) = (packet, 0, false)
     node.slots = node.rng.below(16)
     node.waiting_since = now

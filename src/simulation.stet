@@ -17,7 +17,7 @@ import ./phy { Micros, reply_gap, sensing_delay, slot }
 import ./scenario { Scenario }
 import ./seating { block_size }
 import ./threshold { Threshold }
-import ./traffic { Outbox }
+import ./traffic { Traffic }
 
 const first_slot_choices = 16
 const max_attempts = 7
@@ -94,7 +94,7 @@ pub type Simulation {
   calendar: Calendar,
   stations: List<Station>,  // For each seat.
   rngs: List<Rng>,          // For each seat.
-  outboxes: List<Outbox>,   // For each radio.
+  traffic: Traffic,
   sleepers: List<Sleeper> = [],
   tallies: List<Tally>,
   log: List<Logged>? = none,
@@ -119,7 +119,7 @@ pub fn Simulation.new(
     calendar: Calendar(medium.channel.radio_count()),
     stations: List.filled(medium.channel.radio_count(), Station {}),
     rngs: medium.channel.radios.map(radio => traffic.radio_stream(seed, radio)),
-    outboxes: traffic.outboxes(scenario, seed),
+    traffic: Traffic(scenario.links, medium.channel.seats, seed),
     tallies: List.filled(plan.size, Tally {}),
   }
 
@@ -296,14 +296,14 @@ inline fn Simulation.retry(edit self, seat: u32, time: Micros) {
   @finish_packet(seat, time)
 }
 
-fn Simulation.finish_packet(edit self, seat: u32, now: Micros) {
+simd fn Simulation.finish_packet(edit self, seat: u32, now: Micros) {
   hint.no_inline()  // Inlined, it costs `advance` its version for AVX-512.
   @tallies[@stations[seat].link].add_packet(@stations[seat])
   @take_next_packet(seat, now)
 }
 
-fn Simulation.take_next_packet(edit self, seat: u32, now: Micros) {
-  (packet, time) = @outboxes[@medium.channel.radios[seat]].take_next(@origin + now) else return
+inline fn Simulation.take_next_packet(edit self, seat: u32, now: Micros) {
+  (packet, time) = @traffic.take_next(seat, @origin + now) else return
   route = @medium.routes[packet.link]
   @stations[seat] = Station {
     route,
