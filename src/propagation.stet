@@ -3,6 +3,7 @@
 // `signal` defines it. `Survey` gives the same whole numbers much sooner: it estimates them eight
 // at a time, and only asks `signal` where an estimate is too near a half to be sure of its
 // rounding.
+import cpu/simd512
 import ./phy { Power }
 import ./scenario { Point, Radio, Scenario, Wall }
 import ./shadows { Shadows, Site }
@@ -43,7 +44,7 @@ pub type Survey { shadows: Shadows }
 pub fn Survey.new(site: Site) -> Survey { Survey { shadows: Shadows(site) } }
 
 // Fills `signals` with the sender's signal at each of the site's places.
-pub simd fn Survey.measure(
+pub fn Survey.measure(
   edit self,
   scenario: Scenario,
   site: Site,
@@ -53,36 +54,55 @@ pub simd fn Survey.measure(
   require signals.size == site.places.size
 
   @shadows.cast(site, sender.place)
-  count = signals.size
-  (xs, ys, walls_db) = (site.points.x[..count], site.points.y[..count], @shadows.loss_db[..count])
+  if estimate(scenario, site, sender, @shadows.loss_db, edit signals) { return }
+  for i, edit found in signals {
+    if found == unsure { found = signal(scenario, sender, site.places[i]) }
+  }
+}
+
+const unsure = -1
+
+// Returns whether it's sure of every signal.
+simd fn estimate(
+  scenario: Scenario,
+  site: Site,
+  sender: Radio,
+  walls_db: [F64],
+  edit signals: [Int],
+) -> Bool {
+  require walls_db.size == signals.size
+
+  simd512.enable()
+  (xs, ys) = (site.points.x[..signals.size], site.points.y[..signals.size])
   (from_x, from_y) = (F64(sender.place.x), F64(sender.place.y))
-  at_one_meter_db = sender.power_dbm - loss_at_one_meter_db + 10.0 * F64(phy.one_milliwatt).log10()
+  at_one_meter_db = sender.power_dbm - loss_at_one_meter_db + one_milliwatt_db
   fading = scenario.exponent / 2.0
 
   // As a share of the signal, this is far more than the estimate and `signal` can differ by. They
   // add the walls up in different ways, and each addition may be off by 1.5e-14 dB.
   error = 1e-11 + 1e-14 * F64(site.walls.size)
-  var doubts = 0
-  for i in 0..count {
+  var lowest = 0
+  for i in 0..signals.size {
     (x, y) = (xs[i] - from_x, ys[i] - from_y)
     meters_squared = (x * x + y * y) * 1e-6
     octaves = (at_one_meter_db - walls_db[i]) * octaves_per_db
       - fading * rough_log2(if meters_squared > 1.0 { meters_squared } else { 1.0 })
 
     // Anything below a quarter rounds to zero.
-    estimate = rough_exp2(if octaves > -2.0 { octaves } else { -2.0 })
-    rounded = estimate.round_half_even()
-    is_sure = (estimate - rounded).abs() + estimate * error < 0.5
-    signals[i] = if is_sure { rounded.to_int_clamped(0, phy.one_milliwatt) } else { -1 }
-    doubts += Int(not is_sure)
+    units = rough_exp2(if octaves > -2.0 { octaves } else { -2.0 })
+    is_sure = (units - units.round_half_even()).abs() + units * error < 0.5
+    signals[i] = if is_sure { Int(nearest_whole(units)) } else { unsure }
+    lowest = min(lowest, signals[i])
   }
 
-  if doubts == 0 { return }
-  for i, edit found in signals {
-    if found < 0 { found = signal(scenario, sender, site.places[i]) }
-  }
+  lowest != unsure
 }
 
+// For `x` from 0 to 2^52. Adding 2^52 leaves the whole number in the low bits, which is quicker
+// than a conversion.
+inline fn nearest_whole(x: F64) -> u64 { (x + F64(1 << 52)).bits() & ((1 << 52) - 1) }
+
+const one_milliwatt_db = 10.0 * F64(phy.one_milliwatt).log10()
 const octaves_per_db = F64(10).log2() / 10.0
 const ln_2 = F64(2).ln()
 
@@ -96,7 +116,7 @@ inline fn rough_log2(x: F64) -> F64 {
   s = (fraction - 1.0) / (fraction + 1.0)
   var series = 0.0
   for k in reverse 0..9 { series = series.mul_add(s * s, 2.0 / ln_2 / F64(2 * k + 1)) }
-  series.mul_add(s, F64(Int(biased) - 1023))
+  series.mul_add(s, F64(i32(biased) - 1023))
 }
 
 // For `x` from -1000 to 1000.
@@ -105,7 +125,7 @@ inline fn rough_exp2(x: F64) -> F64 {
   rest = (x - whole) * ln_2
   var series = 0.0
   for k in reverse 0..12 { series = series.mul_add(rest, inverse_factorials[k]) }
-  series * F64.from_bits(u64(whole.to_int_clamped(-1000, 1000) + 1023) << 52)
+  series * F64.from_bits((nearest_whole(whole + 1023.0) & 2047) << 52)
 }
 
 const inverse_factorials = [

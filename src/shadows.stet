@@ -2,18 +2,27 @@
 //
 // Seen from the sender, most walls are narrow. So the radios are sorted by their direction, and
 // each wall is only tried against those that lie in its own.
+import random
+import cpu/simd512
 import ./scenario { Point, Wall }
 
-const group_size = 8
+const group_size = 16  // Most walls hide no more radios than this.
 
 // From one coordinate to another.
 type Offset = i32 where -2_000_000_000 <= it <= 2_000_000_000
 data Arrow { x: Offset, y: Offset }
 
-// Radios in nearly the same direction, and what each has lost so far.
-data Group { x: [Offset; group_size], y: [Offset; group_size], loss_db: [F64; group_size] }
+// The radios in the order of their directions, with a group's worth of padding.
+data Fan {
+  x: List<Offset>,
+  y: List<Offset>,
 
-const empty_group = Group { x: [0; group_size], y: [0; group_size], loss_db: [0.0; group_size] }
+  // A path that touches an end of a wall passes on the same side in both directions. So this is 0
+  // for a path that leads right or straight up, and -1 for the others.
+  touching: List<i8>,
+
+  loss_db: List<F64>,
+}
 
 // Points, with each coordinate in a list of its own, as vector code needs them.
 pub data Points { x: List<F64>, y: List<F64> }
@@ -25,11 +34,14 @@ pub fn Points.of(points: [Point]) -> Points {
 // What every sender sees.
 pub type Site {
   pub readonly places: List<Point>,
-  pub readonly walls: [Wall],
+  pub readonly walls: List<Wall>,
   pub readonly points: Points,  // The places, then each wall's start, and then each wall's end.
 }
 
-pub fn Site.new(take places: List<Point>, walls: [Wall]) -> Site {
+pub fn Site.new(take places: List<Point>, take walls: List<Wall>) -> Site {
+  // Walls that are listed together tend to hide the same radios, and each would wait for the last.
+  var rng = random.new(0)
+  rng.shuffle(edit walls)
   points = Points.of(places + walls.map(wall => wall.from) + walls.map(wall => wall.to))
   Site { places, walls, points }
 }
@@ -38,8 +50,8 @@ pub fn Site.new(take places: List<Point>, walls: [Wall]) -> Site {
 pub type Shadows {
   sectors: List<u32>,  // The direction of each of the site's points.
   starts: List<u32>,   // For each sector, how many radios are in earlier ones.
-  ranks: List<u32>,    // Where each radio is among the groups.
-  groups: List<Group>,
+  ranks: List<u32>,    // Where each radio is in the fan.
+  fan: Fan,
   pub readonly loss_db: List<F64>,  // For each radio.
 }
 
@@ -49,27 +61,31 @@ pub fn Shadows.new(site: Site) -> Shadows {
     sectors: List.filled(site.points.x.size, u32(0)),
     starts: List.filled(4 * sectors_per_quarter(count) + 2, u32(0)),
     ranks: List.filled(count, u32(0)),
-    groups: List.filled(count.ceil_div(group_size), empty_group),
+    fan: Fan {
+      x: List<Offset>.filled(count + group_size, 0),
+      y: List<Offset>.filled(count + group_size, 0),
+      touching: List.filled(count + group_size, i8(0)),
+      loss_db: List.filled(count + group_size, 0.0),
+    },
     loss_db: List.filled(count, 0.0),
   }
 }
 
-fn sectors_per_quarter(radio_count: Size) -> Size { radio_count / 2 + 1 }
+fn sectors_per_quarter(radio_count: Size) -> Size { radio_count / 4 + 1 }
 
 // Works out `loss_db` for a sender at `origin`.
 pub fn Shadows.cast(edit self, site: Site, origin: Point) {
   if site.walls.is_empty() { return }
   find_sectors(site.points, origin, sectors_per_quarter(site.places.size), edit @sectors)
   @sort_radios(site.places, origin)
-  shade(site.walls, origin, @sectors[site.places.size..], @starts, edit @groups)
-  for radio, rank in @ranks {
-    @loss_db[radio] = @groups[rank / group_size].loss_db[rank % group_size]
-  }
+  shade(site.walls, origin, @sectors[site.places.size..], @starts, edit @fan)
+  for radio, rank in @ranks { @loss_db[radio] = @fan.loss_db[rank] }
 }
 
 // Sectors are numbered counterclockwise from straight down. They aren't equally wide, but rounding
 // never puts a later direction in an earlier sector.
 simd fn find_sectors(points: Points, origin: Point, per_quarter: Size, edit sectors: [u32]) {
+  simd512.enable()
   (xs, ys) = (points.x[..sectors.size], points.y[..sectors.size])
   for i in 0..sectors.size {
     (x, y) = (xs[i] - F64(origin.x), ys[i] - F64(origin.y))
@@ -94,14 +110,17 @@ fn Shadows.sort_radios(edit self, places: [Point], origin: Point) {
     edit rank = @starts[@sectors[radio]]
     rank -= 1
     @ranks[radio] = rank
-    edit group = @groups[rank / group_size]
-    (arrow, k) = (between(origin, place), rank % group_size)
-    (group.x[k], group.y[k], group.loss_db[k]) = (arrow.x, arrow.y, 0.0)
+    path = between(origin, place)
+    (@fan.x[rank], @fan.y[rank]) = (path.x, path.y)
+    @fan.touching[rank] = -i8((path.x < 0) | ((path.x == 0) & (path.y < 0)))
   }
+
+  @fan.loss_db.fill(0.0)
 }
 
-simd fn shade(walls: [Wall], origin: Point, sectors: [u32], starts: [u32], edit groups: [Group]) {
+simd fn shade(walls: [Wall], origin: Point, sectors: [u32], starts: [u32], edit fan: Fan) {
   require sectors.size == 2 * walls.size
+  require fan.y.size == fan.x.size, fan.touching.size == fan.x.size, fan.loss_db.size == fan.x.size
 
   for i, wall in walls {
     turn = cross(between(origin, wall.from), between(origin, wall.to))
@@ -111,42 +130,46 @@ simd fn shade(walls: [Wall], origin: Point, sectors: [u32], starts: [u32], edit 
     ends = [wall.from, wall.to]
     (right, left) = (Int(turn < 0), Int(turn > 0))
     (first, last) = (sectors[right * walls.size + i], sectors[left * walls.size + i])
-    (low, high) = (Int(starts[first]) / group_size, Int(starts[Int(last) + 1]).ceil_div(group_size))
+    (low, high) = (Int(starts[first]), Int(starts[Int(last) + 1]))
     shadow = Shadow {
       right: between(origin, ends[right]),
       left: between(origin, ends[left]),
       along: between(ends[right], ends[left]),
+      wall_line: -turn.abs(),
       loss_db: wall.loss_db,
     }
 
     if first <= last {
-      shadow.fall_on(edit groups[low..high])
+      _ = shadow.fall_on(edit fan, low, high)
     } else {
-      shadow.fall_on(edit groups[low..])
-      shadow.fall_on(edit groups[..min(high, low)])
+      done = shadow.fall_on(edit fan, 0, high)
+      _ = shadow.fall_on(edit fan, max(low, done), fan.x.size - group_size)
     }
   }
 }
 
-data Shadow { right: Arrow, left: Arrow, along: Arrow, loss_db: F64 }
+// A radio is beyond the wall if its path's cross product with `along` is below `wall_line`.
+data Shadow { right: Arrow, left: Arrow, along: Arrow, wall_line: Int, loss_db: F64 }
 
-inline fn Shadow.fall_on(self, edit groups: [Group]) {
-  wall_line = cross(@along, @right)
-  for edit group in groups {
-    var losses = group.loss_db
+// Tries the radios from `low` to `high`, in whole groups, and returns where it stopped.
+inline fn Shadow.fall_on(self, edit fan: Fan, low: Size, high: Size) -> Size {
+  var at = low
+  while at < high {
+    (xs, ys) = (fan.x[at..at + group_size], fan.y[at..at + group_size])
+    touching = fan.touching[at..at + group_size]
+    edit losses = fan.loss_db[at..at + group_size]
     for k in 0..group_size {
-      path = Arrow { x: group.x[k], y: group.y[k] }
-
-      // A path that touches an end of the wall passes on the same side in both directions.
-      touching = if (path.x > 0) | ((path.x == 0) & (path.y > 0)) { 0 } else { -1 }
-      is_crossed = (cross(path, @right) <= touching)
-        & (cross(path, @left) > touching)
-        & (cross(@along, path) < wall_line)
+      path = Arrow { x: xs[k], y: ys[k] }
+      is_crossed = (cross(path, @right) <= touching[k])
+        & (cross(path, @left) > touching[k])
+        & (cross(@along, path) < @wall_line)
       losses[k] = if is_crossed { losses[k] + @loss_db } else { losses[k] }
     }
 
-    group.loss_db = losses
+    at += group_size
   }
+
+  at
 }
 
 inline fn between(from: Point, to: Point) -> Arrow {
