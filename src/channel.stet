@@ -1,5 +1,6 @@
 // How strongly each radio's signal arrives at each other radio. Every signal is exact, but a row
 // leaves out the blocks that it doesn't reach, and has 16 bits a seat in those where it's faint.
+import masks
 import ./phy { Power, Receiver }
 import ./propagation { Survey }
 import ./scenario { Scenario }
@@ -198,19 +199,32 @@ pub fn Channel.hears(self, listener: Size, sender: Size) -> Bool {
   @receiver.hears(@signal(sender, listener))
 }
 
-// Visits the radios that the sender's signal reaches, itself included, with its strength at each.
-pub inline fn Channel.each_signal(self, sender: Size, visit: fn(Size, Power)) {
+// For each seat, a strength below which signals are of no interest.
+pub type Floors { blocks: List<Wide> }
+
+// `weakest` has a strength for each radio.
+pub fn Channel.floors(self, weakest: [Int]) -> Floors {
+  var blocks = List<Wide>.filled(@block_count(), [u32.max_value(); block_size])
+  for seat, radio in @radios {
+    blocks[seat / block_size][seat % block_size] = u32(min(weakest[radio], @cap(seat)))
+  }
+
+  Floors { blocks }
+}
+
+// Visits the radios, itself included, at which the sender's signal is at least the floor, with its
+// strength at each. It may also visit some where the signal is loud and yet below the floor.
+pub inline fn Channel.each_signal(self, sender: Size, floors: Floors, visit: fn(Size, Power)) {
   row = @rows[@seats[sender]]
   for i, block in row.blocks {
-    for k in 0..block_size {
+    held = if i < row.near.size { row.near[i] } else { row.far[i - row.near.size].widened() }
+    least = floors.blocks[block]
+    var lanes: u64 = masks.bitmask_x32(k => held[k] >= least[k])
+    while lanes != 0 {
+      k = masks.first_set_bit(lanes)
+      lanes = masks.clear_first_set_bit(lanes)
       seat = Int(block) * block_size + k
-      signal: Power = if i < row.near.size {
-        @uncapped(row, seat, row.near[i][k])
-      } else {
-        row.far[i - row.near.size].at(k)
-      }
-
-      if signal > 0 { visit(@radios[seat], signal) }
+      visit(@radios[seat], @uncapped(row, seat, held[k]))
     }
   }
 }

@@ -38,9 +38,10 @@ test "the farthest corners don't overflow" {
 
 fn compare_with_plain(scenario: Scenario) {
   channel = Channel(scenario)
+  floors = channel.floors(List.filled(scenario.radios.size, 1))
   for from, sender in scenario.radios {
     var visited = List.filled(scenario.radios.size, 0)
-    channel.each_signal(from, (at, signal) => { visited[at] += signal })
+    channel.each_signal(from, floors, (at, signal) => { visited[at] += signal })
     for at, radio in scenario.radios {
       signal = if at == from {
         phy.one_milliwatt

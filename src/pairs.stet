@@ -4,7 +4,7 @@
 // to the links that they reach, and never looks at the other pairs.
 import bitset { BitSet }
 import parallel
-import ./channel { Channel }
+import ./channel { Channel, Floors }
 import ./phy
 import ./scenario { Link }
 
@@ -40,7 +40,7 @@ type Network {
   links: [Link],
   tolerances: List<Tolerance>,  // For each link.
   links_at: List<List<Size>>,   // For each radio, the links that it's an end of.
-  floors: List<Int>,            // For each radio, the weakest signal that it hears or suffers from.
+  floors: Floors,               // The weakest signal that each radio hears or suffers from.
 }
 
 fn Network.new(channel: Channel, links: [Link]) -> Network {
@@ -55,16 +55,14 @@ fn Network.new(channel: Channel, links: [Link]) -> Network {
     floors[link.to] = min(floors[link.to], tolerances[index].at_receiver + 1)
   }
 
-  Network { channel, links, tolerances, links_at, floors }
+  Network { channel, links, tolerances, links_at, floors: channel.floors(floors) }
 }
 
 // Visits each link that the talker's signal may matter to, with the end that it reaches and its
 // strength there.
 inline fn Network.each_link_reached(self, talker: Size, visit: fn(Size, Size, Int)) {
-  @channel.each_signal(talker, (radio, signal) => {
-    if signal >= @floors[radio] {
-      for link in @links_at[radio] { visit(link, radio, signal) }
-    }
+  @channel.each_signal(talker, @floors, (radio, signal) => {
+    for link in @links_at[radio] { visit(link, radio, signal) }
   })
 }
 
@@ -90,7 +88,7 @@ pub fn hidden(channel: Channel, links: [Link]) -> List<Victim> {
   victims
 }
 
-fn Network.add_victims(self, other: Size, edit victims: List<Victim>) {
+simd fn Network.add_victims(self, other: Size, edit victims: List<Victim>) {
   if not @links_at[other].any(link => @links[link].from == other) { return }
   @each_link_reached(other, (index, end, signal) => {
     link = @links[index]
@@ -118,7 +116,7 @@ pub fn silenced(channel: Channel, links: [Link]) -> List<Silenced> {
   pairs
 }
 
-fn Network.add_silenced(self, talker: Size, edit pairs: List<Silenced>) {
+simd fn Network.add_silenced(self, talker: Size, edit pairs: List<Silenced>) {
   @each_link_reached(talker, (quiet, listener, signal) => {
     if listener != @links[quiet].from or not @channel.receiver.hears(signal) { return }
     if @is_ruined(quiet, listener, signal) { return }
