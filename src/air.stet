@@ -1,9 +1,11 @@
 // What's on the air at each seat, and what the radio there has made of it. When a frame begins or
 // ends, its sender's row of signals is added to the running sums or taken from them, so the cost
 // doesn't depend on how many others are sending.
+import hint
 import ./backoff { Due, Tick, not_due }
-import ./channel { Narrow, Wide, max_sum }
+import ./channel { max_sum }
 import ./medium { Beam, Hop, Medium, no_limit, unheard }
+import ./packed { Faint, Packed, Wide }
 import ./phy { Rate }
 import ./seating { block_size }
 
@@ -26,7 +28,8 @@ data Excess { total: Int = 0, peak: Int = 0 }
 
 pub type Air {
   medium: read Medium,
-  beams: [Beam],  // These two are the medium's, and save a load in each frame.
+  beams: [Beam],  // These three are the medium's, and save a load in each frame.
+  faint: [[Faint]],
   limits: [Wide],
   pub blocks: List<Block>,
   excesses: List<Excess>,
@@ -45,6 +48,7 @@ pub fn Air.new(medium: Medium) -> Air {
   Air {
     medium,
     beams: medium.beams,
+    faint: medium.faint,
     limits: medium.limits,
     blocks: List.filled(medium.channel.block_count(), silent),
     excesses: List.filled(medium.channel.radio_count(), Excess {}),
@@ -57,12 +61,17 @@ fn busy_from(medium: Medium, excess: Int) -> u32 {
 
 pub inline fn Air.prefetch(self, sender: Int) { @beams.prefetch(sender) }
 
-// `noticed_at` is when the radios at which this makes the air busy will notice.
-pub inline fn Air.begin(edit self, sender: Size, noticed_at: Tick) {
+// `noticed_at` is when the radios at which this makes the air busy will notice. `has_faint` is
+// the medium's, and is a parameter so that a caller can make it a constant.
+pub inline fn Air.begin(edit self, sender: Size, noticed_at: Tick, has_faint: Bool) {
   beam = @beams[sender]
   if not beam.loud.is_empty() { @add_excesses(beam) }
-  add_near(edit @blocks, beam.blocks[..beam.near.size], beam.near, noticed_at)
-  add_far(edit @blocks, beam.blocks[beam.near.size..], beam.far, noticed_at)
+  add_near(edit @blocks, beam.near_blocks(), beam.near, noticed_at)
+  add_far(edit @blocks, beam.far_blocks(), beam.far, noticed_at)
+  if has_faint {
+    add_far(edit @blocks, beam.faint_blocks(), @faint[sender], noticed_at)
+  }
+
   if not beam.loud.is_empty() { @restart_peaks(beam) }
 }
 
@@ -76,7 +85,7 @@ pub inline fn Air.judge(edit self, hop: Hop) -> Bool {
 pub fn Air.decoders(self, hop: Hop) -> List<Size> {
   beam = @beams[hop.from]
   var seats = List<Size>()
-  for i, block in beam.blocks[..beam.near.size] {
+  for i, block in beam.near_blocks() {
     for k, limit in @limits[hop.limits + i] {
       if @blocks[block].peaks[k] < limit { seats.push(Int(block) * block_size + k) }
     }
@@ -90,12 +99,16 @@ pub data Ending { now: Tick, if_decoded: Tick, if_garbled: Tick }
 
 // Takes a frame that has just been judged off the air. Returns until when the air at its addressee
 // is reserved by other radios.
-pub inline fn Air.end(edit self, hop: Hop, ending: Ending) -> Tick {
+pub inline fn Air.end(edit self, hop: Hop, ending: Ending, has_faint: Bool) -> Tick {
   beam = @beams[hop.from]
   reserved_until = @blocks[hop.to / block_size].reserved_until[hop.to % block_size]
   limits = @limits[hop.limits..][..beam.near.size]
-  remove_near(edit @blocks, beam.blocks[..beam.near.size], beam.near, limits, ending)
-  remove_far(edit @blocks, beam.blocks[beam.near.size..], beam.far, ending.now)
+  remove_near(edit @blocks, beam.near_blocks(), beam.near, limits, ending)
+  remove_far(edit @blocks, beam.far_blocks(), beam.far, ending.now)
+  if has_faint {
+    remove_far(edit @blocks, beam.faint_blocks(), @faint[hop.from], ending.now)
+  }
+
   if not beam.loud.is_empty() { @remove_excesses(beam) }
   @blocks[hop.to / block_size].reserved_until[hop.to % block_size] = reserved_until
   reserved_until
@@ -128,11 +141,11 @@ inline fn add_near(edit blocks: [Block], numbers: [u32], near: [Wide], noticed_a
   }
 }
 
-inline fn add_far(edit blocks: [Block], numbers: [u32], far: [Narrow], noticed_at: Tick) {
+inline fn add_far<T: Packed>(edit blocks: [Block], numbers: [u32], far: [T], noticed_at: Tick) {
   require numbers.size == far.size
 
-  for i, narrow in far {
-    signals = narrow.widened()
+  for i, packed in far {
+    signals = packed.widened()
     edit block = blocks[numbers[i]]
     var totals = copy block.totals, peaks = copy block.peaks
     for k in 0..block_size { totals[k] += signals[k] }
@@ -179,11 +192,11 @@ inline fn remove_near(
   }
 }
 
-inline fn remove_far(edit blocks: [Block], numbers: [u32], far: [Narrow], now: Tick) {
+inline fn remove_far<T: Packed>(edit blocks: [Block], numbers: [u32], far: [T], now: Tick) {
   require numbers.size == far.size
 
-  for i, narrow in far {
-    signals = narrow.widened()
+  for i, packed in far {
+    signals = packed.widened()
     edit block = blocks[numbers[i]]
     var totals = block.totals, quiet = block.quiet_until
     for k in 0..block_size {
@@ -200,6 +213,7 @@ inline fn remove_far(edit blocks: [Block], numbers: [u32], far: [Narrow], now: T
 // can survive there, and its block's peak only covers the time since the excess last changed.
 
 fn Air.add_excesses(edit self, beam: Beam) {
+  hint.no_inline()
   for loud in beam.loud {
     (block, k) = (loud.seat / block_size, loud.seat % block_size)
     edit excess = @excesses[loud.seat]
@@ -216,6 +230,7 @@ fn Air.add_excesses(edit self, beam: Beam) {
 }
 
 fn Air.judge_loud(edit self, beam: Beam, rate: Rate) {
+  hint.no_inline()
   for loud in beam.loud {
     edit peak = @blocks[loud.seat / block_size].peaks[loud.seat % block_size]
     edit excess = @excesses[loud.seat]
@@ -227,6 +242,7 @@ fn Air.judge_loud(edit self, beam: Beam, rate: Rate) {
 }
 
 fn Air.remove_excesses(edit self, beam: Beam) {
+  hint.no_inline()
   for loud in beam.loud {
     edit excess = @excesses[loud.seat]
     excess.total -= loud.signal - @medium.channel.cap(loud.seat)
@@ -238,6 +254,7 @@ fn Air.remove_excesses(edit self, beam: Beam) {
 }
 
 fn Air.restart_peaks(edit self, beam: Beam) {
+  hint.no_inline()
   for loud in beam.loud {
     edit block = @blocks[loud.seat / block_size]
     k = loud.seat % block_size

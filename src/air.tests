@@ -17,7 +17,7 @@ fn links_for(channel: Channel, rate: Rate) -> List<Link> {
 fn Air.hop_of(self, sender: Size) -> Hop { @medium.routes[sender].hop(:data) }
 
 fn Air.start(edit self, sender: Size, noticed_at: Tick = 0) {
-  @begin(@hop_of(sender).from, noticed_at)
+  @begin(@hop_of(sender).from, noticed_at, @medium.has_faint())
 }
 
 // Returns the radios at which the frame survived.
@@ -26,7 +26,7 @@ fn Air.stop(edit self, sender: Size, now: Tick = 0) -> List<Int> {
   has_arrived = @judge(hop)
   seats = @decoders(hop)
   expect has_arrived == seats.has(hop.to)
-  _ = @end(hop, Ending { now, if_decoded: now + 2, if_garbled: now + 1 })
+  _ = @end(hop, Ending { now, if_decoded: now + 2, if_garbled: now + 1 }, @medium.has_faint())
   seats.map(seat => Int(@medium.channel.radios[seat])).sorted()
 }
 

@@ -1,6 +1,8 @@
 // How strongly each radio's signal arrives at each other radio. Every signal is exact, but a row
-// leaves out the blocks that it doesn't reach, and has 16 bits a seat in those where it's faint.
+// leaves out the blocks that it doesn't reach, and has 16 or 8 bits a seat in those where it's
+// weak.
 import masks
+import ./packed { Faint, Far, Wide }
 import ./phy { Power, Receiver }
 import ./propagation { Survey }
 import ./scenario { Scenario }
@@ -8,25 +10,6 @@ import ./seating { block_size }
 import ./shadows { Site }
 
 const senders_per_task = 32
-
-pub type Wide = [u32; block_size]
-
-// Signals of 16 bits. The first half of the block is in the words' low bits and the rest in their
-// high bits, which is quicker to widen than a row of u16s.
-pub data Narrow { words: [u32; half_block] }
-
-const half_block = block_size / 2
-
-pub inline fn Narrow.at(self, k: Size) -> u32 {
-  (@words[k % half_block] >> (k / half_block * 16)) & 0xffff
-}
-
-pub inline fn Narrow.widened(self) -> Wide {
-  var wide: Wide = [0; block_size]
-  for k in 0..half_block { wide[k] = @words[k] & 0xffff }
-  for k in 0..half_block { wide[half_block + k] = @words[k] >> 16 }
-  wide
-}
 
 // The signals in the rows' blocks add up to no more than this at any seat.
 pub const max_sum = u32.max_value() - 1
@@ -36,9 +19,10 @@ pub data Loud { seat: Size, signal: Power }
 
 // One sender's signals. Whoever hears it is in a near block.
 pub data Row {
-  blocks: List<u32> = [],  // The number of each near block, in order, and then of each far one.
+  blocks: List<u32> = [],  // The number of each near block, then of each far one, and so on.
   near: List<Wide> = [],
-  far: List<Narrow> = [],
+  far: List<Far> = [],
+  faint: List<Faint> = [],
   loud: List<Loud> = [],  // In order, and including the sender's own seat.
 }
 
@@ -50,7 +34,9 @@ pub type Channel {
   pub readonly caps: List<Wide>,   // For each block.
 }
 
-pub fn Channel.new(scenario: Scenario) -> Channel {
+// Faint blocks take a loop of their own in each frame, which only pays once the rows outgrow the
+// processor's cache. So they're kept apart if there are more than `many` radios.
+pub fn Channel.new(scenario: Scenario, many: Size = 1024) -> Channel {
   receiver = Receiver {
     noise: phy.power_of(scenario.noise_dbm),
     hearing: phy.power_of(scenario.hearing_dbm),
@@ -63,6 +49,7 @@ pub fn Channel.new(scenario: Scenario) -> Channel {
 
   // Far signals can't be capped, so they're left half of the room in a sum.
   far_below = min(min(receiver.hearing, 1 << 16), Int(max_sum) / 2 / max(count, 1))
+  faint_below = if count > many { 1 << 8 } else { 0 }
   site = Site(radios.map(radio => scenario.radios[radio].place), scenario.walls)
   var rows = List.filled(count, Row {})
   rows.parallel_chunks(senders_per_task, (first, edit part) => {
@@ -72,7 +59,7 @@ pub fn Channel.new(scenario: Scenario) -> Channel {
 
       // A radio's own signal drowns anything else, which is why it can't receive while it sends.
       signals[first + i] = phy.one_milliwatt
-      row = pack(signals, far_below)
+      row = pack(signals, far_below, faint_below)
     }
   })
 
@@ -84,24 +71,28 @@ pub fn Channel.new(scenario: Scenario) -> Channel {
 // Until the caps are known, a signal is loud if 32 bits can't hold it.
 const too_loud = u32.max_value()
 
-simd fn pack(signals: [Int], far_below: Int) -> Row {
-  var near = List<u32>(), far = List<u32>()
+simd fn pack(signals: [Int], far_below: Int, faint_below: Int) -> Row {
+  var near = List<u32>(), far = List<u32>(), faint = List<u32>()
   for block in 0..signals.size / block_size {
     var strongest = 0
     for signal in signals.chunk(block, block_size) { strongest = max(strongest, signal) }
     if strongest >= far_below {
       near.push(u32(block))
-    } else if strongest > 0 {
+    } else if strongest >= max(faint_below, 1) {
       far.push(u32(block))
+    } else if strongest > 0 {
+      faint.push(u32(block))
     }
   }
 
   var row = Row {
-    blocks: near + far,
+    blocks: near + far + faint,
     near: List<Wide>.filled(near.size, [0; block_size]),
-    far: List.filled(far.size, Narrow { words: [0; half_block] }),
+    far: far.map(block => Far.of(signals.chunk(block, block_size))),
+    faint: faint.map(block => Faint.of(signals.chunk(block, block_size))),
   }
 
+  row.blocks.shrink_to_fit()
   for i, block in near {
     for k, signal in signals.chunk(block, block_size) {
       row.near[i][k] = u32(min(signal, too_loud))
@@ -111,15 +102,14 @@ simd fn pack(signals: [Int], far_below: Int) -> Row {
     }
   }
 
-  for i, block in far {
-    lanes = signals.chunk(block, block_size)
-    edit narrow = row.far[i]
-    for k in 0..half_block {
-      narrow.words[k] = u32(u16(lanes[k])) | (u32(u16(lanes[half_block + k])) << 16)
-    }
-  }
-
   row
+}
+
+// Returns what the row holds for `blocks[i]`.
+pub inline fn Row.held(self, i: Size) -> Wide {
+  if i < @near.size { return @near[i] }
+  far = i - @near.size
+  if far < @far.size { @far[far].widened() } else { @faint[far - @far.size].widened() }
 }
 
 // Halves each seat's cap until its sum would fit even if everyone sent at once.
@@ -128,9 +118,9 @@ simd fn choose_caps(rows: [Row]) -> List<Wide> {
   var caps = List<Wide>.filled(block_count, [1 << 31; block_size])
   var far_sums = List.filled(block_count, [u32(0); block_size])
   for row in rows {
-    for i, narrow in row.far {
-      signals = narrow.widened()
-      edit sums = far_sums[row.blocks[row.near.size + i]]
+    for i in row.near.size..row.blocks.size {
+      signals = row.held(i)
+      edit sums = far_sums[row.blocks[i]]
       for k in 0..block_size { sums[k] += signals[k] }
     }
   }
@@ -191,8 +181,8 @@ pub fn Channel.uncapped(self, row: Row, seat: Size, held: u32) -> Power {
 pub fn Channel.signal(self, from: Size, at: Size) -> Power {
   (row, seat) = (@rows[@seats[from]], Int(@seats[at]))
   if row.find_near(seat) is some(i) { return @uncapped(row, seat, row.near[i][seat % block_size]) }
-  i = row.blocks[row.near.size..].find(u32(seat / block_size)) else return 0
-  row.far[i].at(seat % block_size)
+  i = row.blocks.find(u32(seat / block_size)) else return 0
+  row.held(i)[seat % block_size]
 }
 
 pub fn Channel.hears(self, listener: Size, sender: Size) -> Bool {
@@ -217,7 +207,7 @@ pub fn Channel.floors(self, weakest: [Int]) -> Floors {
 pub inline fn Channel.each_signal(self, sender: Size, floors: Floors, visit: fn(Size, Power)) {
   row = @rows[@seats[sender]]
   for i, block in row.blocks {
-    held = if i < row.near.size { row.near[i] } else { row.far[i - row.near.size].widened() }
+    held = row.held(i)
     least = floors.blocks[block]
     var lanes: u64 = masks.bitmask_x32(k => held[k] >= least[k])
     while lanes != 0 {

@@ -36,8 +36,8 @@ test "the farthest corners don't overflow" {
   expect Channel(scenario.parse(text)).signal(0, 1) == 0
 }
 
-fn compare_with_plain(scenario: Scenario) {
-  channel = Channel(scenario)
+fn compare_with_plain(scenario: Scenario, many: Size) {
+  channel = Channel(scenario, many)
   floors = channel.floors(List.filled(scenario.radios.size, 1))
   for from, sender in scenario.radios {
     var visited = List.filled(scenario.radios.size, 0)
@@ -56,13 +56,7 @@ fn compare_with_plain(scenario: Scenario) {
   var sums = List.filled(channel.block_count() * block_size, 0)
   for row in channel.rows {
     for i, block in row.blocks {
-      for k in 0..block_size {
-        sums[Int(block) * block_size + k] += if i < row.near.size {
-          Int(row.near[i][k])
-        } else {
-          Int(row.far[i - row.near.size].at(k))
-        }
-      }
+      for k, held in row.held(i) { sums[Int(block) * block_size + k] += held }
     }
   }
 
@@ -70,7 +64,7 @@ fn compare_with_plain(scenario: Scenario) {
 }
 
 test "rows keep every signal exactly, and their sums fit" (seed: u16) {
-  compare_with_plain(samples.unusual(seed))
+  compare_with_plain(samples.unusual(seed), if seed % 2 == 0 { 0 } else { 1024 })
 }
 
-test "the same holds in a crowd" { compare_with_plain(samples.crowd()) }
+test "the same holds in a crowd" { compare_with_plain(samples.crowd(), each(0, 1024)) }

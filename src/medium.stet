@@ -2,8 +2,9 @@
 //
 // A frame survives at a seat if the summed signals there, its own among them, stay below its limit.
 // So deciding who decodes it takes one comparison for a whole block.
-import ./channel { Channel, Loud, Narrow, Wide }
+import ./channel { Channel, Loud }
 import ./frame { Kind }
+import ./packed { Faint, Far, Wide }
 import ./phy { Power, Rate, Receiver }
 import ./scenario { Link }
 import ./seating { block_size }
@@ -13,9 +14,14 @@ pub const unheard: u32 = 0
 // No sum reaches this, so a loud signal is judged in another way.
 pub const no_limit = channel.max_sum + 1
 
-// A sender's row, in one cache line. `loud` is empty if the caps hide nothing that matters.
-pub data Beam { blocks: [u32], near: [Wide], far: [Narrow], loud: [Loud] }
-  where blocks.size == near.size + far.size
+// A sender's row, in one cache line, apart from its faint signals.
+// `loud` is empty if the caps hide nothing that matters.
+pub data Beam { blocks: [u32], near: [Wide], far: [Far], loud: [Loud] }
+  where blocks.size >= near.size + far.size
+
+pub inline fn Beam.near_blocks(self) -> [u32] { @blocks[..@near.size] }
+pub inline fn Beam.far_blocks(self) -> [u32] { @blocks[@near.size..@near.size + @far.size] }
+pub inline fn Beam.faint_blocks(self) -> [u32] { @blocks[@near.size + @far.size..] }
 
 // One kind of frame on one link.
 pub data Hop {
@@ -49,7 +55,8 @@ pub inline fn Route.hop(self, kind: Kind) -> Hop {
 
 pub type Medium {
   pub readonly channel: read Channel,
-  pub readonly beams: List<Beam>,  // For each seat.
+  pub readonly beams: List<Beam>,     // For each seat.
+  pub readonly faint: List<[Faint]>,  // For each seat, or empty if no row has any.
   pub readonly limits: List<Wide>,
   pub readonly routes: List<Route>,  // For each link.
 }
@@ -86,15 +93,19 @@ pub fn Medium.new(channel: Channel, links: [Link]) -> Medium {
     route
   })
 
-  var beams = List<Beam>()
+  has_faint = channel.rows.any(row => not row.faint.is_empty())
+  var beams = List<Beam>(), faint = List<[Faint]>()
   for seat, is_loud in find_loud(channel) {
     row = channel.rows[seat]
     loud = row.loud[..if is_loud { row.loud.size } else { 0 }]
+    if has_faint { faint.push(row.faint) }
     beams.push(Beam { blocks: row.blocks, near: row.near, far: row.far, loud })
   }
 
-  Medium { channel, beams, limits, routes }
+  Medium { channel, beams, faint, limits, routes }
 }
+
+pub fn Medium.has_faint(self) -> Bool { not @faint.is_empty() }
 
 fn find_limits(channel: Channel, sender: Size, rate: Rate, edit limits: [Wide]) {
   row = channel.rows[sender]

@@ -154,7 +154,15 @@ pub fn Simulation.next_frames(edit self) -> List<Logged> {
 }
 
 // Runs until the time is up, or a window has put something in the log.
-simd fn Simulation.advance(edit self) {
+fn Simulation.advance(edit self) {
+  if @medium.has_faint() { @advance_with_faint() } else { @advance_without_faint() }
+}
+
+// Each of these is a copy of the event loop, since even skipping the faint blocks would slow it.
+simd fn Simulation.advance_with_faint(edit self) { @run_windows(has_faint: true) }
+simd fn Simulation.advance_without_faint(edit self) { @run_windows(has_faint: false) }
+
+inline fn Simulation.run_windows(edit self, has_faint: Bool) {
   simd512.enable()
   while @window < @stop {
     window = @window
@@ -179,8 +187,8 @@ simd fn Simulation.advance(edit self) {
       }
 
       match event.edge {
-        :begin => @begin_frame(event)
-        :end => @end_frame(event)
+        :begin => @begin_frame(event, has_faint)
+        :end => @end_frame(event, has_faint)
       }
 
       if next is none { next = @calendar.take_before(window, @stop) }
@@ -225,7 +233,7 @@ fn Simulation.move_origin(edit self, window: Micros) {
 }
 
 // The event's owner has started an exchange, or does so now if its counter wasn't stopped in time.
-inline fn Simulation.begin_frame(edit self, event: Event) {
+inline fn Simulation.begin_frame(edit self, event: Event, has_faint: Bool) {
   (seat, now) = (event.owner, i16(event.time))
   (block, k) = (seat / block_size, seat % block_size)
   is_opening = @counters.at(seat).slots != switched_off
@@ -235,12 +243,12 @@ inline fn Simulation.begin_frame(edit self, event: Event) {
   }
 
   @counters.switch_off(seat)
-  @air.begin(event.sender, now + sensing_delay)
+  @air.begin(event.sender, now + sensing_delay, has_faint)
   end = event.time + frame.length(@stations[seat].kind, @stations[seat].data_time)
   @calendar.add(Event { ..event, time: end, edge: :end })
 }
 
-inline fn Simulation.end_frame(edit self, event: Event) {
+inline fn Simulation.end_frame(edit self, event: Event, has_faint: Bool) {
   (seat, now) = (event.owner, event.time)
   (kind, data_time) = (@stations[seat].kind, @stations[seat].data_time)
   hop = Hop { ..@stations[seat].route.hop(kind), from: event.sender }
@@ -254,7 +262,7 @@ inline fn Simulation.end_frame(edit self, event: Event) {
     if_garbled: i16(now + answer_time),
   }
 
-  is_refused = (kind is :rts) & (ending.now < @air.end(hop, ending))
+  is_refused = (kind is :rts) & (ending.now < @air.end(hop, ending, has_faint))
 
   edit station = @stations[seat]
   station.sent[Int(kind)] += 1
@@ -297,7 +305,7 @@ inline fn Simulation.retry(edit self, seat: u32, time: Micros) {
 }
 
 simd fn Simulation.finish_packet(edit self, seat: u32, now: Micros) {
-  hint.no_inline()  // Inlined, it costs `advance` its version for AVX-512.
+  hint.no_inline()  // Inlined, it costs the event loop its version for AVX-512.
   @tallies[@stations[seat].link].add_packet(@stations[seat])
   @take_next_packet(seat, now)
 }

@@ -165,3 +165,10 @@ test "a counter that's nearly out when the air gets busy runs on, even within on
     + "link a b rate 6 sizes 1\nlink c d rate 54 sizes 1 load 0.02"
   compare_with_model(scenario.parse(text), 2122, 13_000)
 }
+
+test "keeping faint signals in 8 bits changes no frame" {
+  crowd = Scenario { ..samples.crowd(), exponent: 4.0, hearing_dbm: -98.0, noise_dbm: -110.0 }
+  channel = Channel(crowd, 0)
+  expect channel.rows.any(row => not row.faint.is_empty())
+  expect log_of(crowd, channel, 1, 50_000) == log_of(crowd, Channel(crowd), 1, 50_000)
+}
