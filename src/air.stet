@@ -6,7 +6,7 @@ import ./backoff { Due, Tick, not_due }
 import ./channel { max_sum }
 import ./medium { Beam, Hop, Medium, no_limit, unheard }
 import ./packed { Faint, Packed, Wide }
-import ./phy { Rate }
+import ./phy { Power, Rate }
 import ./seating { block_size }
 
 // The state of one block of seats.
@@ -24,7 +24,7 @@ pub data Block {
 }
 
 // What the caps hide at one seat: the rest of its sum, and the true peak as far as it's known.
-data Excess { total: Int = 0, peak: Int = 0 }
+data Excess { total: Size = 0, peak: Size = 0 }
 
 pub type Air {
   medium: read Medium,
@@ -39,7 +39,7 @@ pub fn Air.new(medium: Medium) -> Air {
   silent = Block {
     totals: [0; block_size],
     peaks: [0; block_size],
-    busy_from: [busy_from(medium, 0); block_size],
+    busy_from: [busy_from(medium.channel.receiver.hearing, 0); block_size],
     noticed_at: [0; block_size],
     quiet_until: [0; block_size],
     reserved_until: [0; block_size],
@@ -55,8 +55,8 @@ pub fn Air.new(medium: Medium) -> Air {
   }
 }
 
-fn busy_from(medium: Medium, excess: Int) -> u32 {
-  u32((medium.channel.receiver.hearing - excess).clamp(0, max_sum + 1))
+inline fn busy_from(hearing: Power, excess: Size) -> u32 {
+  u32((hearing - excess).clamp(0, max_sum + 1))
 }
 
 pub inline fn Air.prefetch(self, sender: Int) { @beams.prefetch(sender) }
@@ -71,8 +71,6 @@ pub inline fn Air.begin(edit self, sender: Size, noticed_at: Tick, has_faint: Bo
   if has_faint {
     add_far(edit @blocks, beam.faint_blocks(), @faint[sender], noticed_at)
   }
-
-  if not beam.loud.is_empty() { @restart_peaks(beam) }
 }
 
 // Returns whether a frame that's about to end has survived at the seat that it's meant for.
@@ -212,52 +210,43 @@ inline fn remove_far<T: Packed>(edit blocks: [Block], numbers: [u32], far: [T], 
 // The rest is for loud signals, which are rare. While one is on the air at a seat, nothing quieter
 // can survive there, and its block's peak only covers the time since the excess last changed.
 
+// This comes before the signals are added to the blocks, which then take their totals as peaks.
 fn Air.add_excesses(edit self, beam: Beam) {
   hint.no_inline()
+  hearing = @medium.channel.receiver.hearing
   for loud in beam.loud {
-    (block, k) = (loud.seat / block_size, loud.seat % block_size)
+    edit block = @blocks[loud.seat / block_size]
     edit excess = @excesses[loud.seat]
-    is_strongest = loud.signal > excess.total + @blocks[block].totals[k]
-    excess.peak = if is_strongest {
-      0
-    } else {
-      max(excess.peak, excess.total + @blocks[block].peaks[k])
-    }
-
-    excess.total += loud.signal - @medium.channel.cap(loud.seat)
-    @blocks[block].busy_from[k] = busy_from(@medium, excess.total)
+    k = loud.seat % block_size
+    is_strongest = loud.signal() > excess.total + block.totals[k]
+    excess.peak = Int(not is_strongest) * max(excess.peak, excess.total + block.peaks[k])
+    excess.total += loud.excess
+    block.peaks[k] = 0
+    block.busy_from[k] = busy_from(hearing, excess.total)
   }
 }
 
+// Where the frame is lost, this makes the block's peak too high for it.
 fn Air.judge_loud(edit self, beam: Beam, rate: Rate) {
   hint.no_inline()
+  receiver = @medium.channel.receiver
   for loud in beam.loud {
     edit peak = @blocks[loud.seat / block_size].peaks[loud.seat % block_size]
     edit excess = @excesses[loud.seat]
     excess.peak = max(excess.peak, excess.total + peak)
-    if not @medium.channel.receiver.decodes(loud.signal, excess.peak - loud.signal, rate) {
-      peak = no_limit
-    }
+    if not receiver.decodes(loud.signal(), excess.peak - loud.signal(), rate) { peak = no_limit }
   }
 }
 
 fn Air.remove_excesses(edit self, beam: Beam) {
   hint.no_inline()
-  for loud in beam.loud {
-    edit excess = @excesses[loud.seat]
-    excess.total -= loud.signal - @medium.channel.cap(loud.seat)
-    @blocks[loud.seat / block_size].busy_from[loud.seat % block_size] =
-      busy_from(@medium, excess.total)
-  }
-
-  @restart_peaks(beam)
-}
-
-fn Air.restart_peaks(edit self, beam: Beam) {
-  hint.no_inline()
+  hearing = @medium.channel.receiver.hearing
   for loud in beam.loud {
     edit block = @blocks[loud.seat / block_size]
+    edit excess = @excesses[loud.seat]
     k = loud.seat % block_size
-    if @excesses[loud.seat].total > 0 { block.peaks[k] = block.totals[k] }
+    excess.total -= loud.excess
+    block.peaks[k] = if excess.total > 0 { block.totals[k] } else { block.peaks[k] }
+    block.busy_from[k] = busy_from(hearing, excess.total)
   }
 }

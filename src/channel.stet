@@ -15,7 +15,9 @@ const senders_per_task = 32
 pub const max_sum = u32.max_value() - 1
 
 // A signal that's above its seat's cap. Its block only holds the cap.
-pub data Loud { seat: Size, signal: Power }
+pub data Loud { seat: u32, cap: u32, excess: Power }
+
+pub inline fn Loud.signal(self) -> Power { @cap + @excess }
 
 // One sender's signals. Whoever hears it is in a near block.
 pub data Row {
@@ -64,7 +66,10 @@ pub fn Channel.new(scenario: Scenario, many: Size = 1024) -> Channel {
   })
 
   caps = choose_caps(rows)
-  for edit row in rows { row.apply(caps) }
+  rows.parallel_chunks(senders_per_task, (_, edit part) => {
+    for edit row in part { row.apply(caps) }
+  })
+
   Channel { receiver, seats, radios, rows, caps }
 }
 
@@ -97,7 +102,7 @@ simd fn pack(signals: [Int], far_below: Int, faint_below: Int) -> Row {
     for k, signal in signals.chunk(block, block_size) {
       row.near[i][k] = u32(min(signal, too_loud))
       if signal >= too_loud {
-        row.loud.push(Loud { seat: Int(block) * block_size + k, signal })
+        row.loud.push(Loud { seat: block * block_size + u32(k), cap: 0, excess: signal })
       }
     }
   }
@@ -151,9 +156,17 @@ fn Row.apply(edit self, caps: [Wide]) {
     block = Int(@blocks[i])
     for k, edit signal in signals {
       cap = caps[block][k]
-      if cap < signal < too_loud { @loud.push(Loud { seat: block * block_size + k, signal }) }
+      if cap < signal < too_loud {
+        @loud.push(Loud { seat: u32(block * block_size + k), cap: 0, excess: signal })
+      }
+
       signal = min(signal, cap)
     }
+  }
+
+  for edit loud in @loud {
+    loud.cap = caps[loud.seat / block_size][loud.seat % block_size]
+    loud.excess -= loud.cap
   }
 
   @loud.sort_by_int(loud => loud.seat)
@@ -175,7 +188,7 @@ pub fn Channel.cap(self, seat: Size) -> u32 { @caps[seat / block_size][seat % bl
 pub fn Channel.uncapped(self, row: Row, seat: Size, held: u32) -> Power {
   if held < @cap(seat) { return held }
   at = row.loud.partition_point(loud => loud.seat < seat)
-  if row.loud.get(at) is some(loud) and loud.seat == seat { loud.signal } else { held }
+  if row.loud.get(at) is some(loud) and loud.seat == seat { loud.signal() } else { held }
 }
 
 pub fn Channel.signal(self, from: Size, at: Size) -> Power {

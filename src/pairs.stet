@@ -8,7 +8,7 @@ import ./channel { Channel, Floors }
 import ./phy
 import ./scenario { Link }
 
-const task_count = 16
+fn task_count(channel: Channel) -> Size { min(16, 1 + channel.radio_count() / 32) }
 
 // A link that suffers because one at least of two senders can't hear the other. `is_warned` says
 // whether the other sender is near enough to decode this link's CTS.
@@ -78,7 +78,7 @@ pub fn hidden(channel: Channel, links: [Link]) -> List<Victim> {
   network = Network(channel, links)
   var victims = parallel.fold(
     channel.radio_count(),
-    task_count,
+    task_count(channel),
     List<Victim>(),
     (edit found, radio) => network.add_victims(radio, edit found),
     (edit found, take later) => found.append(later),
@@ -106,7 +106,7 @@ pub fn silenced(channel: Channel, links: [Link]) -> List<Silenced> {
   network = Network(channel, links)
   var pairs = parallel.fold(
     channel.radio_count(),
-    task_count,
+    task_count(channel),
     List<Silenced>(),
     (edit found, radio) => network.add_silenced(radio, edit found),
     (edit found, take later) => found.append(later),
