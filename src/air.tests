@@ -63,6 +63,21 @@ test "signals too weak to hear can add up to busy air" {
   expect air.is_busy(0)
 }
 
+test "a short reservation doesn't cut a longer one short" {
+  channel = Channel(along([0, 5, 10]))
+  medium = Medium(channel, links_for(channel, :mbit6))
+  var air = Air(medium)
+  for until in [3000, 200] {
+    air.start(0)
+    expect air.judge(air.hop_of(0))
+    _ = air.end(air.hop_of(0), Ending { now: 100, if_decoded: i16(until), if_garbled: 160 }, false)
+  }
+
+  // Only the bystander takes it for a reservation between other radios.
+  expect air.blocks[0].quiet_until[1..3] == [3000, 3000]
+  expect air.blocks[0].reserved_until[1..3] == [0, 3000]
+}
+
 // Each step starts or stops one of six senders.
 type Step = Int where 0 <= it < 6
 

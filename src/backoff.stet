@@ -28,22 +28,25 @@ pub inline fn runs_out(due: Due, noticed_at: Due) -> Bool { due < noticed_at }
 // Takes off the slots that ended before the radio noticed the busy air. If it's clear again, the
 // counter goes on from there, an idle gap after `quiet_until`.
 pub inline fn Counter.settled(self, noticed_at: Due, is_busy: Bool, quiet_until: Tick) -> Counter {
-  tested claim if runs_out(@due, noticed_at) { result == self }
-  tested claim result.slots <= @slots and (result.slots == switched_off) == (@slots == switched_off)
-  tested claim if @due == not_due and noticed_at <= max_tick { result.slots == @slots }
-  tested claim if not runs_out(@due, noticed_at) {
+  claim if runs_out(@due, noticed_at) { result == self }
+  claim result.slots <= @slots and (result.slots == switched_off) == (@slots == switched_off)
+  claim if @due == not_due and noticed_at <= max_tick { result.slots == @slots }
+  claim if not runs_out(@due, noticed_at) {
     every k in 1..=@slots {
       (k <= @slots - result.slots) == (@due - (@slots - k) * slot < noticed_at)
     }
   }
 
-  tested claim if not runs_out(@due, noticed_at) {
+  claim if not runs_out(@due, noticed_at) {
     if is_busy or @slots == switched_off {
       result.due == not_due
     } else {
       result.due == quiet_until + idle_gap + result.slots * slot
     }
   }
+
+  // A counter that has been stopped never runs out while its radio has to keep quiet.
+  claim runs_out(@due, noticed_at) or result.due > quiet_until
 
   // How long before zero the counter was stopped. It has one slot more left than fit in that.
   is_stopped = not runs_out(@due, noticed_at)

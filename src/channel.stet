@@ -36,8 +36,8 @@ pub type Channel {
   pub readonly caps: List<Wide>,   // For each block.
 }
 
-// Faint blocks take a loop of their own in each frame, which only pays once the rows outgrow the
-// processor's cache. So they're kept apart if there are more than `many` radios.
+// Faint blocks take a loop of their own in each frame, which costs time unless the rows have
+// outgrown the processor's cache. So they're kept apart if there are more than `many` radios.
 pub fn Channel.new(scenario: Scenario, many: Size = 1024) -> Channel {
   receiver = Receiver {
     noise: phy.power_of(scenario.noise_dbm),

@@ -14,8 +14,8 @@ pub const unheard: u32 = 0
 // No sum reaches this, so a loud signal is judged in another way.
 pub const no_limit = channel.max_sum + 1
 
-// A sender's row, in one cache line, apart from its faint signals.
-// `loud` is empty if the caps hide nothing that matters.
+// A sender's row, in one cache line, apart from its faint signals. `loud` is empty if the caps hide
+// nothing that matters.
 pub data Beam { blocks: [u32], near: [Wide], far: [Far], loud: [Loud] }
   where blocks.size >= near.size + far.size
 

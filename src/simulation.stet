@@ -222,8 +222,11 @@ inline fn Simulation.go_to(edit self, window: Micros) {
 fn Simulation.move_origin(edit self, window: Micros) {
   hint.no_inline()
   by = (window - window_length).round_down(calendar.period)
-  @air.shift(i16(min(by, max_tick)))
-  @counters.shift(i16(min(by, max_tick)))
+
+  // Only an idle network moves further than a tick can count, and then every tick is in the past.
+  ticks = i16(min(by, max_tick))
+  @air.shift(ticks)
+  @counters.shift(ticks)
   @origin += by
   @window = window - by
   @stop -= by
