@@ -13,7 +13,7 @@
 4. A backoff counter stands still while the air is busy, and goes on from where it stopped.
 5. The running sum of interference is exactly what adding it up afresh would give, however long the run.
 6. A packet is counted as delivered once at most, however often it's sent.
-7. The same scenario, options and seed give the same report, on any number of cores.
+7. The same scenario, options and seed give the same report, on any number of cores, and with or without vector instructions.
 
 ## Other rules
 - The margins are 6, 8, 9, 11, 15, 18, 22 and 24 dB, from the slowest rate to the fastest. An RTS, a CTS and an ACK go at 6 Mbit/s.
