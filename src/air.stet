@@ -1,7 +1,6 @@
 // What's on the air at each seat, and what the radio there has made of it. When a frame begins or
 // ends, its sender's row of signals is added to the running sums or taken from them, so the cost
 // doesn't depend on how many others are sending.
-import hint
 import ./backoff { Due, Tick, not_due }
 import ./channel { max_sum }
 import ./medium { Beam, Hop, Medium, no_limit, unheard }
@@ -212,7 +211,6 @@ inline fn remove_far<T: Packed>(edit blocks: [Block], numbers: [u32], far: [T], 
 
 // This comes before the signals are added to the blocks, which then take their totals as peaks.
 fn Air.add_excesses(edit self, beam: Beam) {
-  hint.no_inline()
   hearing = @medium.channel.receiver.hearing
   for loud in beam.loud {
     edit block = @blocks[loud.seat / block_size]
@@ -228,7 +226,6 @@ fn Air.add_excesses(edit self, beam: Beam) {
 
 // Where the frame is lost, this makes the block's peak too high for it.
 fn Air.judge_loud(edit self, beam: Beam, rate: Rate) {
-  hint.no_inline()
   receiver = @medium.channel.receiver
   for loud in beam.loud {
     edit peak = @blocks[loud.seat / block_size].peaks[loud.seat % block_size]
@@ -239,7 +236,6 @@ fn Air.judge_loud(edit self, beam: Beam, rate: Rate) {
 }
 
 fn Air.remove_excesses(edit self, beam: Beam) {
-  hint.no_inline()
   hearing = @medium.channel.receiver.hearing
   for loud in beam.loud {
     edit block = @blocks[loud.seat / block_size]

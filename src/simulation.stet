@@ -4,7 +4,6 @@
 // were running as it opened. A radio has one event in the calendar at most: the end of its counter,
 // or the next edge of the exchange that it started. Nothing else needs an event. A radio that has
 // to wait for a packet, or for an answer that won't come, just keeps quiet until then.
-import hint
 import random { Rng }
 import cpu/simd512
 import ./air { Air, Ending }
@@ -200,7 +199,6 @@ inline fn Simulation.run_windows(edit self, has_faint: Bool) {
 }
 
 fn Simulation.skip_idle_windows(edit self) {
-  hint.no_inline()
   due = @counters.soonest()
   horizon = min(Int(due), epoch + window_length)
   if @calendar.next_window(@window, horizon) is some(window) {
@@ -220,7 +218,6 @@ inline fn Simulation.go_to(edit self, window: Micros) {
 
 // The new origin is at least a window ago, since the counters haven't been settled for that one.
 fn Simulation.move_origin(edit self, window: Micros) {
-  hint.no_inline()
   by = (window - window_length).round_down(calendar.period)
 
   // Only an idle network moves further than a tick can count, and then every tick is in the past.
@@ -284,7 +281,6 @@ inline fn Simulation.end_frame(edit self, event: Event, has_faint: Bool) {
 }
 
 fn Simulation.write_log(edit self, seat: Size, now: Micros) {
-  hint.no_inline()
   station = @stations[seat]
   (link, kind) = (@scenario.links[station.link], station.kind)
   start = @origin + now - frame.length(kind, station.data_time)
@@ -307,8 +303,9 @@ inline fn Simulation.retry(edit self, seat: u32, time: Micros) {
   @finish_packet(seat, time)
 }
 
+// This has to stay a call. Inlined, it would cost the event loop its version for AVX-512, as
+// `stet build -v` would say.
 simd fn Simulation.finish_packet(edit self, seat: u32, now: Micros) {
-  hint.no_inline()  // Inlined, it costs the event loop its version for AVX-512.
   @tallies[@stations[seat].link].add_packet(@stations[seat])
   @take_next_packet(seat, now)
 }
