@@ -22,7 +22,7 @@ const first_slot_choices = 16
 const max_attempts = 7
 
 // How far the simulation gets from the origin of the ticks before it moves that.
-const epoch = 1 << 14
+pub const epoch = 1 << 14
 
 type Window = Int where 0 <= it <= epoch
 

@@ -4,6 +4,10 @@ import ./samples { Sample }
 
 const second = 1_000_000
 
+// Runs of these lengths go on well after the origin of the ticks has moved once, or twice.
+const past_one_move = epoch + 5_000
+const past_two_moves = 2 * epoch + 5_000
+
 fn tallies_of(text: Str, length: Micros) -> List<Tally> {
   parsed = scenario.parse(text)
   channel = Channel(parsed)
@@ -113,10 +117,10 @@ fn audit_reservation(log: [Logged], heard: Logged) {
 }
 
 test "frames survive just when they should, and reservations are kept" (sample: Sample) {
-  audit(sample.scenario(), sample.seed, 15_000)
+  audit(sample.scenario(), sample.seed, past_two_moves)
 }
 
-test "the same holds in a crowd" { audit(samples.crowd(), 1, 15_000) }
+test "the same holds in a crowd" { audit(samples.crowd(), 1, past_one_move) }
 
 fn compare_with_model(scenario: Scenario, seed: Int, length: Micros) {
   expected = model.run(scenario, seed, length)
@@ -127,10 +131,12 @@ fn compare_with_model(scenario: Scenario, seed: Int, length: Micros) {
 }
 
 test "every frame and count is the plain model's" (sample: Sample) {
-  compare_with_model(sample.scenario(), sample.seed, 8_000)
+  compare_with_model(sample.scenario(), sample.seed, past_two_moves)
 }
 
-test "a crowd's frames are the plain model's" { compare_with_model(samples.crowd(), 1, 8_000) }
+test "a crowd's frames are the plain model's" {
+  compare_with_model(samples.crowd(), 1, past_one_move)
+}
 
 test "a run long enough to drop packets is the plain model's" {
   parsed = scenario.parse(two_uplinks(30, "never") + "\nlink ap a load 1 threshold 0\nlink a b")
@@ -138,7 +144,20 @@ test "a run long enough to drop packets is the plain model's" {
 }
 
 test "at extremes of power, distance and load, the frames are the plain model's" (seed: u16) {
-  compare_with_model(samples.unusual(seed), seed, 4_000)
+  set_time_limit(120s)
+  compare_with_model(samples.unusual(seed), seed, past_one_move)
+}
+
+// Here radios wait for packets through several moves of the origin, while others are sending.
+test "drawn traffic with long pauses is the plain model's" (sample: Sample) {
+  set_time_limit(120s)
+  var sparse = sample.scenario()
+  for i, edit link in sparse.links {
+    link.sizes = [1, 2304]
+    link.load_megabits = [0.1, 0.3, 1.0][(i + sample.seed) % 3]
+  }
+
+  compare_with_model(sparse, sample.seed, 6 * epoch)
 }
 
 test "long waits for packets, and the longest frames and counters, are the plain model's" {
