@@ -5,7 +5,8 @@ import random { Rng }
 import ./channel { Channel }
 import ./frame { Frame, Kind }
 import ./scenario { Scenario }
-import ./simulation { Logged, Tally }
+import ./simulation { Logged }
+import ./stations { Tally }
 import ./traffic { Packet, Traffic }
 
 type Node {

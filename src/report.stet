@@ -9,7 +9,7 @@ import ./phy { Micros }
 import ./scenario { Scenario }
 import ./score { bits_per_second }
 import ./search { Bench }
-import ./simulation { Tally }
+import ./stations { Tally }
 import ./study { Study }
 import ./threshold { Threshold }
 import ./trials { Trials }

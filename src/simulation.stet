@@ -10,23 +10,21 @@ import ./air { Air, Ending }
 import ./backoff { max_tick, not_due, switched_off }
 import ./calendar { Calendar, Event, window_length }
 import ./counters { Counters }
-import ./frame { Frame, Kind, answer_time }
-import ./medium { Hop, Medium, Route }
+import ./frame { Frame, answer_time }
+import ./medium { Hop, Medium }
 import ./phy { Micros, reply_gap, sensing_delay, slot }
 import ./scenario { Scenario }
 import ./seating { block_size }
+import ./stations { Stations, Tally, longest_data_time }
 import ./threshold { Threshold }
-import ./traffic { Traffic }
+import ./traffic
 
 const first_slot_choices = 16
-const max_attempts = 7
 
 // How far the simulation gets from the origin of the ticks before it moves that.
 pub const epoch = 1 << 14
 
 type Window = Int where 0 <= it <= epoch
-
-const longest_data_time = phy.data_time(phy.max_payload, phy.control_rate)
 
 // Between a window's first end and its last beginning, no counter can get too near zero to be
 // stopped. Counters that are settled once a window would miss that.
@@ -37,46 +35,8 @@ expect epoch + window_length + frame.reservation(:rts, u16(longest_data_time)) <
 // A threshold for each of a scenario's links.
 pub type Plan = List<Threshold>
 
-// What has happened on one link.
-pub data Tally {
-  packets_delivered: Int = 0,
-  bytes_delivered: Int = 0,
-  packets_dropped: Int = 0,  // Those that the sender gave up on, and that never arrived.
-  rts_sent: Int = 0,
-  rts_unanswered: Int = 0,
-  data_sent: Int = 0,
-  data_lost: Int = 0,
-}
-
 // A frame, and the radios at which it survived.
 pub data Logged { frame: Frame, decoded_by: List<Size> }
-
-// A radio, and the packet that it's trying to get through. It fills one cache line.
-type Station {
-  route: Route = Route {},
-  link: u32 = 0,
-  payload: u16 = 0,
-  data_time: DataTime = 0,
-  opener: Kind = :data,
-  kind: Kind = :data,  // Of the exchange's frame that's on the air, or is next.
-  failures: u8 = 0,
-  has_arrived: Bool = false,  // If only the ACK is lost, the packet is sent again but counts once.
-
-  // The packet's frames by their kinds, and those of them that ended an attempt.
-  sent: [u8; Kind.all.size] = [0; Kind.all.size],
-  failed: [u8; Kind.all.size] = [0; Kind.all.size],
-}
-
-type DataTime = u16 where it <= longest_data_time
-
-inline fn Tally.add_packet(edit self, station: Station) {
-  @packets_delivered += Int(station.has_arrived)
-  @bytes_delivered += Int(station.has_arrived) * station.payload
-  @rts_sent += station.sent[Int(Kind.rts)]
-  @rts_unanswered += Int(station.failed[Int(Kind.rts)]) + station.failed[Int(Kind.cts)]
-  @data_sent += station.sent[Int(Kind.data)]
-  @data_lost += station.failed[Int(Kind.data)]
-}
 
 // A radio whose packet arrives too late for a tick to say when.
 data Sleeper { seat: u32, until: Micros }
@@ -84,18 +44,15 @@ data Sleeper { seat: u32, until: Micros }
 pub type Simulation {
   scenario: read Scenario,
   medium: read Medium,
-  plan: [Threshold],
   origin: Micros = 0,
   window: Window = 0,  // When the next one opens. This and `stop` count from the origin.
   stop: Micros,
   air: Air,
   counters: Counters,
   calendar: Calendar,
-  stations: List<Station>,  // For each seat.
-  rngs: List<Rng>,          // For each seat.
-  traffic: Traffic,
+  stations: Stations,
+  rngs: List<Rng>,  // For each seat.
   sleepers: List<Sleeper> = [],
-  tallies: List<Tally>,
   log: List<Logged>? = none,
 }
 
@@ -106,23 +63,18 @@ pub fn Simulation.new(
   seed: Int,
   length: Micros,
 ) -> Simulation {
-  require plan.size == scenario.links.size, medium.routes.size == scenario.links.size
-
   var simulation = Simulation {
     scenario,
     medium,
-    plan,
     stop: length,
     air: Air(medium),
     counters: Counters(medium.channel.block_count()),
     calendar: Calendar(medium.channel.radio_count()),
-    stations: List.filled(medium.channel.radio_count(), Station {}),
+    stations: Stations(scenario.links, medium, plan, seed),
     rngs: medium.channel.radios.map(radio => traffic.radio_stream(seed, radio)),
-    traffic: Traffic(scenario.links, medium.channel.seats, seed),
-    tallies: List.filled(plan.size, Tally {}),
   }
 
-  for seat in 0..simulation.stations.size { simulation.take_next_packet(u32(seat), 0) }
+  for seat in 0..simulation.stations.all.size { simulation.take_next_packet(u32(seat), 0) }
   simulation
 }
 
@@ -135,11 +87,7 @@ pub fn run(
 ) -> List<Tally> {
   var simulation = Simulation(scenario, medium, plan, seed, length)
   simulation.advance()
-  for station in simulation.stations {
-    if station.sent.any(count => count > 0) { simulation.tallies[station.link].add_packet(station) }
-  }
-
-  simulation.tallies
+  simulation.stations.totals()
 }
 
 // Returns the next few frames to end, in the order of their ends and then their senders. There are
@@ -167,7 +115,7 @@ inline fn Simulation.run_windows(edit self, has_faint: Bool) {
     window = @window
     @calendar.prefetch(window)
     @counters.settle(edit @air.blocks, i16(window + window_length), (seat, due) => {
-      @stations.prefetch(seat)
+      @stations.all.prefetch(seat)
       @calendar.add(Event { time: due, edge: :begin, owner: seat, sender: seat })
     })
 
@@ -181,7 +129,7 @@ inline fn Simulation.run_windows(edit self, has_faint: Bool) {
       // An event adds none within a reply gap, so the next one can be fetched while it's handled.
       next = @calendar.take_before(window, min(event.time + reply_gap, @stop))
       if next is some(later) {
-        @stations.prefetch(later.owner)
+        @stations.all.prefetch(later.owner)
         @air.prefetch(later.sender)
       }
 
@@ -244,14 +192,14 @@ inline fn Simulation.begin_frame(edit self, event: Event, has_faint: Bool) {
 
   @counters.switch_off(seat)
   @air.begin(event.sender, now + sensing_delay, has_faint)
-  end = event.time + frame.length(@stations[seat].kind, @stations[seat].data_time)
+  end = event.time + frame.length(@stations.all[seat].kind, @stations.all[seat].data_time)
   @calendar.add(Event { ..event, time: end, edge: :end })
 }
 
 inline fn Simulation.end_frame(edit self, event: Event, has_faint: Bool) {
   (seat, now) = (event.owner, event.time)
-  (kind, data_time) = (@stations[seat].kind, @stations[seat].data_time)
-  hop = Hop { ..@stations[seat].route.hop(kind), from: event.sender }
+  (kind, data_time) = (@stations.all[seat].kind, @stations.all[seat].data_time)
+  hop = Hop { ..@stations.all[seat].route.hop(kind), from: event.sender }
   has_arrived = @air.judge(hop)
   if @log is not none { @write_log(seat, now) }
   ending = Ending {
@@ -264,24 +212,22 @@ inline fn Simulation.end_frame(edit self, event: Event, has_faint: Bool) {
 
   is_refused = (kind is :rts) & (ending.now < @air.end(hop, ending, has_faint))
 
-  edit station = @stations[seat]
-  station.sent[Int(kind)] += 1
-  station.has_arrived |= (kind is :data) & has_arrived
+  @stations.note_frame(seat, has_arrived)
   if (not has_arrived) | is_refused {
     // The sender gives up one slot after the answer that it's waiting for would have ended.
     @retry(seat, now + Int(hop.from == seat) * answer_time + slot)
   } else if kind is :ack {
-    @finish_packet(seat, now)
+    @take_next_packet(seat, now)
   } else {
     // The next frame is sent without listening first.
-    station.kind = Kind.all[Int(kind) + 1]
+    @stations.go_to_next_frame(seat)
     @air.prefetch(hop.to)
     @calendar.add(Event { time: now + reply_gap, edge: :begin, owner: seat, sender: hop.to })
   }
 }
 
 fn Simulation.write_log(edit self, seat: Size, now: Micros) {
-  station = @stations[seat]
+  station = @stations.all[seat]
   (link, kind) = (@scenario.links[station.link], station.kind)
   start = @origin + now - frame.length(kind, station.data_time)
   decoders = @air.decoders(station.route.hop(kind))
@@ -293,34 +239,18 @@ fn Simulation.write_log(edit self, seat: Size, now: Micros) {
   if edit @log is some(log) { log.push(entry) }
 }
 
-// `time` is still to come, so giving up only counts if the run gets that far. Lost data counts now.
 inline fn Simulation.retry(edit self, seat: u32, time: Micros) {
-  edit station = @stations[seat]
-  station.failed[Int(station.kind)] += u8((time < @stop) | (station.kind is :data))
-  station.failures += 1
-  if station.failures < max_attempts { return @contend_from(seat, time) }
-  @tallies[station.link].packets_dropped += Int(time < @stop and not station.has_arrived)
-  @finish_packet(seat, time)
+  if @stations.note_failure(seat, is_in_time: time < @stop) {
+    @contend_from(seat, time)
+  } else {
+    @take_next_packet(seat, time)
+  }
 }
 
 // This has to stay a call. Inlined, it would cost the event loop its version for AVX-512, as
 // `stet build -v` would say.
-simd fn Simulation.finish_packet(edit self, seat: u32, now: Micros) {
-  @tallies[@stations[seat].link].add_packet(@stations[seat])
-  @take_next_packet(seat, now)
-}
-
-inline fn Simulation.take_next_packet(edit self, seat: u32, now: Micros) {
-  (packet, time) = @traffic.take_next(seat, @origin + now) else return
-  route = @medium.routes[packet.link]
-  @stations[seat] = Station {
-    route,
-    link: u32(packet.link),
-    payload: u16(packet.payload),
-    data_time: u16(phy.data_time(packet.payload, route.data_rate)),
-    opener: if @plan[packet.link].reserves(packet.payload) { :rts } else { :data },
-  }
-
+simd fn Simulation.take_next_packet(edit self, seat: u32, now: Micros) {
+  time = @stations.take_next(seat, @origin + now) else return
   @contend_from(seat, time - @origin)
 }
 
@@ -329,9 +259,8 @@ inline fn Simulation.contend_from(edit self, seat: u32, time: Micros) {
     return @sleepers.push(Sleeper { seat, until: @origin + time })
   }
 
-  edit station = @stations[seat]
-  station.kind = station.opener
-  @counters.wind_up(seat, i16(@rngs[seat].below(first_slot_choices << station.failures)))
+  failures = @stations.all[seat].failures
+  @counters.wind_up(seat, i16(@rngs[seat].below(first_slot_choices << failures)))
   edit quiet_until = @air.blocks[seat / block_size].quiet_until[seat % block_size]
   quiet_until = max(quiet_until, i16(time))
 }
