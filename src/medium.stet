@@ -2,10 +2,11 @@
 //
 // A frame survives at a seat if the summed signals there, its own among them, stay below its limit.
 // So deciding who decodes it takes one comparison for a whole block.
-import ./channel { Channel, Loud }
+import ./channel { Channel }
 import ./frame { Kind }
 import ./packed { Faint, Far, Wide }
 import ./phy { Power, Rate, Receiver }
+import ./row { Loud }
 import ./scenario { Link }
 import ./seating { block_size }
 
@@ -112,7 +113,7 @@ fn find_limits(channel: Channel, sender: Size, rate: Rate, edit limits: [Wide]) 
   for i, signals in row.near {
     for k, held in signals {
       seat = Int(row.blocks[i]) * block_size + k
-      signal = channel.uncapped(row, seat, held)
+      signal = if held < channel.cap(seat) { Int(held) } else { row.uncapped(seat, held) }
       if seat == sender or not channel.receiver.hears(signal) { continue }
       limits[i][k] = if signal > held {
         no_limit

@@ -13,6 +13,7 @@ pub type Far { words: [u32; half_block] }
 
 pub inline fn Far.of(signals: [Int]) -> Far {
   require signals.size == block_size
+  claim result.widened() == signals
 
   var words = [u32(0); half_block]
   for k in 0..half_block {
@@ -36,6 +37,7 @@ pub type Faint { bytes: [u8; block_size] }
 
 pub inline fn Faint.of(signals: [Int]) -> Faint {
   require signals.size == block_size
+  claim result.widened() == signals
 
   var bytes = [u8(0); block_size]
   for k in 0..block_size { bytes[k] = u8(signals[k]) }
