@@ -3,7 +3,7 @@ import masks
 import ./packed { Wide }
 import ./phy { Power, Receiver }
 import ./propagation { Survey }
-import ./row { Row, cap_at }
+import ./row { Row, cap_at, position }
 import ./scenario { Scenario }
 import ./seating { block_size }
 import ./shadows { Site }
@@ -24,6 +24,7 @@ pub type Channel {
 }
   claim @receiver.hearing > 0 and @caps.size == @rows.size.ceil_div(block_size)
   claim are_low(@caps)
+  claim every seat in 0..@caps.size * block_size { @rows.sum(row => row.held_at(seat)) <= max_sum }
   claim every row in @rows {
     is_capped(row, @caps) and is_heard_near(row, @receiver, @caps.size)
   }
@@ -36,6 +37,12 @@ spec fn are_low(caps: [Wide]) -> Bool {
 
 spec fn is_capped(row: Row, caps: [Wide]) -> Bool {
   every seat: Size { row.is_capped(seat, cap_at(caps, seat)) }
+}
+
+spec fn is_lowered(row: Row, before: Row, caps: [Wide]) -> Bool {
+  every seat: Size {
+    row.held_at(seat) == before.held_under(seat, cap_at(caps, seat))
+  }
 }
 
 spec fn is_heard_near(row: Row, receiver: Receiver, block_count: Size) -> Bool {
@@ -60,13 +67,21 @@ pub fn Channel.new(scenario: Scenario, many: Size = 1024) -> Channel {
 
   var rows = measure(scenario, radios, receiver, many)
   caps = choose_caps(rows)
+  spec uncapped = rows
   rows.parallel_chunks(senders_per_task, (first, edit part) => {
+    invariant every i in min(first, rows.size)..rows.size { identical(rows[i], uncapped[i]) }
+    invariant every i in 0..min(first, rows.size) { is_lowered(rows[i], uncapped[i], caps) }
     invariant every row in rows { is_heard_near(row, receiver, caps.size) }
     invariant every i in 0..min(first, rows.size) { is_capped(rows[i], caps) }
 
     // allow(slow-guard): apply visits each loud signal anyway.
     for edit row in part { row.apply(caps) }
   })
+
+  prove every seat in 0..caps.size * block_size {
+    rows.map(row => row.held_at(seat))
+      == uncapped.map(row => row.held_under(seat, cap_at(caps, seat)))
+  }
 
   Channel { receiver, seats, radios, rows, caps }
 }
@@ -107,28 +122,27 @@ fn measure(scenario: Scenario, radios: [u32], receiver: Receiver, many: Size) ->
 // Halves each seat's cap until its sum would fit even if everyone sent at once.
 simd fn choose_caps(rows: [Row]) -> List<Wide> {
   claim result.size == rows.size.ceil_div(block_size) and are_low(result)
+  claim every seat in 0..result.size * block_size {
+    rows.sum(row => row.held_under(seat, cap_at(result, seat))) <= max_sum
+  }
 
   block_count = rows.size.ceil_div(block_size)
   var caps = List<Wide>.filled(block_count, [max_cap; block_size])
-  var far_sums = List.filled(block_count, [u32(0); block_size])
-  for row in rows {
-    for i in row.near.size..row.blocks.size {
-      signals = row.held(i)
-      edit sums = far_sums[row.blocks[i]]
-      for k in 0..block_size { sums[k] += signals[k] }
-    }
-  }
-
+  far_sums = add_far(rows, block_count)
   loop {
-    var near_sums = List.filled(block_count, [0; block_size]), all_fit = true
-    for row in rows {
-      for i, signals in row.near {
-        block = row.blocks[i]
-        for k in 0..block_size { near_sums[block][k] += min(signals[k], caps[block][k]) }
-      }
-    }
+    invariant caps.size == block_count and are_low(caps)
 
+    near_sums = add_near(rows, caps)
+    spec tried = caps
+    var all_fit = true
     for block, sums in near_sums {
+      invariant are_low(caps)
+      invariant if all_fit {
+        caps == tried and every b in 0..block {
+          every k in 0..block_size { near_sums[b][k] + far_sums[b][k] <= max_sum }
+        }
+      }
+
       for k, sum in sums {
         if sum + far_sums[block][k] <= max_sum { continue }
         caps[block][k] /= 2
@@ -136,7 +150,101 @@ simd fn choose_caps(rows: [Row]) -> List<Wide> {
       }
     }
 
+    prove every seat in 0..block_count * block_size {
+      cap = cap_at(tried, seat)
+      rows.sum(row => row.held_under(seat, cap))
+        == rows.sum(row => near_part(row, seat, cap)) + rows.sum(row => far_part(row, seat))
+    }
+
     if all_fit { return caps }
+  }
+}
+
+spec fn far_part(row: Row, seat: Size) -> Int {
+  if row.is_near(seat) { 0 } else { row.held_at(seat) }
+}
+
+spec fn near_part(row: Row, seat: Size, cap: Int) -> Int {
+  if row.is_near(seat) { min(row.held_at(seat), cap) } else { 0 }
+}
+
+inline fn add_far(rows: [Row], block_count: Size) -> List<Wide> {
+  claim result.size == block_count
+  claim every seat in 0..block_count * block_size {
+    result[seat / block_size][seat % block_size] == rows.sum(row => far_part(row, seat))
+  }
+
+  var sums = List.filled(block_count, [u32(0); block_size])
+  for at, row in rows {
+    invariant every seat in 0..block_count * block_size {
+      sums[seat / block_size][seat % block_size] == rows[..at].sum(each => far_part(each, seat))
+    }
+
+    add_far_row(row, edit sums)
+  }
+
+  sums
+}
+
+inline fn add_far_row(row: Row, edit sums: [Wide]) {
+  claim every seat in 0..sums.size * block_size {
+    (b, k) = (seat / block_size, seat % block_size)
+    sums[b][k] == (old sums)[b][k] + far_part(row, seat)
+  }
+
+  for i in row.near.size..row.blocks.size {
+    invariant every seat in 0..sums.size * block_size {
+      (b, k) = (seat / block_size, seat % block_size)
+      sums[b][k]
+        == (old sums)[b][k] + if position(row.blocks, seat) < i { far_part(row, seat) } else { 0 }
+    }
+
+    signals = row.held(i)
+    edit block = sums[row.blocks[i]]
+    for k in 0..block_size { block[k] += signals[k] }
+  }
+}
+
+inline fn add_near(rows: [Row], caps: [Wide]) -> List<[Int; block_size]> {
+  claim result.size == caps.size
+  claim every seat in 0..caps.size * block_size {
+    result[seat / block_size][seat % block_size]
+      == rows.sum(row => near_part(row, seat, cap_at(caps, seat)))
+  }
+
+  var sums = List.filled(caps.size, [0; block_size])
+  for at, row in rows {
+    invariant every seat in 0..caps.size * block_size {
+      sums[seat / block_size][seat % block_size]
+        == rows[..at].sum(each => near_part(each, seat, cap_at(caps, seat)))
+    }
+
+    add_near_row(row, edit sums, caps)
+  }
+
+  sums
+}
+
+inline fn add_near_row(row: Row, edit sums: [[Int; block_size]], caps: [Wide]) {
+  claim every seat in 0..sums.size * block_size {
+    (b, k) = (seat / block_size, seat % block_size)
+    sums[b][k] == (old sums)[b][k] + near_part(row, seat, cap_at(caps, seat))
+  }
+
+  for i, signals in row.near {
+    invariant every seat in 0..sums.size * block_size {
+      (b, k) = (seat / block_size, seat % block_size)
+      sums[b][k]
+        == (old sums)[b][k]
+          + if position(row.blocks, seat) < i {
+            near_part(row, seat, cap_at(caps, seat))
+          } else {
+            0
+          }
+    }
+
+    block = row.blocks[i]
+    for k in 0..block_size { sums[block][k] += min(signals[k], caps[block][k]) }
   }
 }
 

@@ -6,7 +6,7 @@ import ./channel { Channel }
 import ./frame { Kind }
 import ./packed { Faint, Far, Wide }
 import ./phy { Power, Rate, Receiver }
-import ./row { Loud }
+import ./row { Loud, Row, excess_at, position }
 import ./scenario { Link }
 import ./seating { block_size }
 
@@ -35,7 +35,7 @@ pub data Hop {
 
 // A link's hops, by their kinds.
 pub data Route {
-  ends: [u32; 2] = [0; 2],
+  ends: [u32; 2] = [u32.max_value(); 2],  // No seat has this number.
   limits: [u32; Kind.all.size] = [0; Kind.all.size],
   limit: [u32; Kind.all.size] = [unheard; Kind.all.size],
   data_rate: Rate = phy.control_rate,
@@ -61,39 +61,79 @@ pub type Medium {
   pub readonly limits: List<Wide>,
   pub readonly routes: List<Route>,  // For each link.
 }
-
-pub fn Medium.new(channel: Channel, links: [Link]) -> Medium {
-  var starts = Map<(u32, Rate), u32>(), size = 0
-  for link in links {
-    for kind in Kind.all {
-      (from, _, rate) = frame.direction(link, kind)
-      if starts.has((channel.seats[from], rate)) { continue }
-      starts[(channel.seats[from], rate)] = u32(size)
-      size += channel.rows[channel.seats[from]].near.size
-    }
+  claim @beams.size == @channel.rows.size
+  claim every sender, row in @channel.rows { is_beam_of(@beams[sender], row, sender) }
+  claim if @faint.is_empty() {
+    every row in @channel.rows { row.faint.is_empty() }
+  } else {
+    @faint.size == @beams.size
+      and every sender, row in @channel.rows { @faint[sender] == row.faint }
   }
 
-  var limits = List<Wide>.filled(size, [unheard; block_size])
-  for (seat, rate), start in starts { find_limits(channel, seat, rate, edit limits[start..]) }
+  claim every route in @routes { is_route(@channel, @limits, route) }
 
-  routes = links.map(link => {
-    var route = Route {
-      ends: [channel.seats[link.from], channel.seats[link.to]],
-      data_rate: link.rate,
+// All that a beam may leave out is what the cap hides of the sender's signal at its own seat.
+pub spec fn is_beam_of(beam: Beam, row: Row, sender: Int) -> Bool {
+  beam.blocks == row.blocks
+    and beam.near == row.near
+    and beam.far == row.far
+    and (beam.loud == row.loud
+      or (beam.loud.is_empty() and row.loud.all(loud => loud.seat == sender)))
+}
+
+spec fn is_for(channel: Channel, route: Route, link: Link) -> Bool {
+  channel.seats.get(link.from) == route.ends[0]
+    and channel.seats.get(link.to) == route.ends[1]
+    and route.data_rate == link.rate
+}
+
+pub spec fn is_route(channel: Channel, limits: [Wide], route: Route) -> Bool {
+  every kind: Kind { is_hop(channel, limits, route.hop(kind)) }
+}
+
+// The hop has the limits of its own sender and rate.
+pub spec fn is_hop(channel: Channel, limits: [Wide], hop: Hop) -> Bool {
+  hop.from >= channel.rows.size
+    or (hop.to < channel.rows.size
+      and hop.limit == limit_at(channel, hop.from, hop.to, hop.rate)
+      and are_limits(channel, hop.from, hop.rate, limits, hop.limits))
+}
+
+pub spec fn are_limits(
+  channel: Channel,
+  sender: Size,
+  rate: Rate,
+  limits: [Wide],
+  start: Size,
+) -> Bool {
+  require sender < channel.rows.size
+
+  row = channel.rows[sender]
+  start + row.near.size <= limits.size and every i in 0..row.near.size {
+    every k in 0..block_size {
+      limits[start + i][k] == limit_at(channel, sender, Int(row.blocks[i]) * block_size + k, rate)
     }
+  }
+}
 
-    for i, kind in Kind.all {
-      hop = route.hop(kind)
-      start = starts.get((hop.from, hop.rate)) else panic("each sender and rate was given a start")
-      route.limits[i] = start
-      if channel.rows[hop.from].find_near(hop.to) is some(near) {
-        route.limit[i] = limits[Int(start) + near][hop.to % block_size]
-      }
-    }
+pub spec fn limit_at(channel: Channel, sender: Size, seat: Size, rate: Rate) -> Int {
+  require sender < channel.rows.size
 
-    route
-  })
+  row = channel.rows[sender]
+  if seat == sender or row.signal_at(seat) < channel.receiver.hearing { return unheard }
+  if excess_at(row.loud, seat) > 0 {
+    no_limit
+  } else {
+    limit_of(channel.receiver, row.held_at(seat), rate)
+  }
+}
 
+pub fn Medium.new(channel: Channel, links: [Link]) -> Medium {
+  claim result.routes.size == links.size
+  claim every i, link in links { is_for(channel, result.routes[i], link) }
+
+  (limits, starts) = find_limits(channel, links)
+  routes = links.map(link => find_route(channel, link, limits, starts))
   has_faint = channel.rows.any(row => not row.faint.is_empty())
   var beams = List<Beam>(), faint = List<[Faint]>()
   for seat, is_loud in find_loud(channel) {
@@ -108,20 +148,84 @@ pub fn Medium.new(channel: Channel, links: [Link]) -> Medium {
 
 pub fn Medium.has_faint(self) -> Bool { not @faint.is_empty() }
 
-fn find_limits(channel: Channel, sender: Size, rate: Rate, edit limits: [Wide]) {
+// Where the limits start, for each seat and each rate at which it sends.
+type Starts = Map<(u32, Rate), u32>
+
+spec fn are_starts(channel: Channel, limits: [Wide], starts: Starts) -> Bool {
+  every key, start in starts {
+    key.0 < channel.rows.size and are_limits(channel, key.0, key.1, limits, start)
+  }
+}
+
+fn find_limits(channel: Channel, links: [Link]) -> (List<Wide>, Starts) {
+  claim are_starts(channel, result.0, result.1)
+
+  var uses = Set<(u32, Rate)>(), size = 0
+  for link in links {
+    for kind in Kind.all {
+      (from, _, rate) = frame.direction(link, kind)
+      if uses.add((channel.seats[from], rate)) {
+        size += channel.rows[channel.seats[from]].near.size
+      }
+    }
+  }
+
+  var limits = List<Wide>(), starts = Starts()
+  limits.reserve(size)
+  for (seat, rate) in uses {
+    invariant are_starts(channel, limits, starts)
+
+    start = u32(limits.size)
+    add_limits(channel, seat, rate, edit limits)
+    starts[(seat, rate)] = start
+  }
+
+  (limits, starts)
+}
+
+fn add_limits(channel: Channel, sender: Size, rate: Rate, edit limits: List<Wide>) {
+  require sender < channel.rows.size
+  claim (old limits).is_prefix_of(limits)
+    and are_limits(channel, sender, rate, limits, old limits.size)
+
   row = channel.rows[sender]
   for i, signals in row.near {
+    var block = [unheard; block_size]
     for k, held in signals {
       seat = Int(row.blocks[i]) * block_size + k
+      prove position(row.blocks, seat) == i
       signal = if held < channel.cap(seat) { Int(held) } else { row.uncapped(seat, held) }
       if seat == sender or not channel.receiver.hears(signal) { continue }
-      limits[i][k] = if signal > held {
+      block[k] = if signal > held {
         no_limit
       } else {
         u32(limit_of(channel.receiver, signal, rate))
       }
     }
+
+    limits.push(block)
   }
+}
+
+fn find_route(channel: Channel, link: Link, limits: [Wide], starts: Starts) -> Route {
+  proved require are_starts(channel, limits, starts)
+  claim is_route(channel, limits, result) and is_for(channel, result, link)
+
+  var route = Route {
+    ends: [channel.seats[link.from], channel.seats[link.to]],
+    data_rate: link.rate,
+  }
+
+  for i, kind in Kind.all {
+    hop = route.hop(kind)
+    start = starts.get((hop.from, hop.rate)) else panic("each sender and rate was given a start")
+    route.limits[i] = start
+    if channel.rows[hop.from].find_near(hop.to) is some(near) {
+      route.limit[i] = limits[Int(start) + near][hop.to % block_size]
+    }
+  }
+
+  route
 }
 
 pub fn limit_of(receiver: Receiver, signal: Power, rate: Rate) -> Int {
@@ -135,6 +239,11 @@ pub fn limit_of(receiver: Receiver, signal: Power, rate: Rate) -> Int {
 // A radio's own signal is always above its cap. But the cap alone keeps it busy and deaf, unless
 // that's too weak to hear or another loud signal has to be drowned.
 fn find_loud(channel: Channel) -> List<Bool> {
+  claim result.size == channel.rows.size
+  claim every sender, row in channel.rows {
+    result[sender] or row.loud.all(loud => loud.seat == sender)
+  }
+
   var is_loud =
     List.filled_by(channel.radio_count(), seat => { not channel.receiver.hears(channel.cap(seat)) })
 

@@ -165,6 +165,11 @@ pub spec fn Row.is_capped(self, seat: Size, cap: Int) -> Bool {
   not @is_near(seat) or @held_at(seat) == min(@signal_at(seat), cap)
 }
 
+// What the blocks will hold for a seat once they're capped.
+pub spec fn Row.held_under(self, seat: Size, cap: Int) -> Int {
+  if @is_near(seat) { min(@held_at(seat), cap) } else { @held_at(seat) }
+}
+
 // Lowers each signal in the near blocks to its cap, and lists the rest of it as loud.
 pub fn Row.apply(edit self, caps: [Wide]) {
   require every loud in @loud { loud.cap == too_loud }
@@ -172,6 +177,7 @@ pub fn Row.apply(edit self, caps: [Wide]) {
     @signal_at(seat) == (old self).signal_at(seat)
       and @is_near(seat) == (old self).is_near(seat)
       and @is_capped(seat, cap_at(caps, seat))
+      and @held_at(seat) == (old self).held_under(seat, cap_at(caps, seat))
   }
 
   loud = @above(caps)
