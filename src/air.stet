@@ -2,25 +2,12 @@
 // ends, its sender's row of signals is added to the running sums or taken from them, so the cost
 // doesn't depend on how many others are sending.
 import ./backoff { Due, Tick, not_due }
+import ./block { Block, Ending, add_far, add_near, remove_far, remove_near }
 import ./channel { max_sum }
-import ./medium { Beam, Hop, Medium, no_limit, unheard }
-import ./packed { Faint, Packed, Wide }
+import ./medium { Beam, Hop, Medium, no_limit }
+import ./packed { Faint, Wide }
 import ./phy { Power, Rate }
 import ./seating { block_size }
-
-// The state of one block of seats.
-pub data Block {
-  totals: Wide,  // The summed power, with each signal capped.
-
-  // A frame can only survive if it's stronger than all the rest together. So this is the highest
-  // total since one began that way, and is too high for any other frame that's on the air.
-  peaks: Wide,
-
-  busy_from: Wide,  // The least total at which the air is busy.
-  noticed_at: [Due; block_size],  // When busy air was first noticed since the counters settled.
-  quiet_until: [Tick; block_size],  // The end of the last reservation, or of the last busy air.
-  reserved_until: [Tick; block_size],  // The end of the last reservation between other radios.
-}
 
 // What the caps hide at one seat: the rest of its sum, and the true peak as far as it's known.
 data Excess { total: Size = 0, peak: Size = 0 }
@@ -91,9 +78,6 @@ pub fn Air.decoders(self, hop: Hop) -> List<Size> {
   seats
 }
 
-// The end of a frame, and how long those who decode it and those who only hear it keep quiet.
-pub data Ending { now: Tick, if_decoded: Tick, if_garbled: Tick }
-
 // Takes a frame that has just been judged off the air. Returns until when the air at its addressee
 // is reserved by other radios.
 pub inline fn Air.end(edit self, hop: Hop, ending: Ending, has_faint: Bool) -> Tick {
@@ -101,9 +85,9 @@ pub inline fn Air.end(edit self, hop: Hop, ending: Ending, has_faint: Bool) -> T
   reserved_until = @blocks[hop.to / block_size].reserved_until[hop.to % block_size]
   limits = @limits[hop.limits..][..beam.near.size]
   remove_near(edit @blocks, beam.near_blocks(), beam.near, limits, ending)
-  remove_far(edit @blocks, beam.far_blocks(), beam.far, ending.now)
+  remove_far(edit @blocks, beam.far_blocks(), beam.far, ending)
   if has_faint {
-    remove_far(edit @blocks, beam.faint_blocks(), @faint[hop.from], ending.now)
+    remove_far(edit @blocks, beam.faint_blocks(), @faint[hop.from], ending)
   }
 
   if not beam.loud.is_empty() { @remove_excesses(beam) }
@@ -120,89 +104,6 @@ pub simd fn Air.shift(edit self, by: Tick) {
       block.quiet_until[k] = max(block.quiet_until[k] - by, 0)
       block.reserved_until[k] = max(block.reserved_until[k] - by, 0)
     }
-  }
-}
-
-inline fn add_near(edit blocks: [Block], numbers: [u32], near: [Wide], noticed_at: Tick) {
-  require numbers.size == near.size
-
-  for i, signals in near {
-    edit block = blocks[numbers[i]]
-    var totals = copy block.totals, peaks = copy block.peaks
-    for k in 0..block_size { totals[k] += signals[k] }
-    for k in 0..block_size {
-      peaks[k] = if signals[k] > block.totals[k] { totals[k] } else { max(peaks[k], totals[k]) }
-    }
-
-    block.rise(totals, peaks, noticed_at)
-  }
-}
-
-inline fn add_far<T: Packed>(edit blocks: [Block], numbers: [u32], far: [T], noticed_at: Tick) {
-  require numbers.size == far.size
-
-  for i, packed in far {
-    signals = packed.widened()
-    edit block = blocks[numbers[i]]
-    var totals = copy block.totals, peaks = copy block.peaks
-    for k in 0..block_size { totals[k] += signals[k] }
-    for k in 0..block_size { peaks[k] = max(peaks[k], totals[k]) }
-    block.rise(totals, peaks, noticed_at)
-  }
-}
-
-inline fn Block.rise(edit self, totals: Wide, peaks: Wide, noticed_at: Tick) {
-  var noticed = @noticed_at
-  for k in 0..block_size {
-    noticed[k] = if totals[k] >= @busy_from[k] { min(noticed[k], noticed_at) } else { noticed[k] }
-  }
-
-  @totals = totals
-  @peaks = peaks
-  @noticed_at = noticed
-}
-
-inline fn remove_near(
-  edit blocks: [Block],
-  numbers: [u32],
-  near: [Wide],
-  limits: [Wide],
-  ending: Ending,
-) {
-  require numbers.size == near.size, limits.size == near.size
-
-  for i, signals in near {
-    edit block = blocks[numbers[i]]
-    var totals = block.totals, quiet = block.quiet_until, reserved = block.reserved_until
-    for k in 0..block_size {
-      is_decoded = block.peaks[k] < limits[i][k]
-      if_busy: Tick = if totals[k] >= block.busy_from[k] { ending.now } else { 0 }
-      if_heard = if limits[i][k] != unheard { ending.if_garbled } else { if_busy }
-      quiet[k] = max(quiet[k], if is_decoded { ending.if_decoded } else { if_heard })
-      reserved[k] = if is_decoded { max(reserved[k], ending.if_decoded) } else { reserved[k] }
-    }
-
-    for k in 0..block_size { totals[k] -= signals[k] }
-    block.totals = totals
-    block.quiet_until = quiet
-    block.reserved_until = reserved
-  }
-}
-
-inline fn remove_far<T: Packed>(edit blocks: [Block], numbers: [u32], far: [T], now: Tick) {
-  require numbers.size == far.size
-
-  for i, packed in far {
-    signals = packed.widened()
-    edit block = blocks[numbers[i]]
-    var totals = block.totals, quiet = block.quiet_until
-    for k in 0..block_size {
-      quiet[k] = if totals[k] >= block.busy_from[k] { max(quiet[k], now) } else { quiet[k] }
-    }
-
-    for k in 0..block_size { totals[k] -= signals[k] }
-    block.totals = totals
-    block.quiet_until = quiet
   }
 }
 

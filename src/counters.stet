@@ -1,7 +1,7 @@
 // Every radio's backoff counter, by its seat.
 import masks
-import ./air { Block }
 import ./backoff { Counter, Due, Slots, Tick, not_due, switched_off }
+import ./block { Block }
 import ./seating { block_size }
 
 data Lanes { slots: [Slots; block_size], due: [Due; block_size] }

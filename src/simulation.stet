@@ -6,8 +6,9 @@
 // to wait for a packet, or for an answer that won't come, just keeps quiet until then.
 import random { Rng }
 import cpu/simd512
-import ./air { Air, Ending }
+import ./air { Air }
 import ./backoff { max_tick, not_due, switched_off }
+import ./block { Ending }
 import ./calendar { Calendar, Event, window_length }
 import ./counters { Counters }
 import ./frame { Frame, answer_time }
