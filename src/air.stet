@@ -1,34 +1,115 @@
-// What's on the air at each seat, and what the radio there has made of it. When a frame begins or
-// ends, its sender's row of signals is added to the running sums or taken from them, so the cost
-// doesn't depend on how many others are sending.
+// The frames that are on the air, and where they survive. The claims here tie the listeners'
+// running sums and peaks to the whole history of frames, as history.stet adds it up afresh.
+part proofs/air
+
 import ./backoff { Due, Tick, not_due }
-import ./block { Block, Ending, add_far, add_near, remove_far, remove_near }
+import ./block { Ending, Lane }
 import ./channel { max_sum }
-import ./medium { Beam, Hop, Medium, no_limit }
+import ./counters { Counters, are_settled }
+import ./history { Edge, Signal, has_stayed_clear, is_sending, total }
+import ./listeners { Listener, Listeners, Outcome, busy_level, limit_in, signal_of }
+import ./medium { Beam, Hop, Medium, is_hop, limit_at, no_limit }
+import ./meter { are_capped }
 import ./packed { Faint, Wide }
-import ./phy { Power, Rate }
+import ./phy { Rate }
+import ./row { cap_at, position }
 import ./seating { block_size }
 
-// What the caps hide at one seat: the rest of its sum, and the true peak as far as it's known.
-data Excess { total: Size = 0, peak: Size = 0 }
-
 pub type Air {
-  medium: read Medium,
+  pub readonly medium: read Medium,
   beams: [Beam],  // These three are the medium's, and save a load in each frame.
   faint: [[Faint]],
   limits: [Wide],
-  pub blocks: List<Block>,
-  excesses: List<Excess>,
+  pub readonly listeners: Listeners,
+
+  // For each seat, when the frame that it's sending is noticed, or `not_due` if there's none.
+  pub readonly noticed_at: List<Due>,
+  pub readonly history: ProofOnly<List<Edge>>,
+}
+  claim identical(@beams, @medium.beams[..])
+    and identical(@faint, @medium.faint[..])
+    and @limits == @medium.limits
+  claim @listeners.blocks.size == @medium.channel.caps.size and @listeners.excesses.size == @size()
+  claim @noticed_at.size == @beams.size
+  claim every sender, time in @noticed_at { (time != not_due) == is_sending(@history, sender) }
+  claim every seat in 0..@size() { follows(@listeners.at(seat), @medium, seat, @history) }
+
+// The last block is filled up with empty seats.
+pub spec fn Air.size(self) -> Int { @listeners.blocks.size * block_size }
+
+pub spec fn Air.lane(self, seat: Int) -> Lane {
+  require 0 <= seat < @size()
+
+  block.lane(@listeners.blocks, seat)
+}
+
+pub spec fn signal(medium: Medium, sender: Int, seat: Size) -> Signal {
+  require 0 <= sender < medium.beams.size
+
+  signal_of(medium.channel.rows[sender], medium.beams[sender], seat)
+}
+
+// Every sender's signal at a seat.
+pub spec fn signals(medium: Medium, seat: Size) -> [Signal] {
+  opaque
+
+  claim result.size == medium.beams.size
+  claim every sender in 0..result.size { result[sender] == signal(medium, sender, seat) }
+
+  range_list(0, medium.beams.size).map(sender => signal(medium, sender, seat))
+}
+
+// They're the channel's own, but for a sender's signal at its own seat, which may stay capped.
+pub proof fn signals_are_exact(medium: Medium, from: Size, at: Size) {
+  claim if medium.channel.signal(from, at) returns exact {
+    (sender, seat) = (medium.channel.seats[from], medium.channel.seats[at])
+    sender == seat or signal(medium, sender, seat).strength() == exact
+  }
+}
+
+pub spec fn hears(medium: Medium, sender: Int, seat: Size) -> Bool {
+  0 <= sender < medium.beams.size
+    and signal(medium, sender, seat).strength() >= medium.channel.receiver.hearing
+}
+
+// Whether the frame that's on the air on this hop has survived at a seat so far.
+pub spec fn Air.has_survived(self, hop: Hop, seat: Size) -> Bool {
+  hop.from < @medium.beams.size
+    and seat != hop.from
+    and has_stayed_clear(
+      @medium.channel.receiver,
+      signals(@medium, seat),
+      @history,
+      hop.from,
+      hop.rate,
+    )
+}
+
+// Rule 5: the running sum is what adding up every signal on the air would give, and the air is busy
+// just when that can be heard.
+pub proof fn sums_are_exact(air: Air, seat: Size) {
+  require seat < air.size()
+  claim {
+    afresh = total(signals(air.medium, seat), air.history)
+    air.lane(seat).total + air.listeners.at(seat).excess == afresh
+      and air.lane(seat).is_busy() == (afresh >= air.medium.channel.receiver.hearing)
+  }
+
+  claim every sender in 0..air.noticed_at.size {
+    if air.noticed_at[sender] != not_due and hears(air.medium, sender, seat) {
+      air.lane(seat).is_busy()
+    }
+  }
+
+  sums_at(air.listeners.at(seat), air.medium, seat, air.history)
 }
 
 pub fn Air.new(medium: Medium) -> Air {
-  silent = Block {
-    totals: [0; block_size],
-    peaks: [0; block_size],
-    busy_from: [busy_from(medium.channel.receiver.hearing, 0); block_size],
-    noticed_at: [0; block_size],
-    quiet_until: [0; block_size],
-    reserved_until: [0; block_size],
+  claim identical(result.medium, medium) and result.history == []
+
+  listeners = Listeners(medium.channel.block_count(), medium.channel.receiver.hearing)
+  prove every seat in 0..listeners.size() { follows(listeners.at(seat), medium, seat, []) } by {
+    silence_at(listeners.at(seat), medium, seat)
   }
 
   Air {
@@ -36,13 +117,10 @@ pub fn Air.new(medium: Medium) -> Air {
     beams: medium.beams,
     faint: medium.faint,
     limits: medium.limits,
-    blocks: List.filled(medium.channel.block_count(), silent),
-    excesses: List.filled(medium.channel.radio_count(), Excess {}),
+    listeners,
+    noticed_at: List.filled(medium.channel.radio_count(), not_due),
+    history: proof_only([]),
   }
-}
-
-inline fn busy_from(hearing: Power, excess: Size) -> u32 {
-  u32((hearing - excess).clamp(0, max_sum + 1))
 }
 
 pub inline fn Air.prefetch(self, sender: Int) { @beams.prefetch(sender) }
@@ -50,100 +128,156 @@ pub inline fn Air.prefetch(self, sender: Int) { @beams.prefetch(sender) }
 // `noticed_at` is when the radios at which this makes the air busy will notice. `has_faint` is
 // the medium's, and is a parameter so that a caller can make it a constant.
 pub inline fn Air.begin(edit self, sender: Size, noticed_at: Tick, has_faint: Bool) {
-  beam = @beams[sender]
-  if not beam.loud.is_empty() { @add_excesses(beam) }
-  add_near(edit @blocks, beam.near_blocks(), beam.near, noticed_at)
-  add_far(edit @blocks, beam.far_blocks(), beam.far, noticed_at)
-  if has_faint {
-    add_far(edit @blocks, beam.faint_blocks(), @faint[sender], noticed_at)
+  proved require has_faint == @medium.has_faint()
+  claim @history == old @history + [Edge { sender, is_beginning: true }]
+  claim sender < @noticed_at.size
+    and @noticed_at == (old @noticed_at).with_item_at(sender, noticed_at)
+  claim identical(@medium, old @medium)
+  claim every seat in 0..@size() {
+    (before, after) = ((old self).lane(seat), @lane(seat))
+    after.quiet_until == before.quiet_until
+      and after.noticed_at <= before.noticed_at
+      and (not hears(@medium, sender, seat) or after.noticed_at <= noticed_at)
   }
+
+  if @noticed_at[sender] != not_due { panic("a radio sends one frame at a time") }
+  spec before = @listeners
+  spec row = @medium.channel.rows[sender]
+  faint = if has_faint { @faint[sender] } else { [] }
+  @listeners.begin(proof_only(row), @beams[sender], faint, @medium.channel.receiver, noticed_at)
+  prove every seat in 0..before.size() {
+    has_begun(before.at(seat), @listeners.at(seat), @medium, seat, @history, sender, noticed_at)
+  } by {
+    begin_at(before.at(seat), @medium, seat, @history, sender, noticed_at)
+  }
+
+  @noticed_at[sender] = noticed_at
+  @history = proof_only(@history + [Edge { sender, is_beginning: true }])
 }
 
-// Returns whether a frame that's about to end has survived at the seat that it's meant for.
-pub inline fn Air.judge(edit self, hop: Hop) -> Bool {
-  if not @beams[hop.from].loud.is_empty() { @judge_loud(@beams[hop.from], hop.rate) }
-  @blocks[hop.to / block_size].peaks[hop.to % block_size] < hop.limit
-}
+// Takes a frame off the air.
+pub inline fn Air.end(edit self, hop: Hop, ending: Ending, has_faint: Bool) -> Outcome {
+  proved require has_faint == @medium.has_faint(), is_hop(@medium.channel, @medium.limits, hop)
+  claim result.has_arrived == (old self).has_survived(hop, hop.to)
+  claim @history == old @history + [Edge { sender: hop.from, is_beginning: false }]
+  claim hop.from < @noticed_at.size
+    and (old @noticed_at)[hop.from] <= ending.now
+    and @noticed_at == (old @noticed_at).with_item_at(hop.from, not_due)
+  claim identical(@medium, old @medium)
 
-// Returns the seats at which a frame that has just been judged has survived.
-pub fn Air.decoders(self, hop: Hop) -> List<Size> {
+  // Whoever decodes the frame keeps its reservation, and no earlier one is cut short.
+  claim every seat in 0..@size() {
+    (before, after) = ((old self).lane(seat), @lane(seat))
+    after.noticed_at == before.noticed_at
+      and after.quiet_until >= before.quiet_until
+      and if (old self).has_survived(hop, seat) {
+        hears(@medium, hop.from, seat)
+          and after.quiet_until == max(before.quiet_until, ending.if_decoded)
+      } else {
+        after.quiet_until <= max(before.quiet_until, max(ending.now, ending.if_garbled))
+      }
+  }
+
+  if @noticed_at[hop.from] > ending.now { panic("a frame ends after it has been noticed") }
+  spec before = @listeners
+  spec row = @medium.channel.rows[hop.from]
   beam = @beams[hop.from]
+  faint = if has_faint { @faint[hop.from] } else { [] }
+  limits = @limits[hop.limits..][..beam.near.size]
+  prove every seat in 0..before.size() {
+    limit_in(row, limits, seat) == limit_at(@medium.channel, hop.from, seat, hop.rate)
+  } by {
+    limits_at(@medium, hop, seat)
+  }
+
+  outcome =
+    @listeners.end(proof_only(row), beam, faint, @medium.channel.receiver, hop, limits, ending)
+  prove every seat in 0..before.size() {
+    has_ended(before.at(seat), @listeners.at(seat), @medium, seat, @history, hop, ending)
+  } by {
+    end_at(before.at(seat), @medium, seat, @history, hop, ending)
+  }
+
+  proof verdict_at(before.at(hop.to), @medium, hop.to, @history, hop)
+  @noticed_at[hop.from] = not_due
+  @history = proof_only(@history + [Edge { sender: hop.from, is_beginning: false }])
+  outcome
+}
+
+// Returns the seats at which a frame that's about to end has survived.
+pub fn Air.decoders(self, hop: Hop) -> List<Size> {
+  require hop.from < @noticed_at.size, @noticed_at[hop.from] != not_due
+  proved require is_hop(@medium.channel, @medium.limits, hop)
+  claim every seat in 0..@size() { result.has(seat) == @has_survived(hop, seat) }
+
+  row = @medium.channel.rows[hop.from]
+  prove every seat in 0..@size() { row.is_near(seat) or not @has_survived(hop, seat) } by {
+    verdict_at(@listeners.at(seat), @medium, seat, @history, hop)
+  }
+
   var seats = List<Size>()
-  for i, block in beam.near_blocks() {
+  for i in 0..row.near.size {
+    invariant every seat in 0..@size() {
+      seats.has(seat) == (position(row.blocks, seat) < i and @has_survived(hop, seat))
+    }
+
+    first = Int(row.blocks[i]) * block_size
     for k, limit in @limits[hop.limits + i] {
-      if @blocks[block].peaks[k] < limit { seats.push(Int(block) * block_size + k) }
+      invariant every seat in 0..@size() {
+        is_done = position(row.blocks, seat) < i or first <= seat < first + k
+        seats.has(seat) == (is_done and @has_survived(hop, seat))
+      }
+
+      if @is_decoded(hop, first + k, limit) { seats.push(first + k) }
     }
   }
 
   seats
 }
 
-// Takes a frame that has just been judged off the air. Returns until when the air at its addressee
-// is reserved by other radios.
-pub inline fn Air.end(edit self, hop: Hop, ending: Ending, has_faint: Bool) -> Tick {
-  beam = @beams[hop.from]
-  reserved_until = @blocks[hop.to / block_size].reserved_until[hop.to % block_size]
-  limits = @limits[hop.limits..][..beam.near.size]
-  remove_near(edit @blocks, beam.near_blocks(), beam.near, limits, ending)
-  remove_far(edit @blocks, beam.far_blocks(), beam.far, ending)
-  if has_faint {
-    remove_far(edit @blocks, beam.faint_blocks(), @faint[hop.from], ending)
+inline fn Air.is_decoded(self, hop: Hop, seat: Size, limit: u32) -> Bool {
+  proved require hop.from < @noticed_at.size and @noticed_at[hop.from] != not_due
+  proved require limit == limit_at(@medium.channel, hop.from, seat, hop.rate)
+  claim seat < @size() and result == @has_survived(hop, seat)
+
+  peak = @listeners.blocks[seat / block_size].peaks[seat % block_size]
+  proof verdict_at(@listeners.at(seat), @medium, seat, @history, hop)
+  if peak >= limit or limit != no_limit { return peak < limit }
+  (excess, signal) = (@listeners.excesses[seat], @medium.channel.rows[hop.from].signal(seat))
+  @medium.channel.receiver.decodes(signal, max(excess.peak, excess.total + peak) - signal, hop.rate)
+}
+
+// The radio has to wait, for a packet or for an answer that won't come.
+pub inline fn Air.keep_quiet(edit self, seat: Size, until: Tick) {
+  claim identical(self, Air { ..old self, listeners: @listeners }) and @size() == (old self).size()
+  claim every each in 0..@size() {
+    before = (old self).lane(each)
+    @lane(each)
+      == if each == seat {
+        Lane { ..before, quiet_until: max(before.quiet_until, until) }
+      } else {
+        before
+      }
   }
 
-  if not beam.loud.is_empty() { @remove_excesses(beam) }
-  @blocks[hop.to / block_size].reserved_until[hop.to % block_size] = reserved_until
-  reserved_until
+  edit quiet_until = @listeners.blocks[seat / block_size].quiet_until[seat % block_size]
+  quiet_until = max(quiet_until, until)
+}
+
+// Brings the counters up to date with the air, as `Counters.settle` does.
+pub inline fn Air.settle(edit self, edit counters: Counters, horizon: Tick) {
+  claim identical(self, Air { ..old self, listeners: @listeners }) and @size() == (old self).size()
+  claim are_settled(old counters, counters, old @listeners.blocks, @listeners.blocks)
+
+  counters.settle(edit @listeners.blocks, horizon)
 }
 
 // Moves the origin of the ticks forward. A time before the new origin becomes the origin.
 pub simd fn Air.shift(edit self, by: Tick) {
-  for edit block in @blocks {
-    for k in 0..block_size {
-      noticed_at = block.noticed_at[k]
-      block.noticed_at[k] = if noticed_at == not_due { not_due } else { max(noticed_at - by, 0) }
-      block.quiet_until[k] = max(block.quiet_until[k] - by, 0)
-      block.reserved_until[k] = max(block.reserved_until[k] - by, 0)
-    }
-  }
-}
+  claim identical(@medium, old @medium) and @history == old @history
+  claim every sender, time in @noticed_at { time == backoff.shifted((old @noticed_at)[sender], by) }
+  claim every seat in 0..@size() { @lane(seat) == (old self).lane(seat).shifted(by) }
 
-// The rest is for loud signals, which are rare. While one is on the air at a seat, nothing quieter
-// can survive there, and its block's peak only covers the time since the excess last changed.
-
-// This comes before the signals are added to the blocks, which then take their totals as peaks.
-fn Air.add_excesses(edit self, beam: Beam) {
-  hearing = @medium.channel.receiver.hearing
-  for loud in beam.loud {
-    edit block = @blocks[loud.seat / block_size]
-    edit excess = @excesses[loud.seat]
-    k = loud.seat % block_size
-    is_strongest = loud.signal() > excess.total + block.totals[k]
-    excess.peak = Int(not is_strongest) * max(excess.peak, excess.total + block.peaks[k])
-    excess.total += loud.excess
-    block.peaks[k] = 0
-    block.busy_from[k] = busy_from(hearing, excess.total)
-  }
-}
-
-// Where the frame is lost, this makes the block's peak too high for it.
-fn Air.judge_loud(edit self, beam: Beam, rate: Rate) {
-  receiver = @medium.channel.receiver
-  for loud in beam.loud {
-    edit peak = @blocks[loud.seat / block_size].peaks[loud.seat % block_size]
-    edit excess = @excesses[loud.seat]
-    excess.peak = max(excess.peak, excess.total + peak)
-    if not receiver.decodes(loud.signal(), excess.peak - loud.signal(), rate) { peak = no_limit }
-  }
-}
-
-fn Air.remove_excesses(edit self, beam: Beam) {
-  hearing = @medium.channel.receiver.hearing
-  for loud in beam.loud {
-    edit block = @blocks[loud.seat / block_size]
-    edit excess = @excesses[loud.seat]
-    k = loud.seat % block_size
-    excess.total -= loud.excess
-    block.peaks[k] = if excess.total > 0 { block.totals[k] } else { block.peaks[k] }
-    block.busy_from[k] = busy_from(hearing, excess.total)
-  }
+  block.shift(edit @listeners.blocks, by)
+  for edit time in @noticed_at { time = backoff.shifted(time, by) }
 }

@@ -23,16 +23,15 @@ fn Air.start(edit self, sender: Size, noticed_at: Tick = 0) {
 // Returns the radios at which the frame survived.
 fn Air.stop(edit self, sender: Size, now: Tick = 0) -> List<Int> {
   hop = @hop_of(sender)
-  has_arrived = @judge(hop)
   seats = @decoders(hop)
-  expect has_arrived == seats.has(hop.to)
-  _ = @end(hop, Ending { now, if_decoded: now + 2, if_garbled: now + 1 }, @medium.has_faint())
+  ending = Ending { now, if_decoded: now + 2, if_garbled: now + 1 }
+  expect @end(hop, ending, @medium.has_faint()).has_arrived == seats.has(hop.to)
   seats.map(seat => Int(@medium.channel.radios[seat])).sorted()
 }
 
 fn Air.is_busy(self, radio: Size) -> Bool {
   seat = @medium.channel.seats[radio]
-  block = @blocks[seat / block_size]
+  block = @listeners.blocks[seat / block_size]
   block.totals[seat % block_size] >= block.busy_from[seat % block_size]
 }
 
@@ -69,13 +68,13 @@ test "a short reservation doesn't cut a longer one short" {
   var air = Air(medium)
   for until in [3000, 200] {
     air.start(0)
-    expect air.judge(air.hop_of(0))
-    _ = air.end(air.hop_of(0), Ending { now: 100, if_decoded: i16(until), if_garbled: 160 }, false)
+    ending = Ending { now: 100, if_decoded: i16(until), if_garbled: 160 }
+    expect air.end(air.hop_of(0), ending, false).has_arrived
   }
 
   // Only the bystander takes it for a reservation between other radios.
-  expect air.blocks[0].quiet_until[1..3] == [3000, 3000]
-  expect air.blocks[0].reserved_until[1..3] == [0, 3000]
+  expect air.listeners.blocks[0].quiet_until[1..3] == [3000, 3000]
+  expect air.listeners.blocks[0].reserved_until[1..3] == [0, 3000]
 }
 
 // Each step starts or stops one of six senders.
@@ -89,7 +88,7 @@ fn compare_with_fresh_sums(scenario: Scenario, senders: [Int], rate: Rate) {
   var intact = Map<Int, List<Int>>()  // For each sender, the radios that can still decode it.
   var was_busy = List.filled(count, false)
   for sender in senders {
-    for edit block in air.blocks {
+    for edit block in air.listeners.blocks {
       (block.noticed_at, block.quiet_until) = ([not_due; block_size], [0; block_size])
     }
 
@@ -104,9 +103,9 @@ fn compare_with_fresh_sums(scenario: Scenario, senders: [Int], rate: Rate) {
     totals = List.filled_by(count, radio => intact.keys().sum(from => channel.signal(from, radio)))
     for radio, total in totals {
       seat = channel.seats[radio]
-      (block, k) = (air.blocks[seat / block_size], seat % block_size)
+      (block, k) = (air.listeners.blocks[seat / block_size], seat % block_size)
       is_busy = total >= receiver.hearing
-      expect block.totals[k] + air.excesses[seat].total == total
+      expect block.totals[k] + air.listeners.excesses[seat].total == total
         // Then its own signal stays capped.
         or (intact.has(radio) and medium.beams[seat].loud.is_empty())
       expect air.is_busy(radio) == is_busy

@@ -13,6 +13,11 @@ pub type Tick = i16 where 0 <= it <= max_tick
 pub const not_due: i16 = i16.max_value()
 pub type Due = i16 where it >= 0
 
+// A time after the origin has moved forward. One before the new origin becomes the origin.
+pub inline fn shifted(time: Due, by: Tick) -> Due {
+  if time == not_due { not_due } else { max(time - by, 0) }
+}
+
 pub const max_slots = 1023
 pub const switched_off: i16 = -1  // The slots of a radio that isn't waiting for a turn.
 pub type Slots = i16 where switched_off <= it <= max_slots

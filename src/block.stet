@@ -1,6 +1,6 @@
 // The vector passes that a frame makes over the blocks of seats that it reaches. Each is proved to
 // take one plain step at each of those seats, and to leave the others alone.
-import ./backoff { Due, Tick }
+import ./backoff { Due, Tick, not_due }
 import ./medium { unheard }
 import ./packed { Packed, Wide }
 import ./row { has_no_repeats, position }
@@ -77,6 +77,15 @@ pub spec fn Lane.lowered(self, signal: Int, limit: Int, ending: Ending) -> Lane 
     } else {
       @reserved_until
     },
+  }
+}
+
+pub spec fn Lane.shifted(self, by: Int) -> Lane {
+  Lane {
+    ..self,
+    noticed_at: if @noticed_at == not_due { not_due } else { max(@noticed_at - by, 0) },
+    quiet_until: max(@quiet_until - by, 0),
+    reserved_until: max(@reserved_until - by, 0),
   }
 }
 
@@ -184,6 +193,24 @@ pub inline fn remove_far<T: Packed>(
     }
 
     blocks[numbers[done]].remove_far(packed.widened(), ending)
+  }
+}
+
+pub inline fn shift(edit blocks: [Block], by: Tick) {
+  claim every seat in 0..blocks.size * block_size {
+    lane(blocks, seat) == lane(old blocks, seat).shifted(by)
+  }
+
+  for edit block in blocks { block.shift(by) }
+}
+
+inline fn Block.shift(edit self, by: Tick) {
+  claim every k in 0..block_size { @lane(k) == (old self).lane(k).shifted(by) }
+
+  for k in 0..block_size {
+    @noticed_at[k] = backoff.shifted(@noticed_at[k], by)
+    @quiet_until[k] = max(@quiet_until[k] - by, 0)
+    @reserved_until[k] = max(@reserved_until[k] - by, 0)
   }
 }
 

@@ -23,11 +23,17 @@ pub type Channel {
   pub readonly caps: List<Wide>,   // For each block.
 }
   claim @receiver.hearing > 0 and @caps.size == @rows.size.ceil_div(block_size)
+  claim @rows.size <= u32.max_value()
   claim are_low(@caps)
-  claim every seat in 0..@caps.size * block_size { @rows.sum(row => row.held_at(seat)) <= max_sum }
+  claim every seat in 0..@caps.size * block_size { sum_fits(@rows, seat) }
   claim every row in @rows {
     is_capped(row, @caps) and is_heard_near(row, @receiver, @caps.size)
   }
+
+// The seat's 32 bits would do even if everyone sent at once.
+pub spec fn sum_fits(rows: [Row], seat: Size) -> Bool {
+  rows.sum(row => row.held_at(seat)) <= max_sum
+}
 
 spec fn are_low(caps: [Wide]) -> Bool {
   every block in caps {
@@ -65,6 +71,7 @@ pub fn Channel.new(scenario: Scenario, many: Size = 1024) -> Channel {
   var seats = List.filled(count, u32(0))
   for seat, radio in radios { seats[radio] = u32(seat) }
 
+  if radios.size > u32.max_value() { panic("a seat's number has 32 bits") }
   var rows = measure(scenario, radios, receiver, many)
   caps = choose_caps(rows)
   spec uncapped = rows

@@ -1,7 +1,7 @@
 // Every radio's backoff counter, by its seat.
 import masks
 import ./backoff { Counter, Due, Slots, Tick, not_due, switched_off }
-import ./block { Block }
+import ./block { Block, Lane, lane }
 import ./seating { block_size }
 
 data Lanes { slots: [Slots; block_size], due: [Due; block_size] }
@@ -9,7 +9,9 @@ data Lanes { slots: [Slots; block_size], due: [Due; block_size] }
 // Some seats of one block.
 data Found { first_seat: u32 = 0, lanes: u32 = 0 }
 
-pub type Counters { blocks: List<Lanes>, found: List<Found> }
+pub type Counters { blocks: List<Lanes>, found: List<Found>, found_count: Size = 0 }
+
+pub spec fn Counters.size(self) -> Int { @blocks.size * block_size }
 
 pub fn Counters.new(block_count: Size) -> Counters {
   off = Lanes { slots: [switched_off; block_size], due: [not_due; block_size] }
@@ -32,40 +34,85 @@ pub inline fn Counters.switch_off(edit self, seat: Size) {
   lanes.due[seat % block_size] = not_due
 }
 
-// Brings every counter up to date with the air, and visits the seats and times of those that will
-// run out before `horizon` unless they're stopped.
-pub inline fn Counters.settle(edit self, edit air: [Block], horizon: Tick, visit: fn(u32, Due)) {
+// Each counter has been settled by what its own radio noted, which is all that has changed in the
+// air.
+pub spec fn are_settled(
+  before: Counters,
+  after: Counters,
+  air_before: [Block],
+  air_after: [Block],
+) -> Bool {
+  after.size() == before.size()
+    and air_after.size == air_before.size
+    and before.blocks.size == air_before.size
+    and every seat in 0..before.size() {
+      b = seat / block_size
+      is_settled(before.blocks[b], after.blocks[b], air_before[b], air_after[b], seat % block_size)
+    }
+}
+
+spec fn is_settled(
+  before: Lanes,
+  after: Lanes,
+  block_before: Block,
+  block_after: Block,
+  k: Int,
+) -> Bool {
+  require 0 <= k < block_size
+
+  counter = Counter { slots: before.slots[k], due: before.due[k] }.settled(
+    block_before.noticed_at[k],
+    block_before.lane(k).is_busy(),
+    block_before.quiet_until[k],
+  )
+  noticed_at = if counter.due == not_due { 0 } else { Int(not_due) }
+  after.slots[k] == counter.slots
+    and after.due[k] == counter.due
+    and block_after.lane(k) == Lane { ..block_before.lane(k), noticed_at }
+}
+
+// Brings every counter up to date with the air, and finds those that will run out before `horizon`
+// unless they're stopped.
+pub inline fn Counters.settle(edit self, edit air: [Block], horizon: Tick) {
   require air.size == @blocks.size
+  claim are_settled(old self, self, old air, air)
 
   var count = 0
   for i, edit lanes in @blocks {
-    edit block = air[i]
-    var slots = lanes.slots, due = lanes.due, noticed_at = block.noticed_at
-    for k in 0..block_size {
-      is_busy = block.totals[k] >= block.busy_from[k]
-      counter = Counter { slots: slots[k], due: due[k] }.settled(
-        noticed_at[k],
-        is_busy,
-        block.quiet_until[k],
-      )
-      slots[k] = counter.slots
-      due[k] = counter.due
-
-      // One that stands still counts as stopped already, so that it's looked at again next time.
-      noticed_at[k] = if counter.due == not_due { 0 } else { not_due }
-    }
-
-    lanes.slots = slots
-    lanes.due = due
-    block.noticed_at = noticed_at
-    soon = masks.bitmask_x32(k => due[k] < horizon)
+    soon = lanes.settle(edit air[i], horizon)
     @found[count] = Found { first_seat: u32(i * block_size), lanes: soon }
     count += Int(soon != 0)
   }
 
+  @found_count = count
+}
+
+inline fn Lanes.settle(edit self, edit block: Block, horizon: Tick) -> u32 {
+  claim every k in 0..block_size { is_settled(old self, self, old block, block, k) }
+
+  var slots = @slots, due = @due, noticed_at = block.noticed_at
+  for k in 0..block_size {
+    is_busy = block.totals[k] >= block.busy_from[k]
+    counter =
+      Counter { slots: slots[k], due: due[k] }.settled(noticed_at[k], is_busy, block.quiet_until[k])
+    slots[k] = counter.slots
+    due[k] = counter.due
+
+    // One that stands still counts as stopped already, so that it's looked at again next time.
+    noticed_at[k] = if counter.due == not_due { 0 } else { not_due }
+  }
+
+  @slots = slots
+  @due = due
+  block.noticed_at = noticed_at
+  masks.bitmask_x32(k => due[k] < horizon)
+}
+
+// Visits the seats and times of the counters that `settle` has just found.
+pub inline fn Counters.each_found(edit self, visit: fn(u32, Due)) {
   // One loop for all the blocks mispredicts less than a loop for each.
   var at = 0
-  while at < count {
+  while at < @found_count {
     edit found = @found[at]
     seat = found.first_seat + u32(found.lanes.trailing_zeros())
     found.lanes &= found.lanes - 1

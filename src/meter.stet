@@ -2,7 +2,10 @@
 // they're enough to tell which frames have survived there. listeners.stet is proved to take these
 // steps at every seat.
 import ./channel { max_cap, max_sum }
-import ./history { Edge, Signal, highest, is_sending, total }
+import ./history {
+  Edge, Signal, has_stayed_clear, highest, highest_decides, is_clear, is_sending, total,
+}
+import ./phy { Rate, Receiver }
 
 // The first two are the block's, and the others are what the caps hide.
 pub spec data Meter { sum: Int = 0, peak: Int = 0, excess: Int = 0, loud_peak: Int = 0 }
@@ -209,4 +212,43 @@ pub proof fn end_follows(
   others_are_bounded(signals, after, cap)
   others_are_bounded(signals, history, cap)
   prove after[..history.size] == history
+}
+
+pub proof fn sums_are_exact(meter: Meter, signals: [Signal], cap: Int, history: [Edge]) {
+  require are_capped(signals, cap), meter.follows(signals, history)
+  claim meter.sum + meter.excess == total(signals, history)
+  claim 0 <= meter.sum <= max_sum and meter.excess >= 0
+  claim every sender, signal in signals {
+    if is_sending(history, sender) { signal.strength() <= meter.sum + meter.excess }
+  }
+
+  unfold meter.follows(signals, history)
+  sums_are_bounded(signals, history, cap)
+  others_are_bounded(signals, history, cap)
+}
+
+// Judging a frame by the meter's peak is the same as judging it at every moment.
+pub proof fn peak_decides(
+  meter: Meter,
+  signals: [Signal],
+  cap: Int,
+  history: [Edge],
+  sender: Int,
+  receiver: Receiver,
+  rate: Rate,
+) {
+  require are_capped(signals, cap), meter.follows(signals, history), receiver.hearing > 0
+  require 0 <= sender < signals.size, is_sending(history, sender)
+  require signals[sender].reach is :near or signals[sender].strength() < receiver.hearing
+  claim {
+    (signal, peak) = (signals[sender].strength(), meter.peak_for(signals[sender]))
+    survives = has_stayed_clear(receiver, signals, history, sender, rate)
+    survives == is_clear(receiver, signal, peak - signal, rate)
+      and (signal < receiver.hearing or peak >= signal)
+      and (not survives or meter.peak <= max_sum)
+  }
+
+  unfold meter.follows(signals, history)
+  highest_decides(receiver, signals, history, sender, rate)
+  sums_are_exact(meter, signals, cap, history)
 }

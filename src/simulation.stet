@@ -12,7 +12,8 @@ import ./block { Ending }
 import ./calendar { Calendar, Event, window_length }
 import ./counters { Counters }
 import ./frame { Frame, answer_time }
-import ./medium { Hop, Medium }
+import ./listeners { Outcome }
+import ./medium { Medium }
 import ./phy { Micros, reply_gap, sensing_delay, slot }
 import ./scenario { Scenario }
 import ./seating { block_size }
@@ -44,7 +45,6 @@ data Sleeper { seat: u32, until: Micros }
 
 pub type Simulation {
   scenario: read Scenario,
-  medium: read Medium,
   origin: Micros = 0,
   window: Window = 0,  // When the next one opens. This and `stop` count from the origin.
   stop: Micros,
@@ -56,6 +56,8 @@ pub type Simulation {
   sleepers: List<Sleeper> = [],
   log: List<Logged>? = none,
 }
+  claim identical(@stations.medium, @air.medium)
+  claim every method { identical(@air.medium, old @air.medium) }
 
 pub fn Simulation.new(
   scenario: Scenario,
@@ -66,7 +68,6 @@ pub fn Simulation.new(
 ) -> Simulation {
   var simulation = Simulation {
     scenario,
-    medium,
     stop: length,
     air: Air(medium),
     counters: Counters(medium.channel.block_count()),
@@ -103,19 +104,31 @@ pub fn Simulation.next_frames(edit self) -> List<Logged> {
 
 // Runs until the time is up, or a window has put something in the log.
 fn Simulation.advance(edit self) {
-  if @medium.has_faint() { @advance_with_faint() } else { @advance_without_faint() }
+  if @air.medium.has_faint() { @advance_with_faint() } else { @advance_without_faint() }
 }
 
 // Each of these is a copy of the event loop, since even skipping the faint blocks would slow it.
-simd fn Simulation.advance_with_faint(edit self) { @run_windows(has_faint: true) }
-simd fn Simulation.advance_without_faint(edit self) { @run_windows(has_faint: false) }
+simd fn Simulation.advance_with_faint(edit self) {
+  proved require @air.medium.has_faint()
+
+  @run_windows(has_faint: true)
+}
+
+simd fn Simulation.advance_without_faint(edit self) {
+  proved require not @air.medium.has_faint()
+
+  @run_windows(has_faint: false)
+}
 
 inline fn Simulation.run_windows(edit self, has_faint: Bool) {
+  proved require has_faint == @air.medium.has_faint()
+
   simd512.enable()
   while @window < @stop {
     window = @window
     @calendar.prefetch(window)
-    @counters.settle(edit @air.blocks, i16(window + window_length), (seat, due) => {
+    @air.settle(edit @counters, i16(window + window_length))
+    @counters.each_found((seat, due) => {
       @stations.all.prefetch(seat)
       @calendar.add(Event { time: due, edge: :begin, owner: seat, sender: seat })
     })
@@ -183,11 +196,13 @@ fn Simulation.move_origin(edit self, window: Micros) {
 
 // The event's owner has started an exchange, or does so now if its counter wasn't stopped in time.
 inline fn Simulation.begin_frame(edit self, event: Event, has_faint: Bool) {
+  proved require has_faint == @air.medium.has_faint()
+
   (seat, now) = (event.owner, i16(event.time))
   (block, k) = (seat / block_size, seat % block_size)
   is_opening = @counters.at(seat).slots != switched_off
-  if is_opening & (not backoff.runs_out(now, @air.blocks[block].noticed_at[k])) { return }
-  if is_opening & (now < @air.blocks[block].quiet_until[k]) {
+  if is_opening & (not backoff.runs_out(now, @air.listeners.blocks[block].noticed_at[k])) { return }
+  if is_opening & (now < @air.listeners.blocks[block].quiet_until[k]) {
     panic("no counter runs out during a reservation")
   }
 
@@ -198,10 +213,11 @@ inline fn Simulation.begin_frame(edit self, event: Event, has_faint: Bool) {
 }
 
 inline fn Simulation.end_frame(edit self, event: Event, has_faint: Bool) {
+  proved require has_faint == @air.medium.has_faint()
+
   (seat, now) = (event.owner, event.time)
   (kind, data_time) = (@stations.all[seat].kind, @stations.all[seat].data_time)
-  hop = Hop { ..@stations.all[seat].route.hop(kind), from: event.sender }
-  has_arrived = @air.judge(hop)
+  hop = @stations.all[seat].route.hop(kind)
   if @log is not none { @write_log(seat, now) }
   ending = Ending {
     now: i16(now),
@@ -211,8 +227,8 @@ inline fn Simulation.end_frame(edit self, event: Event, has_faint: Bool) {
     if_garbled: i16(now + answer_time),
   }
 
-  is_refused = (kind is :rts) & (ending.now < @air.end(hop, ending, has_faint))
-
+  Outcome { has_arrived, reserved_until } = @air.end(hop, ending, has_faint)
+  is_refused = (kind is :rts) & (ending.now < reserved_until)
   @stations.note_frame(seat, has_arrived)
   if (not has_arrived) | is_refused {
     // The sender gives up one slot after the answer that it's waiting for would have ended.
@@ -234,7 +250,7 @@ fn Simulation.write_log(edit self, seat: Size, now: Micros) {
   decoders = @air.decoders(station.route.hop(kind))
   entry = Logged {
     frame: Frame(station.link, link, kind, station.data_time, start),
-    decoded_by: decoders.map(decoder => Size(@medium.channel.radios[decoder])).sorted(),
+    decoded_by: decoders.map(decoder => Size(@air.medium.channel.radios[decoder])).sorted(),
   }
 
   if edit @log is some(log) { log.push(entry) }
@@ -262,6 +278,5 @@ inline fn Simulation.contend_from(edit self, seat: u32, time: Micros) {
 
   failures = @stations.all[seat].failures
   @counters.wind_up(seat, i16(@rngs[seat].below(first_slot_choices << failures)))
-  edit quiet_until = @air.blocks[seat / block_size].quiet_until[seat % block_size]
-  quiet_until = max(quiet_until, i16(time))
+  @air.keep_quiet(seat, i16(time))
 }

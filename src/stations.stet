@@ -1,6 +1,6 @@
 // Each radio's packet in hand, and what has become of the earlier ones.
 import ./frame { Kind }
-import ./medium { Medium, Route }
+import ./medium { Medium, Route, is_route }
 import ./phy { Micros }
 import ./scenario { Link }
 import ./threshold { Threshold }
@@ -73,13 +73,14 @@ spec fn counts_each_once(tallies: [Tally], packets: [Fate]) -> Bool {
 
 pub type Stations {
   pub readonly all: List<Station>,  // For each seat.
-  routes: [Route],                  // For each link, as are the plan and the tallies.
-  plan: [Threshold],
+  pub readonly medium: read Medium,
+  plan: [Threshold],     // For each link, as are the tallies.
   tallies: List<Tally>,  // They leave out the packets in hand.
   traffic: Traffic,
   fates: ProofOnly<Fates>,
 }
   claim counts_each_once(@tallies, @fates.finished)
+  claim every station in @all { is_route(@medium.channel, @medium.limits, station.route) }
   claim @fates.in_hand.size == @all.size
   claim every seat, station in @all {
     Fate { link, payload, arrivals } = @fates.in_hand[seat]
@@ -89,13 +90,18 @@ pub type Stations {
       and station.has_arrived == (arrivals > 0)
   }
 
+  claim every method {
+    identical(@medium, old @medium) and @all.size == old @all.size
+  }
+
 pub fn Stations.new(links: [Link], medium: Medium, plan: [Threshold], seed: Int) -> Stations {
   require plan.size == links.size, medium.routes.size == links.size
+  claim identical(result.medium, medium)
 
   count = medium.channel.radio_count()
   Stations {
     all: List.filled(count, Station {}),
-    routes: medium.routes,
+    medium,
     plan,
     tallies: List.filled(links.size, Tally {}),
     traffic: Traffic(links, medium.channel.seats, seed),
@@ -108,7 +114,7 @@ pub fn Stations.new(links: [Link], medium: Medium, plan: [Threshold], seed: Int)
 pub inline fn Stations.take_next(edit self, seat: Size, now: Micros) -> Micros? {
   (packet, time) = try @traffic.take_next(seat, now)
   @tallies[@all[seat].link].add_packet(@all[seat])
-  route = @routes[packet.link]
+  route = @medium.routes[packet.link]
   opener: Kind = if @plan[packet.link].reserves(packet.payload) { :rts } else { :data }
   @all[seat] = Station {
     route,
