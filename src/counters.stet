@@ -13,7 +13,17 @@ pub type Counters { blocks: List<Lanes>, found: List<Found>, found_count: Size =
 
 pub spec fn Counters.size(self) -> Int { @blocks.size * block_size }
 
+pub spec fn Counters.counter(self, seat: Int) -> Counter {
+  require 0 <= seat < @size()
+
+  lanes = @blocks[seat / block_size]
+  Counter { slots: lanes.slots[seat % block_size], due: lanes.due[seat % block_size] }
+}
+
 pub fn Counters.new(block_count: Size) -> Counters {
+  claim result.size() == block_count * block_size
+  claim every seat in 0..result.size() { result.counter(seat).due == not_due }
+
   off = Lanes { slots: [switched_off; block_size], due: [not_due; block_size] }
   Counters { blocks: List.filled(block_count, off), found: List.filled(block_count, Found {}) }
 }
@@ -25,6 +35,7 @@ pub inline fn Counters.at(self, seat: Size) -> Counter {
 
 // The counter starts to run once it's settled on clear air.
 pub inline fn Counters.wind_up(edit self, seat: Size, slots: Slots) {
+  if @at(seat).due != not_due { panic("a counter stands still while it's wound up") }
   @blocks[seat / block_size].slots[seat % block_size] = slots
 }
 
@@ -110,6 +121,8 @@ inline fn Lanes.settle(edit self, edit block: Block, horizon: Tick) -> u32 {
 
 // Visits the seats and times of the counters that `settle` has just found.
 pub inline fn Counters.each_found(edit self, visit: fn(u32, Due)) {
+  claim @blocks == old @blocks
+
   // One loop for all the blocks mispredicts less than a loop for each.
   var at = 0
   while at < @found_count {
@@ -134,9 +147,40 @@ pub simd fn Counters.soonest(self) -> Due {
 
 // Moves the origin of the ticks forward, to no later than any counter is due.
 pub simd fn Counters.shift(edit self, by: Tick) {
-  for edit lanes in @blocks {
-    for k in 0..block_size {
-      lanes.due[k] -= if lanes.due[k] == not_due { 0 } else { by }
+  claim @size() == (old self).size()
+  claim every seat in 0..@size() {
+    (before, after) = ((old self).counter(seat), @counter(seat))
+    after.slots == before.slots
+      and after.due == if before.due == not_due { not_due } else { before.due - by }
+  }
+
+  for i, edit lanes in @blocks {
+    invariant every b in 0..@blocks.size {
+      if b < i {
+        is_shifted((old @blocks)[b], @blocks[b], by)
+      } else {
+        @blocks[b] == (old @blocks)[b]
+      }
     }
+
+    lanes.shift(by)
+  }
+}
+
+spec fn is_shifted(before: Lanes, after: Lanes, by: Int) -> Bool {
+  after.slots == before.slots and every k in 0..block_size {
+    after.due[k] == if before.due[k] == not_due { not_due } else { before.due[k] - by }
+  }
+}
+
+inline fn Lanes.shift(edit self, by: Tick) {
+  claim is_shifted(old self, self, by)
+
+  for k in 0..block_size {
+    invariant every j, before in old @due {
+      @due[j] == if before == not_due or j >= k { before } else { before - by }
+    }
+
+    @due[k] -= if @due[k] == not_due { 0 } else { by }
   }
 }

@@ -6,17 +6,15 @@
 // to wait for a packet, or for an answer that won't come, just keeps quiet until then.
 import random { Rng }
 import cpu/simd512
-import ./air { Air }
-import ./backoff { max_tick, not_due, switched_off }
+import ./access { Access }
+import ./backoff { max_tick, not_due }
 import ./block { Ending }
 import ./calendar { Calendar, Event, window_length }
-import ./counters { Counters }
 import ./frame { Frame, answer_time }
 import ./listeners { Outcome }
 import ./medium { Medium }
-import ./phy { Micros, reply_gap, sensing_delay, slot }
+import ./phy { Micros, idle_gap, reply_gap, sensing_delay, slot }
 import ./scenario { Scenario }
-import ./seating { block_size }
 import ./stations { Stations, Tally, longest_data_time }
 import ./threshold { Threshold }
 import ./traffic
@@ -30,7 +28,7 @@ type Window = Int where 0 <= it <= epoch
 
 // Between a window's first end and its last beginning, no counter can get too near zero to be
 // stopped. Counters that are settled once a window would miss that.
-expect window_length - 2 + sensing_delay <= phy.idle_gap
+expect window_length - 2 + sensing_delay <= idle_gap
 expect longest_data_time <= calendar.reach
 expect epoch + window_length + frame.reservation(:rts, u16(longest_data_time)) <= max_tick
 
@@ -48,16 +46,15 @@ pub type Simulation {
   origin: Micros = 0,
   window: Window = 0,  // When the next one opens. This and `stop` count from the origin.
   stop: Micros,
-  air: Air,
-  counters: Counters,
+  access: Access,
   calendar: Calendar,
   stations: Stations,
   rngs: List<Rng>,  // For each seat.
   sleepers: List<Sleeper> = [],
   log: List<Logged>? = none,
 }
-  claim identical(@stations.medium, @air.medium)
-  claim every method { identical(@air.medium, old @air.medium) }
+  claim identical(@stations.medium, @access.air.medium)
+  claim every method { identical(@access.air.medium, old @access.air.medium) }
 
 pub fn Simulation.new(
   scenario: Scenario,
@@ -69,8 +66,7 @@ pub fn Simulation.new(
   var simulation = Simulation {
     scenario,
     stop: length,
-    air: Air(medium),
-    counters: Counters(medium.channel.block_count()),
+    access: Access(medium),
     calendar: Calendar(medium.channel.radio_count()),
     stations: Stations(scenario.links, medium, plan, seed),
     rngs: medium.channel.radios.map(radio => traffic.radio_stream(seed, radio)),
@@ -104,31 +100,30 @@ pub fn Simulation.next_frames(edit self) -> List<Logged> {
 
 // Runs until the time is up, or a window has put something in the log.
 fn Simulation.advance(edit self) {
-  if @air.medium.has_faint() { @advance_with_faint() } else { @advance_without_faint() }
+  if @access.air.medium.has_faint() { @advance_with_faint() } else { @advance_without_faint() }
 }
 
 // Each of these is a copy of the event loop, since even skipping the faint blocks would slow it.
 simd fn Simulation.advance_with_faint(edit self) {
-  proved require @air.medium.has_faint()
+  proved require @access.air.medium.has_faint()
 
   @run_windows(has_faint: true)
 }
 
 simd fn Simulation.advance_without_faint(edit self) {
-  proved require not @air.medium.has_faint()
+  proved require not @access.air.medium.has_faint()
 
   @run_windows(has_faint: false)
 }
 
 inline fn Simulation.run_windows(edit self, has_faint: Bool) {
-  proved require has_faint == @air.medium.has_faint()
+  proved require has_faint == @access.air.medium.has_faint()
 
   simd512.enable()
   while @window < @stop {
     window = @window
     @calendar.prefetch(window)
-    @air.settle(edit @counters, i16(window + window_length))
-    @counters.each_found((seat, due) => {
+    @access.settle(i16(window + window_length), (seat, due) => {
       @stations.all.prefetch(seat)
       @calendar.add(Event { time: due, edge: :begin, owner: seat, sender: seat })
     })
@@ -144,7 +139,7 @@ inline fn Simulation.run_windows(edit self, has_faint: Bool) {
       next = @calendar.take_before(window, min(event.time + reply_gap, @stop))
       if next is some(later) {
         @stations.all.prefetch(later.owner)
-        @air.prefetch(later.sender)
+        @access.air.prefetch(later.sender)
       }
 
       match event.edge {
@@ -161,7 +156,7 @@ inline fn Simulation.run_windows(edit self, has_faint: Bool) {
 }
 
 fn Simulation.skip_idle_windows(edit self) {
-  due = @counters.soonest()
+  due = @access.counters.soonest()
   horizon = min(Int(due), epoch + window_length)
   if @calendar.next_window(@window, horizon) is some(window) {
     @go_to(window)
@@ -181,11 +176,7 @@ inline fn Simulation.go_to(edit self, window: Micros) {
 // The new origin is at least a window ago, since the counters haven't been settled for that one.
 fn Simulation.move_origin(edit self, window: Micros) {
   by = (window - window_length).round_down(calendar.period)
-
-  // Only an idle network moves further than a tick can count, and then every tick is in the past.
-  ticks = i16(min(by, max_tick))
-  @air.shift(ticks)
-  @counters.shift(ticks)
+  @access.shift(by)
   @origin += by
   @window = window - by
   @stop -= by
@@ -196,24 +187,33 @@ fn Simulation.move_origin(edit self, window: Micros) {
 
 // The event's owner has started an exchange, or does so now if its counter wasn't stopped in time.
 inline fn Simulation.begin_frame(edit self, event: Event, has_faint: Bool) {
-  proved require has_faint == @air.medium.has_faint()
+  proved require has_faint == @access.air.medium.has_faint()
 
-  (seat, now) = (event.owner, i16(event.time))
-  (block, k) = (seat / block_size, seat % block_size)
-  is_opening = @counters.at(seat).slots != switched_off
-  if is_opening & (not backoff.runs_out(now, @air.listeners.blocks[block].noticed_at[k])) { return }
-  if is_opening & (now < @air.listeners.blocks[block].quiet_until[k]) {
-    panic("no counter runs out during a reservation")
+  // Rule 2: an exchange's first frame only goes on the air after all that its sender has heard.
+  claim {
+    station = (old @stations).all[event.owner]
+    station.kind != station.opener
+      or @access.air.history == old @access.air.history
+      or event.time >= @access.heard.ends[event.sender] + idle_gap
   }
 
-  @counters.switch_off(seat)
-  @air.begin(event.sender, now + sensing_delay, has_faint)
-  end = event.time + frame.length(@stations.all[seat].kind, @stations.all[seat].data_time)
+  station = @stations.all[event.owner]
+  is_opening = station.kind == station.opener
+  if not @access.begin(event.sender, i16(event.time), is_opening, has_faint) { return }
+  end = event.time + frame.length(station.kind, station.data_time)
   @calendar.add(Event { ..event, time: end, edge: :end })
 }
 
 inline fn Simulation.end_frame(edit self, event: Event, has_faint: Bool) {
-  proved require has_faint == @air.medium.has_faint()
+  proved require has_faint == @access.air.medium.has_faint()
+
+  // Whoever decodes the frame has heard a reservation that lasts to the end of the exchange.
+  claim every seat, until in @access.heard.ends {
+    station = (old @stations).all[event.owner]
+    if (old @access.air).has_survived(station.route.hop(station.kind), seat) {
+      until >= event.time + frame.reservation(station.kind, station.data_time)
+    }
+  }
 
   (seat, now) = (event.owner, event.time)
   (kind, data_time) = (@stations.all[seat].kind, @stations.all[seat].data_time)
@@ -227,7 +227,7 @@ inline fn Simulation.end_frame(edit self, event: Event, has_faint: Bool) {
     if_garbled: i16(now + answer_time),
   }
 
-  Outcome { has_arrived, reserved_until } = @air.end(hop, ending, has_faint)
+  Outcome { has_arrived, reserved_until } = @access.end(hop, ending, has_faint)
   is_refused = (kind is :rts) & (ending.now < reserved_until)
   @stations.note_frame(seat, has_arrived)
   if (not has_arrived) | is_refused {
@@ -238,7 +238,7 @@ inline fn Simulation.end_frame(edit self, event: Event, has_faint: Bool) {
   } else {
     // The next frame is sent without listening first.
     @stations.go_to_next_frame(seat)
-    @air.prefetch(hop.to)
+    @access.air.prefetch(hop.to)
     @calendar.add(Event { time: now + reply_gap, edge: :begin, owner: seat, sender: hop.to })
   }
 }
@@ -247,10 +247,10 @@ fn Simulation.write_log(edit self, seat: Size, now: Micros) {
   station = @stations.all[seat]
   (link, kind) = (@scenario.links[station.link], station.kind)
   start = @origin + now - frame.length(kind, station.data_time)
-  decoders = @air.decoders(station.route.hop(kind))
+  decoders = @access.air.decoders(station.route.hop(kind))
   entry = Logged {
     frame: Frame(station.link, link, kind, station.data_time, start),
-    decoded_by: decoders.map(decoder => Size(@air.medium.channel.radios[decoder])).sorted(),
+    decoded_by: decoders.map(decoder => Size(@access.air.medium.channel.radios[decoder])).sorted(),
   }
 
   if edit @log is some(log) { log.push(entry) }
@@ -277,6 +277,5 @@ inline fn Simulation.contend_from(edit self, seat: u32, time: Micros) {
   }
 
   failures = @stations.all[seat].failures
-  @counters.wind_up(seat, i16(@rngs[seat].below(first_slot_choices << failures)))
-  @air.keep_quiet(seat, i16(time))
+  @access.contend(seat, i16(@rngs[seat].below(first_slot_choices << failures)), i16(time))
 }
