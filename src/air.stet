@@ -32,6 +32,8 @@ pub type Air {
   claim @listeners.blocks.size == @medium.channel.caps.size and @listeners.excesses.size == @size()
   claim @noticed_at.size == @beams.size
   claim every sender, time in @noticed_at { (time != not_due) == is_sending(@history, sender) }
+
+  // Each seat's sum and peak are right for the whole history, as `Meter.follows` says.
   claim every seat in 0..@size() { follows(@listeners.at(seat), @medium, seat, @history) }
 
 // The last block is filled up with empty seats.
@@ -108,9 +110,6 @@ pub fn Air.new(medium: Medium) -> Air {
   claim identical(result.medium, medium) and result.history == []
 
   listeners = Listeners(medium.channel.block_count(), medium.channel.receiver.hearing)
-  prove every seat in 0..listeners.size() { follows(listeners.at(seat), medium, seat, []) } by {
-    silence_at(listeners.at(seat), medium, seat)
-  }
 
   Air {
     medium,
@@ -158,6 +157,8 @@ pub inline fn Air.begin(edit self, sender: Size, noticed_at: Tick, has_faint: Bo
 // Takes a frame off the air.
 pub inline fn Air.end(edit self, hop: Hop, ending: Ending, has_faint: Bool) -> Outcome {
   proved require has_faint == @medium.has_faint(), is_hop(@medium.channel, @medium.limits, hop)
+
+  // Rule 1.
   claim result.has_arrived == (old self).has_survived(hop, hop.to)
   claim @history == old @history + [Edge { sender: hop.from, is_beginning: false }]
   claim hop.from < @noticed_at.size
@@ -186,8 +187,6 @@ pub inline fn Air.end(edit self, hop: Hop, ending: Ending, has_faint: Bool) -> O
   limits = @limits[hop.limits..][..beam.near.size]
   prove every seat in 0..before.size() {
     limit_in(row, limits, seat) == limit_at(@medium.channel, hop.from, seat, hop.rate)
-  } by {
-    limits_at(@medium, hop, seat)
   }
 
   outcome =
@@ -217,10 +216,6 @@ pub fn Air.decoders(self, hop: Hop) -> List<Size> {
 
   var seats = List<Size>()
   for i in 0..row.near.size {
-    invariant every seat in 0..@size() {
-      seats.has(seat) == (position(row.blocks, seat) < i and @has_survived(hop, seat))
-    }
-
     first = Int(row.blocks[i]) * block_size
     for k, limit in @limits[hop.limits + i] {
       invariant every seat in 0..@size() {

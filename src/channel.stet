@@ -51,6 +51,7 @@ spec fn is_lowered(row: Row, before: Row, caps: [Wide]) -> Bool {
   }
 }
 
+// Whoever hears the row's sender is in one of its near blocks.
 spec fn is_heard_near(row: Row, receiver: Receiver, block_count: Size) -> Bool {
   every seat: Size {
     seat >= block_count * block_size or row.is_near(seat) or row.signal_at(seat) < receiver.hearing
@@ -76,7 +77,6 @@ pub fn Channel.new(scenario: Scenario, many: Size = 1024) -> Channel {
   caps = choose_caps(rows)
   spec uncapped = rows
   rows.parallel_chunks(senders_per_task, (first, edit part) => {
-    invariant every i in min(first, rows.size)..rows.size { identical(rows[i], uncapped[i]) }
     invariant every i in 0..min(first, rows.size) { is_lowered(rows[i], uncapped[i], caps) }
     invariant every row in rows { is_heard_near(row, receiver, caps.size) }
     invariant every i in 0..min(first, rows.size) { is_capped(rows[i], caps) }
@@ -182,13 +182,7 @@ inline fn add_far(rows: [Row], block_count: Size) -> List<Wide> {
   }
 
   var sums = List.filled(block_count, [u32(0); block_size])
-  for at, row in rows {
-    invariant every seat in 0..block_count * block_size {
-      sums[seat / block_size][seat % block_size] == rows[..at].sum(each => far_part(each, seat))
-    }
-
-    add_far_row(row, edit sums)
-  }
+  for row in rows { add_far_row(row, edit sums) }
 
   sums
 }
@@ -220,14 +214,7 @@ inline fn add_near(rows: [Row], caps: [Wide]) -> List<[Int; block_size]> {
   }
 
   var sums = List.filled(caps.size, [0; block_size])
-  for at, row in rows {
-    invariant every seat in 0..caps.size * block_size {
-      sums[seat / block_size][seat % block_size]
-        == rows[..at].sum(each => near_part(each, seat, cap_at(caps, seat)))
-    }
-
-    add_near_row(row, edit sums, caps)
-  }
+  for row in rows { add_near_row(row, edit sums, caps) }
 
   sums
 }

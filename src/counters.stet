@@ -154,17 +154,7 @@ pub simd fn Counters.shift(edit self, by: Tick) {
       and after.due == if before.due == not_due { not_due } else { before.due - by }
   }
 
-  for i, edit lanes in @blocks {
-    invariant every b in 0..@blocks.size {
-      if b < i {
-        is_shifted((old @blocks)[b], @blocks[b], by)
-      } else {
-        @blocks[b] == (old @blocks)[b]
-      }
-    }
-
-    lanes.shift(by)
-  }
+  for edit lanes in @blocks { lanes.shift(by) }
 }
 
 spec fn is_shifted(before: Lanes, after: Lanes, by: Int) -> Bool {
@@ -177,10 +167,6 @@ inline fn Lanes.shift(edit self, by: Tick) {
   claim is_shifted(old self, self, by)
 
   for k in 0..block_size {
-    invariant every j, before in old @due {
-      @due[j] == if before == not_due or j >= k { before } else { before - by }
-    }
-
     @due[k] -= if @due[k] == not_due { 0 } else { by }
   }
 }

@@ -90,11 +90,8 @@ pub proof fn highest_decides(
       == is_clear(receiver, signal, highest(signals, history, sender) - signal, rate)
   }
 
-  unfold has_stayed_clear(receiver, signals, history, sender, rate)
   earlier = history[..history.size - 1]
   if history[history.size - 1].sender != sender {
     highest_decides(receiver, signals, earlier, sender, rate)
-    unfold has_stayed_clear(receiver, signals, earlier, sender, rate)
-    prove every moment in 0..earlier.size { earlier[..moment + 1] == history[..moment + 1] }
   }
 }

@@ -116,6 +116,7 @@ pub spec fn signal_of(row: Row, beam: Beam, seat: Size) -> Signal {
   }
 }
 
+// The beam and the faint blocks are the row's. The row itself is only passed for proofs.
 pub spec fn is_whole(row: Row, beam: Beam, faint: [Faint]) -> Bool {
   beam.blocks == row.blocks
     and beam.near == row.near
@@ -185,24 +186,9 @@ inline fn add_held(
     lane(blocks, seat) == raised(lane(old blocks, seat), signal_of(row, beam, seat), noticed_at)
   }
 
-  proof parts_are_apart(row, beam, faint)
   add_near(edit blocks, beam.near_blocks(), beam.near, noticed_at)
   add_far(edit blocks, beam.far_blocks(), beam.far, noticed_at)
   if not faint.is_empty() { add_far(edit blocks, beam.faint_blocks(), faint, noticed_at) }
-}
-
-spec fn part_position(blocks: [u32], from: Int, to: Int, seat: Int) -> Int {
-  if from <= position(blocks, seat) < to { position(blocks, seat) - from } else { to - from }
-}
-
-proof fn parts_are_apart(row: Row, beam: Beam, faint: [Faint]) {
-  require is_whole(row, beam, faint)
-  claim every seat: Size {
-    (near, far, all) = (beam.near.size, beam.near.size + beam.far.size, beam.blocks.size)
-    position(beam.near_blocks(), seat) == part_position(row.blocks, 0, near, seat)
-      and position(beam.far_blocks(), seat) == part_position(row.blocks, near, far, seat)
-      and position(beam.faint_blocks(), seat) == part_position(row.blocks, far, all, seat)
-  }
 }
 
 // Whether a frame has survived at its addressee, and until when other radios have reserved the air
@@ -265,7 +251,6 @@ inline fn remove_held(
     )
   }
 
-  proof parts_are_apart(row, beam, faint)
   remove_near(edit blocks, beam.near_blocks(), beam.near, limits, ending)
   remove_far(edit blocks, beam.far_blocks(), beam.far, ending)
   if not faint.is_empty() { remove_far(edit blocks, beam.faint_blocks(), faint, ending) }
@@ -274,6 +259,7 @@ inline fn remove_held(
 // The rest is for loud signals, which are rare. While one is on the air at a seat, nothing quieter
 // can survive there, and its block's peak only covers the time since the excess last changed.
 
+// Whether the seat is one of the first few in the list.
 spec fn is_done(loud: [Loud], done: Int, seat: Int) -> Bool {
   any i in 0..min(done, loud.size) { loud[i].seat == seat }
 }
@@ -293,7 +279,6 @@ fn Listeners.add_excesses(edit self, row: ProofOnly<Row>, beam: Beam, hearing: P
     @at(seat) == (old self).at(seat).with_excess(signal_of(row, beam, seat), hearing)
   }
 
-  proof loud_signals(row, beam)
   for done, loud in beam.loud {
     invariant every seat in 0..@size() {
       before = (old self).at(seat)
@@ -356,7 +341,6 @@ fn Listeners.remove_excesses(edit self, row: ProofOnly<Row>, beam: Beam, hearing
     @at(seat) == (old self).at(seat).without_excess(signal_of(row, beam, seat), hearing)
   }
 
-  proof loud_signals(row, beam)
   for done, loud in beam.loud {
     invariant every seat in 0..@size() {
       before = (old self).at(seat)

@@ -91,7 +91,7 @@ pub spec fn is_route(channel: Channel, limits: [Wide], route: Route) -> Bool {
   every kind: Kind { is_hop(channel, limits, route.hop(kind)) }
 }
 
-// The hop has the limits of its own sender and rate.
+// The hop has the limits of its own sender and rate, unless it's a blank one with no sender.
 pub spec fn is_hop(channel: Channel, limits: [Wide], hop: Hop) -> Bool {
   hop.from >= channel.rows.size
     or (hop.to < channel.rows.size
@@ -116,6 +116,7 @@ pub spec fn are_limits(
   }
 }
 
+// The least sum that ruins the sender's frame at a seat.
 pub spec fn limit_at(channel: Channel, sender: Size, seat: Size, rate: Rate) -> Int {
   require sender < channel.rows.size
 
@@ -173,8 +174,6 @@ fn find_limits(channel: Channel, links: [Link]) -> (List<Wide>, Starts) {
   var limits = List<Wide>(), starts = Starts()
   limits.reserve(size)
   for (seat, rate) in uses {
-    invariant are_starts(channel, limits, starts)
-
     start = u32(limits.size)
     add_limits(channel, seat, rate, edit limits)
     starts[(seat, rate)] = start
@@ -193,7 +192,6 @@ fn add_limits(channel: Channel, sender: Size, rate: Rate, edit limits: List<Wide
     var block = [unheard; block_size]
     for k, held in signals {
       seat = Int(row.blocks[i]) * block_size + k
-      prove position(row.blocks, seat) == i
       signal = if held < channel.cap(seat) { Int(held) } else { row.uncapped(seat, held) }
       if seat == sender or not channel.receiver.hears(signal) { continue }
       block[k] = if signal > held {

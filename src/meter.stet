@@ -91,6 +91,7 @@ pub spec fn Meter.has_peak(self, signal: Signal, highest: Int) -> Bool {
   highest >= @sum + @excess and (is_exact or is_ruined)
 }
 
+// The meter is right for this history: its sums are exact, and it has a peak for each frame.
 pub spec fn Meter.follows(self, signals: [Signal], history: [Edge]) -> Bool {
   opaque
 
@@ -99,12 +100,6 @@ pub spec fn Meter.follows(self, signals: [Signal], history: [Edge]) -> Bool {
     and every sender, signal in signals {
       if is_sending(history, sender) { @has_peak(signal, highest(signals, history, sender)) }
     }
-}
-
-pub proof fn silence_follows(signals: [Signal]) {
-  claim Meter {}.follows(signals, [])
-
-  unfold Meter {}.follows(signals, [])
 }
 
 proof fn sums_step(signals: [Signal], history: [Edge], edge: Edge) {
@@ -117,7 +112,6 @@ proof fn sums_step(signals: [Signal], history: [Edge], edge: Edge) {
   }
 
   after = history + [edge]
-  prove after[..history.size] == history
   sum_differs_at(
     range_list(0, signals.size),
     edge.sender,
@@ -147,6 +141,7 @@ proof fn sums_are_bounded(signals: [Signal], history: [Edge], cap: Int) {
   prove range_list(0, signals.size).map(i => signals[i].held) == signals.map(signal => signal.held)
 }
 
+// The same goes for what would be left without any one frame.
 proof fn others_are_bounded(signals: [Signal], history: [Edge], cap: Int) {
   require are_capped(signals, cap)
   claim every sender, signal in signals {
@@ -164,6 +159,8 @@ proof fn others_are_bounded(signals: [Signal], history: [Edge], cap: Int) {
   }
 }
 
+// A frame that isn't the strongest is ruined from the start. One that is ruins all the others, so
+// starting the peak again loses nothing.
 pub proof fn beginning_follows(
   meter: Meter,
   signals: [Signal],
@@ -178,16 +175,13 @@ pub proof fn beginning_follows(
 
   edge = Edge { sender, is_beginning: true }
   (after, next) = (history + [edge], meter.begun(signals[sender]))
-  unfold meter.follows(signals, history)
-  unfold next.follows(signals, after)
-  unfold are_capped(signals, cap)
   sums_step(signals, history, edge)
   sums_are_bounded(signals, history, cap)
   sums_are_bounded(signals, after, cap)
   others_are_bounded(signals, history, cap)
-  prove after[..history.size] == history
 }
 
+// A loud frame's end disturbs the peak, but only for the quieter frames that it has ruined.
 pub proof fn end_follows(
   meter: Meter,
   signals: [Signal],
@@ -203,14 +197,9 @@ pub proof fn end_follows(
 
   edge = Edge { sender, is_beginning: false }
   (after, next) = (history + [edge], meter.ended(signals[sender], is_lost))
-  unfold meter.follows(signals, history)
-  unfold next.follows(signals, after)
-  unfold are_capped(signals, cap)
   sums_step(signals, history, edge)
-  sums_are_bounded(signals, history, cap)
   sums_are_bounded(signals, after, cap)
   others_are_bounded(signals, after, cap)
-  others_are_bounded(signals, history, cap)
   prove after[..history.size] == history
 }
 
@@ -222,9 +211,7 @@ pub proof fn sums_are_exact(meter: Meter, signals: [Signal], cap: Int, history: 
     if is_sending(history, sender) { signal.strength() <= meter.sum + meter.excess }
   }
 
-  unfold meter.follows(signals, history)
   sums_are_bounded(signals, history, cap)
-  others_are_bounded(signals, history, cap)
 }
 
 // Judging a frame by the meter's peak is the same as judging it at every moment.
@@ -248,7 +235,6 @@ pub proof fn peak_decides(
       and (not survives or meter.peak <= max_sum)
   }
 
-  unfold meter.follows(signals, history)
   highest_decides(receiver, signals, history, sender, rate)
   sums_are_exact(meter, signals, cap, history)
 }

@@ -45,7 +45,7 @@ pub spec fn is_in_order(loud: [Loud]) -> Bool {
   }
 }
 
-// Where a seat's block is among a row's.
+// Where a seat's block is among these, or their number if it isn't one of them.
 pub spec fn position(blocks: [u32], seat: Int) -> Int {
   blocks.find_where(block => block == seat / block_size) else blocks.size
 }
@@ -123,6 +123,7 @@ pub simd fn Row.pack(signals: [Int], far_below: Int, faint_below: Int) -> Row {
   }
 }
 
+// Returns these blocks of the signals in 32 bits, and the signals that don't fit.
 inline fn clip(signals: [Int], blocks: [u32]) -> (List<Wide>, List<Loud>) {
   proved require is_rising(blocks)
   proved require every block in blocks { (block + 1) * block_size <= signals.size }
@@ -195,8 +196,6 @@ fn Row.above(self, caps: [Wide]) -> List<Loud> {
 
   var loud = List<Loud>()
   for i, signals in @near {
-    invariant is_in_order(loud) and every each in loud { @is_above(caps, each) }
-    invariant every each in loud { i > 0 and each.seat / block_size <= @blocks[i - 1] }
     invariant every j in 0..i {
       every k in 0..block_size { @is_listed(caps, loud, Int(@blocks[j]) * block_size + k) }
     }
@@ -210,7 +209,6 @@ fn Row.above(self, caps: [Wide]) -> List<Loud> {
       invariant every lane in 0..k { @is_listed(caps, loud, block * block_size + lane) }
 
       (seat, cap) = (block * block_size + k, caps[block][k])
-      prove position(@blocks, seat) == i
       if held < cap { continue }
       excess = @uncapped(seat, held) - cap
       if excess > 0 { loud.push(Loud { seat: u32(seat), cap, excess }) }

@@ -156,6 +156,7 @@ pub inline fn Stations.note_failure(edit self, seat: Size, is_in_time: Bool) -> 
 
 // What has happened on each link, counting the packets in hand.
 pub fn Stations.totals(self) -> List<Tally> {
+  // Rule 6.
   claim counts_each_once(result, @fates.finished + @fates.in_hand)
 
   if @tallies.is_empty() { return [] }

@@ -15,14 +15,10 @@ proof fn caps_at(medium: Medium, seat: Size) {
   claim are_capped(signals(medium, seat), cap_at(medium.channel.caps, seat))
 
   (all, cap) = (signals(medium, seat), cap_at(medium.channel.caps, seat))
-  unfold are_capped(all, cap)
-  prove every sender in 0..all.size { meter.is_capped(all[sender], cap) } by {
-    signal_at(medium, sender, seat)
-  }
+  prove every sender in 0..all.size { meter.is_capped(all[sender], cap) }
 
   prove all.map(each => each.held) == medium.channel.rows.map(row => row.held_at(seat))
   prove channel.sum_fits(medium.channel.rows, seat)
-  prove all.map(each => each.held).sum() == all.sum(each => each.held)
 }
 
 proof fn signal_at(medium: Medium, sender: Size, seat: Size) {
@@ -31,14 +27,6 @@ proof fn signal_at(medium: Medium, sender: Size, seat: Size) {
   claim if hears(medium, sender, seat) { signal(medium, sender, seat).reach is :near }
   claim seat == sender
     or signal(medium, sender, seat).excess == row.excess_at(medium.channel.rows[sender].loud, seat)
-}
-
-proof fn silence_at(listener: Listener, medium: Medium, seat: Size) {
-  require listener.meter() == meter.Meter {}
-  require listener.lane.busy_from == busy_level(medium.channel.receiver.hearing, 0)
-  claim follows(listener, medium, seat, [])
-
-  meter.silence_follows(signals(medium, seat))
 }
 
 proof fn sums_at(listener: Listener, medium: Medium, seat: Size, history: [Edge]) {
@@ -92,21 +80,8 @@ proof fn begin_at(
   (all, cap) = (signals(medium, seat), cap_at(medium.channel.caps, seat))
   after = before.begun(all[sender], medium.channel.receiver.hearing, noticed_at)
   caps_at(medium, seat)
-  signal_at(medium, sender, seat)
   meter.beginning_follows(before.meter(), all, cap, history, sender)
-  prove after.meter() == before.meter().begun(all[sender])
   sums_at(after, medium, seat, history + [Edge { sender, is_beginning: true }])
-}
-
-proof fn limits_at(medium: Medium, hop: Hop, seat: Size) {
-  require is_seat(medium, seat),
-    hop.from < medium.beams.size,
-    is_hop(medium.channel, medium.limits, hop)
-  claim {
-    row = medium.channel.rows[hop.from]
-    limit_in(row, medium.limits[hop.limits..][..row.near.size], seat)
-      == limit_at(medium.channel, hop.from, seat, hop.rate)
-  }
 }
 
 spec fn survives(medium: Medium, seat: Size, history: [Edge], hop: Hop) -> Bool {
@@ -189,17 +164,8 @@ proof fn end_at(
 
   (all, cap, receiver) =
     (signals(medium, seat), cap_at(medium.channel.caps, seat), medium.channel.receiver)
-  after = before.ended(
-    all[hop.from],
-    receiver,
-    hop.rate,
-    limit_at(medium.channel, hop.from, seat, hop.rate),
-    ending,
-  )
   is_lost = before.is_lost(all[hop.from], receiver, hop.rate)
   caps_at(medium, seat)
-  signal_at(medium, hop.from, seat)
   verdict_at(before, medium, seat, history, hop)
   meter.end_follows(before.meter(), all, cap, history, hop.from, is_lost)
-  prove after.meter() == before.meter().ended(all[hop.from], is_lost)
 }
