@@ -93,6 +93,7 @@ pub inline fn Access.begin(
   claim @air.history
     == old @air.history + if result { [Edge { sender, is_beginning: true }] } else { [] }
   claim result == (not is_opening or now < (old @air).lane(sender).noticed_at)
+  claim if result { @air.noticed_at[sender] == now + sensing_delay }
   claim if is_opening and result { now >= @heard.ends[sender] + idle_gap }
 
   if now < @now { panic("frames begin and end in the order of their times") }

@@ -175,6 +175,9 @@ inline fn Simulation.go_to(edit self, window: Micros) {
 
 // The new origin is at least a window ago, since the counters haven't been settled for that one.
 fn Simulation.move_origin(edit self, window: Micros) {
+  // Each reservation still ends when it did.
+  claim @access.heard.ends == (old @access).heard.ends.map(end => end + old @origin - @origin)
+
   by = (window - window_length).round_down(calendar.period)
   @access.shift(by)
   @origin += by
