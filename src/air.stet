@@ -143,6 +143,10 @@ pub inline fn Air.begin(edit self, sender: Size, noticed_at: Tick, has_faint: Bo
   spec before = @listeners
   spec row = @medium.channel.rows[sender]
   faint = if has_faint { @faint[sender] } else { [] }
+  prove every seat in 0..@size() { is_in_range(@lane(seat).total, row.held_at(seat), false) } by {
+    range_at(before.at(seat), @medium, seat, @history, sender)
+  }
+
   @listeners.begin(proof_only(row), @beams[sender], faint, @medium.channel.receiver, noticed_at)
   prove every seat in 0..before.size() {
     has_begun(before.at(seat), @listeners.at(seat), @medium, seat, @history, sender, noticed_at)
@@ -187,6 +191,10 @@ pub inline fn Air.end(edit self, hop: Hop, ending: Ending, has_faint: Bool) -> O
   limits = @limits[hop.limits..][..beam.near.size]
   prove every seat in 0..before.size() {
     limit_in(row, limits, seat) == limit_at(@medium.channel, hop.from, seat, hop.rate)
+  }
+
+  prove every seat in 0..@size() { is_in_range(@lane(seat).total, row.held_at(seat), true) } by {
+    range_at(before.at(seat), @medium, seat, @history, hop.from)
   }
 
   outcome =

@@ -1,6 +1,8 @@
 // The vector passes that a frame makes over the blocks of seats that it reaches. Each is proved to
-// take one plain step at each of those seats, and to leave the others alone.
+// take one plain step at each of those seats, and to leave the others alone. No sum ever wraps,
+// as every caller has to prove, so `+%` and `-%` only save the guards.
 import ./backoff { Due, Tick, not_due }
+import ./channel { max_sum }
 import ./medium { unheard }
 import ./packed { Packed, Wide }
 import ./row { has_no_repeats, position }
@@ -89,9 +91,25 @@ pub spec fn Lane.shifted(self, by: Int) -> Lane {
   }
 }
 
+// A row's block is the one that holds its seats.
+proof fn block_is_at(blocks: [Block], numbers: [u32], i: Size) {
+  require has_no_repeats(numbers), i < numbers.size
+  claim if numbers[i] < blocks.size {
+    every k in 0..block_size {
+      seat = Int(numbers[i]) * block_size + k
+      position(numbers, seat) == i and lane(blocks, seat).total == blocks[numbers[i]].totals[k]
+    }
+  }
+}
+
 pub inline fn add_near(edit blocks: [Block], numbers: [u32], near: [Wide], noticed_at: Tick) {
   require numbers.size == near.size
   proved require has_no_repeats(numbers)
+  proved require every seat in 0..blocks.size * block_size {
+    (i, k) = (position(numbers, seat), seat % block_size)
+    i >= near.size or lane(blocks, seat).total + near[i][k] <= max_sum
+  }
+
   claim every seat in 0..blocks.size * block_size {
     (i, before) = (position(numbers, seat), lane(old blocks, seat))
     lane(blocks, seat)
@@ -113,6 +131,7 @@ pub inline fn add_near(edit blocks: [Block], numbers: [u32], near: [Wide], notic
         }
     }
 
+    proof block_is_at(blocks, numbers, done)
     blocks[numbers[done]].add_near(signals, noticed_at)
   }
 }
@@ -120,6 +139,11 @@ pub inline fn add_near(edit blocks: [Block], numbers: [u32], near: [Wide], notic
 pub inline fn add_far<T: Packed>(edit blocks: [Block], numbers: [u32], far: [T], noticed_at: Tick) {
   require numbers.size == far.size
   proved require has_no_repeats(numbers)
+  proved require every seat in 0..blocks.size * block_size {
+    (i, k) = (position(numbers, seat), seat % block_size)
+    i >= far.size or lane(blocks, seat).total + far[i].widened()[k] <= max_sum
+  }
+
   claim every seat in 0..blocks.size * block_size {
     (i, before) = (position(numbers, seat), lane(old blocks, seat))
     lane(blocks, seat)
@@ -141,6 +165,7 @@ pub inline fn add_far<T: Packed>(edit blocks: [Block], numbers: [u32], far: [T],
         }
     }
 
+    proof block_is_at(blocks, numbers, done)
     blocks[numbers[done]].add_far(packed.widened(), noticed_at)
   }
 }
@@ -154,6 +179,11 @@ pub inline fn remove_near(
 ) {
   require numbers.size == near.size, limits.size == near.size
   proved require has_no_repeats(numbers)
+  proved require every seat in 0..blocks.size * block_size {
+    (i, k) = (position(numbers, seat), seat % block_size)
+    i >= near.size or near[i][k] <= lane(blocks, seat).total
+  }
+
   claim every seat in 0..blocks.size * block_size {
     (i, k, before) = (position(numbers, seat), seat % block_size, lane(old blocks, seat))
     lane(blocks, seat)
@@ -167,6 +197,7 @@ pub inline fn remove_near(
         == if i < done { before.lowered(near[i][k], limits[i][k], ending) } else { before }
     }
 
+    proof block_is_at(blocks, numbers, done)
     blocks[numbers[done]].remove_near(signals, limits[done], ending)
   }
 }
@@ -179,6 +210,11 @@ pub inline fn remove_far<T: Packed>(
 ) {
   require numbers.size == far.size
   proved require has_no_repeats(numbers)
+  proved require every seat in 0..blocks.size * block_size {
+    (i, k) = (position(numbers, seat), seat % block_size)
+    i >= far.size or far[i].widened()[k] <= lane(blocks, seat).total
+  }
+
   claim every seat in 0..blocks.size * block_size {
     (i, k, before) = (position(numbers, seat), seat % block_size, lane(old blocks, seat))
     lane(blocks, seat)
@@ -192,6 +228,7 @@ pub inline fn remove_far<T: Packed>(
         == if i < done { before.lowered(far[i].widened()[k], unheard, ending) } else { before }
     }
 
+    proof block_is_at(blocks, numbers, done)
     blocks[numbers[done]].remove_far(packed.widened(), ending)
   }
 }
@@ -215,12 +252,13 @@ inline fn Block.shift(edit self, by: Tick) {
 }
 
 inline fn Block.add_near(edit self, signals: Wide, noticed_at: Tick) {
+  proved require every k in 0..block_size { @totals[k] + signals[k] <= max_sum }
   claim every k in 0..block_size {
     @lane(k) == (old self).lane(k).raised(signals[k], true, noticed_at)
   }
 
   var totals = copy @totals, peaks = copy @peaks
-  for k in 0..block_size { totals[k] += signals[k] }
+  for k in 0..block_size { totals[k] = totals[k] +% signals[k] }
   for k in 0..block_size {
     peaks[k] = if signals[k] > @totals[k] { totals[k] } else { max(peaks[k], totals[k]) }
   }
@@ -229,12 +267,13 @@ inline fn Block.add_near(edit self, signals: Wide, noticed_at: Tick) {
 }
 
 inline fn Block.add_far(edit self, signals: Wide, noticed_at: Tick) {
+  proved require every k in 0..block_size { @totals[k] + signals[k] <= max_sum }
   claim every k in 0..block_size {
     @lane(k) == (old self).lane(k).raised(signals[k], false, noticed_at)
   }
 
   var totals = copy @totals, peaks = copy @peaks
-  for k in 0..block_size { totals[k] += signals[k] }
+  for k in 0..block_size { totals[k] = totals[k] +% signals[k] }
   for k in 0..block_size { peaks[k] = max(peaks[k], totals[k]) }
   @rise(totals, peaks, noticed_at)
 }
@@ -251,6 +290,7 @@ inline fn Block.rise(edit self, totals: Wide, peaks: Wide, noticed_at: Tick) {
 }
 
 inline fn Block.remove_near(edit self, signals: Wide, limits: Wide, ending: Ending) {
+  proved require every k in 0..block_size { signals[k] <= @totals[k] }
   claim every k in 0..block_size {
     @lane(k) == (old self).lane(k).lowered(signals[k], limits[k], ending)
   }
@@ -264,13 +304,14 @@ inline fn Block.remove_near(edit self, signals: Wide, limits: Wide, ending: Endi
     reserved[k] = if is_decoded { max(reserved[k], ending.if_decoded) } else { reserved[k] }
   }
 
-  for k in 0..block_size { totals[k] -= signals[k] }
+  for k in 0..block_size { totals[k] = totals[k] -% signals[k] }
   @totals = totals
   @quiet_until = quiet
   @reserved_until = reserved
 }
 
 inline fn Block.remove_far(edit self, signals: Wide, ending: Ending) {
+  proved require every k in 0..block_size { signals[k] <= @totals[k] }
   claim every k in 0..block_size {
     @lane(k) == (old self).lane(k).lowered(signals[k], unheard, ending)
   }
@@ -280,7 +321,7 @@ inline fn Block.remove_far(edit self, signals: Wide, ending: Ending) {
     quiet[k] = if totals[k] >= @busy_from[k] { max(quiet[k], ending.now) } else { quiet[k] }
   }
 
-  for k in 0..block_size { totals[k] -= signals[k] }
+  for k in 0..block_size { totals[k] = totals[k] -% signals[k] }
   @totals = totals
   @quiet_until = quiet
 }

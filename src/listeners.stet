@@ -125,6 +125,18 @@ pub spec fn is_whole(row: Row, beam: Beam, faint: [Faint]) -> Bool {
     and (beam.loud == row.loud or beam.loud.is_empty())
 }
 
+// Adding the row keeps every sum within 32 bits.
+pub spec fn has_room(blocks: [Block], row: Row) -> Bool {
+  every seat in 0..blocks.size * block_size {
+    lane(blocks, seat).total + row.held_at(seat) <= max_sum
+  }
+}
+
+// Taking the row out leaves no sum below zero.
+pub spec fn has_row(blocks: [Block], row: Row) -> Bool {
+  every seat in 0..blocks.size * block_size { row.held_at(seat) <= lane(blocks, seat).total }
+}
+
 pub spec fn limit_in(row: Row, limits: [Wide], seat: Size) -> Int {
   i = position(row.blocks, seat)
   if i < min(row.near.size, limits.size) { limits[i][seat % block_size] } else { unheard }
@@ -165,6 +177,7 @@ pub inline fn Listeners.begin(
   noticed_at: Tick,
 ) {
   proved require is_whole(row, beam, faint)
+  proved require has_room(@blocks, row) and @size() == @blocks.size * block_size
   claim @excesses.size == old @excesses.size and @blocks.size == old @blocks.size
   claim every seat in 0..@size() {
     @at(seat) == (old self).at(seat).begun(signal_of(row, beam, seat), receiver.hearing, noticed_at)
@@ -182,6 +195,7 @@ inline fn add_held(
   noticed_at: Tick,
 ) {
   proved require is_whole(row, beam, faint)
+  proved require has_room(blocks, row)
   claim every seat in 0..blocks.size * block_size {
     lane(blocks, seat) == raised(lane(old blocks, seat), signal_of(row, beam, seat), noticed_at)
   }
@@ -207,6 +221,7 @@ pub inline fn Listeners.end(
   ending: Ending,
 ) -> Outcome {
   proved require is_whole(row, beam, faint) and hop.to < @size()
+  proved require has_row(@blocks, row) and @size() == @blocks.size * block_size
   claim @excesses.size == old @excesses.size and @blocks.size == old @blocks.size
   claim {
     before = (old self).at(hop.to)
@@ -242,6 +257,7 @@ inline fn remove_held(
   ending: Ending,
 ) {
   proved require is_whole(row, beam, faint)
+  proved require has_row(blocks, row)
   claim every seat in 0..blocks.size * block_size {
     lane(blocks, seat) == lowered(
       lane(old blocks, seat),

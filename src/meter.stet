@@ -238,3 +238,23 @@ pub proof fn peak_decides(
   highest_decides(receiver, signals, history, sender, rate)
   sums_are_exact(meter, signals, cap, history)
 }
+
+// A frame that begins has room in the sum, and one that ends is part of it.
+pub proof fn sum_stays_in_range(
+  meter: Meter,
+  signals: [Signal],
+  cap: Int,
+  history: [Edge],
+  sender: Int,
+) {
+  require are_capped(signals, cap), meter.follows(signals, history), 0 <= sender < signals.size
+  claim if is_sending(history, sender) {
+    signals[sender].held <= meter.sum
+  } else {
+    meter.sum + signals[sender].held <= max_sum
+  }
+
+  edge = Edge { sender, is_beginning: not is_sending(history, sender) }
+  sums_step(signals, history, edge)
+  sums_are_bounded(signals, history + [edge], cap)
+}

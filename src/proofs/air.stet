@@ -47,6 +47,30 @@ proof fn sums_at(listener: Listener, medium: Medium, seat: Size, history: [Edge]
   )
 }
 
+spec fn is_in_range(total: Int, held: Int, is_on_air: Bool) -> Bool {
+  if is_on_air { held <= total } else { total + held <= max_sum }
+}
+
+proof fn range_at(listener: Listener, medium: Medium, seat: Size, history: [Edge], sender: Size) {
+  require is_seat(medium, seat),
+    follows(listener, medium, seat, history),
+    sender < medium.beams.size
+  claim is_in_range(
+    listener.lane.total,
+    medium.channel.rows[sender].held_at(seat),
+    is_sending(history, sender),
+  )
+
+  caps_at(medium, seat)
+  meter.sum_stays_in_range(
+    listener.meter(),
+    signals(medium, seat),
+    cap_at(medium.channel.caps, seat),
+    history,
+    sender,
+  )
+}
+
 spec fn has_begun(
   before: Listener,
   after: Listener,
