@@ -201,11 +201,9 @@ fn Row.above(self, caps: [Wide]) -> List<Loud> {
     }
 
     block = Int(@blocks[i])
-    spec before = loud
     for k, held in signals {
       invariant is_in_order(loud) and every each in loud { @is_above(caps, each) }
       invariant every each in loud { each.seat < block * block_size + k }
-      invariant before.is_prefix_of(loud)
       invariant every lane in 0..k { @is_listed(caps, loud, block * block_size + lane) }
 
       (seat, cap) = (block * block_size + k, caps[block][k])
