@@ -31,6 +31,11 @@ test "each wall in the way takes its loss" {
   expect arrives_at(-61.7 - loss, "radio a 0 0\nradio b 10 0\n{walls}")
 }
 
+test "a path through a room's corner loses one wall's worth, whichever side the room is on" {
+  y = each(4, -4)
+  expect arrives_at(-68.7, "radio a 0 0\nradio b 10 0\nwall 5 0 1 {y} 7\nwall 5 0 9 {y} 7")
+}
+
 test "the farthest corners don't overflow" {
   text = "radio a -1e6 -1e6\nradio b 1e6 1e6\nwall -1e6 1e6 1e6 -1e6 1000"
   expect Channel(scenario.parse(text)).signal(0, 1) == 0
