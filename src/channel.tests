@@ -1,4 +1,6 @@
+import random
 import ./samples
+import ./scenario { Point, Radio, Wall }
 
 // Whether radio 0's signal reaches radio 1 with this strength.
 fn arrives_at(dbm: F64, text: Str) -> Bool {
@@ -34,6 +36,32 @@ test "each wall in the way takes its loss" {
 test "a path through a room's corner loses one wall's worth, whichever side the room is on" {
   y = each(4, -4)
   expect arrives_at(-68.7, "radio a 0 0\nradio b 10 0\nwall 5 0 1 {y} 7\nwall 5 0 9 {y} 7")
+}
+
+// On so coarse a grid, many paths touch a wall's end or run along it.
+fn signals_on_grid(seed: Int, moved: fn(Point) -> Point) -> List<List<Int>> {
+  var rng = random.new(seed)
+  points =
+    List.filled_by(24, _ => moved(Point { x: 5_000 * rng.below(5), y: 5_000 * rng.below(5) }))
+  radios = points[..8].map(place => Radio { name: "", place })
+  walls = points[8..].chunks(2).map(ends => {
+    Wall { from: ends[0], to: ends[1], loss_db: F64(1 + rng.below(6)) }
+  })
+
+  channel = Channel(Scenario { radios, walls })
+  List.filled_by(8, from => List.filled_by(8, at => Int(channel.signal(from, at))))
+}
+
+test "mirroring, turning or moving a floor plan changes no signal" (seed: u16) {
+  signals = signals_on_grid(seed, point => point)
+  expect signals_on_grid(seed, point => Point { x: point.x, y: -point.y }) == signals
+  expect signals_on_grid(seed, point => Point { x: -point.y, y: point.x }) == signals
+  expect signals_on_grid(seed, point => Point { x: 123 - point.x, y: -45 - point.y }) == signals
+}
+
+test "a path through a joint loses one wall's worth, at any angle" {
+  (first, second) = ("{each(1, 5, 12)} {each(-3, 2)}", "{each(-2, 5, 9)} {each(-4, 1)}")
+  expect arrives_at(-68.7, "radio a 0 0\nradio b 10 0\nwall 5 0 {first} 7\nwall {second} 5 0 7")
 }
 
 test "the farthest corners don't overflow" {
