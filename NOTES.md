@@ -27,7 +27,8 @@
 - Two senders are hidden if at least one can't hear the other, and one alone can ruin the other's data. Harm that takes several senders together, or that comes from a CTS or an ACK, is simulated but isn't listed as a pair.
 - Two links are needlessly silenced if a sender hears either end of the other link, and yet each link's data and ACK would survive whichever end of the other was sending.
 - A link that fails even in silence, in either direction, is reported as out of range. It's still simulated, and its sender can still be hidden from others.
-- Positions are rounded to millimeters, and radios less than a meter apart lose as much as at a meter. A radio that's exactly on a wall isn't behind it, and a path through the joint of two walls crosses one of them.
+- Positions are rounded to millimeters, and radios less than a meter apart lose as much as at a meter. A radio that's exactly on a wall isn't behind it.
+- A path that touches the very end of a wall takes half of that wall's loss, so one through a joint or a corner loses the mean of its two walls. Mirroring or turning a floor plan changes no signal.
 - The search always tries each link's own threshold, and plans with never, 0, 128, 256, 512, 1024 or 2048 on every link. Of plans that tie, the first wins, and never is tried first.
 - A recommended threshold is never, always, or the longest of the link's sizes that goes unreserved. If a link has more than seven sizes, only some are tried.
 - A scenario is refused if it repeats a radio's name, a link, a setting or an option, or if a name holds `>` or a control character.

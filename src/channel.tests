@@ -27,7 +27,9 @@ test "each wall in the way takes its loss" {
     ("wall 11 -1 11 1 7", 0.0),                // Behind a radio.
     ("wall 10 -1 10 1 7", 0.0),                // A radio is on it.
     ("wall 2 0 8 0 7", 0.0),                   // Along the path.
+    ("wall 5 0 5 1 7", 3.5),                   // Touching its end.
     ("wall 5 -1 5 0 7\nwall 5 0 5 1 7", 7.0),  // Through a joint.
+    ("wall 5 -1 5 0 7\nwall 5 0 5 1 3", 5.0),  // Through a joint of unlike walls.
     ("wall 5 -1000000 5 1000000 7", 7.0),
   )
   expect arrives_at(-61.7 - loss, "radio a 0 0\nradio b 10 0\n{walls}")

@@ -18,19 +18,15 @@ pub fn signal(scenario: Scenario, sender: Radio, place: Point) -> Power {
 fn path_loss_db(scenario: Scenario, a: Point, b: Point) -> F64 {
   meters = F64(a.x - b.x).hypot(F64(a.y - b.y)) / 1000.0
   var loss = loss_at_one_meter_db + 10.0 * scenario.exponent * max(meters, 1.0).log10()
-  for wall in scenario.walls {
-    if is_between(wall, a, b) { loss += wall.loss_db }
-  }
-
+  for wall in scenario.walls { loss += share_crossed(wall, a, b) * wall.loss_db }
   loss
 }
 
-// A path that touches the very end of a wall is taken to pass just to one side of that point. So
-// where two walls are joined, it goes through one of them, and not through both or neither.
-fn is_between(wall: Wall, a: Point, b: Point) -> Bool {
-  (first, last) = if (a.x, a.y) <= (b.x, b.y) { (a, b) } else { (b, a) }
-  (side(first, last, wall.from) > 0) != (side(first, last, wall.to) > 0)
-    and side(wall.from, wall.to, first) * side(wall.from, wall.to, last) < 0
+// Returns how much of a wall's loss a path takes. One that touches the very end of the wall takes
+// half, so a joint costs one wall's worth, whichever way the two walls lead from it.
+fn share_crossed(wall: Wall, a: Point, b: Point) -> F64 {
+  if side(wall.from, wall.to, a) * side(wall.from, wall.to, b) >= 0 { return 0.0 }
+  F64((side(a, b, wall.from) - side(a, b, wall.to)).abs()) / 2.0
 }
 
 // Returns 1 if `point` is to the left of the line from `a` to `b`, -1 if to the right, or 0 if on

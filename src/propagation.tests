@@ -6,9 +6,9 @@ test "splitting a wall changes nothing, from either end" (points: [(Near, Near);
   even = points.map(((x, y)) => Point { x: 2 * x, y: 2 * y })
   (a, b, from, to) = (even[0], even[1], even[2], even[3])
   middle = Point { x: (from.x + to.x) / 2, y: (from.y + to.y) / 2 }
-  halves = Int(is_between(Wall { from, to: middle, loss_db: 1.0 }, a, b))
-    + Int(is_between(Wall { from: middle, to, loss_db: 1.0 }, a, b))
-  expect halves == Int(is_between(Wall { from, to, loss_db: 1.0 }, b, a))
+  halves = share_crossed(Wall { from, to: middle, loss_db: 1.0 }, a, b)
+    + share_crossed(Wall { from: middle, to, loss_db: 1.0 }, a, b)
+  expect halves == share_crossed(Wall { from, to, loss_db: 1.0 }, b, a)
 }
 
 fn compare_with_plain(scenario: Scenario) {

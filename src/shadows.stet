@@ -13,16 +13,7 @@ type Offset = i32 where -2_000_000_000 <= it <= 2_000_000_000
 data Arrow { x: Offset, y: Offset }
 
 // The radios in the order of their directions, with a group's worth of padding.
-data Fan {
-  x: List<Offset>,
-  y: List<Offset>,
-
-  // A path that touches an end of a wall passes on the same side in both directions. So this is 0
-  // for a path that leads right or straight up, and -1 for the others.
-  touching: List<i8>,
-
-  loss_db: List<F64>,
-}
+data Fan { x: List<Offset>, y: List<Offset>, loss_db: List<F64> }
 
 // Points, with each coordinate in a list of its own, as vector code needs them.
 pub data Points { x: List<F64>, y: List<F64> }
@@ -64,7 +55,6 @@ pub fn Shadows.new(site: Site) -> Shadows {
     fan: Fan {
       x: List<Offset>.filled(count + group_size, 0),
       y: List<Offset>.filled(count + group_size, 0),
-      touching: List.filled(count + group_size, i8(0)),
       loss_db: List.filled(count + group_size, 0.0),
     },
     loss_db: List.filled(count, 0.0),
@@ -112,7 +102,6 @@ fn Shadows.sort_radios(edit self, places: [Point], origin: Point) {
     @ranks[radio] = rank
     path = between(origin, place)
     (@fan.x[rank], @fan.y[rank]) = (path.x, path.y)
-    @fan.touching[rank] = -i8((path.x < 0) | ((path.x == 0) & (path.y < 0)))
   }
 
   @fan.loss_db.fill(0.0)
@@ -120,7 +109,7 @@ fn Shadows.sort_radios(edit self, places: [Point], origin: Point) {
 
 simd fn shade(walls: [Wall], origin: Point, sectors: [u32], starts: [u32], edit fan: Fan) {
   require sectors.size == 2 * walls.size
-  require fan.y.size == fan.x.size, fan.touching.size == fan.x.size, fan.loss_db.size == fan.x.size
+  require fan.y.size == fan.x.size, fan.loss_db.size == fan.x.size
 
   for i, wall in walls {
     turn = cross(between(origin, wall.from), between(origin, wall.to))
@@ -156,14 +145,14 @@ inline fn Shadow.fall_on(self, edit fan: Fan, low: Size, high: Size) -> Size {
   var at = low
   while at < high {
     (xs, ys) = (fan.x[at..at + group_size], fan.y[at..at + group_size])
-    touching = fan.touching[at..at + group_size]
     edit losses = fan.loss_db[at..at + group_size]
     for k in 0..group_size {
       path = Arrow { x: xs[k], y: ys[k] }
-      is_crossed = (cross(path, @right) <= touching[k])
-        & (cross(path, @left) > touching[k])
-        & (cross(@along, path) < @wall_line)
-      losses[k] = if is_crossed { losses[k] + @loss_db } else { losses[k] }
+      (to_right, to_left) = (cross(path, @right), cross(path, @left))
+      is_crossed = (to_right <= 0) & (to_left >= 0) & (cross(@along, path) < @wall_line)
+      touches_end = (to_right == 0) | (to_left == 0)
+      loss_db = if touches_end { @loss_db / 2.0 } else { @loss_db }
+      losses[k] = if is_crossed { losses[k] + loss_db } else { losses[k] }
     }
 
     at += group_size
