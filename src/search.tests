@@ -1,5 +1,6 @@
 import ./channel { Channel }
 import ./samples { Sample }
+import ./scenario { Link, Point, Radio }
 
 fn recommended(text: Str, seed: Int) -> List<Text> {
   parsed = scenario.parse(text)
@@ -36,6 +37,22 @@ test "in a network too large to polish, each link still gets its own answer" {
   }
 
   expect recommended(text, 1) == expected
+}
+
+// The lone link is 100 m from the crowd, where faint signals pass between them, or 9 km.
+test "a link by itself isn't told to reserve because a crowd elsewhere should" {
+  (x, seed) = (each(-100_000, -9_000_000), each(1..=4))
+  var site = samples.crowd()
+  for edit link in site.links { (link.rate, link.sizes) = (:mbit6, [60, 600, 1500]) }
+  site.links.push(Link { from: site.radios.size, to: site.radios.size + 1, rate: :mbit54 })
+  for y in [0, 5_000] {
+    site.radios.push(Radio { name: "lone{y}", place: Point { x, y } })
+  }
+
+  channel = Channel(site)
+  medium = Medium(channel, site.links)
+  trials = search(Bench { scenario: site, medium, seed, length: 100_000 }, 1).trials
+  expect trials.best().plan.last() == threshold.reserve_never
 }
 
 test "each plan is recorded once, with the score that running it gives" (sample: Sample) {
