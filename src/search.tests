@@ -1,3 +1,4 @@
+import random
 import ./channel { Channel }
 import ./samples { Sample }
 import ./scenario { Link, Point, Radio }
@@ -53,6 +54,40 @@ test "a link by itself isn't told to reserve because a crowd elsewhere should" {
   medium = Medium(channel, site.links)
   trials = search(Bench { scenario: site, medium, seed, length: 100_000 }, 1).trials
   expect trials.best().plan.last() == threshold.reserve_never
+}
+
+// Sites that are too far apart for any signal to pass. In each, `size` stations send to one radio.
+fn distant_sites(seed: Int, count: Size, size: Size) -> Text {
+  var rng = random.new(seed), text = ""
+  for site in 0..count {
+    text.add("radio ap{site} 0 {10_000 * site}\n")
+    for i in 0..size {
+      (x, y) = (rng.between(-28, 28), 10_000 * site + rng.between(-10, 10))
+      load = if rng.chance(0.3) { "load 2" } else { "" }
+      text.add("radio s{site}.{i} {x} {y}\n")
+      text.add("link s{site}.{i} ap{site} rate {[6, 12][rng.below(2)]} sizes 60,600,1500 {load}\n")
+    }
+  }
+
+  text
+}
+
+test "no site is given worse thresholds than were tried there, for the sake of distant ones" (
+  seed: u16,
+) {
+  size = 1 + Int(seed) % 4
+  parsed = scenario.parse(distant_sites(seed, 24 / size, size))
+  channel = Channel(parsed)
+  bench = Bench { scenario: parsed, medium: Medium(channel, parsed.links), seed, length: 10_000 }
+  found = search(bench, seed / 4 % 3)
+  scores = site_scores(found, found.trials.best().plan, size)
+  for trial in found.trials.all {
+    for site, tried in site_scores(found, trial.plan, size) { expect tried <= scores[site] }
+  }
+}
+
+fn site_scores(found: Search, plan: Plan, size: Size) -> List<Int> {
+  found.bench.merits(plan, found.delivered(plan)).chunks(size).map(site => score.of_merits(site))
 }
 
 test "each plan is recorded once, with the score that running it gives" (sample: Sample) {
