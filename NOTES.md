@@ -30,6 +30,7 @@
 - Positions are rounded to millimeters, and radios less than a meter apart lose as much as at a meter. A radio that's exactly on a wall isn't behind it.
 - A path that touches the very end of a wall takes half of that wall's loss, so one through a joint or a corner loses the mean of its two walls. Mirroring or turning a floor plan changes no signal.
 - The search always tries each link's own threshold, and plans with never, 0, 128, 256, 512, 1024 or 2048 on every link. Of plans that tie, the first wins, and never is tried first.
+- Links that silence or disturb one another, directly or through others, form a group. The search also tries the plan that gives each group the thresholds with which it did best.
 - A recommended threshold is never, always, or the longest of the link's sizes that goes unreserved. If a link has more than seven sizes, only some are tried.
 - A scenario is refused if it repeats a radio's name, a link, a setting or an option, or if a name holds `>` or a control character.
 - It's also refused outside these ranges: coordinates within 1,000 km of zero, power -40 to 40 dBm, noise and hearing -110 to -30 dBm, exponent 1 to 10, a wall's loss 0 to 1,000 dB, and load 0.000001 to 10,000 Mbit/s.

@@ -93,7 +93,7 @@ test "recommend gives each link its threshold, and the scores behind it" with sc
     nobody reserves           22.355  4083244            4001966
     everybody reserves        22.896  5254777            5249419
 
-    Tried 27 plans.
+    Tried 24 plans.
 
     """
   with_tool(() => {

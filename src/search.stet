@@ -3,10 +3,12 @@
 // Changing one link at a time would take a run for each link, and in a large network the change
 // would be lost in the noise. So each run varies all the links at once, at random, and a link
 // judges its thresholds by how it and its neighbors did over all the runs.
+import bitset { BitSet }
 import leb128
 import parallel
 import random { Rng }
 import ./candidates
+import ./groups { Groups }
 import ./medium { Medium }
 import ./pairs
 import ./phy { Micros }
@@ -46,6 +48,7 @@ pub type Search {
   bench: Bench,
   candidates: List<List<Threshold>>,  // For each link.
   pub readonly trials: Trials,
+  groups: Groups,
   results: Map<Plan, Packed>,  // For each plan that was tried, what each link delivered.
 }
 
@@ -63,15 +66,19 @@ pub fn search(bench: Bench, rounds: Size) -> Search {
 
   first_plans.push(links.map(link => candidates.usual_name(link, link.threshold)))
   runs = run_side_by_side(bench, Set.of(first_plans).keys())
+  neighbors = pairs.neighbors(bench.medium.channel, links)
   var state = Search {
     bench,
     candidates: links.map(link => candidates.for_link(link)),
     trials: Trials(runs[0].trial),
-    results: Map.of_pairs([(runs[0].trial.plan, runs[0].result)]),
+    groups: Groups(neighbors),
+    results: Map(),
   }
 
+  state.note_result(runs[0].trial.plan, runs[0].result)
   for run in runs[1..] { state.record(run) }
-  state.explore(rounds)
+  state.explore(neighbors, rounds)
+  state.try_plans([state.groups.best_plan])
   state.polish()
   state
 }
@@ -97,8 +104,13 @@ fn run_side_by_side(bench: Bench, plans: [Plan]) -> List<Run> {
 
 fn Search.record(edit self, take run: Run) {
   Run { trial, result } = take run
-  @results[trial.plan] = result
+  @note_result(trial.plan, result)
   @trials.record(trial)
+}
+
+fn Search.note_result(edit self, plan: Plan, take result: Packed) {
+  @results[plan] = result
+  @groups.record(plan, @bench.merits(plan, @delivered(plan)))
 }
 
 // Runs those of the plans that are new, and records them in the order given.
@@ -107,15 +119,15 @@ fn Search.try_plans(edit self, plans: [Plan]) {
   for run in take run_side_by_side(@bench, fresh) { @record(run) }
 }
 
-// Each round varies the best plan so far, and then tries the changes that the evidence favors.
-fn Search.explore(edit self, rounds: Size) {
-  neighbors = pairs.neighbors(@bench.medium.channel, @bench.scenario.links)
+// Each round varies the groups' best thresholds so far, and then tries the changes that the
+// evidence favors.
+fn Search.explore(edit self, neighbors: [BitSet], rounds: Size) {
   var rng = random.new(@bench.seed)
 
   // For each link and candidate, the neighborhood's mean merit, summed over the rounds.
   var evidence = @candidates.map(options => List.filled(options.size, 0.0))
   for _ in 0..rounds {
-    leader = copy @trials.best().plan
+    leader = copy @groups.best_plan
     schedules =
       List.filled_by(leader.size, link => schedule(@candidates[link], leader[link], edit rng))
     plans = List.filled_by(runs_per_round, run => schedules.map(thresholds => thresholds[run]))

@@ -3,11 +3,11 @@ import ./channel { Channel }
 import ./samples { Sample }
 import ./scenario { Link, Point, Radio }
 
-fn recommended(text: Str, seed: Int) -> List<Text> {
+fn recommended(text: Str, seed: Int, length: Micros = 500_000) -> List<Text> {
   parsed = scenario.parse(text)
   channel = Channel(parsed)
   medium = Medium(channel, parsed.links)
-  trials = search(Bench { scenario: parsed, medium, seed, length: 500_000 }, 2).trials
+  trials = search(Bench { scenario: parsed, medium, seed, length }, 2).trials
   trials.best().plan.map(threshold => "{threshold}")
 }
 
@@ -37,7 +37,8 @@ test "in a network too large to polish, each link still gets its own answer" {
     expected.grow_by(2, if is_hidden { "always" } else { "never" })
   }
 
-  expect recommended(text, 1) == expected
+  // In a shorter run, luck can starve a hidden sender, and then other thresholds do score higher.
+  expect recommended(text, 1, length: 2_000_000) == expected
 }
 
 // The lone link is 100 m from the crowd, where faint signals pass between them, or 9 km.
