@@ -126,6 +126,9 @@ fn Search.explore(edit self, neighbors: [BitSet], rounds: Size) {
 
   // For each link and candidate, the neighborhood's mean merit, summed over the rounds.
   var evidence = @candidates.map(options => List.filled(options.size, 0.0))
+
+  // For each link, the squares of how far that merit strayed from its round's mean, summed too.
+  var scatter = List.filled(@candidates.size, 0.0)
   for _ in 0..rounds {
     leader = copy @groups.best_plan
     schedules =
@@ -139,12 +142,14 @@ fn Search.explore(edit self, neighbors: [BitSet], rounds: Size) {
         for run in 0..runs_per_round { nearby[run] += merits[other][run] }
       })
 
+      mean = nearby.sum() / F64(runs_per_round)
+      scatter[link] += nearby.sum(merit => (merit - mean) * (merit - mean))
       for index, option in @candidates[link] {
         evidence[link][index] += mean_where(nearby, run => thresholds[run] == option)
       }
     }
 
-    @try_plans(@proposals(leader, evidence))
+    @try_plans(@proposals(leader, evidence, scatter))
   }
 }
 
@@ -166,11 +171,14 @@ fn mean_where(values: [F64], is_included: fn(Int) -> Bool) -> F64 {
   sum / F64(count)
 }
 
-data Change { link: Size, threshold: Threshold, gain: F64 }
+// `certainty` is the gain for the link's neighborhood, compared with how much that varies anyway.
+data Change { link: Size, threshold: Threshold, certainty: F64 }
 
-// A small gain may be luck, so this proposes all the changes that seem to gain, and also just the
-// best half, quarter and eighth of them.
-fn Search.proposals(self, leader: Plan, evidence: [List<F64>]) -> List<Plan> {
+const least_scatter = 1e-12  // Keeps a neighborhood that never varies from dividing by zero.
+
+// A gain may be luck, so this proposes all the changes that seem to gain, and also just the most
+// certain half, quarter and eighth of them.
+fn Search.proposals(self, leader: Plan, evidence: [List<F64>], scatter: [F64]) -> List<Plan> {
   var changes = List<Change>()
   for link, sums in evidence {
     winner = sums.find_max_by(sum => sum) else panic("a link has candidates")
@@ -179,12 +187,12 @@ fn Search.proposals(self, leader: Plan, evidence: [List<F64>]) -> List<Plan> {
       changes.push(Change {
         link,
         threshold: @candidates[link][winner],
-        gain: sums[winner] - sums[current],
+        certainty: (sums[winner] - sums[current]) / (scatter[link] + least_scatter).sqrt(),
       })
     }
   }
 
-  changes.sort_by(change => -change.gain)
+  changes.sort_by(change => -change.certainty)
   [1, 2, 4, 8].map(divisor => {
     var plan = copy leader
     for change in changes[..changes.size.ceil_div(divisor)] { plan[change.link] = change.threshold }

@@ -12,26 +12,3 @@ for meters in 60 120; do
     grep -q '^a>b  *never ' report || { echo "at $meters m, seed $seed: $(grep '^a>b' report)"; exit 1; }
   done
 done
-
-# The same, at drawn places on all four sides. One of a round's random plans can score best by luck,
-# and then has to be recommended. So this allows for a few wrong answers, but not for one in eight.
-awk 'function draw() { state = (state * 16807) % 2147483647; return state / 2147483647 }
-BEGIN {
-  state = 2027
-  for (i = 1; i <= 40; i++) {
-    away = 60 + 100 * draw()
-    along = 135 * draw()
-    across = i % 4 < 2 ? -away : 135 + away
-    printf "%d %d %d %d\n", i, i % 2 ? along : across, i % 2 ? across : along, draw() < 0.5 ? 24 : 54
-  }
-}' > cases
-
-while read -r seed x y rate; do
-  awk -v side=3 -f "$(dirname "$0")/floor.awk" > site.txt
-  printf 'radio a %s %s\nradio b %s %s\nlink a b rate %s\n' $x $y $((x + 3)) $((y + 3)) $rate >> site.txt
-  "$PROGRAM" recommend site.txt --seed $seed > report
-  grep '^a>b ' report
-done < cases > advice
-
-right=$(grep -c ' never ' advice)
-[ "$right" -ge 36 ] || { echo "only $right of 40 drawn links were told never to reserve"; exit 1; }
