@@ -4,25 +4,28 @@
 // In a whole plan's score, a small group's gain is lost in the luck of a large one. So each group
 // remembers its own best, and they're put together into one plan.
 import bitset { BitSet }
-import graph { Graph }
+import graph { UnionFind }
 import ./score
 import ./simulation { Plan }
 import ./threshold { Threshold }
 
-data Group { links: List<Int>, best_score: Int? = none }
+data Group { links: List<Size> = [], best_score: Int? = none }
 
 pub type Groups { all: List<Group>, pub readonly best_plan: Plan }
 
-// `neighbors` has a set for each link.
+// `neighbors` has a set for each link, and each of two neighbors is in the other's.
 pub fn Groups.new(neighbors: [BitSet]) -> Groups {
-  joined = Graph.of(neighbors, (edit edges, others) => {
-    for other in others.iter() { edges.add(other) }
-  })
-
-  Groups {
-    all: joined.connected_components().to_lists().map(links => Group { links }),
-    best_plan: List.filled(neighbors.size, threshold.reserve_never),
+  var joined = UnionFind()
+  for link, others in neighbors {
+    others.each_in(0, link, other => { _ = joined.union(link, other) })
   }
+
+  var by_root = Map<Size, Group>()
+  for link, root in joined.labels(neighbors.size) {
+    by_root.get_or_insert(root, Group {}).links.push(link)
+  }
+
+  Groups { all: by_root.values(), best_plan: List.filled(neighbors.size, threshold.reserve_never) }
 }
 
 // Takes the plan's thresholds for each group that did better with them than ever before.
