@@ -79,6 +79,7 @@ pub type Stations {
   traffic: Traffic,
   fates: ProofOnly<Fates>,
 }
+  claim @tallies.size == @medium.routes.size
   claim counts_each_once(@tallies, @fates.finished)
   claim every station in @all { is_route(@medium.channel, @medium.limits, station.route) }
   claim @fates.in_hand.size == @all.size
@@ -156,7 +157,8 @@ pub inline fn Stations.note_failure(edit self, seat: Size, is_in_time: Bool) -> 
 
 // What has happened on each link, counting the packets in hand.
 pub fn Stations.totals(self) -> List<Tally> {
-  // Rule 6.
+  // Rule 6, for every link.
+  claim result.size == @medium.routes.size
   claim counts_each_once(result, @fates.finished + @fates.in_hand)
 
   if @tallies.is_empty() { return [] }
