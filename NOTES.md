@@ -1,6 +1,9 @@
 # Notes
 
 ## Open questions
+- Should a large network's report say which links' thresholds matter? Only whole plans are scored, so among hundreds of links that affect one another, many thresholds are luck. In the office of 512 radios, two seeds disagree on about two links in three, and their scores are within 1%. A random plan can also score best, and then rule 3 recommends it, even if it makes some link reserve for nothing.
+- Should `pairs` list senders that ruin a link only together? Today a link can lose every frame to two hidden senders while `pairs` finds no hidden pair, and even calls it needlessly silenced beside each of them. `simulate` shows the loss.
+- Should a link whose data arrives, but whose ACKs never do, count as a victim of hidden senders? Today it's only listed as out of range, though `simulate` counts what it delivers.
 - SPEC.md names no radio standard. The timing and rates are those of 802.11a, on one channel.
 - SPEC.md doesn't say what a threshold's score is. Links affect one another, so a whole plan, with a threshold for every link, gets one score. It favors fair shares over the largest total, which a plan could reach by starving a link.
 - SPEC.md doesn't say what hearing a reservation is. Here a radio has heard one if it decoded the frame that carried it.
@@ -27,6 +30,7 @@
 - Two senders are hidden if at least one can't hear the other, and one alone can ruin the other's data. Harm that takes several senders together, or that comes from a CTS or an ACK, is simulated but isn't listed as a pair.
 - Two links are needlessly silenced if a sender hears either end of the other link, and yet each link's data and ACK would survive whichever end of the other was sending.
 - A link that fails even in silence, in either direction, is reported as out of range. It's still simulated, and its sender can still be hidden from others.
+- Each signal is rounded to a whole multiple of -130 dBm, so one below -133 dBm counts as nothing.
 - Positions are rounded to millimeters, and radios less than a meter apart lose as much as at a meter. A radio that's exactly on a wall isn't behind it.
 - A path that touches the very end of a wall takes half of that wall's loss, so one through a joint or a corner loses the mean of its two walls. Mirroring or turning a floor plan changes no signal.
 - The search always tries each link's own threshold, and plans with never, 0, 128, 256, 512, 1024 or 2048 on every link. Of plans that tie, the first wins, and never is tried first.
