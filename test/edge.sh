@@ -12,3 +12,9 @@ for meters in 60 120; do
     grep -q '^a>b  *never ' report || { echo "at $meters m, seed $seed: $(grep '^a>b' report)"; exit 1; }
   done
 done
+
+# Here one of the plans that were drawn at random used to score best, with a>b at always.
+awk -v side=3 -f "$(dirname "$0")/floor.awk" > site.txt
+printf 'radio a -99 123\nradio b -96 126\nlink a b rate 54\n' >> site.txt
+"$PROGRAM" recommend site.txt --seed 21 > report
+grep -q '^a>b  *never  *29\.268 ' report || { echo "with seed 21: $(grep '^a>b' report)"; exit 1; }
