@@ -2,6 +2,7 @@ import random
 import ./channel { Channel }
 import ./samples { Sample }
 import ./scenario { Link, Point, Radio }
+import ./simulation { Simulation }
 
 fn recommended(text: Str, seed: Int, length: Micros = 500_000) -> List<Text> {
   parsed = scenario.parse(text)
@@ -113,6 +114,40 @@ test "each plan is recorded once, with the score that running it gives" (sample:
       changed[link] = option
       expect trials.all.any(trial => trial.plan == changed and trial.score <= best.score)
     }
+  }
+}
+
+// Whether each link loses a data frame when nobody reserves, going by the frames themselves.
+fn loses_data(bench: Bench) -> List<Bool> {
+  nobody = List.filled(bench.scenario.links.size, threshold.reserve_never)
+  var running = Simulation(bench.scenario, bench.medium, nobody, bench.seed, bench.length)
+  var loses = List.filled(nobody.size, false)
+  loop {
+    entries = running.next_frames()
+    if entries.is_empty() { return loses }
+    for entry in entries {
+      frame = entry.frame
+      if frame.kind is :data and not entry.decoded_by.has(frame.to) { loses[frame.link] = true }
+    }
+  }
+}
+
+test "just the links that lose data are ever tried with a reservation" (sample: Sample, seed: u16) {
+  site = each(sample.scenario(), samples.unusual(seed))
+  channel = Channel(site)
+  bench = Bench { scenario: site, medium: Medium(channel, site.links), seed, length: 3_000 }
+  plans = search(bench, seed % 3).trials.all.map(trial => trial.plan)
+  loses = loses_data(bench)
+  for link, is_lossy in loses {
+    expect plans.any(plan => plan[link] != threshold.reserve_never) == is_lossy
+  }
+
+  // The links that do are still tried with their own thresholds, and with each common one.
+  for common in [none, 0, 128, 256, 512, 1024, 2048] {
+    expect plans.has(List.filled_by(loses.size, i => {
+      wanted = common.map(bytes => Threshold { bytes: u16(bytes) }) else site.links[i].threshold
+      if loses[i] { candidates.usual_name(site.links[i], wanted) } else { threshold.reserve_never }
+    }))
   }
 }
 

@@ -20,6 +20,17 @@ pub data Study {
 pub fn conduct(bench: Bench, rounds: Size) -> Study {
   claim result.recommended.plan == result.trials.best().plan
 
+  // A link that loses no data when nobody reserves is at never in every plan that's tried.
+  claim {
+    nobody = bench.uniform_plan(reserve_never)
+    tallies = simulation.run(bench.scenario, bench.medium, nobody, bench.seed, bench.length)
+    every trial in result.trials.all {
+      every link, tally in tallies {
+        if tally.data_lost == 0 { trial.plan[link] == reserve_never }
+      }
+    }
+  }
+
   found = search.search(bench, rounds)
   fresh = Bench { ..bench, seed: bench.seed +% 1 }
   plans = [
