@@ -85,19 +85,148 @@ test "recommend gives each link its threshold, and the scores behind it" with sc
     link      threshold  Mbit/s  if nobody reserves  best score with each threshold
     ann>ap    60          3.768               1.938  never=5087317 60=6059513 always=5927273
     bob>ap    60          3.741               1.374  never=5012493 60=6059513 always=5904894
-    cat>tv    never       9.432               9.432  never=6059513 always=5761200
-    dan>disk  never       9.612               9.612  never=6059513 always=5759225
+    cat>tv    never       9.432               9.432  never=6059513
+    dan>disk  never       9.612               9.612  never=6059513
 
     plan                total Mbit/s    score  score with seed 2
     recommended               26.553  6059513            6034072
     nobody reserves           22.355  4083244            4001966
-    everybody reserves        22.896  5254777            5249419
+    all others reserve        25.962  5788626            5778401
 
-    Tried 24 plans.
+    Tried 9 plans.
+    Links that lose no data, left at never in every plan: 2
 
     """
   with_tool(() => {
     expect run_command("recommend hidden.txt") == CommandResult { stdout: expected }
+  })
+}
+
+test "a clean link isn't made to reserve, even where that would score higher" with scenarios {
+  input = """
+    radio ap 0 0
+    radio ann -30 0
+    radio bob 30 0
+    radio cat 8 18
+    radio tv 8 21
+    link ann ap rate 12
+    link bob ap rate 12
+    link cat tv rate 6 load 0.5
+    """
+  expected = """
+    link    threshold  Mbit/s  if nobody reserves  best score with each threshold
+    ann>ap  always      2.670               1.590  never=1338972 always=1963656
+    bob>ap  always      5.268               1.542  never=1513041 always=1963656
+    cat>tv  never       0.480               0.480  never=1963656
+
+    plan                total Mbit/s    score  score with seed 2
+    recommended                8.418  1963656            2008873
+    nobody reserves            3.612  1137222            1114451
+    all others reserve         8.418  1963656            2008873
+
+    Tried 4 plans.
+    Links that lose no data, left at never in every plan: 1
+
+    """
+  with_tool(() => {
+    expect run_command("recommend -", input: input) == CommandResult { stdout: expected }
+  })
+}
+
+test "a clean link's own threshold isn't tried" with scenarios {
+  input = "radio a 0 0\nradio b 5 0\nlink a b rate 54 sizes 60,600,1500 threshold 600"
+  expected = """
+    link  threshold  Mbit/s  if nobody reserves  best score with each threshold
+    a>b   never      19.504              19.504  never=19603600
+
+    plan                total Mbit/s     score  score with seed 2
+    recommended               19.504  19603600           19673920
+    nobody reserves           19.504  19603600           19673920
+    all others reserve        19.504  19603600           19673920
+
+    Tried 1 plan.
+    Links that lose no data, left at never in every plan: 1
+
+    """
+  with_tool(() => {
+    expect run_command("recommend -", input: input) == CommandResult { stdout: expected }
+  })
+}
+
+test "a link that sent no data is clean, and so is one that was lucky" with scenarios {
+  input = """
+    radio ap 0 0
+    radio ann -30 0
+    radio bob 30 0
+    link ann ap rate 12
+    link bob ap rate 12 load 0.001
+    """
+  expected = """
+    link    threshold  Mbit/s  if nobody reserves  best score with each threshold
+    ann>ap  never       9.960               9.960  never=31718
+    bob>ap  never       0.000               0.000  never=31718
+
+    plan                total Mbit/s  score  score with seed 4
+    recommended                9.960  31718              31680
+    nobody reserves            9.960  31718              31680
+    all others reserve         9.960  31718              31680
+
+    Tried 1 plan.
+    Links that lose no data, left at never in every plan: 2
+
+    """
+  with_tool(() => {
+    expect run_command("recommend - --seed 3 --time 500ms", input: input)
+      == CommandResult { stdout: expected }
+  })
+}
+
+test "a link that only loses its ACKs is clean" with scenarios {
+  input = "radio ap 0 0 power 20\nradio far 55 0\nlink ap far rate 6"
+  expected = """
+    link    threshold  Mbit/s  if nobody reserves  best score with each threshold
+    ap>far  never       0.510               0.510  never=610000
+
+    plan                total Mbit/s   score  score with seed 2
+    recommended                0.510  610000             598000
+    nobody reserves            0.510  610000             598000
+    all others reserve         0.510  610000             598000
+
+    Tried 1 plan.
+    Links that lose no data, left at never in every plan: 1
+
+    Out of range, even in silence: ap>far
+
+    """
+  with_tool(() => {
+    expect run_command("recommend -", input: input) == CommandResult { stdout: expected }
+  })
+}
+
+test "a link that loses too little to show as a percentage isn't clean" with scenarios {
+  input = """
+    radio ap 0 0
+    radio ann -5 0
+    radio bob 5 0
+    link ann ap sizes 200
+    link bob ap sizes 200 load 0.02
+    """
+  expected = """
+    link    threshold  Mbit/s  if nobody reserves  best score with each threshold
+    ann>ap  never       6.081               6.081  never=326052 always=265695
+    bob>ap  never       0.015               0.015  never=326052 always=322640
+
+    plan                total Mbit/s   score  score with seed 2
+    recommended                6.096  326052             376197
+    nobody reserves            6.096  326052             376197
+    everybody reserves         4.097  262875             302977
+
+    Tried 4 plans.
+
+    """
+  with_tool(() => {
+    expect run_command("simulate -", input: input).stdout.contains(" 0.0%")
+    expect run_command("recommend -", input: input) == CommandResult { stdout: expected }
   })
 }
 
@@ -114,9 +243,13 @@ test "what's printed is the best trial, and doubt is voiced when it's due" with 
       expect trials.all(row => row_score(row, 0) <= best)
       expect trials.any(row => row_score(row, 0) == best and row[1..] == plan)
 
-      is_beaten = row_score(rows[7], 3) < max(row_score(rows[8], 4), row_score(rows[9], 4))
+      fresh = rows[7..10].map(row => row_score(row, row.size - 1))
+      is_beaten = fresh[0] < max(fresh[1], fresh[2])
       expect output.contains("may be luck") == is_beaten
       doubts += Int(is_beaten)
+
+      // The count of clean links comes before the doubt.
+      expect rows[11][0] == "Tried" and rows[12][0] == "Links"
     }
 
     expect 0 < doubts < 20

@@ -133,12 +133,13 @@ pub fn recommendation<E>(bench: Bench, study: Study, print: fn([u8]) fails E) {
 
   print("\n")
   outcomes = [study.recommended, study.none_reserve, study.all_reserve]
+  last_name = if study.clean_count > 0 { "all others reserve" } else { "everybody reserves" }
   print_table(
     ["plan", "total Mbit/s", "score", "score with seed {study.fresh_seed}"],
     [:left, :right, :right, :right],
     outcomes.size,
     (row, column, edit cell) => match column {
-      0 => cell.add(["recommended", "nobody reserves", "everybody reserves"][row])
+      0 => cell.add(["recommended", "nobody reserves", last_name][row])
       1 => cell.add(megabits(outcomes[row].delivered.sum(), bench.length))
       2 => cell.add_int(bits_per_second(outcomes[row].score))
       else => cell.add_int(bits_per_second(outcomes[row].fresh_score))
@@ -147,6 +148,10 @@ pub fn recommendation<E>(bench: Bench, study: Study, print: fn([u8]) fails E) {
   )
 
   print("\nTried {study.trials.all.size.with_noun("plan", "plans")}.\n")
+  if study.clean_count > 0 {
+    print("Links that lose no data, left at never in every plan: {study.clean_count}\n")
+  }
+
   print(doubt(study))
   print(out_of_range(bench.scenario, bench.medium.channel))
 }

@@ -8,6 +8,7 @@ import leb128
 import parallel
 import random { Rng }
 import ./candidates
+import ./clean { CleanLinks }
 import ./groups { Groups }
 import ./medium { Medium }
 import ./pairs
@@ -15,7 +16,8 @@ import ./phy { Micros }
 import ./scenario { Scenario }
 import ./score
 import ./simulation { Plan }
-import ./threshold { Threshold }
+import ./stations { Tally }
+import ./threshold { Threshold, reserve_never }
 import ./trials { Trial, Trials }
 
 const runs_per_round = 32
@@ -27,9 +29,13 @@ expect candidates.max_count <= runs_per_round / 2
 // What every run of a study has in common.
 pub data Bench { scenario: read Scenario, medium: read Medium, seed: Int, length: Micros }
 
+pub fn Bench.tallies(self, plan: [Threshold]) -> List<Tally> {
+  simulation.run(@scenario, @medium, plan, @seed, @length)
+}
+
 // Returns the bytes that each link delivers.
 pub fn Bench.run(self, plan: [Threshold]) -> List<Int> {
-  simulation.run(@scenario, @medium, plan, @seed, @length).map(tally => tally.bytes_delivered)
+  @tallies(plan).map(tally => tally.bytes_delivered)
 }
 
 pub fn Bench.merits(self, plan: [Threshold], delivered: [Int]) -> List<F64> {
@@ -46,37 +52,45 @@ pub fn Bench.uniform_plan(self, threshold: Threshold) -> Plan {
 
 pub type Search {
   bench: Bench,
+  pub readonly clean: CleanLinks,
   candidates: List<List<Threshold>>,  // For each link.
   pub readonly trials: Trials,
   groups: Groups,
   results: Map<Plan, Packed>,  // For each plan that was tried, what each link delivered.
 }
+  claim every trial in @trials.all { @clean.are_spared_by(trial.plan) }
+  claim every method { @clean == old @clean }
 
 // Numbers in LEB128, which takes about a third of the room.
 type Packed = List<u8>
 
 pub fn search(bench: Bench, rounds: Size) -> Search {
+  claim result.clean == CleanLinks(bench.tallies(bench.uniform_plan(reserve_never)))
+
   links = bench.scenario.links
 
-  // Reserving nowhere comes first, so that it wins a tie.
-  var first_plans: List<Plan> = [bench.uniform_plan(threshold.reserve_never)]
-  for bytes in candidates.common {
-    first_plans.push(bench.uniform_plan(Threshold { bytes: u16(bytes) }))
-  }
-
-  first_plans.push(links.map(link => candidates.usual_name(link, link.threshold)))
-  runs = run_side_by_side(bench, Set.of(first_plans).keys())
+  // Reserving nowhere comes first, since it shows which links are clean, and so that it wins a tie.
+  nobody = bench.uniform_plan(reserve_never)
+  tallies = bench.tallies(nobody)
+  clean = CleanLinks(tallies)
+  first = Run(bench, nobody, tallies.map(tally => tally.bytes_delivered))
   neighbors = pairs.neighbors(bench.medium.channel, links)
   var state = Search {
     bench,
-    candidates: links.map(link => candidates.for_link(link)),
-    trials: Trials(runs[0].trial),
+    clean,
+    candidates: List.filled_by(links.size, link => {
+      if clean.is_clean[link] { [reserve_never] } else { candidates.for_link(links[link]) }
+    }),
+    trials: Trials(first.trial),
     groups: Groups(neighbors),
     results: Map(),
   }
 
-  state.note_result(runs[0].trial.plan, runs[0].result)
-  for run in runs[1..] { state.record(run) }
+  state.note_result(nobody, first.result)
+  var first_plans =
+    candidates.common.map(bytes => bench.uniform_plan(Threshold { bytes: u16(bytes) }))
+  first_plans.push(links.map(link => candidates.usual_name(link, link.threshold)))
+  state.try_plans(first_plans)
   state.explore(neighbors, rounds)
   state.try_plans([state.groups.best_plan])
   state.polish()
@@ -92,17 +106,22 @@ pub fn Search.delivered(self, plan: Plan) -> List<Int> {
 
 data Run { trial: Trial, result: Packed }
 
+fn Run.new(bench: Bench, plan: Plan, delivered: [Int]) -> Run {
+  var result = Packed()
+  for bytes in delivered { leb128.put(edit result, u64(bytes)) }
+  result.shrink_to_fit()
+  Run { trial: Trial { plan, score: bench.score(plan, delivered) }, result }
+}
+
 fn run_side_by_side(bench: Bench, plans: [Plan]) -> List<Run> {
-  parallel.map(plans, plan => {
-    delivered = bench.run(plan)
-    var result = Packed()
-    for bytes in delivered { leb128.put(edit result, u64(bytes)) }
-    result.shrink_to_fit()
-    Run { trial: Trial { plan, score: bench.score(plan, delivered) }, result }
-  })
+  claim every run in result { plans.has(run.trial.plan) }
+
+  parallel.map(plans, plan => Run(bench, plan, bench.run(plan)))
 }
 
 fn Search.record(edit self, take run: Run) {
+  proved require @clean.are_spared_by(run.trial.plan)
+
   Run { trial, result } = take run
   @note_result(trial.plan, result)
   @trials.record(trial)
@@ -113,9 +132,10 @@ fn Search.note_result(edit self, plan: Plan, take result: Packed) {
   @groups.record(plan, @bench.merits(plan, @delivered(plan)))
 }
 
-// Runs those of the plans that are new, and records them in the order given.
+// Puts the clean links at never, runs the plans that are then new, and records them in order.
 fn Search.try_plans(edit self, plans: [Plan]) {
-  fresh = Set.of(plans.filter(plan => not @results.has(plan))).keys()
+  spared = plans.map(plan => @clean.spare(plan))
+  fresh = Set.of(spared.filter(plan => not @results.has(plan))).keys()
   for run in take run_side_by_side(@bench, fresh) { @record(run) }
 }
 

@@ -106,9 +106,10 @@ test "each plan is recorded once, with the score that running it gives" (sample:
     expect found.delivered(trial.plan) == delivered
   }
 
-  // In a network this small, no change of one link is left untried.
-  best = trials.best()
+  // In a network this small, no change of one link that loses data is left untried.
+  (best, loses) = (trials.best(), loses_data(bench))
   for link, settings in generated.links {
+    if not loses[link] { continue }
     for option in candidates.for_link(settings) {
       var changed = copy best.plan
       changed[link] = option

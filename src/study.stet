@@ -13,7 +13,8 @@ pub data Study {
   trials: Trials,
   recommended: Outcome,
   none_reserve: Outcome,
-  all_reserve: Outcome,
+  all_reserve: Outcome,  // All but the clean links.
+  clean_count: Size,
   fresh_seed: Int,
 }
 
@@ -36,13 +37,14 @@ pub fn conduct(bench: Bench, rounds: Size) -> Study {
   plans = [
     found.trials.best().plan,
     bench.uniform_plan(reserve_never),
-    bench.uniform_plan(reserve_always),
+    found.clean.spare(bench.uniform_plan(reserve_always)),
   ]
   fresh_scores = parallel.map(plans, plan => fresh.score(plan, fresh.run(plan)))
   Study {
     recommended: outcome_of(found.trials.best().plan, bench, found, fresh_scores[0]),
     none_reserve: outcome_of(plans[1], bench, found, fresh_scores[1]),
     all_reserve: outcome_of(plans[2], bench, found, fresh_scores[2]),
+    clean_count: found.clean.count(),
     trials: found.trials,
     fresh_seed: fresh.seed,
   }
