@@ -17,6 +17,7 @@
 5. The running sum of interference is exactly what adding it up afresh would give, however long the run.
 6. A packet is counted as delivered once at most, however often it's sent.
 7. The same scenario, options and seed give the same report, on any number of cores, and with or without vector instructions.
+8. A link that loses no data when nobody reserves is never told to reserve.
 
 ## Other rules
 - The margins are 6, 8, 9, 11, 15, 18, 22 and 24 dB, from the slowest rate to the fastest. An RTS, a CTS and an ACK go at 6 Mbit/s.
@@ -33,7 +34,7 @@
 - Each signal is rounded to a whole multiple of -130 dBm, so one below -133 dBm counts as nothing.
 - Positions are rounded to millimeters, and radios less than a meter apart lose as much as at a meter. A radio that's exactly on a wall isn't behind it.
 - A path that touches the very end of a wall takes half of that wall's loss, so one through a joint or a corner loses the mean of its two walls. Mirroring or turning a floor plan changes no signal.
-- The search always tries each link's own threshold, and plans with never, 0, 128, 256, 512, 1024 or 2048 on every link. Of plans that tie, the first wins, and never is tried first.
+- The search always tries each link's own threshold, and plans with never, 0, 128, 256, 512, 1024 or 2048 on every link, except that the clean links stay at never. Of plans that tie, the first wins, and never is tried first.
 - Links that silence or disturb one another, directly or through others, form a group. The search also tries the plan that gives each group the thresholds with which it did best.
 - A recommended threshold is never, always, or the longest of the link's sizes that goes unreserved. If a link has more than seven sizes, only some are tried.
 - A scenario is refused if it repeats a radio's name, a link, a setting or an option, or if a name holds `>` or a control character.

@@ -1,9 +1,6 @@
 #!/bin/sh
 # Like test/edge.sh, but at drawn places on all four sides of the office. Run it in an empty folder,
 # with the built program's path in $PROGRAM.
-#
-# One of a round's random plans can score best by luck, and then has to be recommended. So this
-# allows for a few wrong answers, but not for one in eight.
 set -eu
 
 awk 'function draw() { state = (state * 16807) % 2147483647; return state / 2147483647 }
@@ -25,4 +22,4 @@ while read -r seed x y rate; do
 done < cases > advice
 
 right=$(grep -c ' never ' advice)
-[ "$right" -ge 36 ] || { echo "only $right of 40 drawn links were told never to reserve"; exit 1; }
+[ "$right" -eq 40 ] || { echo "only $right of 40 drawn links were told never to reserve"; exit 1; }

@@ -13,7 +13,7 @@ for meters in 60 120; do
   done
 done
 
-# Here one of the plans that were drawn at random used to score best, with a>b at always.
+# With this seed, a plan that has a>b at always would score best, by luck elsewhere in the office.
 awk -v side=3 -f "$(dirname "$0")/floor.awk" > site.txt
 printf 'radio a -99 123\nradio b -96 126\nlink a b rate 54\n' >> site.txt
 "$PROGRAM" recommend site.txt --seed 21 > report
