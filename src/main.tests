@@ -24,6 +24,33 @@ test "pairs lists both kinds" with scenarios {
   })
 }
 
+test "a file whose lines end in CR is read" with scenarios {
+  site = "# Two hidden senders\rradio ap 0 0\rradio ann -30 0\rradio bob 30 0\r"
+    + "link ann ap rate 12\rlink bob ap rate 12\r"
+  expected = """
+    Hidden pairs: 1
+    radios   why                      frames ruined on
+    ann bob  neither hears the other  ann>ap, bob>ap
+
+    Needlessly silenced pairs: none
+
+    """
+  with_tool(() => {
+    scenarios.write_file("site.txt", site)
+    expect run_command("pairs site.txt") == CommandResult { stdout: expected }
+  })
+}
+
+test "a message counts LF, CR LF and CR as one line each" with scenarios {
+  with_tool(() => {
+    expect run_command("simulate -", input: "# mixed\r\nradio a 0 0\rradio b 5 0\n\rlink a c\r\n")
+      == CommandResult {
+        exit_code: 1,
+        stderr: "airtime: line 5: no radio named c is above this line\n",
+      }
+  })
+}
+
 test "pairs says who is deaf, whom a CTS misses, and what's out of range" with scenarios {
   input = """
     radio a -20 0 power 25
