@@ -41,6 +41,38 @@ test "a file from Windows reads the same" {
   expect parse("\u{feff}" + whole_format.replace("\n", "\r\n")) == parse(whole_format)
 }
 
+table LineEnd | text: Str {
+  lf          | "\n"
+  cr_lf       | "\r\n"
+  cr          | "\r"
+}
+
+test "a scenario means the same, whichever end each line has" (
+  ends: [LineEnd; 10],
+  has_last_end: Bool,
+) {
+  lines = whole_format.lines()
+  var text = ""
+  for i, line in lines {
+    // An LF straight after a CR is part of that line end, so it needs a space to stand by itself.
+    if line.is_empty() and text.ends_with("\r") and ends[i] is :lf { text.add(" ") }
+    text.add("{line}{ends[i].text}")
+  }
+
+  expect parse(if has_last_end { text[..] } else { text.trim_end() }) == parse(whole_format)
+  expect parse("{text}door") fails BadLine { number, .. } and number == lines.size + 1
+}
+
+test "every run of CRs and LFs is counted as the right number of lines" {
+  for size in 0..=8 {
+    for bits in 0..1 << size {
+      ends = List.filled_by(size, i => if (bits >> i) % 2 == 0 { "\r" } else { "\n" }).join("")
+      expected = 1 + size - ends.count("\r\n")
+      expect parse("{ends}door") fails BadLine { number, .. } and number == expected
+    }
+  }
+}
+
 test "a mistake is refused, with its line" {
   (line, message) = each(
     ("door 1 2", "expected radio, wall, link, noise, hearing or exponent, but found door"),
