@@ -18,6 +18,7 @@
 6. A packet is counted as delivered once at most, however often it's sent.
 7. The same scenario, options and seed give the same report, on any number of cores, and with or without vector instructions.
 8. A link that loses no data when nobody reserves is never told to reserve.
+9. A scenario means the same, whichever line ends it has.
 
 ## Other rules
 - The margins are 6, 8, 9, 11, 15, 18, 22 and 24 dB, from the slowest rate to the fastest. An RTS, a CTS and an ACK go at 6 Mbit/s.

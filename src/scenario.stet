@@ -41,7 +41,10 @@ pub data BadLine { number: Int, message: Text }
 
 pub fn parse(text: Str) -> Scenario {
   var reader = Reader {}
-  for index, line in text.trim_prefix("\u{feff}").lines() {
+
+  // `lines` doesn't end a line at a CR by itself.
+  plain = text.trim_prefix("\u{feff}").replace("\r\n", "\n").replace("\r", "\n")
+  for index, line in plain.lines() {
     (content, _) = line.cut('#')
     reader.add_line(content.words().list()) catch mistake {
       fail BadLine { number: index + 1, message: mistake.message }
