@@ -1,13 +1,7 @@
 # Notes
 
 ## Open questions
-- Should a large network's report say which links' thresholds matter? Only whole plans are scored, so among hundreds of links that affect one another, many thresholds are luck. In the office of 512 radios, two seeds disagree on about two links in three, and their scores are within 1%. A random plan can also score best, and then rule 3 recommends it, even if it makes some link reserve for nothing.
-- Should `pairs` list senders that ruin a link only together? Today a link can lose every frame to two hidden senders while `pairs` finds no hidden pair, and even calls it needlessly silenced beside each of them. `simulate` shows the loss.
-- Should a link whose data arrives, but whose ACKs never do, count as a victim of hidden senders? Today it's only listed as out of range, though `simulate` counts what it delivers.
-- SPEC.md names no radio standard. The timing and rates are those of 802.11a, on one channel.
-- SPEC.md doesn't say what a threshold's score is. Links affect one another, so a whole plan, with a threshold for every link, gets one score. It favors fair shares over the largest total, which a plan could reach by starving a link.
-- SPEC.md doesn't say what hearing a reservation is. Here a radio has heard one if it decoded the frame that carried it.
-- 802.11 lets a bystander drop a reservation whose request went unanswered. SPEC.md says "never", so here it's kept to its end. That makes reserving look a little worse in a crowd than it would on radios that drop them.
+None.
 
 ## Rules that must always hold
 1. A frame survives only if its signal stays far enough above the noise and the summed interference for its whole length.
@@ -21,9 +15,11 @@
 9. A scenario means the same, whichever line ends it has.
 
 ## Other rules
+- The timing and rates are those of 802.11a, on one channel.
 - The margins are 6, 8, 9, 11, 15, 18, 22 and 24 dB, from the slowest rate to the fastest. An RTS, a CTS and an ACK go at 6 Mbit/s.
 - A frame that keeps its margin survives even if a weaker one began first. A radio receives nothing while it sends.
 - The air is busy at a radio when the signals there add up to `hearing`. It takes 4 us to notice, so a counter that runs out sooner still sends.
+- A radio has heard a reservation if it decoded the frame that carried it. It keeps the reservation to its end even if the request went unanswered, though 802.11 would let it drop that one.
 - Data frames reserve the air too, for their ACK. After a frame that it hears but can't decode, a radio waits 60 us longer.
 - During a reservation between two other radios, a radio doesn't answer an RTS. It still acknowledges data.
 - Every packet waits for a backoff of 0 to 15 slots, even on clear air. The range doubles with each failure, and a packet is given up after seven tries.
@@ -31,10 +27,11 @@
 - A packet is delivered when its data first arrives, even if the ACK is lost. It's dropped only if it never arrived. A frame that's still on the air when time runs out isn't counted.
 - Two senders are hidden if at least one can't hear the other, and one alone can ruin the other's data. Harm that takes several senders together, or that comes from a CTS or an ACK, is simulated but isn't listed as a pair.
 - Two links are needlessly silenced if a sender hears either end of the other link, and yet each link's data and ACK would survive whichever end of the other was sending.
-- A link that fails even in silence, in either direction, is reported as out of range. It's still simulated, and its sender can still be hidden from others.
+- A link that fails even in silence, in either direction, is reported as out of range, and is never a hidden sender's victim. That includes one whose data arrives but whose ACKs can't get back. It's still simulated, and its sender can still be hidden from others.
 - Each signal is rounded to a whole multiple of -130 dBm, so one below -133 dBm counts as nothing.
 - Positions are rounded to millimeters, and radios less than a meter apart lose as much as at a meter. A radio that's exactly on a wall isn't behind it.
 - A path that touches the very end of a wall takes half of that wall's loss, so one through a joint or a corner loses the mean of its two walls. Mirroring or turning a floor plan changes no signal.
+- A whole plan, with a threshold for every link, gets one score, which favors fair shares over the largest total. The report doesn't mark which thresholds matter, among the links that aren't clean.
 - The search always tries each link's own threshold, and plans with never, 0, 128, 256, 512, 1024 or 2048 on every link, except that the clean links stay at never. Of plans that tie, the first wins, and never is tried first.
 - Links that silence or disturb one another, directly or through others, form a group. The search also tries the plan that gives each group the thresholds with which it did best.
 - A recommended threshold is never, always, or the longest of the link's sizes that goes unreserved. If a link has more than seven sizes, only some are tried.
