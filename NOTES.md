@@ -11,8 +11,10 @@ None.
 5. The running sum of interference is exactly what adding it up afresh would give, however long the run.
 6. A packet is counted as delivered once at most, however often it's sent.
 7. The same scenario, options and seed give the same report, on any number of cores, and with or without vector instructions.
-8. A link that loses no data when nobody reserves is never told to reserve.
+8. A link that loses no data when nobody reserves, apart from fixed radios, is never told to reserve. With `--per-radio` that goes by radio: one whose links all lose no data is never told to.
 9. A scenario means the same, whichever line ends it has.
+10. No plan changes a fixed radio's thresholds, and with `--per-radio` none gives two thresholds to any other radio.
+11. Simulating the scenario that `recommend --scenario` prints, with the same time and seed, gives exactly the throughputs of the recommended plan.
 
 ## Other rules
 - The timing and rates are those of 802.11a, on one channel.
@@ -32,8 +34,10 @@ None.
 - Positions are rounded to millimeters, and radios less than a meter apart lose as much as at a meter. A radio that's exactly on a wall isn't behind it.
 - A path that touches the very end of a wall takes half of that wall's loss, so one through a joint or a corner loses the mean of its two walls. Mirroring or turning a floor plan changes no signal.
 - A whole plan, with a threshold for every link, gets one score, which favors fair shares over the largest total. The report doesn't mark which thresholds matter, among the links that aren't clean.
-- The search always tries each link's own threshold, and plans with never, 0, 128, 256, 512, 1024 or 2048 on every link, except that the clean links stay at never. Of plans that tie, the first wins, and never is tried first.
+- The search always tries each link's own threshold, and plans with never, 0, 128, 256, 512, 1024 or 2048 on every link, except that the clean links stay at never and the fixed ones as they are. With `--per-radio`, a radio's own threshold is its first link's, whether that's given, inherited or the default. Of plans that tie, the first wins, and never is tried first.
 - Links that silence or disturb one another, directly or through others, form a group. The search also tries the plan that gives each group the thresholds with which it did best.
-- A recommended threshold is never, always, or the longest of the link's sizes that goes unreserved. If a link has more than seven sizes, only some are tried.
+- A recommended threshold is never, always, or the longest of the link's sizes that goes unreserved. If a link has more than seven sizes, only some are tried. With `--per-radio`, the same goes for the sizes of all a radio's links together, and the 64 plans or fewer that are all tried are those made of these thresholds.
+- A radio's links are those from it. A link to a fixed radio is set like any other, and `--scenario` leaves the line of a radio with no links alone.
+- With `--per-radio --scenario`, a link that isn't fixed loses its own threshold even if that agrees with the advice.
 - A scenario is refused if it repeats a radio's name, a link, a setting or an option, or if a name holds `>` or a control character.
 - It's also refused outside these ranges: coordinates within 1,000 km of zero, power -40 to 40 dBm, noise and hearing -110 to -30 dBm, exponent 1 to 10, a wall's loss 0 to 1,000 dB, and load 0.000001 to 10,000 Mbit/s.
