@@ -7,7 +7,13 @@ import ./threshold { Threshold }
 type Millimeters = Int where -1_000_000_000 <= it <= 1_000_000_000
 pub data Point { x: Millimeters, y: Millimeters }
 
-pub data Radio { name: Text, place: Point, power_dbm: F64 = 15.0 }
+pub data Radio {
+  name: Text,
+  place: Point,
+  power_dbm: F64 = 15.0,
+  threshold: Threshold = threshold.reserve_never,
+}
+
 pub data Wall { from: Point, to: Point, loss_db: F64 }
 
 pub type Sizes = List<Payload> where it.size > 0
@@ -19,7 +25,7 @@ pub data Link {
   rate: Rate = :mbit24,
   sizes: Sizes = [1500],
   load_megabits: F64? = none,  // With none, the sender always has another packet.
-  threshold: Threshold = threshold.reserve_never,
+  threshold: Threshold = threshold.reserve_never,  // Its sender's, unless it gives its own.
 }
 
 pub fn Link.mean_size(self) -> F64 { F64(@sizes.sum()) / F64(@sizes.size) }
@@ -96,8 +102,11 @@ fn Reader.add_radio(edit self, words: [Str]) {
 
   var radio = Radio { name, place: read_point(x, y) }
   for option, value in read_options(words[3..]) {
-    if option != "power" { fail Mistake { message: "a radio has no option {option}" } }
-    radio.power_dbm = read_number("power", value, -40.0, 40.0)
+    match option {
+      "power" => radio.power_dbm = read_number("power", value, -40.0, 40.0)
+      "threshold" => radio.threshold = read_threshold(value)
+      else => fail Mistake { message: "a radio has no option {option}" }
+    }
   }
 
   @radio_ids[name] = @scenario.radios.size
@@ -124,13 +133,13 @@ fn Reader.add_link(edit self, words: [Str]) {
     fail Mistake { message: "there's already a link from {from} to {to}" }
   }
 
+  link.threshold = @scenario.radios[link.from].threshold
   for option, value in read_options(words[2..]) {
     match option {
       "rate" => link.rate = read_rate(value)
       "sizes" => link.sizes = read_sizes(value)
       "load" => link.load_megabits = read_number("load", value, 0.000001, 10_000.0)
-      "threshold" => link.threshold = threshold.parse(value)
-        else fail Mistake { message: "threshold {Threshold.misfit}" }
+      "threshold" => link.threshold = read_threshold(value)
       else => fail Mistake { message: "a link has no option {option}" }
     }
   }
@@ -168,6 +177,10 @@ fn read_coordinate(word: Str) -> Millimeters {
 fn read_rate(word: Str) -> Rate {
   Rate.all.first_where(rate => word.to_int() == rate.megabits)
     else fail Mistake { message: "rate must be 6, 9, 12, 18, 24, 36, 48 or 54, but is {word}" }
+}
+
+fn read_threshold(word: Str) -> Threshold {
+  threshold.parse(word) else fail Mistake { message: "threshold {Threshold.misfit}" }
 }
 
 fn read_sizes(word: Str) -> Sizes {

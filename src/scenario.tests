@@ -37,6 +37,16 @@ test "every kind of line is read" {
   }
 }
 
+test "a link that gives no threshold takes its sender's" {
+  options = each("threshold 500 power 20", "power 20 threshold 500")
+  parsed = parse(
+    "radio a 0 0 {options}\nradio b 5 0\nradio c 9 0\n"
+      + "link a b\nlink b a\nlink a c threshold never"
+  )
+  expect parsed.radios[0].power_dbm == 20.0
+  expect parsed.links.map(link => "{link.threshold}") == ["500", "never", "never"]
+}
+
 test "a file from Windows reads the same" {
   expect parse("\u{feff}" + whole_format.replace("\n", "\r\n")) == parse(whole_format)
 }
@@ -83,6 +93,9 @@ test "a mistake is refused, with its line" {
     ("radio c 1 nan", "a coordinate must be a number from -1000000 to 1000000, but is nan"),
     ("radio c 1 1 power 41", "power must be a number from -40 to 40, but is 41"),
     ("radio c 1 1 power", "power needs a value"),
+    ("radio c 1 1 threshold 2305", "threshold must be always, never, or 0 to 2304 bytes"),
+    ("radio c 1 1 threshold", "threshold needs a value"),
+    ("radio c 1 1 threshold 5 power 9 threshold 5", "threshold is given twice"),
     ("radio c 1 1 gain 3", "a radio has no option gain"),
     ("wall 0 0 1 1", "expected: wall X1 Y1 X2 Y2 LOSS"),
     ("wall 0 0 1 1 -3", "a wall's loss must be a number from 0 to 1000, but is -3"),
