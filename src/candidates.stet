@@ -1,7 +1,7 @@
-// Which thresholds are worth trying on a link. Two that reserve for the same packets are the same
-// threshold, so each goes by one name: never, always, or the longest size that it leaves
-// unreserved.
-import ./scenario { Link, Sizes }
+// Which thresholds are worth trying on packets of some sizes. Two that reserve for the same packets
+// are the same threshold, so each goes by one name: never, always, or the longest size that it
+// leaves unreserved.
+import ./scenario { Sizes }
 import ./threshold { Threshold, reserve_always, reserve_never }
 
 // Thresholds that someone might set on every link.
@@ -9,29 +9,29 @@ pub const common = [0, 128, 256, 512, 1024, 2048]
 
 const max_spread = 8
 
-// Besides those that are spread over its sizes, a link may have its own and the common ones.
+// Besides those that are spread over its sizes, a dial may have its own and the common ones.
 pub const max_count = max_spread + 1 + common.size
 
-pub fn usual_name(link: Link, threshold: Threshold) -> Threshold {
-  claim every size in link.sizes { result.reserves(size) == threshold.reserves(size) }
+pub fn usual_name(sizes: Sizes, threshold: Threshold) -> Threshold {
+  claim every size in sizes { result.reserves(size) == threshold.reserves(size) }
 
-  if not link.sizes.any(size => threshold.reserves(size)) { return reserve_never }
-  longest = link.sizes.filter(size => not threshold.reserves(size)).max() else return reserve_always
+  if not sizes.any(size => threshold.reserves(size)) { return reserve_never }
+  longest = sizes.filter(size => not threshold.reserves(size)).max() else return reserve_always
   Threshold { bytes: u16(longest) }
 }
 
-// Returns them from never down to always. If the link has many sizes, only some are used.
-pub fn for_link(link: Link) -> List<Threshold> {
-  sizes = Set<Int>.of(link.sizes.map(size => Int(size)) + [0]).keys().sorted()
-  spread = List.filled_by(max_spread, i => sizes[i * (sizes.size - 1) / (max_spread - 1)])
-  wanted = (spread + common + [Int(link.threshold.bytes)]).sorted().reversed()
-  var all = wanted.map(bytes => usual_name(link, Threshold { bytes: u16(bytes) }))
+// Returns them from never down to always. If there are many sizes, only some are used.
+pub fn for_sizes(sizes: Sizes, own: Threshold) -> List<Threshold> {
+  steps = Set<Int>.of(sizes.map(size => Int(size)) + [0]).keys().sorted()
+  spread = List.filled_by(max_spread, i => steps[i * (steps.size - 1) / (max_spread - 1)])
+  wanted = (spread + common + [Int(own.bytes)]).sorted().reversed()
+  var all = wanted.map(bytes => usual_name(sizes, Threshold { bytes: u16(bytes) }))
   all.dedup()
   all
 }
 
-fn names_for(take sizes: Sizes) -> Text {
-  for_link(Link { from: 0, to: 1, sizes }).map(each => "{each}").join(" ")
+fn names_for(sizes: Sizes) -> Text {
+  for_sizes(sizes, reserve_never).map(each => "{each}").join(" ")
 }
 
 expect names_for([1500]) == "never always"
@@ -43,9 +43,8 @@ test "a link's own threshold and the common ones are among its candidates" (
   sizes: Sizes,
   own: Threshold,
 ) {
-  link = Link { from: 0, to: 1, sizes, threshold: own }
-  all = for_link(link)
+  all = for_sizes(sizes, own)
   expect all.size <= max_count and Set.of(all).size == all.size
-  expect all.has(usual_name(link, own))
-  expect common.all(bytes => all.has(usual_name(link, Threshold { bytes: u16(bytes) })))
+  expect all.has(usual_name(sizes, own))
+  expect common.all(bytes => all.has(usual_name(sizes, Threshold { bytes: u16(bytes) })))
 }

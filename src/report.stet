@@ -1,8 +1,8 @@
 // Words the results for a reader.
 import unicode { Align }
-import ./candidates
 import ./channel { Channel }
 import ./columns { print_table }
+import ./dials { Dial }
 import ./frame { Frame }
 import ./pairs { Silenced, Victim }
 import ./phy { Micros }
@@ -120,14 +120,14 @@ pub fn recommendation<E>(bench: Bench, study: Study, print: fn([u8]) fails E) {
   print_table(
     ["link", "threshold", "Mbit/s", "if nobody reserves", "best score with each threshold"],
     [:left, :left, :right, :right, :left],
-    bench.scenario.links.size,
-    (link, column, edit cell) => match column {
-      0 => bench.scenario.add_link_name(link, edit cell)
-      1 => cell.add("{study.recommended.plan[link]}")
-      2 => cell.add(megabits(study.recommended.delivered[link], bench.length))
-      3 => cell.add(megabits(study.none_reserve.delivered[link], bench.length))
-      else => cell.add(best_scores(bench, study.trials, link))
-    },
+    study.dials.all.size,
+    (row, column, edit cell) => add_dial_cell(
+      bench,
+      study,
+      study.dials.all[row],
+      column,
+      edit cell,
+    ),
     print,
   )
 
@@ -156,14 +156,25 @@ pub fn recommendation<E>(bench: Bench, study: Study, print: fn([u8]) fails E) {
   print(out_of_range(bench.scenario, bench.medium.channel))
 }
 
+fn add_dial_cell(bench: Bench, study: Study, dial: Dial, column: Size, edit cell: Text) {
+  match column {
+    0 => bench.scenario.add_link_name(dial.links[0], edit cell)
+    1 => cell.add("{dial.threshold_in(study.recommended.plan)}")
+    2 => cell.add(megabits(dial.links.sum(i => study.recommended.delivered[i]), bench.length))
+    3 => cell.add(megabits(dial.links.sum(i => study.none_reserve.delivered[i]), bench.length))
+    else => cell.add(best_scores(study.trials, dial))
+  }
+}
+
 fn doubt(study: Study) -> Text {
   if not study.is_doubtful() { return "" }
   "The best plan's lead didn't hold with seed {study.fresh_seed}, so it may be luck. Try a longer --time.\n"
 }
 
-fn best_scores(bench: Bench, trials: Trials, link: Size) -> Text {
-  scores = candidates.for_link(bench.scenario.links[link]).filter_map(threshold => {
-    trials.best_score_with(link, threshold).map(best => "{threshold}={bits_per_second(best)}")
+fn best_scores(trials: Trials, dial: Dial) -> Text {
+  scores = dial.candidates().filter_map(threshold => {
+    trials.best_score_with(dial.links[0], threshold)
+      .map(best => "{threshold}={bits_per_second(best)}")
   })
 
   scores.join(" ")

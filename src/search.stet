@@ -1,14 +1,15 @@
 // Proposes plans, and tries them.
 //
-// Changing one link at a time would take a run for each link, and in a large network the change
-// would be lost in the noise. So each run varies all the links at once, at random, and a link
-// judges its thresholds by how it and its neighbors did over all the runs.
+// Changing one dial at a time would take a run for each dial, and in a large network the change
+// would be lost in the noise. So each run varies all the dials at once, at random, and a dial
+// judges its thresholds by how its links and their neighbors did over all the runs.
 import bitset { BitSet }
 import leb128
 import parallel
 import random { Rng }
 import ./candidates
-import ./clean { CleanLinks }
+import ./clean { CleanDials }
+import ./dials { Choices, Dials }
 import ./groups { Groups }
 import ./medium { Medium }
 import ./pairs
@@ -23,7 +24,7 @@ import ./trials { Trial, Trials }
 const runs_per_round = 32
 const max_polishing_runs = 64
 
-// Half of a round's runs have to be enough for all of a link's candidates.
+// Half of a round's runs have to be enough for all of a dial's candidates.
 expect candidates.max_count <= runs_per_round / 2
 
 // What every run of a study has in common.
@@ -46,40 +47,42 @@ pub fn Bench.score(self, plan: [Threshold], delivered: [Int]) -> Int {
   score.of_merits(@merits(plan, delivered))
 }
 
-pub fn Bench.uniform_plan(self, threshold: Threshold) -> Plan {
-  @scenario.links.map(link => candidates.usual_name(link, threshold))
-}
-
 pub type Search {
   bench: Bench,
-  pub readonly clean: CleanLinks,
-  candidates: List<List<Threshold>>,  // For each link.
+  pub readonly dials: Dials,
+  pub readonly clean: CleanDials,
+  candidates: List<List<Threshold>>,  // For each dial.
   pub readonly trials: Trials,
   groups: Groups,
   results: Map<Plan, Packed>,  // For each plan that was tried, what each link delivered.
 }
-  claim every trial in @trials.all { @clean.are_spared_by(trial.plan) }
-  claim every method { @clean == old @clean }
+  claim every trial in @trials.all { @clean.are_spared_in(@dials, trial.plan) }
+  claim every method { @dials == old @dials and @clean == old @clean }
 
 // Numbers in LEB128, which takes about a third of the room.
 type Packed = List<u8>
 
 pub fn search(bench: Bench, rounds: Size) -> Search {
-  claim result.clean == CleanLinks(bench.tallies(bench.uniform_plan(reserve_never)))
+  claim result.dials == Dials(bench.scenario)
+  claim {
+    nobody = result.dials.plan(result.dials.all_at(reserve_never))
+    result.clean == CleanDials(result.dials, bench.tallies(nobody))
+  }
 
-  links = bench.scenario.links
+  dials = Dials(bench.scenario)
 
-  // Reserving nowhere comes first, since it shows which links are clean, and so that it wins a tie.
-  nobody = bench.uniform_plan(reserve_never)
+  // Reserving nowhere comes first, since it shows which dials are clean, and so that it wins a tie.
+  nobody = dials.plan(dials.all_at(reserve_never))
   tallies = bench.tallies(nobody)
-  clean = CleanLinks(tallies)
+  clean = CleanDials(dials, tallies)
   first = Run(bench, nobody, tallies.map(tally => tally.bytes_delivered))
-  neighbors = pairs.neighbors(bench.medium.channel, links)
+  neighbors = pairs.neighbors(bench.medium.channel, bench.scenario.links)
   var state = Search {
     bench,
+    dials,
     clean,
-    candidates: List.filled_by(links.size, link => {
-      if clean.is_clean[link] { [reserve_never] } else { candidates.for_link(links[link]) }
+    candidates: List.filled_by(dials.all.size, dial => {
+      if clean.is_clean[dial] { [reserve_never] } else { dials.all[dial].candidates() }
     }),
     trials: Trials(first.trial),
     groups: Groups(neighbors),
@@ -87,14 +90,19 @@ pub fn search(bench: Bench, rounds: Size) -> Search {
   }
 
   state.note_result(nobody, first.result)
-  var first_plans =
-    candidates.common.map(bytes => bench.uniform_plan(Threshold { bytes: u16(bytes) }))
-  first_plans.push(links.map(link => candidates.usual_name(link, link.threshold)))
-  state.try_plans(first_plans)
+  common = candidates.common.map(bytes => dials.all_at(Threshold { bytes: u16(bytes) }))
+  state.try_choices(common + [dials.each_at_its_own()])
   state.explore(neighbors, rounds)
-  state.try_plans([state.groups.best_plan])
+  state.try_choices([dials.choices_in(state.groups.best_plan)])
   state.polish()
   state
+}
+
+// Returns the plan that's tried for these choices, in which the clean dials are at never.
+pub fn Search.plan(self, choices: [Threshold]) -> Plan {
+  claim @clean.are_spared_in(@dials, result)
+
+  @dials.plan(@clean.spare(choices))
 }
 
 // Returns the bytes that each link delivered under a plan that was tried.
@@ -120,7 +128,7 @@ fn run_side_by_side(bench: Bench, plans: [Plan]) -> List<Run> {
 }
 
 fn Search.record(edit self, take run: Run) {
-  proved require @clean.are_spared_by(run.trial.plan)
+  proved require @clean.are_spared_in(@dials, run.trial.plan)
 
   Run { trial, result } = take run
   @note_result(trial.plan, result)
@@ -132,10 +140,10 @@ fn Search.note_result(edit self, plan: Plan, take result: Packed) {
   @groups.record(plan, @bench.merits(plan, @delivered(plan)))
 }
 
-// Puts the clean links at never, runs the plans that are then new, and records them in order.
-fn Search.try_plans(edit self, plans: [Plan]) {
-  spared = plans.map(plan => @clean.spare(plan))
-  fresh = Set.of(spared.filter(plan => not @results.has(plan))).keys()
+// Runs the plans that are new, and records them in order.
+fn Search.try_choices(edit self, all: [Choices]) {
+  plans = all.map(choices => @plan(choices))
+  fresh = Set.of(plans.filter(plan => not @results.has(plan))).keys()
   for run in take run_side_by_side(@bench, fresh) { @record(run) }
 }
 
@@ -143,39 +151,45 @@ fn Search.try_plans(edit self, plans: [Plan]) {
 // evidence favors.
 fn Search.explore(edit self, neighbors: [BitSet], rounds: Size) {
   var rng = random.new(@bench.seed)
+  neighborhoods = @dials.all.map(dial => {
+    var links = BitSet()
+    for link in dial.links { links.add_all(neighbors[link]) }
+    links
+  })
 
-  // For each link and candidate, the neighborhood's mean merit, summed over the rounds.
+  // For each dial and candidate, the neighborhood's mean merit, summed over the rounds.
   var evidence = @candidates.map(options => List.filled(options.size, 0.0))
 
-  // For each link, the squares of how far that merit strayed from its round's mean, summed too.
+  // For each dial, the squares of how far that merit strayed from its round's mean, summed too.
   var scatter = List.filled(@candidates.size, 0.0)
   for _ in 0..rounds {
-    leader = copy @groups.best_plan
+    leader = @dials.choices_in(@groups.best_plan)
     schedules =
-      List.filled_by(leader.size, link => schedule(@candidates[link], leader[link], edit rng))
-    plans = List.filled_by(runs_per_round, run => schedules.map(thresholds => thresholds[run]))
-    @try_plans(plans)
-    merits = @merits_by_link(plans)
-    for link, thresholds in schedules {
+      List.filled_by(leader.size, dial => schedule(@candidates[dial], leader[dial], edit rng))
+    runs = List.filled_by(runs_per_round, run => schedules.map(thresholds => thresholds[run]))
+    @try_choices(runs)
+    merits = @merits_by_link(runs)
+    for dial, thresholds in schedules {
       var nearby = [0.0; runs_per_round]
-      neighbors[link].each_in(0, merits.size, other => {
-        for run in 0..runs_per_round { nearby[run] += merits[other][run] }
+      neighborhoods[dial].each_in(0, merits.size, link => {
+        for run in 0..runs_per_round { nearby[run] += merits[link][run] }
       })
 
       mean = nearby.sum() / F64(runs_per_round)
-      scatter[link] += nearby.sum(merit => (merit - mean) * (merit - mean))
-      for index, option in @candidates[link] {
-        evidence[link][index] += mean_where(nearby, run => thresholds[run] == option)
+      scatter[dial] += nearby.sum(merit => (merit - mean) * (merit - mean))
+      for index, option in @candidates[dial] {
+        evidence[dial][index] += mean_where(nearby, run => thresholds[run] == option)
       }
     }
 
-    @try_plans(@proposals(leader, evidence, scatter))
+    @try_choices(@proposals(leader, evidence, scatter))
   }
 }
 
-fn Search.merits_by_link(self, plans: [Plan]) -> List<[F64; runs_per_round]> {
-  var merits = List.filled(@candidates.size, [0.0; runs_per_round])
-  for run, plan in plans {
+fn Search.merits_by_link(self, runs: [Choices]) -> List<[F64; runs_per_round]> {
+  var merits = List.filled(@bench.scenario.links.size, [0.0; runs_per_round])
+  for run, choices in runs {
+    plan = @plan(choices)
     for link, merit in @bench.merits(plan, @delivered(plan)) { merits[link][run] = merit }
   }
 
@@ -191,37 +205,40 @@ fn mean_where(values: [F64], is_included: fn(Int) -> Bool) -> F64 {
   sum / F64(count)
 }
 
-// `certainty` is the gain for the link's neighborhood, compared with how much that varies anyway.
-data Change { link: Size, threshold: Threshold, certainty: F64 }
+// `certainty` is the gain for the dial's neighborhood, compared with how much that varies anyway.
+data Change { dial: Size, threshold: Threshold, certainty: F64 }
 
 const least_scatter = 1e-12  // Keeps a neighborhood that never varies from dividing by zero.
 
 // A gain may be luck, so this proposes all the changes that seem to gain, and also just the most
 // certain half, quarter and eighth of them.
-fn Search.proposals(self, leader: Plan, evidence: [List<F64>], scatter: [F64]) -> List<Plan> {
+fn Search.proposals(self, leader: Choices, evidence: [List<F64>], scatter: [F64]) -> List<Choices> {
   var changes = List<Change>()
-  for link, sums in evidence {
-    winner = sums.find_max_by(sum => sum) else panic("a link has candidates")
-    current = @candidates[link].find(leader[link]) else panic("every plan is made of candidates")
+  for dial, sums in evidence {
+    winner = sums.find_max_by(sum => sum) else panic("a dial has candidates")
+    current = @candidates[dial].find(leader[dial]) else panic("every plan is made of candidates")
     if winner != current {
       changes.push(Change {
-        link,
-        threshold: @candidates[link][winner],
-        certainty: (sums[winner] - sums[current]) / (scatter[link] + least_scatter).sqrt(),
+        dial,
+        threshold: @candidates[dial][winner],
+        certainty: (sums[winner] - sums[current]) / (scatter[dial] + least_scatter).sqrt(),
       })
     }
   }
 
   changes.sort_by(change => -change.certainty)
   [1, 2, 4, 8].map(divisor => {
-    var plan = copy leader
-    for change in changes[..changes.size.ceil_div(divisor)] { plan[change.link] = change.threshold }
-    plan
+    var choices = copy leader
+    for change in changes[..changes.size.ceil_div(divisor)] {
+      choices[change.dial] = change.threshold
+    }
+
+    choices
   })
 }
 
-// Returns a link's threshold in each run of a round. It keeps its favorite in half of them, so that
-// the other links are judged among likely neighbors.
+// Returns a dial's threshold in each run of a round. It keeps its favorite in half of them, so that
+// the other dials are judged among likely neighbors.
 fn schedule(options: [Threshold], favorite: Threshold, edit rng: Rng) -> List<Threshold> {
   var thresholds = List.filled_by(runs_per_round, run => {
     if run < runs_per_round / 2 { options[run % options.size] } else { favorite }
@@ -231,21 +248,21 @@ fn schedule(options: [Threshold], favorite: Threshold, edit rng: Rng) -> List<Th
   thresholds
 }
 
-// In a small network, tries every change of one link in the best plan, until none is better.
+// In a small network, tries every change of one dial in the best plan, until none is better.
 fn Search.polish(edit self) {
   if @candidates.sum(options => options.size - 1) > max_polishing_runs { return }
   loop {
     leader = @trials.best_index
-    var plans = List<Plan>()
-    for link, options in @candidates {
+    var changed = List<Choices>()
+    for dial, options in @candidates {
       for option in options {
-        var plan = copy @trials.best().plan
-        plan[link] = option
-        plans.push(plan)
+        var choices = @dials.choices_in(@trials.best().plan)
+        choices[dial] = option
+        changed.push(choices)
       }
     }
 
-    @try_plans(plans)
+    @try_choices(changed)
     if @trials.best_index == leader { return }
   }
 }

@@ -110,7 +110,7 @@ test "each plan is recorded once, with the score that running it gives" (sample:
   (best, loses) = (trials.best(), loses_data(bench))
   for link, settings in generated.links {
     if not loses[link] { continue }
-    for option in candidates.for_link(settings) {
+    for option in candidates.for_sizes(settings.sizes, settings.threshold) {
       var changed = copy best.plan
       changed[link] = option
       expect trials.all.any(trial => trial.plan == changed and trial.score <= best.score)
@@ -147,7 +147,11 @@ test "just the links that lose data are ever tried with a reservation" (sample: 
   for common in [none, 0, 128, 256, 512, 1024, 2048] {
     expect plans.has(List.filled_by(loses.size, i => {
       wanted = common.map(bytes => Threshold { bytes: u16(bytes) }) else site.links[i].threshold
-      if loses[i] { candidates.usual_name(site.links[i], wanted) } else { threshold.reserve_never }
+      if loses[i] {
+        candidates.usual_name(site.links[i].sizes, wanted)
+      } else {
+        threshold.reserve_never
+      }
     }))
   }
 }

@@ -1,5 +1,6 @@
 // A recommendation, and what it takes to judge it.
 import parallel
+import ./dials { Dials }
 import ./search { Bench, Search }
 import ./simulation { Plan }
 import ./threshold { reserve_always, reserve_never }
@@ -10,6 +11,7 @@ import ./trials { Trials }
 pub data Outcome { plan: Plan, delivered: List<Int>, score: Int, fresh_score: Int }
 
 pub data Study {
+  dials: Dials,
   trials: Trials,
   recommended: Outcome,
   none_reserve: Outcome,
@@ -23,7 +25,7 @@ pub fn conduct(bench: Bench, rounds: Size) -> Study {
 
   // A link that loses no data when nobody reserves is at never in every plan that's tried.
   claim {
-    nobody = bench.uniform_plan(reserve_never)
+    nobody = bench.scenario.links.map(_ => reserve_never)
     tallies = simulation.run(bench.scenario, bench.medium, nobody, bench.seed, bench.length)
     every trial in result.trials.all {
       every link, tally in tallies {
@@ -36,8 +38,8 @@ pub fn conduct(bench: Bench, rounds: Size) -> Study {
   fresh = Bench { ..bench, seed: bench.seed +% 1 }
   plans = [
     found.trials.best().plan,
-    bench.uniform_plan(reserve_never),
-    found.clean.spare(bench.uniform_plan(reserve_always)),
+    found.plan(found.dials.all_at(reserve_never)),
+    found.plan(found.dials.all_at(reserve_always)),
   ]
   fresh_scores = parallel.map(plans, plan => fresh.score(plan, fresh.run(plan)))
   Study {
@@ -45,6 +47,7 @@ pub fn conduct(bench: Bench, rounds: Size) -> Study {
     none_reserve: outcome_of(plans[1], bench, found, fresh_scores[1]),
     all_reserve: outcome_of(plans[2], bench, found, fresh_scores[2]),
     clean_count: found.clean.count(),
+    dials: found.dials,
     trials: found.trials,
     fresh_seed: fresh.seed,
   }

@@ -1,0 +1,45 @@
+// What the advice can set. A dial is one threshold, which goes for each of its links. The search
+// chooses a threshold for each dial, and only this module turns those choices into a plan.
+import ./candidates
+import ./scenario { Scenario, Sizes }
+import ./simulation { Plan }
+import ./threshold { Threshold }
+
+// A threshold for each dial.
+pub type Choices = List<Threshold>
+
+// `sizes` are those of all its links together, and `own` is its first link's threshold.
+pub data Dial { links: List<Size>, sizes: Sizes, own: Threshold }
+
+fn Dial.new(scenario: Scenario, take links: List<Size>) -> Dial {
+  Dial {
+    sizes: links.flat_map(link => scenario.links[link].sizes),
+    own: scenario.links[links[0]].threshold,
+    links,
+  }
+}
+
+pub fn Dial.candidates(self) -> List<Threshold> { candidates.for_sizes(@sizes, @own) }
+
+pub fn Dial.threshold_in(self, plan: [Threshold]) -> Threshold { plan[@links[0]] }
+
+pub type Dials { pub readonly all: List<Dial>, pub readonly of_link: List<Size> }
+
+pub fn Dials.new(scenario: Scenario) -> Dials {
+  indexes = List<Size>.filled_by(scenario.links.size, link => link)
+  Dials { all: indexes.map(link => Dial(scenario, [link])), of_link: indexes }
+}
+
+pub fn Dials.all_at(self, threshold: Threshold) -> Choices {
+  @all.map(dial => candidates.usual_name(dial.sizes, threshold))
+}
+
+pub fn Dials.each_at_its_own(self) -> Choices {
+  @all.map(dial => candidates.usual_name(dial.sizes, dial.own))
+}
+
+pub fn Dials.plan(self, choices: [Threshold]) -> Plan { @of_link.map(dial => choices[dial]) }
+
+pub fn Dials.choices_in(self, plan: [Threshold]) -> Choices {
+  @all.map(dial => dial.threshold_in(plan))
+}
