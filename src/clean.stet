@@ -1,5 +1,5 @@
 // The clean dials, which are those whose links lose no data when nobody reserves. A reservation has
-// no loss to prevent there, so they're left at never in every plan.
+// no loss to prevent there, so they're left at never in every plan. A fixed dial is never clean.
 import ./dials { Choices, Dials }
 import ./stations { Tally }
 import ./threshold { Threshold, reserve_never }
@@ -8,7 +8,11 @@ pub data CleanDials { is_clean: List<Bool> }
 
 // `tallies` are from the run in which nobody reserves.
 pub fn CleanDials.new(dials: Dials, tallies: [Tally]) -> CleanDials {
-  CleanDials { is_clean: dials.all.map(dial => dial.links.all(i => tallies[i].data_lost == 0)) }
+  CleanDials {
+    is_clean: dials.all.map(dial => {
+      not dial.is_fixed and dial.links.all(link => tallies[link].data_lost == 0)
+    }),
+  }
 }
 
 pub fn CleanDials.count(self) -> Size { @is_clean.count(is_clean => is_clean) }

@@ -4,8 +4,8 @@ import unicode { Align }
 
 const gap = "  "
 
-// `add_cell` takes a row and a column, and adds that cell to a text. A cell can't be empty, or hold
-// a control character.
+// `add_cell` takes a row and a column, and adds that cell to a text. A cell can't hold a control
+// character, and only the last of a row can be empty.
 pub fn print_table<E>(
   headings: [Str],
   alignments: [Align],
@@ -32,6 +32,11 @@ pub fn print_table<E>(
     for column, alignment in alignments {
       cell.clear()
       if row < 0 { cell.add(headings[column]) } else { add_cell(row, column, edit cell) }
+      if cell.is_empty() {
+        line.truncate(line.trim_end().size)
+        break
+      }
+
       width = clean_and_measure(edit cell)
       padding = if column < measured { widths[column] - width } else { 0 }
       if column > 0 { line.add(gap) }

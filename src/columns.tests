@@ -30,3 +30,18 @@ test "a table is laid out as the library lays it out" (
   headings: List<Text> = ["one", "and two", "3"]
   expect printed.utf8() == unicode.format_table([headings] + cells, alignments)
 }
+
+test "a row whose last cell is empty has no spaces at its end" {
+  (alignment, last_row) = each((Align.left, "b    2"), (Align.right, "b      2"))
+  cells = [["a", "1", "note"], ["b", "2", ""]]
+  var printed = List<u8>()
+  print_table(
+    ["one", "two", "three"],
+    [:left, alignment, :left],
+    2,
+    (row, column, edit cell) => cell.add(cells[row][column]),
+    bytes => printed.extend(bytes),
+  )
+
+  expect printed.ends_with("  note\n{last_row}\n")
+}

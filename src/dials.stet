@@ -9,25 +9,40 @@ import ./threshold { Threshold }
 pub type Choices = List<Threshold>
 
 // `sizes` are those of all its links together, and `own` is its first link's threshold.
-pub data Dial { links: List<Size>, sizes: Sizes, own: Threshold }
+pub data Dial { links: List<Size>, sizes: Sizes, own: Threshold, is_fixed: Bool }
 
 fn Dial.new(scenario: Scenario, take links: List<Size>) -> Dial {
   Dial {
     sizes: links.flat_map(link => scenario.links[link].sizes),
     own: scenario.links[links[0]].threshold,
+    is_fixed: scenario.is_link_fixed(links[0]),
     links,
   }
 }
 
-pub fn Dial.candidates(self) -> List<Threshold> { candidates.for_sizes(@sizes, @own) }
+pub fn Dial.candidates(self) -> List<Threshold> {
+  if @is_fixed { [@own] } else { candidates.for_sizes(@sizes, @own) }
+}
 
 pub fn Dial.threshold_in(self, plan: [Threshold]) -> Threshold { plan[@links[0]] }
 
-pub type Dials { pub readonly all: List<Dial>, pub readonly of_link: List<Size> }
+pub type Dials {
+  pub readonly all: List<Dial>,
+  pub readonly of_link: List<Size>,
+  kept: List<Threshold?>,  // For each link, its threshold if it's fixed.
+}
 
 pub fn Dials.new(scenario: Scenario) -> Dials {
   indexes = List<Size>.filled_by(scenario.links.size, link => link)
-  Dials { all: indexes.map(link => Dial(scenario, [link])), of_link: indexes }
+  Dials {
+    all: indexes.map(link => Dial(scenario, [link])),
+    kept: indexes.map(i => if scenario.is_link_fixed(i) {
+      some(scenario.links[i].threshold)
+    } else {
+      none
+    }),
+    of_link: indexes,
+  }
 }
 
 pub fn Dials.all_at(self, threshold: Threshold) -> Choices {
@@ -38,7 +53,10 @@ pub fn Dials.each_at_its_own(self) -> Choices {
   @all.map(dial => candidates.usual_name(dial.sizes, dial.own))
 }
 
-pub fn Dials.plan(self, choices: [Threshold]) -> Plan { @of_link.map(dial => choices[dial]) }
+// A fixed link keeps its threshold, whatever is chosen for its dial.
+pub fn Dials.plan(self, choices: [Threshold]) -> Plan {
+  List.filled_by(@of_link.size, link => @kept[link] else choices[@of_link[link]])
+}
 
 pub fn Dials.choices_in(self, plan: [Threshold]) -> Choices {
   @all.map(dial => dial.threshold_in(plan))

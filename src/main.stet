@@ -90,7 +90,7 @@ fn recommend(loaded: Scenario, options: Recommend, print: fn([u8]) fails io.Erro
   bench = Bench { scenario: loaded, medium, seed: options.seed, length: options.time.micros() }
   found = study.conduct(bench, options.rounds)
   report.recommendation(bench, found, print)
-  if options.trials { report.all_trials(found.trials, print) }
+  if options.trials { report.all_trials(found.dials, found.trials, print) }
 }
 
 fn main() -> u8 {

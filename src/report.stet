@@ -2,7 +2,7 @@
 import unicode { Align }
 import ./channel { Channel }
 import ./columns { print_table }
-import ./dials { Dial }
+import ./dials { Dial, Dials }
 import ./frame { Frame }
 import ./pairs { Silenced, Victim }
 import ./phy { Micros }
@@ -117,8 +117,14 @@ pub fn trace_line(scenario: Scenario, frame: Frame, decoded_by: [Size]) -> Text 
 }
 
 pub fn recommendation<E>(bench: Bench, study: Study, print: fn([u8]) fails E) {
+  nobody = if does_fixed_link_reserve(bench.scenario) {
+    "nobody else reserves"
+  } else {
+    "nobody reserves"
+  }
+
   print_table(
-    ["link", "threshold", "Mbit/s", "if nobody reserves", "best score with each threshold"],
+    ["link", "threshold", "Mbit/s", "if {nobody}", "best score with each threshold"],
     [:left, :left, :right, :right, :left],
     study.dials.all.size,
     (row, column, edit cell) => add_dial_cell(
@@ -133,13 +139,14 @@ pub fn recommendation<E>(bench: Bench, study: Study, print: fn([u8]) fails E) {
 
   print("\n")
   outcomes = [study.recommended, study.none_reserve, study.all_reserve]
-  last_name = if study.clean_count > 0 { "all others reserve" } else { "everybody reserves" }
+  has_exceptions = study.clean_count > 0 or study.dials.all.any(dial => dial.is_fixed)
+  last_name = if has_exceptions { "all others reserve" } else { "everybody reserves" }
   print_table(
     ["plan", "total Mbit/s", "score", "score with seed {study.fresh_seed}"],
     [:left, :right, :right, :right],
     outcomes.size,
     (row, column, edit cell) => match column {
-      0 => cell.add(["recommended", "nobody reserves", last_name][row])
+      0 => cell.add(["recommended", nobody, last_name][row])
       1 => cell.add(megabits(outcomes[row].delivered.sum(), bench.length))
       2 => cell.add_int(bits_per_second(outcomes[row].score))
       else => cell.add_int(bits_per_second(outcomes[row].fresh_score))
@@ -156,13 +163,23 @@ pub fn recommendation<E>(bench: Bench, study: Study, print: fn([u8]) fails E) {
   print(out_of_range(bench.scenario, bench.medium.channel))
 }
 
+fn does_fixed_link_reserve(scenario: Scenario) -> Bool {
+  scenario.links.any(link => {
+    scenario.radios[link.from].is_fixed and link.sizes.any(size => link.threshold.reserves(size))
+  })
+}
+
+fn setting(dial: Dial, plan: [Threshold]) -> Text {
+  if dial.is_fixed { "fixed" } else { "{dial.threshold_in(plan)}" }
+}
+
 fn add_dial_cell(bench: Bench, study: Study, dial: Dial, column: Size, edit cell: Text) {
   match column {
     0 => bench.scenario.add_link_name(dial.links[0], edit cell)
-    1 => cell.add("{dial.threshold_in(study.recommended.plan)}")
+    1 => cell.add(setting(dial, study.recommended.plan))
     2 => cell.add(megabits(dial.links.sum(i => study.recommended.delivered[i]), bench.length))
     3 => cell.add(megabits(dial.links.sum(i => study.none_reserve.delivered[i]), bench.length))
-    else => cell.add(best_scores(study.trials, dial))
+    else => if not dial.is_fixed { cell.add(best_scores(study.trials, dial)) }
   }
 }
 
@@ -180,12 +197,11 @@ fn best_scores(trials: Trials, dial: Dial) -> Text {
   scores.join(" ")
 }
 
-pub fn all_trials<E>(trials: Trials, print: fn([u8]) fails E) {
+pub fn all_trials<E>(dials: Dials, trials: Trials, print: fn([u8]) fails E) {
   print("\nscore\tthresholds, in the order of the links\n")
   for trial in trials.all {
-    print(
-      "{bits_per_second(trial.score)}\t{trial.plan.map(threshold => "{threshold}").join(" ")}\n"
-    )
+    settings = dials.all.map(dial => setting(dial, trial.plan))
+    print("{bits_per_second(trial.score)}\t{settings.join(" ")}\n")
   }
 }
 

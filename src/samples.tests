@@ -103,3 +103,15 @@ pub fn unusual(seed: Int) -> Scenario {
     exponent: [3.0, 3.0, 1.0, 2.0, 10.0][rng.below(5)],
   }
 }
+
+// Fixes about a third of the radios, and gives each link sizes and a threshold of its own.
+pub fn partly_fixed(take site: Scenario, seed: Int) -> Scenario {
+  var rng = random.new(seed)
+  for edit radio in site.radios { radio.is_fixed = rng.chance(0.3) }
+  for edit link in site.links {
+    link.sizes = List.filled_by(1 + rng.below(3), _ => [1, 40, 150, 300, 600][rng.below(5)])
+    link.threshold = Threshold { bytes: u16([0, 40, 200, 2304][rng.below(4)]) }
+  }
+
+  site
+}

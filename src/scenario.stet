@@ -12,6 +12,7 @@ pub data Radio {
   place: Point,
   power_dbm: F64 = 15.0,
   threshold: Threshold = threshold.reserve_never,
+  is_fixed: Bool = false,  // Whether it can't be set, so that its links keep their thresholds.
 }
 
 pub data Wall { from: Point, to: Point, loss_db: F64 }
@@ -38,6 +39,8 @@ pub data Scenario {
   hearing_dbm: F64 = -82.0,
   exponent: F64 = 3.0,
 }
+
+pub fn Scenario.is_link_fixed(self, link: Size) -> Bool { @radios[@links[link].from].is_fixed }
 
 pub fn Scenario.add_link_name(self, link: Size, edit text: Text) {
   text.add("{@radios[@links[link].from].name}>{@radios[@links[link].to].name}")
@@ -101,10 +104,11 @@ fn Reader.add_radio(edit self, words: [Str]) {
   }
 
   var radio = Radio { name, place: read_point(x, y) }
-  for option, value in read_options(words[3..]) {
+  for option, value in read_options(words[3..], flags: ["fixed"]) {
     match option {
       "power" => radio.power_dbm = read_number("power", value, -40.0, 40.0)
       "threshold" => radio.threshold = read_threshold(value)
+      "fixed" => radio.is_fixed = true
       else => fail Mistake { message: "a radio has no option {option}" }
     }
   }
@@ -134,7 +138,7 @@ fn Reader.add_link(edit self, words: [Str]) {
   }
 
   link.threshold = @scenario.radios[link.from].threshold
-  for option, value in read_options(words[2..]) {
+  for option, value in read_options(words[2..], flags: []) {
     match option {
       "rate" => link.rate = read_rate(value)
       "sizes" => link.sizes = read_sizes(value)
@@ -151,12 +155,21 @@ fn Reader.radio_id(self, name: Str) -> Size {
   @radio_ids.get(name) else fail Mistake { message: "no radio named {name} is above this line" }
 }
 
-fn read_options(words: [Str]) -> Map<Text, Text> {
-  var options = Map<Text, Text>()
-  for pair in words.chunks(2) {
-    [name, value] = pair else fail Mistake { message: "{pair[0]} needs a value" }
+// `flags` are the options that take no value. They're given an empty one.
+fn read_options(words: [Str], flags: [Str]) -> Map<Text, Text> {
+  var options = Map<Text, Text>(), at = 0
+  while at < words.size {
+    name = words[at]
+    is_flag = flags.has(name)
+    value = if is_flag {
+      ""
+    } else {
+      words.get(at + 1) else fail Mistake { message: "{name} needs a value" }
+    }
+
     if options.has(name) { fail Mistake { message: "{name} is given twice" } }
     options[name] = value
+    at += if is_flag { 1 } else { 2 }
   }
 
   options

@@ -47,6 +47,21 @@ test "a link that gives no threshold takes its sender's" {
   expect parsed.links.map(link => "{link.threshold}") == ["500", "never", "never"]
 }
 
+test "fixed takes no value, and goes anywhere among a radio's options" {
+  options =
+    each("fixed power 9 threshold 5", "power 9 fixed threshold 5", "threshold 5 power 9 fixed")
+  expect parse("radio fixed 0 0 {options}").radios == [
+    Radio {
+      name: "fixed",
+      place: Point { x: 0, y: 0 },
+      power_dbm: 9.0,
+      threshold: Threshold { bytes: 5 },
+      is_fixed: true,
+    },
+  ]
+  expect not parse("radio fixed 0 0").radios[0].is_fixed
+}
+
 test "a file from Windows reads the same" {
   expect parse("\u{feff}" + whole_format.replace("\n", "\r\n")) == parse(whole_format)
 }
@@ -96,6 +111,10 @@ test "a mistake is refused, with its line" {
     ("radio c 1 1 threshold 2305", "threshold must be always, never, or 0 to 2304 bytes"),
     ("radio c 1 1 threshold", "threshold needs a value"),
     ("radio c 1 1 threshold 5 power 9 threshold 5", "threshold is given twice"),
+    ("radio c 1 1 fixed power 20 fixed", "fixed is given twice"),
+    ("radio c 1 1 fixed 1", "1 needs a value"),
+    ("radio c 1 1 power fixed", "power must be a number from -40 to 40, but is fixed"),
+    ("link a b fixed 1", "a link has no option fixed"),
     ("radio c 1 1 gain 3", "a radio has no option gain"),
     ("wall 0 0 1 1", "expected: wall X1 Y1 X2 Y2 LOSS"),
     ("wall 0 0 1 1 -3", "a wall's loss must be a number from 0 to 1000, but is -3"),

@@ -71,7 +71,7 @@ pub fn search(bench: Bench, rounds: Size) -> Search {
 
   dials = Dials(bench.scenario)
 
-  // Reserving nowhere comes first, since it shows which dials are clean, and so that it wins a tie.
+  // Never on every dial comes first, since it shows which are clean, and so that it wins a tie.
   nobody = dials.plan(dials.all_at(reserve_never))
   tallies = bench.tallies(nobody)
   clean = CleanDials(dials, tallies)

@@ -3,6 +3,7 @@ import ./channel { Channel }
 import ./samples { Sample }
 import ./scenario { Link, Point, Radio }
 import ./simulation { Simulation }
+import ./study
 
 fn recommended(text: Str, seed: Int, length: Micros = 500_000) -> List<Text> {
   parsed = scenario.parse(text)
@@ -118,9 +119,13 @@ test "each plan is recorded once, with the score that running it gives" (sample:
   }
 }
 
-// Whether each link loses a data frame when nobody reserves, going by the frames themselves.
+// Whether each link loses a data frame when only fixed links reserve, going by the frames
+// themselves.
 fn loses_data(bench: Bench) -> List<Bool> {
-  nobody = List.filled(bench.scenario.links.size, threshold.reserve_never)
+  nobody = bench.scenario.links.map(link => {
+    if bench.scenario.radios[link.from].is_fixed { link.threshold } else { threshold.reserve_never }
+  })
+
   var running = Simulation(bench.scenario, bench.medium, nobody, bench.seed, bench.length)
   var loses = List.filled(nobody.size, false)
   loop {
@@ -154,6 +159,29 @@ test "just the links that lose data are ever tried with a reservation" (sample: 
       }
     }))
   }
+}
+
+test "no plan changes a fixed link, which counts when the clean ones are found" (
+  sample: Sample,
+  seed: u16,
+) {
+  site = samples.partly_fixed(each(sample.scenario(), samples.unusual(seed)), seed)
+  channel = Channel(site)
+  bench = Bench { scenario: site, medium: Medium(channel, site.links), seed, length: 3_000 }
+  found = study.conduct(bench, seed % 3)
+  plans =
+    found.trials.all.map(trial => trial.plan) + [found.none_reserve.plan, found.all_reserve.plan]
+  var clean_count = 0
+  for i, is_lossy in loses_data(bench) {
+    if site.radios[site.links[i].from].is_fixed {
+      expect plans.all(plan => plan[i] == site.links[i].threshold)
+    } else {
+      expect plans.any(plan => plan[i] != threshold.reserve_never) == is_lossy
+      clean_count += Int(not is_lossy)
+    }
+  }
+
+  expect found.clean_count == clean_count
 }
 
 test "a link with every size there is can be searched" {

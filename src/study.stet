@@ -14,8 +14,8 @@ pub data Study {
   dials: Dials,
   trials: Trials,
   recommended: Outcome,
-  none_reserve: Outcome,
-  all_reserve: Outcome,  // All but the clean links.
+  none_reserve: Outcome,  // None but the fixed links.
+  all_reserve: Outcome,   // All but the clean and the fixed links.
   clean_count: Size,
   fresh_seed: Int,
 }
@@ -23,13 +23,24 @@ pub data Study {
 pub fn conduct(bench: Bench, rounds: Size) -> Study {
   claim result.recommended.plan == result.trials.best().plan
 
-  // A link that loses no data when nobody reserves is at never in every plan that's tried.
+  // A fixed link has its own threshold in every plan that's tried.
+  claim every trial in result.trials.all {
+    every i, link in bench.scenario.links {
+      if bench.scenario.radios[link.from].is_fixed { trial.plan[i] == link.threshold }
+    }
+  }
+
+  // Any other link that loses no data when nobody else reserves is at never in all of them.
   claim {
-    nobody = bench.scenario.links.map(_ => reserve_never)
+    (radios, links) = (bench.scenario.radios[..], bench.scenario.links[..])
+    nobody =
+      links.map(link => if radios[link.from].is_fixed { link.threshold } else { reserve_never })
     tallies = simulation.run(bench.scenario, bench.medium, nobody, bench.seed, bench.length)
     every trial in result.trials.all {
-      every link, tally in tallies {
-        if tally.data_lost == 0 { trial.plan[link] == reserve_never }
+      every i, link in links {
+        if not radios[link.from].is_fixed and tallies[i].data_lost == 0 {
+          trial.plan[i] == reserve_never
+        }
       }
     }
   }
