@@ -5,6 +5,9 @@ import ./scenario { Scenario, Sizes }
 import ./simulation { Plan }
 import ./threshold { Threshold }
 
+// Whether there's a dial for each link, or one for each radio that some link is from.
+pub type Scope = per_link | per_radio
+
 // A threshold for each dial.
 pub type Choices = List<Threshold>
 
@@ -27,21 +30,28 @@ pub fn Dial.candidates(self) -> List<Threshold> {
 pub fn Dial.threshold_in(self, plan: [Threshold]) -> Threshold { plan[@links[0]] }
 
 pub type Dials {
+  pub readonly scope: Scope,
   pub readonly all: List<Dial>,
   pub readonly of_link: List<Size>,
   kept: List<Threshold?>,  // For each link, its threshold if it's fixed.
 }
 
-pub fn Dials.new(scenario: Scenario) -> Dials {
-  indexes = List<Size>.filled_by(scenario.links.size, link => link)
-  Dials {
-    all: indexes.map(link => Dial(scenario, [link])),
-    kept: indexes.map(i => if scenario.is_link_fixed(i) {
-      some(scenario.links[i].threshold)
-    } else {
-      none
-    }),
-    of_link: indexes,
+// The dials are in the order of the scenario's links, or of its radios.
+pub fn Dials.new(scenario: Scenario, scope: Scope) -> Dials {
+  links = scenario.links[..]
+  indexes = List<Size>.filled_by(links.size, link => link)
+  kept = indexes.map(i => if scenario.is_link_fixed(i) { some(links[i].threshold) } else { none })
+  match scope {
+    :per_link => Dials { scope, all: indexes.map(i => Dial(scenario, [i])), of_link: indexes, kept }
+    :per_radio => {
+      senders = Set.of(links.map(link => link.from)).keys().sorted()
+      Dials {
+        scope,
+        all: senders.map(radio => Dial(scenario, indexes.filter(i => links[i].from == radio))),
+        of_link: links.map(link => senders.find(link.from) else panic("it's a sender")),
+        kept,
+      }
+    }
   }
 }
 
@@ -60,4 +70,13 @@ pub fn Dials.plan(self, choices: [Threshold]) -> Plan {
 
 pub fn Dials.choices_in(self, plan: [Threshold]) -> Choices {
   @all.map(dial => dial.threshold_in(plan))
+}
+
+// Apart from the fixed radios.
+pub spec fn has_one_threshold_per_radio(scenario: Scenario, plan: [Threshold]) -> Bool {
+  plan.size == scenario.links.size and every i, a in scenario.links {
+    every j, b in scenario.links {
+      a.from != b.from or scenario.radios.get(a.from)?.is_fixed == true or plan[i] == plan[j]
+    }
+  }
 }

@@ -3,6 +3,7 @@ import cli
 import io
 import system
 import ./channel { Channel }
+import ./dials { Scope }
 import ./medium { Medium }
 import ./report
 import ./scenario { Scenario }
@@ -30,6 +31,7 @@ data Recommend {
   time: Length = 2s,  // how much time to simulate for each plan
   seed: Int = 1,      // chooses the traffic, the backoff counters and the plans to try
   rounds: Size = 4,   // how long to search: each round tries up to 36 plans
+  per_radio: Bool,    // give each radio one threshold, for all the links from it
   trials: Bool,       // also list every plan that was tried
 }
 
@@ -88,7 +90,8 @@ fn recommend(loaded: Scenario, options: Recommend, print: fn([u8]) fails io.Erro
   channel = Channel(loaded)
   medium = Medium(channel, loaded.links)
   bench = Bench { scenario: loaded, medium, seed: options.seed, length: options.time.micros() }
-  found = study.conduct(bench, options.rounds)
+  scope: Scope = if options.per_radio { :per_radio } else { :per_link }
+  found = study.conduct(bench, scope, options.rounds)
   report.recommendation(bench, found, print)
   if options.trials { report.all_trials(found.dials, found.trials, print) }
 }

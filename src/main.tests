@@ -347,6 +347,40 @@ test "a radio can't be fixed twice" with scenarios {
   })
 }
 
+test "by radio, the rows and the trials are in the order of the radios, and a fixed one is one row"
+    with scenarios {
+  input = """
+    radio ap 0 0
+    radio ann -30 0 fixed
+    radio bob 30 0
+    radio cat -32 0
+    link bob ap rate 6
+    link ann ap rate 6 load 1
+    link ann cat sizes 200 load 0.1 threshold 200
+    """
+  expected = """
+    radio  threshold  Mbit/s  if nobody reserves  best score with each threshold
+    ann    fixed       0.312               0.538
+    bob    always      3.768               0.720  never=369455 always=430966
+
+    plan                total Mbit/s   score  score with seed 6
+    recommended                4.080  430966             508816
+    nobody reserves            1.258  369455             286228
+    all others reserve         4.080  430966             508816
+
+    Tried 2 plans.
+
+    score	thresholds, in the order of the radios
+    369455	fixed never
+    430966	fixed always
+
+    """
+  with_tool(() => {
+    expect run_command("recommend - --per-radio --trials --seed 5 --time 1s", input: input)
+      == CommandResult { stdout: expected }
+  })
+}
+
 // Runs this short are mostly luck, so that the best plan could be any of them.
 test "what's printed is the best trial, and doubt is voiced when it's due" with scenarios {
   with_tool(() => {

@@ -2,7 +2,7 @@
 import unicode { Align }
 import ./channel { Channel }
 import ./columns { print_table }
-import ./dials { Dial, Dials }
+import ./dials { Dial, Dials, Scope }
 import ./frame { Frame }
 import ./pairs { Silenced, Victim }
 import ./phy { Micros }
@@ -116,6 +116,11 @@ pub fn trace_line(scenario: Scenario, frame: Frame, decoded_by: [Size]) -> Text 
     + "{frame.reserved_until}\t{outcome}\t{names}\n"
 }
 
+table dial_noun(scope: Scope) -> Str {
+  :per_link  => "link"
+  :per_radio => "radio"
+}
+
 pub fn recommendation<E>(bench: Bench, study: Study, print: fn([u8]) fails E) {
   nobody = if does_fixed_link_reserve(bench.scenario) {
     "nobody else reserves"
@@ -124,7 +129,13 @@ pub fn recommendation<E>(bench: Bench, study: Study, print: fn([u8]) fails E) {
   }
 
   print_table(
-    ["link", "threshold", "Mbit/s", "if {nobody}", "best score with each threshold"],
+    [
+      dial_noun(study.dials.scope),
+      "threshold",
+      "Mbit/s",
+      "if {nobody}",
+      "best score with each threshold",
+    ],
     [:left, :left, :right, :right, :left],
     study.dials.all.size,
     (row, column, edit cell) => add_dial_cell(
@@ -156,7 +167,8 @@ pub fn recommendation<E>(bench: Bench, study: Study, print: fn([u8]) fails E) {
 
   print("\nTried {study.trials.all.size.with_noun("plan", "plans")}.\n")
   if study.clean_count > 0 {
-    print("Links that lose no data, left at never in every plan: {study.clean_count}\n")
+    dials = if study.dials.scope is :per_radio { "Radios" } else { "Links" }
+    print("{dials} that lose no data, left at never in every plan: {study.clean_count}\n")
   }
 
   print(doubt(study))
@@ -175,7 +187,10 @@ fn setting(dial: Dial, plan: [Threshold]) -> Text {
 
 fn add_dial_cell(bench: Bench, study: Study, dial: Dial, column: Size, edit cell: Text) {
   match column {
-    0 => bench.scenario.add_link_name(dial.links[0], edit cell)
+    0 => match study.dials.scope {
+      :per_link => bench.scenario.add_link_name(dial.links[0], edit cell)
+      :per_radio => cell.add(bench.scenario.radios[bench.scenario.links[dial.links[0]].from].name)
+    }
     1 => cell.add(setting(dial, study.recommended.plan))
     2 => cell.add(megabits(dial.links.sum(i => study.recommended.delivered[i]), bench.length))
     3 => cell.add(megabits(dial.links.sum(i => study.none_reserve.delivered[i]), bench.length))
@@ -198,7 +213,7 @@ fn best_scores(trials: Trials, dial: Dial) -> Text {
 }
 
 pub fn all_trials<E>(dials: Dials, trials: Trials, print: fn([u8]) fails E) {
-  print("\nscore\tthresholds, in the order of the links\n")
+  print("\nscore\tthresholds, in the order of the {dial_noun(dials.scope)}s\n")
   for trial in trials.all {
     settings = dials.all.map(dial => setting(dial, trial.plan))
     print("{bits_per_second(trial.score)}\t{settings.join(" ")}\n")

@@ -9,7 +9,7 @@ import parallel
 import random { Rng }
 import ./candidates
 import ./clean { CleanDials }
-import ./dials { Choices, Dials }
+import ./dials { Choices, Dials, Scope }
 import ./groups { Groups }
 import ./medium { Medium }
 import ./pairs
@@ -62,14 +62,14 @@ pub type Search {
 // Numbers in LEB128, which takes about a third of the room.
 type Packed = List<u8>
 
-pub fn search(bench: Bench, rounds: Size) -> Search {
-  claim result.dials == Dials(bench.scenario)
+pub fn search(bench: Bench, scope: Scope, rounds: Size) -> Search {
+  claim result.dials == Dials(bench.scenario, scope)
   claim {
     nobody = result.dials.plan(result.dials.all_at(reserve_never))
     result.clean == CleanDials(result.dials, bench.tallies(nobody))
   }
 
-  dials = Dials(bench.scenario)
+  dials = Dials(bench.scenario, scope)
 
   // Never on every dial comes first, since it shows which are clean, and so that it wins a tie.
   nobody = dials.plan(dials.all_at(reserve_never))

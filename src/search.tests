@@ -1,7 +1,7 @@
 import random
 import ./channel { Channel }
 import ./samples { Sample }
-import ./scenario { Link, Point, Radio }
+import ./scenario { Link, Point, Radio, Sizes }
 import ./simulation { Simulation }
 import ./study
 
@@ -9,7 +9,7 @@ fn recommended(text: Str, seed: Int, length: Micros = 500_000) -> List<Text> {
   parsed = scenario.parse(text)
   channel = Channel(parsed)
   medium = Medium(channel, parsed.links)
-  trials = search(Bench { scenario: parsed, medium, seed, length }, 2).trials
+  trials = search(Bench { scenario: parsed, medium, seed, length }, :per_link, 2).trials
   trials.best().plan.map(threshold => "{threshold}")
 }
 
@@ -55,7 +55,7 @@ test "a link by itself isn't told to reserve because a crowd elsewhere should" {
 
   channel = Channel(site)
   medium = Medium(channel, site.links)
-  trials = search(Bench { scenario: site, medium, seed, length: 100_000 }, 1).trials
+  trials = search(Bench { scenario: site, medium, seed, length: 100_000 }, :per_link, 1).trials
   expect trials.best().plan.last() == threshold.reserve_never
 }
 
@@ -82,7 +82,7 @@ test "no site is given worse thresholds than were tried there, for the sake of d
   parsed = scenario.parse(distant_sites(seed, 24 / size, size))
   channel = Channel(parsed)
   bench = Bench { scenario: parsed, medium: Medium(channel, parsed.links), seed, length: 10_000 }
-  found = search(bench, seed / 4 % 3)
+  found = search(bench, :per_link, seed / 4 % 3)
   scores = site_scores(found, found.trials.best().plan, size)
   for trial in found.trials.all {
     for site, tried in site_scores(found, trial.plan, size) { expect tried <= scores[site] }
@@ -98,7 +98,7 @@ test "each plan is recorded once, with the score that running it gives" (sample:
   channel = Channel(generated)
   medium = Medium(channel, generated.links)
   bench = Bench { scenario: generated, medium, seed: sample.seed, length: 3_000 }
-  found = search(bench, 1)
+  found = search(bench, :per_link, 1)
   trials = found.trials
   expect Set.of(trials.all.map(trial => trial.plan)).size == trials.all.size
   for trial in trials.all {
@@ -142,7 +142,7 @@ test "just the links that lose data are ever tried with a reservation" (sample: 
   site = each(sample.scenario(), samples.unusual(seed))
   channel = Channel(site)
   bench = Bench { scenario: site, medium: Medium(channel, site.links), seed, length: 3_000 }
-  plans = search(bench, seed % 3).trials.all.map(trial => trial.plan)
+  plans = search(bench, :per_link, seed % 3).trials.all.map(trial => trial.plan)
   loses = loses_data(bench)
   for link, is_lossy in loses {
     expect plans.any(plan => plan[link] != threshold.reserve_never) == is_lossy
@@ -168,7 +168,7 @@ test "no plan changes a fixed link, which counts when the clean ones are found" 
   site = samples.partly_fixed(each(sample.scenario(), samples.unusual(seed)), seed)
   channel = Channel(site)
   bench = Bench { scenario: site, medium: Medium(channel, site.links), seed, length: 3_000 }
-  found = study.conduct(bench, seed % 3)
+  found = study.conduct(bench, :per_link, seed % 3)
   plans =
     found.trials.all.map(trial => trial.plan) + [found.none_reserve.plan, found.all_reserve.plan]
   var clean_count = 0
@@ -182,6 +182,54 @@ test "no plan changes a fixed link, which counts when the clean ones are found" 
   }
 
   expect found.clean_count == clean_count
+}
+
+test "by radio, each has one threshold, and just those that lose data ever reserve" (
+  sample: Sample,
+  seed: u16,
+) {
+  site = samples.partly_fixed(each(sample.scenario(), samples.unusual(seed)), seed)
+  channel = Channel(site)
+  bench = Bench { scenario: site, medium: Medium(channel, site.links), seed, length: 3_000 }
+  found = study.conduct(bench, :per_radio, seed % 3)
+  plans =
+    found.trials.all.map(trial => trial.plan) + [found.none_reserve.plan, found.all_reserve.plan]
+  loses = loses_data(bench)
+  var clean_count = 0
+  for index, radio in site.radios {
+    links = links_from(site, index)
+    first = links.first() else continue
+    if radio.is_fixed {
+      expect plans.all(plan => links.all(i => plan[i] == site.links[i].threshold))
+      continue
+    }
+
+    is_lossy = links.any(i => loses[i])
+    expect plans.all(plan => links.all(i => plan[i] == plan[first]))
+    expect plans.any(plan => plan[first] != threshold.reserve_never) == is_lossy
+    expect plans.all(plan => candidates_of(site, links).has(plan[first]))
+    clean_count += Int(not is_lossy)
+  }
+
+  expect found.clean_count == clean_count
+
+  // One plan has each radio that loses data at its first link's threshold.
+  expect plans.has(List.filled_by(site.links.size, i => {
+    links = links_from(site, site.links[i].from)
+    if site.radios[site.links[i].from].is_fixed { return site.links[i].threshold }
+    if not links.any(link => loses[link]) { return threshold.reserve_never }
+    candidates.usual_name(sizes_of(site, links), site.links[links[0]].threshold)
+  }))
+}
+
+fn links_from(site: Scenario, radio: Size) -> List<Size> {
+  List<Size>.filled_by(site.links.size, i => i).filter(i => site.links[i].from == radio)
+}
+
+fn sizes_of(site: Scenario, links: [Size]) -> Sizes { links.flat_map(i => site.links[i].sizes) }
+
+fn candidates_of(site: Scenario, links: [Size]) -> List<Threshold> {
+  candidates.for_sizes(sizes_of(site, links), site.links[links[0]].threshold)
 }
 
 test "a link with every size there is can be searched" {

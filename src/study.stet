@@ -1,6 +1,6 @@
 // A recommendation, and what it takes to judge it.
 import parallel
-import ./dials { Dials }
+import ./dials { Dials, Scope, has_one_threshold_per_radio }
 import ./search { Bench, Search }
 import ./simulation { Plan }
 import ./threshold { reserve_always, reserve_never }
@@ -20,7 +20,7 @@ pub data Study {
   fresh_seed: Int,
 }
 
-pub fn conduct(bench: Bench, rounds: Size) -> Study {
+pub fn conduct(bench: Bench, scope: Scope, rounds: Size) -> Study {
   claim result.recommended.plan == result.trials.best().plan
 
   // A fixed link has its own threshold in every plan that's tried.
@@ -30,7 +30,13 @@ pub fn conduct(bench: Bench, rounds: Size) -> Study {
     }
   }
 
-  // Any other link that loses no data when nobody else reserves is at never in all of them.
+  // By radio, none of them gives two thresholds to a radio that isn't fixed.
+  claim if scope is :per_radio {
+    every trial in result.trials.all { has_one_threshold_per_radio(bench.scenario, trial.plan) }
+  }
+
+  // A link that isn't fixed is at never in all of them, if it loses no data when nobody else
+  // reserves. By radio, that has to be so of all its sender's links.
   claim {
     (radios, links) = (bench.scenario.radios[..], bench.scenario.links[..])
     nobody =
@@ -38,14 +44,19 @@ pub fn conduct(bench: Bench, rounds: Size) -> Study {
     tallies = simulation.run(bench.scenario, bench.medium, nobody, bench.seed, bench.length)
     every trial in result.trials.all {
       every i, link in links {
-        if not radios[link.from].is_fixed and tallies[i].data_lost == 0 {
-          trial.plan[i] == reserve_never
+        loses_nothing = match scope {
+          :per_link => tallies[i].data_lost == 0
+          :per_radio => every j, other in links {
+            other.from != link.from or tallies[j].data_lost == 0
+          }
         }
+
+        if loses_nothing and not radios[link.from].is_fixed { trial.plan[i] == reserve_never }
       }
     }
   }
 
-  found = search.search(bench, rounds)
+  found = search.search(bench, scope, rounds)
   fresh = Bench { ..bench, seed: bench.seed +% 1 }
   plans = [
     found.trials.best().plan,
