@@ -347,6 +347,41 @@ test "a radio can't be fixed twice" with scenarios {
   })
 }
 
+test "by radio, a clean link takes its sender's threshold unless all its links are clean"
+    with scenarios {
+  input = """
+    radio ap 0 0
+    radio ann -30 0
+    radio bob -60 0
+    radio near 2 0
+    radio tv 300 0
+    radio cat 303 0
+    link cat tv threshold always
+    link bob ann rate 12 sizes 60,1500
+    link ap near rate 6 sizes 600
+    link ap ann rate 12 sizes 60,1500
+    """
+  expected = """
+    radio  threshold  Mbit/s  if nobody reserves  best score with each threshold
+    ap     600         3.340               1.956  never=2986011 600=3648542 60=3544423 always=3459216
+    bob    60          3.250               1.450  never=3036301 60=3648542 always=3594853
+    cat    never      17.310              17.310  never=3648542
+
+    plan                total Mbit/s    score  score with seed 2
+    recommended               23.901  3648542            3687002
+    nobody reserves           20.716  2366382            2353555
+    all others reserve        23.094  3410501            3348505
+
+    Tried 12 plans.
+    Radios that lose no data, left at never in every plan: 1
+
+    """
+  with_tool(() => {
+    expect run_command("recommend - --per-radio", input: input)
+      == CommandResult { stdout: expected }
+  })
+}
+
 test "by radio, the rows and the trials are in the order of the radios, and a fixed one is one row"
     with scenarios {
   input = """

@@ -23,6 +23,7 @@ import ./trials { Trial, Trials }
 
 const runs_per_round = 32
 const max_polishing_runs = 64
+const max_exhaustive_runs = 64  // By radio, all the possible plans are tried if there are so few.
 
 // Half of a round's runs have to be enough for all of a dial's candidates.
 expect candidates.max_count <= runs_per_round / 2
@@ -92,6 +93,11 @@ pub fn search(bench: Bench, scope: Scope, rounds: Size) -> Search {
   state.note_result(nobody, first.result)
   common = candidates.common.map(bytes => dials.all_at(Threshold { bytes: u16(bytes) }))
   state.try_choices(common + [dials.each_at_its_own()])
+  if scope is :per_radio and combinations(state.candidates, max_exhaustive_runs) is some(all) {
+    state.try_choices(all)
+    return state
+  }
+
   state.explore(neighbors, rounds)
   state.try_choices([dials.choices_in(state.groups.best_plan)])
   state.polish()
@@ -145,6 +151,17 @@ fn Search.try_choices(edit self, all: [Choices]) {
   plans = all.map(choices => @plan(choices))
   fresh = Set.of(plans.filter(plan => not @results.has(plan))).keys()
   for run in take run_side_by_side(@bench, fresh) { @record(run) }
+}
+
+// Returns every way to choose a candidate for each dial, or none if there are more than `limit`.
+fn combinations(by_dial: [List<Threshold>], limit: Size) -> List<Choices>? {
+  var all: List<Choices> = [Choices()]
+  for options in by_dial {
+    if all.size * options.size > limit { return none }
+    all = all.flat_map(start => options.map(option => start + [option]))
+  }
+
+  all
 }
 
 // Each round varies the groups' best thresholds so far, and then tries the changes that the

@@ -195,7 +195,7 @@ test "by radio, each has one threshold, and just those that lose data ever reser
   plans =
     found.trials.all.map(trial => trial.plan) + [found.none_reserve.plan, found.all_reserve.plan]
   loses = loses_data(bench)
-  var clean_count = 0
+  var clean_count = 0, possible = 1.0
   for index, radio in site.radios {
     links = links_from(site, index)
     first = links.first() else continue
@@ -208,10 +208,11 @@ test "by radio, each has one threshold, and just those that lose data ever reser
     expect plans.all(plan => links.all(i => plan[i] == plan[first]))
     expect plans.any(plan => plan[first] != threshold.reserve_never) == is_lossy
     expect plans.all(plan => candidates_of(site, links).has(plan[first]))
-    clean_count += Int(not is_lossy)
+    if is_lossy { possible *= F64(candidates_of(site, links).size) } else { clean_count += 1 }
   }
 
   expect found.clean_count == clean_count
+  if possible <= 64.0 { expect F64(Set.of(plans).size) == possible }
 
   // One plan has each radio that loses data at its first link's threshold.
   expect plans.has(List.filled_by(site.links.size, i => {
@@ -220,6 +221,25 @@ test "by radio, each has one threshold, and just those that lose data ever reser
     if not links.any(link => loses[link]) { return threshold.reserve_never }
     candidates.usual_name(sizes_of(site, links), site.links[links[0]].threshold)
   }))
+}
+
+test "by radio, 64 possible plans are all tried, whatever the rounds, and 65 aren't" {
+  (seven, many) = ("1,2,3,4,5,6,1500", List.filled_by(23, i => "{100 * i + 100}").join(","))
+  (first, second, rounds, is_exhaustive) = each(
+    (seven, seven, 0, true),
+    (seven, seven, 1_000_000_000, true),
+    ("1,2,3,1500", many[..], 0, false),
+  )
+  site = scenario.parse(
+    "radio ap 0 0\nradio ann -30 0\nradio bob 30 0\n"
+      + "link ann ap rate 6 sizes {first}\nlink bob ap rate 6 sizes {second}"
+  )
+  channel = Channel(site)
+  bench = Bench { scenario: site, medium: Medium(channel, site.links), seed: 1, length: 20_000 }
+  possible = candidates_of(site, [0]).size * candidates_of(site, [1]).size
+  expect possible == if is_exhaustive { 64 } else { 65 }
+  expect (search(bench, :per_radio, rounds).trials.all.size == possible) == is_exhaustive
+  expect search(bench, :per_link, 0).trials.all.size < possible
 }
 
 fn links_from(site: Scenario, radio: Size) -> List<Size> {
