@@ -36,6 +36,7 @@ None.
 - A whole plan, with a threshold for every link, gets one score, which favors fair shares over the largest total. The report doesn't mark which thresholds matter, among the links that aren't clean.
 - The search always tries each link's own threshold, and plans with never, 0, 128, 256, 512, 1024 or 2048 on every link, except that the clean links stay at never and the fixed ones as they are. With `--per-radio`, a radio's own threshold is its first link's, whether that's given, inherited or the default. Of plans that tie, the first wins, and never is tried first.
 - Links that silence or disturb one another, directly or through others, form a group. The search also tries the plan that gives each group the thresholds with which it did best.
+- In a small network, the search ends by trying every change of one threshold until none is better. Whether it's small goes by its links, even with `--per-radio`: the links whose thresholds can vary have at most 64 possible changes in all.
 - A recommended threshold is never, always, or the longest of the link's sizes that goes unreserved. If a link has more than seven sizes, only some are tried. With `--per-radio`, the same goes for the sizes of all a radio's links together, and the 64 plans or fewer that are all tried are those made of these thresholds.
 - A radio's links are those from it. A link to a fixed radio is set like any other, and `--scenario` leaves the line of a radio with no links alone.
 - With `--per-radio --scenario`, a link that isn't fixed loses its own threshold even if that agrees with the advice.

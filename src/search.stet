@@ -265,9 +265,21 @@ fn schedule(options: [Threshold], favorite: Threshold, edit rng: Rng) -> List<Th
   thresholds
 }
 
+// This counts the changes link by link, even if the dials are radios. A large office may have few
+// radios to set, but its runs are slow, and luck would keep the polishing going.
+fn Search.is_small(self) -> Bool {
+  var changes = 0
+  for index, link in @bench.scenario.links {
+    if @candidates[@dials.of_link[index]].size == 1 { continue }
+    changes += candidates.for_sizes(link.sizes, link.threshold).size - 1
+  }
+
+  changes <= max_polishing_runs
+}
+
 // In a small network, tries every change of one dial in the best plan, until none is better.
 fn Search.polish(edit self) {
-  if @candidates.sum(options => options.size - 1) > max_polishing_runs { return }
+  if not @is_small() { return }
   loop {
     leader = @trials.best_index
     var changed = List<Choices>()

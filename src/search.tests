@@ -242,6 +242,23 @@ test "by radio, 64 possible plans are all tried, whatever the rounds, and 65 are
   expect search(bench, :per_link, 0).trials.all.size < possible
 }
 
+test "by radio, no change of one radio is left untried in a small network" {
+  site = scenario.parse(distant_sites(each(1..=3), 2, 3))
+  channel = Channel(site)
+  bench = Bench { scenario: site, medium: Medium(channel, site.links), seed: 1, length: 50_000 }
+  trials = search(bench, :per_radio, 0).trials
+  lossy = loses_data(bench)
+  expect lossy.count(is_lossy => is_lossy) > 3  // That makes more than 64 plans.
+  for link, is_lossy in lossy {
+    if not is_lossy { continue }
+    expect candidates_of(site, [link]).all(option => {
+      var changed = copy trials.best().plan
+      changed[link] = option
+      trials.all.any(trial => trial.plan == changed)
+    })
+  }
+}
+
 fn links_from(site: Scenario, radio: Size) -> List<Size> {
   List<Size>.filled_by(site.links.size, i => i).filter(i => site.links[i].from == radio)
 }
