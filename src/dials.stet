@@ -72,6 +72,12 @@ pub fn Dials.choices_in(self, plan: [Threshold]) -> Choices {
   @all.map(dial => dial.threshold_in(plan))
 }
 
+pub spec fn keeps_fixed_thresholds(scenario: Scenario, plan: [Threshold]) -> Bool {
+  every i, link in scenario.links {
+    scenario.radios.get(link.from)?.is_fixed != true or plan.get(i) == link.threshold
+  }
+}
+
 // Apart from the fixed radios.
 pub spec fn has_one_threshold_per_radio(scenario: Scenario, plan: [Threshold]) -> Bool {
   plan.size == scenario.links.size and every i, a in scenario.links {

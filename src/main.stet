@@ -2,10 +2,12 @@
 import cli
 import io
 import system
+import ./advice
 import ./channel { Channel }
 import ./dials { Scope }
 import ./medium { Medium }
 import ./report
+import ./rewrite
 import ./scenario { Scenario }
 import ./search { Bench }
 import ./simulation { Simulation }
@@ -33,7 +35,8 @@ data Recommend {
   rounds: Size = 4,   // how long to search: each round tries up to 36 plans
   per_radio: Bool,    // give each radio one threshold, for all the links from it
   trials: Bool,       // also list every plan that was tried
-}
+  scenario: Bool,     // print the scenario with the advice put in, in place of the report
+} where not (scenario and trials), "--scenario can't be used with --trials"
 
 Command is cli.Cli
 Simulate is cli.Cli { threshold as "--threshold SIZE" }
@@ -42,12 +45,15 @@ Recommend is cli.Cli
 // The ways that a run can fail, each with its exit code and the message for the user.
 data Failure { exit_code: u8, message: Text }
 
-fn load(file: cli.FileOrDash) -> Scenario {
+fn read_text(file: cli.FileOrDash) -> Text {
   bytes = io.reader_or_stdin(file.path()).read_all() catch e {
     fail Failure { exit_code: 2, message: "{e}" }
   }
 
-  text = bytes.utf8() else fail Failure { exit_code: 1, message: "the scenario isn't UTF-8" }
+  bytes.into_text() else fail Failure { exit_code: 1, message: "the scenario isn't UTF-8" }
+}
+
+fn parse(text: Str) -> Scenario {
   scenario.parse(text) catch e {
     fail Failure { exit_code: 1, message: "line {e.number}: {e.message}" }
   }
@@ -56,11 +62,11 @@ fn load(file: cli.FileOrDash) -> Scenario {
 fn run(command: Command, print: fn([u8]) fails io.Error) {
   match command {
     :pairs(file) => {
-      loaded = load(file)
+      loaded = parse(read_text(file))
       report.problem_pairs(loaded, Channel(loaded), print)
     }
-    :simulate(file, options) => simulate(load(file), options, print)
-    :recommend(file, options) => recommend(load(file), options, print)
+    :simulate(file, options) => simulate(parse(read_text(file)), options, print)
+    :recommend(file, options) => recommend(read_text(file), options, print)
   }
 }
 
@@ -86,12 +92,17 @@ fn simulate(loaded: Scenario, options: Simulate, print: fn([u8]) fails io.Error)
   }
 }
 
-fn recommend(loaded: Scenario, options: Recommend, print: fn([u8]) fails io.Error) {
+fn recommend(text: Str, options: Recommend, print: fn([u8]) fails io.Error) {
+  loaded = parse(text)
   channel = Channel(loaded)
   medium = Medium(channel, loaded.links)
   bench = Bench { scenario: loaded, medium, seed: options.seed, length: options.time.micros() }
   scope: Scope = if options.per_radio { :per_radio } else { :per_link }
   found = study.conduct(bench, scope, options.rounds)
+  if options.scenario {
+    return print(rewrite.apply(text, advice.edits(loaded, scope, found.recommended.plan)))
+  }
+
   report.recommendation(bench, found, print)
   if options.trials { report.all_trials(found.dials, found.trials, print) }
 }

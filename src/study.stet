@@ -1,6 +1,6 @@
 // A recommendation, and what it takes to judge it.
 import parallel
-import ./dials { Dials, Scope, has_one_threshold_per_radio }
+import ./dials { Dials, Scope, has_one_threshold_per_radio, keeps_fixed_thresholds }
 import ./search { Bench, Search }
 import ./simulation { Plan }
 import ./threshold { reserve_always, reserve_never }
@@ -24,11 +24,7 @@ pub fn conduct(bench: Bench, scope: Scope, rounds: Size) -> Study {
   claim result.recommended.plan == result.trials.best().plan
 
   // A fixed link has its own threshold in every plan that's tried.
-  claim every trial in result.trials.all {
-    every i, link in bench.scenario.links {
-      if bench.scenario.radios[link.from].is_fixed { trial.plan[i] == link.threshold }
-    }
-  }
+  claim every trial in result.trials.all { keeps_fixed_thresholds(bench.scenario, trial.plan) }
 
   // By radio, none of them gives two thresholds to a radio that isn't fixed.
   claim if scope is :per_radio {

@@ -20,3 +20,13 @@ for scenario in office.txt one_size.txt; do
   [ "$by_radio" -le $((by_link * 11 / 10)) ] \
     || { echo "$scenario: $by_radio plans by radio, and $by_link by link"; exit 1; }
 done
+
+# Only the access points' lines change in the printed scenario, and it has the thresholds and the
+# total throughput that were promised.
+"$PROGRAM" recommend office.txt --per-radio --time 100ms > report
+"$PROGRAM" recommend office.txt --per-radio --time 100ms --scenario > advised.txt
+sed '/^radio ap/s/ threshold [a-z0-9]*$//' advised.txt | cmp - office.txt
+"$PROGRAM" simulate advised.txt --time 100ms > simulated
+[ "$(awk '$1 == "recommended" { print $2 }' report)" = "$(awk '$1 == "Total:" { print $2 }' simulated)" ]
+awk '$1 ~ /^ap/ { print $1, $2 }' report > promised
+awk -F '[> ]+' '$1 ~ /^ap/ { print $1, $3 }' simulated | uniq | diff promised -
