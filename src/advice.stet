@@ -22,21 +22,42 @@ pub fn edits(scenario: Scenario, scope: Scope, plan: [Threshold]) -> Edits {
     not scenario.radios[link.from].is_fixed or result.links[i] is :keep
   }
 
-  var radios = List<Edit>.filled(scenario.radios.size, :keep)
-  var links = List<Edit>.filled(scenario.links.size, :keep)
-  for i, link in scenario.links {
-    radio = scenario.radios[link.from]
-    if radio.is_fixed { continue }
-    match scope {
-      :per_link => if differ_on(link, link.threshold, plan[i]) { links[i] = :set(plan[i]) }
-      :per_radio => {
-        links[i] = :remove
-        if differ_on(link, radio.threshold, plan[i]) { radios[link.from] = :set(plan[i]) }
+  Edits {
+    radios: List.filled_by(scenario.radios.size, radio => {
+      is_set = scope is :per_radio and not scenario.radios[radio].is_fixed
+      if is_set { radio_edit(scenario, radio, plan) } else { :keep }
+    }),
+    links: List.filled_by(
+      scenario.links.size,
+      link => link_edit(scenario, scope, link, plan[link]),
+    ),
+  }
+}
+
+fn radio_edit(scenario: Scenario, radio: Size, plan: [Threshold]) -> Edit {
+  claim match result {
+    :keep => every i, link in scenario.links {
+      link.from != radio or every size in link.sizes {
+        scenario.radios[radio].threshold.reserves(size) == plan[i].reserves(size)
       }
     }
+    :set(value) => any i, link in scenario.links { link.from == radio and plan.get(i) == value }
+    :remove => false
   }
 
-  Edits { radios, links }
+  current = scenario.radios[radio].threshold
+  for i, link in scenario.links {
+    if link.from == radio and differ_on(link, current, plan[i]) { return :set(plan[i]) }
+  }
+
+  :keep
+}
+
+fn link_edit(scenario: Scenario, scope: Scope, index: Size, advised: Threshold) -> Edit {
+  if scenario.is_link_fixed(index) { return :keep }
+  if scope is :per_radio { return :remove }
+  link = scenario.links[index]
+  if differ_on(link, link.threshold, advised) { :set(advised) } else { :keep }
 }
 
 fn differ_on(link: Link, a: Threshold, b: Threshold) -> Bool {

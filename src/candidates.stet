@@ -14,6 +14,7 @@ pub const max_count = max_spread + 1 + common.size
 
 pub fn usual_name(sizes: Sizes, threshold: Threshold) -> Threshold {
   claim every size in sizes { result.reserves(size) == threshold.reserves(size) }
+  claim if threshold == reserve_never { result == reserve_never }
 
   if not sizes.any(size => threshold.reserves(size)) { return reserve_never }
   longest = sizes.filter(size => not threshold.reserves(size)).max() else return reserve_always

@@ -1,7 +1,7 @@
 // What the advice can set. A dial is one threshold, which goes for each of its links. The search
 // chooses a threshold for each dial, and only this module turns those choices into a plan.
 import ./candidates
-import ./scenario { Scenario, Sizes }
+import ./scenario { Link, Scenario, Sizes }
 import ./simulation { Plan }
 import ./threshold { Threshold }
 
@@ -35,9 +35,15 @@ pub type Dials {
   pub readonly of_link: List<Size>,
   kept: List<Threshold?>,  // For each link, its threshold if it's fixed.
 }
+  claim @kept.size == @of_link.size
+  claim every link, dial in @of_link {
+    dial < @all.size and @all[dial].is_fixed == (@kept[link] is not none)
+  }
 
 // The dials are in the order of the scenario's links, or of its radios.
 pub fn Dials.new(scenario: Scenario, scope: Scope) -> Dials {
+  claim result.belong_to(scenario, scope)
+
   links = scenario.links[..]
   indexes = List<Size>.filled_by(links.size, link => link)
   kept = indexes.map(i => if scenario.is_link_fixed(i) { some(links[i].threshold) } else { none })
@@ -65,6 +71,8 @@ pub fn Dials.each_at_its_own(self) -> Choices {
 
 // A fixed link keeps its threshold, whatever is chosen for its dial.
 pub fn Dials.plan(self, choices: [Threshold]) -> Plan {
+  claim @allow(result)
+
   List.filled_by(@of_link.size, link => @kept[link] else choices[@of_link[link]])
 }
 
@@ -72,9 +80,47 @@ pub fn Dials.choices_in(self, plan: [Threshold]) -> Choices {
   @all.map(dial => dial.threshold_in(plan))
 }
 
+// Whether the plan can be made by turning these dials.
+pub spec fn Dials.allow(self, plan: [Threshold]) -> Bool {
+  plan.size == @of_link.size and every i, dial in @of_link {
+    if @kept[i] is some(own) {
+      plan[i] == own
+    } else {
+      every j, other in @of_link { other != dial or plan[j] == plan[i] }
+    }
+  }
+}
+
+pub spec fn Dials.belong_to(self, scenario: Scenario, scope: Scope) -> Bool {
+  links = scenario.links
+  @of_link.size == links.size and every i, link in links {
+    members = @all[@of_link[i]].links
+    is_grouped = match scope {
+      :per_link => every j in members { j == i }
+      :per_radio => every j in members { j < links.size and links[j].from == link.from }
+        and every j, other in links { other.from != link.from or @of_link[j] == @of_link[i] }
+    }
+
+    is_grouped
+      and @kept[i] == if is_from_fixed_radio(scenario, link) { some(link.threshold) } else { none }
+  }
+}
+
+pub spec fn is_from_fixed_radio(scenario: Scenario, link: Link) -> Bool {
+  scenario.radios.get(link.from)?.is_fixed == true
+}
+
+pub spec fn nobody_else_reserves(scenario: Scenario) -> [Threshold] {
+  scenario.links.map(link => if is_from_fixed_radio(scenario, link) {
+    link.threshold
+  } else {
+    threshold.reserve_never
+  })
+}
+
 pub spec fn keeps_fixed_thresholds(scenario: Scenario, plan: [Threshold]) -> Bool {
   every i, link in scenario.links {
-    scenario.radios.get(link.from)?.is_fixed != true or plan.get(i) == link.threshold
+    not is_from_fixed_radio(scenario, link) or plan.get(i) == link.threshold
   }
 }
 
@@ -82,7 +128,7 @@ pub spec fn keeps_fixed_thresholds(scenario: Scenario, plan: [Threshold]) -> Boo
 pub spec fn has_one_threshold_per_radio(scenario: Scenario, plan: [Threshold]) -> Bool {
   plan.size == scenario.links.size and every i, a in scenario.links {
     every j, b in scenario.links {
-      a.from != b.from or scenario.radios.get(a.from)?.is_fixed == true or plan[i] == plan[j]
+      a.from != b.from or is_from_fixed_radio(scenario, a) or plan[i] == plan[j]
     }
   }
 }

@@ -9,7 +9,7 @@ import parallel
 import random { Rng }
 import ./candidates
 import ./clean { CleanDials }
-import ./dials { Choices, Dials, Scope }
+import ./dials { Choices, Dials, Scope, nobody_else_reserves }
 import ./groups { Groups }
 import ./medium { Medium }
 import ./pairs
@@ -57,6 +57,8 @@ pub type Search {
   groups: Groups,
   results: Map<Plan, Packed>,  // For each plan that was tried, what each link delivered.
 }
+  claim every i, dial in @dials.all { not dial.is_fixed or @clean.is_clean.get(i) == false }
+  claim every trial in @trials.all { @dials.allow(trial.plan) }
   claim every trial in @trials.all { @clean.are_spared_in(@dials, trial.plan) }
   claim every method { @dials == old @dials and @clean == old @clean }
 
@@ -64,16 +66,14 @@ pub type Search {
 type Packed = List<u8>
 
 pub fn search(bench: Bench, scope: Scope, rounds: Size) -> Search {
-  claim result.dials == Dials(bench.scenario, scope)
-  claim {
-    nobody = result.dials.plan(result.dials.all_at(reserve_never))
-    result.clean == CleanDials(result.dials, bench.tallies(nobody))
-  }
+  claim result.dials.belong_to(bench.scenario, scope)
+  claim result.clean.follow_from(result.dials, bench.tallies(nobody_else_reserves(bench.scenario)))
 
   dials = Dials(bench.scenario, scope)
 
   // Never on every dial comes first, since it shows which are clean, and so that it wins a tie.
   nobody = dials.plan(dials.all_at(reserve_never))
+  prove nobody == nobody_else_reserves(bench.scenario)
   tallies = bench.tallies(nobody)
   clean = CleanDials(dials, tallies)
   first = Run(bench, nobody, tallies.map(tally => tally.bytes_delivered))
@@ -106,7 +106,7 @@ pub fn search(bench: Bench, scope: Scope, rounds: Size) -> Search {
 
 // Returns the plan that's tried for these choices, in which the clean dials are at never.
 pub fn Search.plan(self, choices: [Threshold]) -> Plan {
-  claim @clean.are_spared_in(@dials, result)
+  claim @dials.allow(result) and @clean.are_spared_in(@dials, result)
 
   @dials.plan(@clean.spare(choices))
 }
@@ -134,7 +134,7 @@ fn run_side_by_side(bench: Bench, plans: [Plan]) -> List<Run> {
 }
 
 fn Search.record(edit self, take run: Run) {
-  proved require @clean.are_spared_in(@dials, run.trial.plan)
+  proved require @dials.allow(run.trial.plan), @clean.are_spared_in(@dials, run.trial.plan)
 
   Run { trial, result } = take run
   @note_result(trial.plan, result)

@@ -1,6 +1,9 @@
 // A recommendation, and what it takes to judge it.
 import parallel
-import ./dials { Dials, Scope, has_one_threshold_per_radio, keeps_fixed_thresholds }
+import ./clean { spares_what_loses_nothing, sparing_dials_is_enough }
+import ./dials {
+  Dials, Scope, has_one_threshold_per_radio, keeps_fixed_thresholds, nobody_else_reserves,
+}
 import ./search { Bench, Search }
 import ./simulation { Plan }
 import ./threshold { reserve_always, reserve_never }
@@ -34,25 +37,21 @@ pub fn conduct(bench: Bench, scope: Scope, rounds: Size) -> Study {
   // A link that isn't fixed is at never in all of them, if it loses no data when nobody else
   // reserves. By radio, that has to be so of all its sender's links.
   claim {
-    (radios, links) = (bench.scenario.radios[..], bench.scenario.links[..])
-    nobody =
-      links.map(link => if radios[link.from].is_fixed { link.threshold } else { reserve_never })
+    nobody = nobody_else_reserves(bench.scenario)
     tallies = simulation.run(bench.scenario, bench.medium, nobody, bench.seed, bench.length)
     every trial in result.trials.all {
-      every i, link in links {
-        loses_nothing = match scope {
-          :per_link => tallies[i].data_lost == 0
-          :per_radio => every j, other in links {
-            other.from != link.from or tallies[j].data_lost == 0
-          }
-        }
-
-        if loses_nothing and not radios[link.from].is_fixed { trial.plan[i] == reserve_never }
-      }
+      spares_what_loses_nothing(bench.scenario, scope, tallies, trial.plan)
     }
   }
 
   found = search.search(bench, scope, rounds)
+  spec tallies = bench.tallies(nobody_else_reserves(bench.scenario))
+  prove every trial in found.trials.all {
+    spares_what_loses_nothing(bench.scenario, scope, tallies, trial.plan)
+  } by {
+    sparing_dials_is_enough(bench.scenario, scope, found.dials, found.clean, tallies, trial.plan)
+  }
+
   fresh = Bench { ..bench, seed: bench.seed +% 1 }
   plans = [
     found.trials.best().plan,
