@@ -68,17 +68,3 @@ pub spec fn spares_what_loses_nothing(
     not loses_nothing or is_from_fixed_radio(scenario, link) or plan.get(i) == reserve_never
   }
 }
-
-pub proof fn sparing_dials_is_enough(
-  scenario: Scenario,
-  scope: Scope,
-  dials: Dials,
-  clean: CleanDials,
-  tallies: [Tally],
-  plan: [Threshold],
-) {
-  require dials.belong_to(scenario, scope),
-    clean.follow_from(dials, tallies),
-    clean.are_spared_in(dials, plan)
-  claim spares_what_loses_nothing(scenario, scope, tallies, plan)
-}

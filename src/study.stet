@@ -1,6 +1,6 @@
 // A recommendation, and what it takes to judge it.
 import parallel
-import ./clean { spares_what_loses_nothing, sparing_dials_is_enough }
+import ./clean { spares_what_loses_nothing }
 import ./dials {
   Dials, Scope, has_one_threshold_per_radio, keeps_fixed_thresholds, nobody_else_reserves,
 }
@@ -48,8 +48,6 @@ pub fn conduct(bench: Bench, scope: Scope, rounds: Size) -> Study {
   spec tallies = bench.tallies(nobody_else_reserves(bench.scenario))
   prove every trial in found.trials.all {
     spares_what_loses_nothing(bench.scenario, scope, tallies, trial.plan)
-  } by {
-    sparing_dials_is_enough(bench.scenario, scope, found.dials, found.clean, tallies, trial.plan)
   }
 
   fresh = Bench { ..bench, seed: bench.seed +% 1 }
