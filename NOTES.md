@@ -15,6 +15,7 @@ None.
 9. A scenario means the same, whichever line ends it has.
 10. No plan changes a fixed radio's thresholds, and with `--per-radio` none gives two thresholds to any other radio.
 11. Simulating the scenario that `recommend --scenario` prints, with the same time and seed, gives exactly the throughputs of the recommended plan.
+12. No advice is below its radio's `lowest`, and the scenario that `recommend --scenario` prints is always accepted.
 
 ## Other rules
 - The timing and rates are those of 802.11a, on one channel.
@@ -34,10 +35,11 @@ None.
 - Positions are rounded to millimeters, and radios less than a meter apart lose as much as at a meter. A radio that's exactly on a wall isn't behind it.
 - A path that touches the very end of a wall takes half of that wall's loss, so one through a joint or a corner loses the mean of its two walls. Mirroring or turning a floor plan changes no signal.
 - A whole plan, with a threshold for every link, gets one score, which favors fair shares over the largest total. The report doesn't mark which thresholds matter, among the links that aren't clean.
-- The search always tries each link's own threshold, and plans with never, 0, 128, 256, 512, 1024 or 2048 on every link, except that the clean links stay at never and the fixed ones as they are. With `--per-radio`, a radio's own threshold is its first link's, whether that's given, inherited or the default. Of plans that tie, the first wins, and never is tried first.
+- The search always tries each link's own threshold, and plans with never, 0, 128, 256, 512, 1024 or 2048 on every link, except that the clean links stay at never, the fixed ones stay as they are, and a threshold below its radio's `lowest` is raised to that. With `--per-radio`, a radio's own threshold is its first link's, whether that's given, inherited or the default. Of plans that tie, the first wins, and never is tried first.
 - Links that silence or disturb one another, directly or through others, form a group. The search also tries the plan that gives each group the thresholds with which it did best.
-- In a small network, the search ends by trying every change of one threshold until none is better. Whether it's small goes by its links, even with `--per-radio`: the links whose thresholds can vary have at most 64 possible changes in all.
-- A recommended threshold is never, always, or the longest of the link's sizes that goes unreserved. If a link has more than seven sizes, only some are tried. With `--per-radio`, the same goes for the sizes of all a radio's links together, and the 64 plans or fewer that are all tried are those made of these thresholds.
+- In a small network, the search ends by trying every change of one threshold until none is better. Whether it's small goes by its links, even with `--per-radio`: the links whose thresholds can vary have at most 64 possible changes in all, leaving out those that `lowest` rules out.
+- A recommended threshold is never, always, or the longest of the link's sizes that goes unreserved. If that's below the radio's `lowest`, it's `lowest` instead, or never if `lowest` reserves for none of the sizes. If a link has more than seven sizes, only some are tried, and sizes below `lowest` count toward the seven. With `--per-radio`, the same goes for the sizes of all a radio's links together, and the 64 plans or fewer that are all tried are those made of these thresholds.
+- A link that loses data isn't counted as clean, even if `lowest` leaves it nothing but never.
 - A radio's links are those from it. A link to a fixed radio is set like any other, and `--scenario` leaves the line of a radio with no links alone.
 - With `--per-radio --scenario`, a link that isn't fixed loses its own threshold even if that agrees with the advice.
 - A scenario is refused if it repeats a radio's name, a link, a setting or an option, or if a name holds `>` or a control character.
