@@ -489,6 +489,55 @@ test "the scenario can't be printed together with the trials" with scenarios {
   })
 }
 
+test "every command refuses a bad lowest, and a threshold below it" with scenarios {
+  (input, message) = each(
+    (
+      "radio ap 0 0 lowest 256\nradio ann 10 0\nlink ann ap threshold 60\nlink ap ann threshold 255\n",
+      "line 4: threshold 255 is below ap's lowest, which is 256",
+    ),
+    (
+      "radio ann 10 0\nradio ap 0 0 threshold always fixed lowest 1\n",
+      "line 2: threshold always is below ap's lowest, which is 1",
+    ),
+    (
+      "radio ap 0 0 lowest 2305\n",
+      "line 1: lowest must be a whole number from 0 to 2304, but is 2305",
+    ),
+  )
+  command = each("pairs -", "simulate -", "simulate - --threshold never", "recommend -")
+  with_tool(() => {
+    expect run_command(command, input: input)
+      == CommandResult { exit_code: 1, stderr: "airtime: {message}\n" }
+  })
+}
+
+test "pairs and simulate take no notice of lowest, even with a --threshold below it"
+    with scenarios {
+  input = """
+    radio ap 0 0
+    radio ann -30 0 lowest 256 threshold 256
+    radio bob 30 0 lowest 256
+    link ann ap rate 12 sizes 60,1500
+    link bob ap rate 12 sizes 60,1500
+    """
+  expected = """
+    link    threshold  Mbit/s  delivered  dropped  data lost  RTS unanswered
+    ann>ap  always      3.668       1173       10       1.6%           19.3%
+    bob>ap  always      3.250       1037       15       1.3%           22.5%
+
+    Total: 6.918 Mbit/s
+
+    """
+  with_tool(() => {
+    expect run_command("simulate - --threshold always", input: input)
+      == CommandResult { stdout: expected }
+    for command in ["pairs -", "simulate -"] {
+      expect run_command(command, input: input)
+        == run_command(command, input: input.replace(" lowest 256", ""))
+    }
+  })
+}
+
 // Runs this short are mostly luck, so that the best plan could be any of them.
 test "what's printed is the best trial, and doubt is voiced when it's due" with scenarios {
   with_tool(() => {

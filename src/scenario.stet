@@ -12,6 +12,7 @@ pub data Radio {
   place: Point,
   power_dbm: F64 = 15.0,
   threshold: Threshold = threshold.reserve_never,
+  lowest: Threshold = threshold.reserve_always,  // The smallest threshold that it accepts.
   is_fixed: Bool = false,  // Whether it can't be set, so that its links keep their thresholds.
 }
 
@@ -103,11 +104,12 @@ fn Reader.add_radio(edit self, words: [Str]) {
     fail Mistake { message: "there's already a radio named {name}" }
   }
 
-  var radio = Radio { name, place: read_point(x, y) }
+  var radio = Radio { name, place: read_point(x, y), lowest: read_lowest(words[3..]) }
   for option, value in read_options(words[3..], flags: ["fixed"]) {
     match option {
       "power" => radio.power_dbm = read_number("power", value, -40.0, 40.0)
-      "threshold" => radio.threshold = read_threshold(value)
+      "threshold" => radio.threshold = read_threshold(value, radio)
+      "lowest" => {}  // It was read first, since the threshold has to respect it.
       "fixed" => radio.is_fixed = true
       else => fail Mistake { message: "a radio has no option {option}" }
     }
@@ -143,7 +145,7 @@ fn Reader.add_link(edit self, words: [Str]) {
       "rate" => link.rate = read_rate(value)
       "sizes" => link.sizes = read_sizes(value)
       "load" => link.load_megabits = read_number("load", value, 0.000001, 10_000.0)
-      "threshold" => link.threshold = read_threshold(value)
+      "threshold" => link.threshold = read_threshold(value, @scenario.radios[link.from])
       else => fail Mistake { message: "a link has no option {option}" }
     }
   }
@@ -192,8 +194,23 @@ fn read_rate(word: Str) -> Rate {
     else fail Mistake { message: "rate must be 6, 9, 12, 18, 24, 36, 48 or 54, but is {word}" }
 }
 
-fn read_threshold(word: Str) -> Threshold {
-  threshold.parse(word) else fail Mistake { message: "threshold {Threshold.misfit}" }
+fn read_threshold(word: Str, sender: Radio) -> Threshold {
+  given = threshold.parse(word) else fail Mistake { message: "threshold {Threshold.misfit}" }
+  if given.bytes < sender.lowest.bytes {
+    fail Mistake {
+      message: "threshold {word} is below {sender.name}'s lowest, which is {sender.lowest.bytes}",
+    }
+  }
+
+  given
+}
+
+// `options` are the words of a radio's options. If the last is `lowest`, `read_options` refuses it.
+fn read_lowest(options: [Str]) -> Threshold {
+  at = options.find("lowest") else return threshold.reserve_always
+  word = options.get(at + 1) else return threshold.reserve_always
+  threshold.parse_number(word)
+    else fail Mistake { message: "lowest must be a whole number from 0 to 2304, but is {word}" }
 }
 
 fn read_sizes(word: Str) -> Sizes {

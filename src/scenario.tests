@@ -62,6 +62,39 @@ test "fixed takes no value, and goes anywhere among a radio's options" {
   expect not parse("radio fixed 0 0").radios[0].is_fixed
 }
 
+test "lowest goes anywhere among a radio's options, and is 0 by default" {
+  options =
+    each("lowest 5 fixed threshold 9", "fixed lowest 5 threshold 9", "threshold 9 fixed lowest 5")
+  expect parse("radio lowest 0 0 {options}").radios == [
+    Radio {
+      name: "lowest",
+      place: Point { x: 0, y: 0 },
+      threshold: Threshold { bytes: 9 },
+      lowest: Threshold { bytes: 5 },
+      is_fixed: true,
+    },
+  ]
+  expect parse("radio lowest 7 0").radios[0].lowest.bytes == 0
+}
+
+test "a threshold is refused on its own line just if it's below its sender's lowest" {
+  lowest = each(0, 1, 255, 256, 257, 2304)
+  (word, bytes) = each(("always", 0), ("0", 0), ("256", 256), ("2303", 2303), ("never", 2304))
+  radio = "radio b 5 0 lowest 300\nradio a 0 0 {each("", "fixed")}"
+  (text, line) = each(
+    ("{radio} lowest {lowest} threshold {word}", 2),
+    ("{radio} threshold {word} lowest {lowest}\nlink a b threshold never", 2),
+    ("{radio} lowest {lowest}\nlink b a\nlink a b threshold {word}", 4),
+  )
+  if bytes >= lowest {
+    expect parse(text).radios[1].lowest.bytes == lowest
+  } else {
+    expect parse(text) fails BadLine { number, message }
+      and number == line
+      and message == "threshold {word} is below a's lowest, which is {lowest}"
+  }
+}
+
 test "a file from Windows reads the same" {
   expect parse("\u{feff}" + whole_format.replace("\n", "\r\n")) == parse(whole_format)
 }
@@ -114,6 +147,15 @@ test "a mistake is refused, with its line" {
     ("radio c 1 1 fixed power 20 fixed", "fixed is given twice"),
     ("radio c 1 1 fixed 1", "1 needs a value"),
     ("radio c 1 1 power fixed", "power must be a number from -40 to 40, but is fixed"),
+    ("radio c 1 1 lowest 2305", "lowest must be a whole number from 0 to 2304, but is 2305"),
+    ("radio c 1 1 lowest -1", "lowest must be a whole number from 0 to 2304, but is -1"),
+    ("radio c 1 1 lowest 2.5", "lowest must be a whole number from 0 to 2304, but is 2.5"),
+    ("radio c 1 1 lowest never", "lowest must be a whole number from 0 to 2304, but is never"),
+    ("radio c 1 1 lowest always", "lowest must be a whole number from 0 to 2304, but is always"),
+    ("radio c 1 1 lowest power 9", "lowest must be a whole number from 0 to 2304, but is power"),
+    ("radio c 1 1 lowest", "lowest needs a value"),
+    ("radio c 1 1 lowest 5 fixed lowest 5", "lowest is given twice"),
+    ("link a b lowest 5", "a link has no option lowest"),
     ("link a b fixed 1", "a link has no option fixed"),
     ("radio c 1 1 gain 3", "a radio has no option gain"),
     ("wall 0 0 1 1", "expected: wall X1 Y1 X2 Y2 LOSS"),

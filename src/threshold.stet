@@ -33,8 +33,12 @@ pub fn parse(text: Str) -> Threshold? {
   match text {
     "always" => reserve_always
     "never" => reserve_never
-    else => Threshold { bytes: try Bytes.of(try text.to_int()) }
+    else => parse_number(text)
   }
+}
+
+pub fn parse_number(text: Str) -> Threshold? {
+  Threshold { bytes: try Bytes.of(try text.to_int()) }
 }
 
 test "a threshold reads back as it's printed" (threshold: Threshold) {
