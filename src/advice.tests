@@ -12,9 +12,10 @@ fn Drawn.text(self) -> Text { "{@before}{@threshold}{@after}{@end}" }
 
 fn pick(choices: [Str], edit rng: Rng) -> Text { choices[rng.below(choices.size)] }
 
-fn draw_line(start: Str, take options: List<Text>, edit rng: Rng) -> Drawn {
+fn draw_line(start: Str, take options: List<Text>, lowest: Int, edit rng: Rng) -> Drawn {
   blanks = [" ", "  ", "\t"]
-  value = pick(["always", "never", "0", "40", "299", "300", "2304"], edit rng)
+  values = ["always", "never", "0", "40", "299", "300", "2304"]
+  value = pick(values.filter(word => word == "never" or (word.to_int() else 0) >= lowest), edit rng)
   option = "{pick(blanks, edit rng)}threshold{pick(blanks, edit rng)}{value}"
   has_threshold = rng.chance(0.5)
   rng.shuffle(edit options)
@@ -28,12 +29,14 @@ fn draw_line(start: Str, take options: List<Text>, edit rng: Rng) -> Drawn {
 }
 
 // Five radios in a row, with hidden senders, and then their links.
-fn draw_lines(seed: Int) -> List<Drawn> {
+fn draw_lines(seed: Int, has_lowest: Bool) -> List<Drawn> {
   var rng = random.new(seed), lines = List<Drawn>()
   names = ["threshold", "fixed", "link", "é", "radio"]
+  lowest = names.map(_ => if has_lowest { [0, 20, 40, 256, 300, 1500][rng.below(6)] } else { 0 })
   for i, name in names {
-    options: List<Text> = [" power 16", pick(["", "", " fixed"], edit rng)]
-    lines.push(draw_line("radio {name} {25 * i} 0", options, edit rng))
+    var options: List<Text> = [" power 16", pick(["", "", " fixed"], edit rng)]
+    if has_lowest { options.push(" lowest {lowest[i]}") }
+    lines.push(draw_line("radio {name} {25 * i} 0", options, lowest[i], edit rng))
   }
 
   var ends = [(0, 1), (1, 0), (1, 2), (2, 1), (2, 3), (3, 2), (3, 4), (4, 3)]
@@ -41,7 +44,7 @@ fn draw_lines(seed: Int) -> List<Drawn> {
   for (from, to) in ends[..rng.below(9)] {
     sizes = pick(["40", "300", "40,1500", "300,40,900"], edit rng)
     options: List<Text> = [" rate 12", " sizes {sizes}", pick(["", " load 1"], edit rng)]
-    lines.push(draw_line("link {names[from]} {names[to]}", options, edit rng))
+    lines.push(draw_line("link {names[from]} {names[to]}", options, lowest[from], edit rng))
   }
 
   lines
@@ -75,7 +78,7 @@ test "the printed scenario changes only what it has to, and runs just as the rec
   seed: u16,
 ) {
   scope = each(Scope.all)
-  lines = draw_lines(seed)
+  lines = draw_lines(seed, has_lowest: each(false, true))
   text = lines.map(line => line.text()).join("")
   site = scenario.parse(text)
   channel = Channel(site)

@@ -1,6 +1,6 @@
 // Which thresholds are worth trying on packets of some sizes. Two that reserve for the same packets
 // are the same threshold, so each goes by one name: never, always, or the longest size that it
-// leaves unreserved.
+// leaves unreserved. A name that's below the lowest that the radio accepts is raised to that.
 import ./scenario { Sizes }
 import ./threshold { Threshold, reserve_always, reserve_never }
 
@@ -21,31 +21,54 @@ pub fn usual_name(sizes: Sizes, threshold: Threshold) -> Threshold {
   Threshold { bytes: u16(longest) }
 }
 
-// Returns them from never down to always. If there are many sizes, only some are used.
-pub fn for_sizes(sizes: Sizes, own: Threshold) -> List<Threshold> {
+// What a usual name is raised to, on a radio that accepts nothing below `lowest`.
+pub fn lowest_name(sizes: Sizes, lowest: Threshold) -> Threshold {
+  if sizes.any(size => lowest.reserves(size)) { lowest } else { reserve_never }
+}
+
+// Returns them from never down to the lowest. If there are many sizes, only some are used.
+pub fn for_sizes(sizes: Sizes, own: Threshold, lowest: Threshold) -> List<Threshold> {
   steps = Set<Int>.of(sizes.map(size => Int(size)) + [0]).keys().sorted()
   spread = List.filled_by(max_spread, i => steps[i * (steps.size - 1) / (max_spread - 1)])
   wanted = (spread + common + [Int(own.bytes)]).sorted().reversed()
-  var all = wanted.map(bytes => usual_name(sizes, Threshold { bytes: u16(bytes) }))
+  floor = lowest_name(sizes, lowest)
+  var all = wanted.map(bytes => usual_name(sizes, Threshold { bytes: u16(bytes) }).raised_to(floor))
   all.dedup()
   all
 }
 
-fn names_for(sizes: Sizes) -> Text {
-  for_sizes(sizes, reserve_never).map(each => "{each}").join(" ")
+fn names_for(sizes: Sizes, lowest: Int = 0) -> Text {
+  for_sizes(sizes, reserve_never, Threshold { bytes: u16(lowest) }).map(each => "{each}").join(" ")
 }
 
 expect names_for([1500]) == "never always"
 expect names_for([600, 1500, 80, 600]) == "never 600 80 always"
 expect names_for([1, 2, 3, 4, 5, 6, 7]) == "never 6 5 4 3 2 1 always"
 expect names_for([1, 2, 3, 4, 5, 6, 7, 8, 9, 10, 11, 12, 13, 14]) == "never 12 10 8 6 4 2 always"
+expect names_for([80, 600, 1500], lowest: 256) == "never 600 256"
+expect names_for([80, 600, 1500], lowest: 40) == "never 600 80 40"
+expect names_for([80, 600, 1500], lowest: 600) == "never 600"
+expect names_for([80, 600, 1500], lowest: 1499) == "never 1499"
+expect names_for([80, 600, 1500], lowest: 1500) == "never"
+expect names_for([2304], lowest: 2304) == "never"
 
 test "a link's own threshold and the common ones are among its candidates" (
   sizes: Sizes,
   own: Threshold,
 ) {
-  all = for_sizes(sizes, own)
+  all = for_sizes(sizes, own, reserve_always)
   expect all.size <= max_count and Set.of(all).size == all.size
   expect all.has(usual_name(sizes, own))
   expect common.all(bytes => all.has(usual_name(sizes, Threshold { bytes: u16(bytes) })))
+}
+
+test "lowest raises the candidates that are below it, and keeps the rest" (
+  sizes: Sizes,
+  own: Threshold,
+  lowest: Threshold,
+) {
+  usual = for_sizes(sizes, own, reserve_always)
+  var expected = usual.filter(option => option.bytes >= lowest.bytes)
+  if expected != usual and sizes.any(size => size > lowest.bytes) { expected.push_unique(lowest) }
+  expect for_sizes(sizes, own, lowest) == expected
 }

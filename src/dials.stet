@@ -11,20 +11,23 @@ pub type Scope = per_link | per_radio
 // A threshold for each dial.
 pub type Choices = List<Threshold>
 
-// `sizes` are those of all its links together, and `own` is its first link's threshold.
-pub data Dial { links: List<Size>, sizes: Sizes, own: Threshold, is_fixed: Bool }
+// `sizes` are those of all its links together, and `own` is its first link's threshold. `lowest`
+// is its radio's, or never if that reserves for none of those sizes.
+pub data Dial { links: List<Size>, sizes: Sizes, own: Threshold, lowest: Threshold, is_fixed: Bool }
 
 fn Dial.new(scenario: Scenario, take links: List<Size>) -> Dial {
+  sizes = links.flat_map(link => scenario.links[link].sizes)
   Dial {
-    sizes: links.flat_map(link => scenario.links[link].sizes),
+    sizes,
     own: scenario.links[links[0]].threshold,
+    lowest: candidates.lowest_name(sizes, scenario.lowest_for_link(links[0])),
     is_fixed: scenario.is_link_fixed(links[0]),
     links,
   }
 }
 
 pub fn Dial.candidates(self) -> List<Threshold> {
-  if @is_fixed { [@own] } else { candidates.for_sizes(@sizes, @own) }
+  if @is_fixed { [@own] } else { candidates.for_sizes(@sizes, @own, @lowest) }
 }
 
 pub fn Dial.threshold_in(self, plan: [Threshold]) -> Threshold { plan[@links[0]] }
@@ -69,11 +72,15 @@ pub fn Dials.each_at_its_own(self) -> Choices {
   @all.map(dial => candidates.usual_name(dial.sizes, dial.own))
 }
 
-// A fixed link keeps its threshold, whatever is chosen for its dial.
+// A fixed link keeps its threshold, whatever is chosen for its dial. A choice that's below its
+// dial's lowest is raised to that.
 pub fn Dials.plan(self, choices: [Threshold]) -> Plan {
   claim @allow(result)
 
-  List.filled_by(@of_link.size, link => @kept[link] else choices[@of_link[link]])
+  List.filled_by(@of_link.size, link => {
+    dial = @of_link[link]
+    @kept[link] else choices[dial].raised_to(@all[dial].lowest)
+  })
 }
 
 pub fn Dials.choices_in(self, plan: [Threshold]) -> Choices {

@@ -538,6 +538,148 @@ test "pairs and simulate take no notice of lowest, even with a --threshold below
   })
 }
 
+test "a threshold below a radio's lowest is raised to it" with scenarios {
+  input = """
+    radio ap 0 0
+    radio ann -30 0 lowest 256
+    radio bob 30 0
+    link ann ap rate 12
+    link bob ap rate 12
+
+    """
+  expected = """
+    link    threshold  Mbit/s  if nobody reserves  best score with each threshold
+    ann>ap  256         5.166               1.500  never=2816381 256=4280838
+    bob>ap  always      3.522               1.740  never=2678314 always=4280838
+
+    plan                total Mbit/s    score  score with seed 2
+    recommended                8.688  4280838            4303983
+    nobody reserves            3.240  1715809            1653989
+    everybody reserves         8.688  4280838            4303983
+
+    Tried 4 plans.
+
+    """
+  with_tool(() => {
+    expect run_command("recommend -", input: input) == CommandResult { stdout: expected }
+  })
+}
+
+test "by radio, the report and the trials have nothing below a radio's lowest" with scenarios {
+  input = """
+    radio ap 0 0 lowest 256
+    radio ann -30 0 lowest 256 power 15
+    radio bob 30 0 power 15 lowest 512
+    link ann ap rate 6 sizes 600,1500
+    link bob ap rate 6 sizes 1000
+
+    """
+  expected = """
+    radio  threshold  Mbit/s  if nobody reserves  best score with each threshold
+    ann    256         2.524               0.608  never=1241013 600=1947027 256=2326913
+    bob    512         2.048               0.648  never=1319232 512=2326913
+
+    plan                total Mbit/s    score  score with seed 2
+    recommended                4.572  2326913            2321338
+    nobody reserves            1.256   727931             696506
+    everybody reserves         4.572  2326913            2321338
+
+    Tried 6 plans.
+
+    score	thresholds, in the order of the radios
+    727931	never never
+    2326913	256 512
+    1177597	600 never
+    1241013	never 512
+    1947027	600 512
+    1319232	256 never
+
+    """
+  with_tool(() => {
+    expect run_command("recommend - --per-radio --trials", input: input)
+      == CommandResult { stdout: expected }
+  })
+}
+
+test "by radio, the printed scenario has nothing below a radio's lowest" with scenarios {
+  input = """
+    radio ap 0 0
+    radio ann -30 0 lowest 256  # by the door
+    radio bob 30 0 threshold never lowest 40
+    radio cat 500 0 lowest 256
+    radio tv 505 0
+    link ann ap rate 12 sizes 60,1500
+    link bob ap rate 12 sizes 60,1500
+    link cat tv
+
+    """
+  expected = """
+    radio ap 0 0
+    radio ann -30 0 lowest 256 threshold 256  # by the door
+    radio bob 30 0 threshold 60 lowest 40
+    radio cat 500 0 lowest 256
+    radio tv 505 0
+    link ann ap rate 12 sizes 60,1500
+    link bob ap rate 12 sizes 60,1500
+    link cat tv
+
+    """
+  with_tool(() => {
+    expect run_command("recommend - --per-radio --scenario", input: input)
+      == CommandResult { stdout: expected }
+  })
+}
+
+test "a link's printed threshold goes by its sender's lowest, and not its receiver's"
+    with scenarios {
+  input = """
+    radio ap 0 0 lowest 2000
+    radio ann -30 0 lowest 256
+    radio bob 30 0 lowest 256
+    link ann ap rate 12
+    link bob ap rate 12 threshold 700
+
+    """
+  expected = """
+    radio ap 0 0 lowest 2000
+    radio ann -30 0 lowest 256
+    radio bob 30 0 lowest 256
+    link ann ap rate 12 threshold 256
+    link bob ap rate 12 threshold 700
+
+    """
+  with_tool(() => {
+    expect run_command("recommend - --scenario", input: input) == CommandResult { stdout: expected }
+  })
+}
+
+test "a lowest that reserves for nothing is named never, and doesn't make its link clean"
+    with scenarios {
+  input = """
+    radio ap 0 0
+    radio ann -30 0 lowest 1500
+    radio bob 30 0 lowest 2304
+    link ann ap rate 12
+    link bob ap rate 12
+    """
+  expected = """
+    link    threshold  Mbit/s  if nobody reserves  best score with each threshold
+    ann>ap  never       1.500               1.500  never=1715809
+    bob>ap  never       1.740               1.740  never=1715809
+
+    plan                total Mbit/s    score  score with seed 2
+    recommended                3.240  1715809            1653989
+    nobody reserves            3.240  1715809            1653989
+    everybody reserves         3.240  1715809            1653989
+
+    Tried 1 plan.
+
+    """
+  with_tool(() => {
+    expect run_command("recommend -", input: input) == CommandResult { stdout: expected }
+  })
+}
+
 // Runs this short are mostly luck, so that the best plan could be any of them.
 test "what's printed is the best trial, and doubt is voiced when it's due" with scenarios {
   with_tool(() => {

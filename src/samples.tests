@@ -115,3 +115,17 @@ pub fn partly_fixed(take site: Scenario, seed: Int) -> Scenario {
 
   site
 }
+
+// Gives most radios a lowest threshold, and raises their links' thresholds to it.
+pub fn with_lowest(take site: Scenario, seed: Int) -> Scenario {
+  var rng = random.new(seed + 1)
+  for edit radio in site.radios {
+    radio.lowest = Threshold { bytes: u16([0, 1, 39, 40, 256, 599, 600, 2304][rng.below(8)]) }
+  }
+
+  for edit link in site.links {
+    link.threshold.bytes = max(link.threshold.bytes, site.radios[link.from].lowest.bytes)
+  }
+
+  site
+}

@@ -43,6 +43,8 @@ pub data Scenario {
 
 pub fn Scenario.is_link_fixed(self, link: Size) -> Bool { @radios[@links[link].from].is_fixed }
 
+pub fn Scenario.lowest_for_link(self, link: Size) -> Threshold { @radios[@links[link].from].lowest }
+
 pub fn Scenario.add_link_name(self, link: Size, edit text: Text) {
   text.add("{@radios[@links[link].from].name}>{@radios[@links[link].to].name}")
 }

@@ -271,7 +271,8 @@ fn Search.is_small(self) -> Bool {
   var changes = 0
   for index, link in @bench.scenario.links {
     if @candidates[@dials.of_link[index]].size == 1 { continue }
-    changes += candidates.for_sizes(link.sizes, link.threshold).size - 1
+    lowest = @bench.scenario.lowest_for_link(index)
+    changes += candidates.for_sizes(link.sizes, link.threshold, lowest).size - 1
   }
 
   changes <= max_polishing_runs

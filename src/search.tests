@@ -111,7 +111,9 @@ test "each plan is recorded once, with the score that running it gives" (sample:
   (best, loses) = (trials.best(), loses_data(bench))
   for link, settings in generated.links {
     if not loses[link] { continue }
-    for option in candidates.for_sizes(settings.sizes, settings.threshold) {
+    for option in candidates.for_sizes(
+      settings.sizes, settings.threshold, threshold.reserve_always,
+    ) {
       var changed = copy best.plan
       changed[link] = option
       expect trials.all.any(trial => trial.plan == changed and trial.score <= best.score)
@@ -259,6 +261,45 @@ test "by radio, no change of one radio is left untried in a small network" {
   }
 }
 
+test "no plan goes below a radio's lowest, and a link that loses data is tried at it" (
+  sample: Sample,
+  seed: u16,
+) {
+  scope = each(Scope.all)
+  site = samples.with_lowest(samples.partly_fixed(sample.scenario(), seed), seed)
+  channel = Channel(site)
+  bench = Bench { scenario: site, medium: Medium(channel, site.links), seed, length: 3_000 }
+  found = study.conduct(bench, scope, seed % 3)
+  plans =
+    found.trials.all.map(trial => trial.plan) + [found.none_reserve.plan, found.all_reserve.plan]
+  loses = loses_data(bench)
+  for i, link in site.links {
+    radio = site.radios[link.from]
+    expect plans.all(plan => plan[i].bytes >= radio.lowest.bytes)
+    if radio.is_fixed { continue }
+
+    together: List<Size> = if scope is :per_radio { links_from(site, link.from) } else { [i] }
+    can_reserve = sizes_of(site, together).any(size => size > radio.lowest.bytes)
+    is_tried = can_reserve and together.any(other => loses[other])
+    expect found.all_reserve.plan[i]
+      == if is_tried { radio.lowest } else { threshold.reserve_never }
+
+    // The report lists the scores of just the candidates.
+    expect plans.all(plan => candidates_of(site, together).has(plan[i]))
+  }
+}
+
+// Each link has eight changes without lowest, which would make 96 in all, and has three with it.
+test "a change that lowest rules out doesn't count toward a network's size" {
+  text = distant_sites(1, 3, 4).replace("sizes ", "sizes 1,2,3,4,900,")
+  (lowest, is_small) = each((0, false), (256, true))
+  var site = scenario.parse(text)
+  for edit radio in site.radios { radio.lowest = Threshold { bytes: u16(lowest) } }
+  channel = Channel(site)
+  bench = Bench { scenario: site, medium: Medium(channel, site.links), seed: 1, length: 20_000 }
+  expect search(bench, each(Scope.all), 0).is_small() == is_small
+}
+
 fn links_from(site: Scenario, radio: Size) -> List<Size> {
   List<Size>.filled_by(site.links.size, i => i).filter(i => site.links[i].from == radio)
 }
@@ -266,7 +307,11 @@ fn links_from(site: Scenario, radio: Size) -> List<Size> {
 fn sizes_of(site: Scenario, links: [Size]) -> Sizes { links.flat_map(i => site.links[i].sizes) }
 
 fn candidates_of(site: Scenario, links: [Size]) -> List<Threshold> {
-  candidates.for_sizes(sizes_of(site, links), site.links[links[0]].threshold)
+  candidates.for_sizes(
+    sizes_of(site, links),
+    site.links[links[0]].threshold,
+    site.lowest_for_link(links[0]),
+  )
 }
 
 test "a link with every size there is can be searched" {

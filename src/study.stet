@@ -18,7 +18,7 @@ pub data Study {
   trials: Trials,
   recommended: Outcome,
   none_reserve: Outcome,  // None but the fixed links.
-  all_reserve: Outcome,   // All but the clean and the fixed links.
+  all_reserve: Outcome,   // All but the clean and the fixed links, as far as their radios allow.
   clean_count: Size,
   fresh_seed: Int,
 }

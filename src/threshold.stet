@@ -16,6 +16,10 @@ pub fn Threshold.reserves(self, payload: Payload) -> Bool {
   payload > @bytes
 }
 
+pub fn Threshold.raised_to(self, lowest: Threshold) -> Threshold {
+  if @bytes < lowest.bytes { lowest } else { self }
+}
+
 pub Threshold is Shown {
   fn text(self) -> Text {
     if self == reserve_always { return "always" }
