@@ -1,11 +1,13 @@
 // Decides which lines of a scenario have to change for it to follow a plan.
-import ./dials { Scope, has_one_threshold_per_radio, keeps_fixed_thresholds }
+import ./dials {
+  Scope, has_nothing_below_lowest, has_one_threshold_per_radio, keeps_fixed_thresholds,
+}
 import ./rewrite { Edit, Edits }
 import ./scenario { Link, Radio, Scenario }
 import ./threshold { Threshold }
 
 pub fn edits(scenario: Scenario, scope: Scope, plan: [Threshold]) -> Edits {
-  proved require keeps_fixed_thresholds(scenario, plan)
+  proved require keeps_fixed_thresholds(scenario, plan), has_nothing_below_lowest(scenario, plan)
   proved require scope is :per_link or has_one_threshold_per_radio(scenario, plan)
 
   // Afterward, every link reserves for just the packets that it does in the plan.
@@ -20,6 +22,15 @@ pub fn edits(scenario: Scenario, scope: Scope, plan: [Threshold]) -> Edits {
   claim every i, radio in scenario.radios { not radio.is_fixed or result.radios[i] is :keep }
   claim every i, link in scenario.links {
     not scenario.radios[link.from].is_fixed or result.links[i] is :keep
+  }
+
+  // No line is given a threshold that its radio would refuse.
+  claim every i, radio in scenario.radios {
+    if result.radios[i] is :set(value) { value.bytes >= radio.lowest.bytes }
+  }
+
+  claim every i, link in scenario.links {
+    if result.links[i] is :set(value) { value.bytes >= scenario.radios[link.from].lowest.bytes }
   }
 
   Edits {

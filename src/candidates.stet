@@ -23,6 +23,9 @@ pub fn usual_name(sizes: Sizes, threshold: Threshold) -> Threshold {
 
 // What a usual name is raised to, on a radio that accepts nothing below `lowest`.
 pub fn lowest_name(sizes: Sizes, lowest: Threshold) -> Threshold {
+  claim result.bytes >= lowest.bytes
+  claim every size in sizes { result.reserves(size) == lowest.reserves(size) }
+
   if sizes.any(size => lowest.reserves(size)) { lowest } else { reserve_never }
 }
 

@@ -93,7 +93,8 @@ pub spec fn Dials.allow(self, plan: [Threshold]) -> Bool {
     if @kept[i] is some(own) {
       plan[i] == own
     } else {
-      every j, other in @of_link { other != dial or plan[j] == plan[i] }
+      plan[i].bytes >= @all[dial].lowest.bytes
+        and every j, other in @of_link { other != dial or plan[j] == plan[i] }
     }
   }
 }
@@ -109,12 +110,17 @@ pub spec fn Dials.belong_to(self, scenario: Scenario, scope: Scope) -> Bool {
     }
 
     is_grouped
+      and is_accepted_by_sender(scenario, link, @all[@of_link[i]].lowest)
       and @kept[i] == if is_from_fixed_radio(scenario, link) { some(link.threshold) } else { none }
   }
 }
 
 pub spec fn is_from_fixed_radio(scenario: Scenario, link: Link) -> Bool {
   scenario.radios.get(link.from)?.is_fixed == true
+}
+
+pub spec fn is_accepted_by_sender(scenario: Scenario, link: Link, given: Threshold) -> Bool {
+  scenario.radios.get(link.from) is some(sender) and given.bytes >= sender.lowest.bytes
 }
 
 pub spec fn nobody_else_reserves(scenario: Scenario) -> [Threshold] {
@@ -137,5 +143,12 @@ pub spec fn has_one_threshold_per_radio(scenario: Scenario, plan: [Threshold]) -
     every j, b in scenario.links {
       a.from != b.from or is_from_fixed_radio(scenario, a) or plan[i] == plan[j]
     }
+  }
+}
+
+// Apart from the fixed radios, which get no advice.
+pub spec fn has_nothing_below_lowest(scenario: Scenario, plan: [Threshold]) -> Bool {
+  plan.size == scenario.links.size and every i, link in scenario.links {
+    is_from_fixed_radio(scenario, link) or is_accepted_by_sender(scenario, link, plan[i])
   }
 }

@@ -2,7 +2,8 @@
 import parallel
 import ./clean { spares_what_loses_nothing }
 import ./dials {
-  Dials, Scope, has_one_threshold_per_radio, keeps_fixed_thresholds, nobody_else_reserves,
+  Dials, Scope, has_nothing_below_lowest, has_one_threshold_per_radio, keeps_fixed_thresholds,
+  nobody_else_reserves,
 }
 import ./search { Bench, Search }
 import ./simulation { Plan }
@@ -28,6 +29,9 @@ pub fn conduct(bench: Bench, scope: Scope, rounds: Size) -> Study {
 
   // A fixed link has its own threshold in every plan that's tried.
   claim every trial in result.trials.all { keeps_fixed_thresholds(bench.scenario, trial.plan) }
+
+  // Any other link has a threshold that its radio accepts.
+  claim every trial in result.trials.all { has_nothing_below_lowest(bench.scenario, trial.plan) }
 
   // By radio, none of them gives two thresholds to a radio that isn't fixed.
   claim if scope is :per_radio {
