@@ -30,3 +30,15 @@ sed '/^radio ap/s/ threshold [a-z0-9]*$//' advised.txt | cmp - office.txt
 [ "$(awk '$1 == "recommended" { print $2 }' report)" = "$(awk '$1 == "Total:" { print $2 }' simulated)" ]
 awk '$1 ~ /^ap/ { print $1, $2 }' report > promised
 awk -F '[> ]+' '$1 ~ /^ap/ { print $1, $3 }' simulated | uniq | diff promised -
+
+# Access points that accept nothing below 256 are told nothing lower, in any plan, and the printed
+# scenario is accepted and has the total throughput that was promised.
+sed '/^radio ap/s/$/ lowest 256/' office.txt > lowest.txt
+for scope in --per-radio ""; do
+  "$PROGRAM" recommend lowest.txt $scope --time 100ms --trials > report
+  names=$(awk -F '\t' '/^[0-9]/ { print $2 }' report | tr ' ' '\n' | LC_ALL=C sort -u | tr '\n' ' ')
+  [ "$names" = "1000 256 300 600 fixed never " ] || { echo "tried with $scope: $names"; exit 1; }
+  "$PROGRAM" recommend lowest.txt $scope --time 100ms --scenario > advised.txt
+  "$PROGRAM" simulate advised.txt --time 100ms > simulated
+  [ "$(awk '$1 == "recommended" { print $2 }' report)" = "$(awk '$1 == "Total:" { print $2 }' simulated)" ]
+done
