@@ -45,3 +45,49 @@ README.md or NOTES.md allows each of these, but they could hurt a user.
 - Edges: `--time` from 1 us to 100,000 days (on a light load), the largest seed, `--rounds` 0 and 100,000, a folder for a file, and a full disk.
 - Size: offices of up to 8,192 radios (`recommend` up to 2,048), mostly fixed offices, 500 radios in one hall, 300 on one spot, 2,000 sensors on one access point, and links with 200,000 sizes.
 - README.md's account of what's proved, against the claims. Nothing in it was false. It now says that the best plan tried may be worse than the scenario's own, and it's in plainer words.
+
+## 2027-01-07, second review, at b428047
+This one looked where the first didn't. It found one small bug, in the advice, and no panic or wrong count. The code hasn't changed since the first review, so that one's bug and questions still stand.
+
+### Bug: a group of links loses its best thresholds to luck in buildings 100 km away
+The input is Ann and Bob from examples/hidden.txt, far from two buildings that are 80 m apart. From the project's top:
+
+    { printf 'radio ap 0 100000\nradio ann -30 100000\nradio bob 30 100000\n'
+      printf 'link %s ap rate 12 sizes 60,1500\n' ann bob
+      awk -v side=3 -f test/campus.awk
+      awk -v side=3 -f test/campus.awk | awk '/^wall/ { $2 += 200; $4 += 200 }
+        /^radio/ { $2 = "e" $2; $3 += 200 } /^link/ { $2 = "e" $2; $3 = "e" $3 } 1'
+    } > two.txt
+    tmp/main recommend two.txt --seed 16
+
+Both should be told `60`. README.md says that "groups of links that don't affect one another each keep their own best thresholds", and `60` for both is their best. It was in 65 of the 149 plans that were tried, and it's the advice for `head -5 two.txt` with the same seed.
+
+The program tells both `always`, with no warning, and they get 3.401 and 3.502 Mbit/s. Changing just those two lines of the `--scenario` output to `60` gives 4.077 and 3.400, and leaves every other link's row exactly as it was. Over 200 s, the advice costs the pair 7% (6.966 against 7.492 Mbit/s).
+
+It's rare: one of the seeds from 1 to 40 does it. With random groups of two or three links, far from seven such sites, 9 of 553 runs passed over better thresholds that they had tried, and lost up to 2.5% of the group's score.
+
+### For the owner to decide
+README.md or NOTES.md allows the first three, but they could hurt a user.
+
+1. **The advice can cut a link off altogether.** Here a>b delivers 2,191 packets in 200 s (0.131 Mbit/s):
+
+       radio a 35 1
+       radio b 29 31
+       radio c -17 13
+       radio d -60 11
+       link a b rate 6
+       link c d rate 6
+
+   `recommend` tells it `always`, on 18 of 20 seeds and with `--time 200s`. It then delivers no packet at all in 200 s, while c>d rises from 1.766 to 4.847. That plan does score best, since the score credits a dead link with 0.1 Mbit/s. The report shows `0.000` with no remark, and `--scenario` shows nothing. Unlike the first review's case, the link isn't clean, and it's its own new threshold that stops it. Should such a plan be ruled out, or come with a warning?
+2. **A number in the advice may be 28 bytes too low to type into a radio.** Here a threshold is compared with the payload, but 802.11 compares it with the whole frame, which in this program has 28 bytes more. The advice is exactly the longest size that should go unreserved, so such a radio would reserve for that size too. In examples/hidden.txt, `60` would act as `--threshold 32` does, which is the same as `always`: 6.918 Mbit/s for Ann and Bob in place of 7.509. No real radio was tried. Should the advice leave room for the header, or README.md say to add it?
+3. **Two natural ways to draw a floor plan change the answer without a word.**
+   - A wall that's listed twice, as when two rooms each list their four walls, counts twice, though a repeated radio, link or setting is refused. With a at 0 0 and b at 12 0, `link a b` gets 17.298 Mbit/s through `wall 6 -5 6 5 10`. Add `wall 6 5 6 -5 10`, and it's out of range.
+   - A radio that's mounted on a wall is on both sides of it. With `wall 0 -5 0 5 40`, an access point at 0 0 serves stations at 12 0 and -12 0 equally. At 0.001 0, one of them is out of range.
+4. **README.md leaves out part of the score.** It names only a charge of 2% for reserving for all packets, but a link that reserves for some pays its share of that. By README.md's words its own example would score about 6,090,000, and not 6,059,513. The program looks right, and the sentence incomplete.
+
+### What was tried
+- The counts and the backoff counters, which the first review didn't check. A separately written checker worked out every column of `simulate` from `--trace`, for 5,715 random scenarios that stop at random moments. It recounted two million backoffs slot by slot, and checked the retries and the turns of a radio's links. In 65 of those scenarios, with 1,024 to 1,500 radios, it also checked who decoded a sample of the frames. All agreed.
+- Known answers: a lone link gets 29.301 Mbit/s where 802.11a's timing gives 29.304, and light loads are delivered as offered. In 8,415 small networks the score agreed, within 0.5%, with one worked out from the report's throughputs and the shared charge above.
+- One site inside a larger scenario, with up to 12 buildings and `--rounds` 0, 1 and 4.
+- Files: a link, a slow pipe, a name that isn't UTF-8, a closed input or output, and a report fed back in. Options: times under 1 us and up to 30,000 years, and negative seeds.
+- Speed: `recommend` took 8 s or less on 64 busy links that get polished, 500 busy senders to one access point, a corridor of 1,000 radios and 30,000 walls, and the office of 512 radios with extreme settings. `pairs` took 2 s with 300,000 walls. Long runs of thousands of radios are slower: `recommend --time 1h` took 96 s on 2,000 sensors.
