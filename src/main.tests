@@ -680,6 +680,58 @@ test "a lowest that reserves for nothing is named never, and doesn't make its li
   })
 }
 
+test "a link that loses data once the others reserve isn't clean" with scenarios {
+  input = """
+    radio a -43 13 threshold always
+    radio b -20 15
+    radio c 17 -6 threshold always
+    radio d -3 3
+    link a b rate 12
+    link c d rate 6
+    """
+  expected = """
+    link  threshold  Mbit/s  if nobody reserves  best score with each threshold
+    a>b   always      2.172               0.000  never=740810 always=2757766
+    c>d   always      3.384               5.388  never=1347079 always=2757766
+
+    plan                total Mbit/s    score  score with seed 2
+    recommended                5.556  2757766            2304980
+    nobody reserves            5.388   740810             740810
+    everybody reserves         5.556  2757766            2304980
+
+    Tried 4 plans.
+
+    """
+  with_tool(() => {
+    expect run_command("recommend -", input: input) == CommandResult { stdout: expected }
+  })
+}
+
+test "nor is a radio whose link does" with scenarios {
+  input = """
+    radio a -43 13
+    radio b -20 15
+    radio c 17 -6
+    radio d -3 3
+    link a b rate 12
+    link c d rate 6
+
+    """
+  expected = """
+    radio a -43 13 threshold always
+    radio b -20 15
+    radio c 17 -6 threshold always
+    radio d -3 3
+    link a b rate 12
+    link c d rate 6
+
+    """
+  with_tool(() => {
+    expect run_command("recommend - --per-radio --scenario", input: input)
+      == CommandResult { stdout: expected }
+  })
+}
+
 // Runs this short are mostly luck, so that the best plan could be any of them.
 test "what's printed is the best trial, and doubt is voiced when it's due" with scenarios {
   with_tool(() => {
