@@ -108,7 +108,7 @@ test "each plan is recorded once, with the score that running it gives" (sample:
   }
 
   // In a network this small, no change of one link that loses data is left untried.
-  (best, loses) = (trials.best(), loses_data(bench))
+  (best, loses) = (trials.best(), loses_data(bench, :per_link))
   for link, settings in generated.links {
     if not loses[link] { continue }
     for option in candidates.for_sizes(
@@ -121,15 +121,33 @@ test "each plan is recorded once, with the score that running it gives" (sample:
   }
 }
 
-// Whether each link loses a data frame when only fixed links reserve, going by the frames
-// themselves.
-fn loses_data(bench: Bench) -> List<Bool> {
-  nobody = bench.scenario.links.map(link => {
-    if bench.scenario.radios[link.from].is_fixed { link.threshold } else { threshold.reserve_never }
+// Whether each link loses a data frame in either of two runs. In the first, only fixed links
+// reserve. In the second, so do those that lost data, or by radio their senders, as much as they
+// can.
+fn loses_data(bench: Bench, scope: Scope) -> List<Bool> {
+  site = bench.scenario
+  nobody = site.links.map(link => {
+    if site.radios[link.from].is_fixed { link.threshold } else { threshold.reserve_never }
   })
 
-  var running = Simulation(bench.scenario, bench.medium, nobody, bench.seed, bench.length)
-  var loses = List.filled(nobody.size, false)
+  first = loses_frames(bench, nobody)
+  second = loses_frames(bench, List.filled_by(nobody.size, i => {
+    sender = site.radios[site.links[i].from]
+    has_lost = match scope {
+      :per_link => first[i]
+      :per_radio => links_from(site, site.links[i].from).any(other => first[other])
+    }
+
+    if has_lost and not sender.is_fixed { sender.lowest } else { nobody[i] }
+  }))
+
+  List.filled_by(nobody.size, i => first[i] or second[i])
+}
+
+// Whether each link loses a data frame under the plan, going by the frames themselves.
+fn loses_frames(bench: Bench, plan: Plan) -> List<Bool> {
+  var running = Simulation(bench.scenario, bench.medium, plan, bench.seed, bench.length)
+  var loses = List.filled(plan.size, false)
   loop {
     entries = running.next_frames()
     if entries.is_empty() { return loses }
@@ -145,7 +163,7 @@ test "just the links that lose data are ever tried with a reservation" (sample: 
   channel = Channel(site)
   bench = Bench { scenario: site, medium: Medium(channel, site.links), seed, length: 3_000 }
   plans = search(bench, :per_link, seed % 3).trials.all.map(trial => trial.plan)
-  loses = loses_data(bench)
+  loses = loses_data(bench, :per_link)
   for link, is_lossy in loses {
     expect plans.any(plan => plan[link] != threshold.reserve_never) == is_lossy
   }
@@ -174,7 +192,7 @@ test "no plan changes a fixed link, which counts when the clean ones are found" 
   plans =
     found.trials.all.map(trial => trial.plan) + [found.none_reserve.plan, found.all_reserve.plan]
   var clean_count = 0
-  for i, is_lossy in loses_data(bench) {
+  for i, is_lossy in loses_data(bench, :per_link) {
     if site.radios[site.links[i].from].is_fixed {
       expect plans.all(plan => plan[i] == site.links[i].threshold)
     } else {
@@ -196,7 +214,7 @@ test "by radio, each has one threshold, and just those that lose data ever reser
   found = study.conduct(bench, :per_radio, seed % 3)
   plans =
     found.trials.all.map(trial => trial.plan) + [found.none_reserve.plan, found.all_reserve.plan]
-  loses = loses_data(bench)
+  loses = loses_data(bench, :per_radio)
   var clean_count = 0, possible = 1.0
   for index, radio in site.radios {
     links = links_from(site, index)
@@ -249,7 +267,7 @@ test "by radio, no change of one radio is left untried in a small network" {
   channel = Channel(site)
   bench = Bench { scenario: site, medium: Medium(channel, site.links), seed: 1, length: 50_000 }
   trials = search(bench, :per_radio, 0).trials
-  lossy = loses_data(bench)
+  lossy = loses_data(bench, :per_radio)
   expect lossy.count(is_lossy => is_lossy) > 3  // That makes more than 64 plans.
   for link, is_lossy in lossy {
     if not is_lossy { continue }
@@ -272,7 +290,7 @@ test "no plan goes below a radio's lowest, and a link that loses data is tried a
   found = study.conduct(bench, scope, seed % 3)
   plans =
     found.trials.all.map(trial => trial.plan) + [found.none_reserve.plan, found.all_reserve.plan]
-  loses = loses_data(bench)
+  loses = loses_data(bench, scope)
   for i, link in site.links {
     radio = site.radios[link.from]
     expect plans.all(plan => plan[i].bytes >= radio.lowest.bytes)
