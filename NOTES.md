@@ -11,7 +11,7 @@ None.
 5. The running sum of interference is exactly what adding it up afresh would give, however long the run.
 6. A packet is counted as delivered once at most, however often it's sent.
 7. The same scenario, options and seed give the same report, on any number of cores, and with or without vector instructions.
-8. A link that loses no data when only fixed links reserve is never told to reserve. With `--per-radio` that goes by radio: one is never told to if none of its links loses data. A fixed link is told nothing.
+8. A clean link is never told to reserve. It's clean if it loses no data when only fixed links reserve, and none when the links that did lose some also reserve as much as they can. With `--per-radio` that goes by radio: one is clean if none of its links loses data in either run. A fixed link is told nothing.
 9. A scenario means the same, whichever line ends it has.
 10. No plan changes a fixed radio's thresholds, and with `--per-radio` none gives two thresholds to any other radio.
 11. Simulating the scenario that `recommend --scenario` prints, with the same time and seed, gives exactly the throughputs of the recommended plan.

@@ -1,21 +1,39 @@
-// The clean dials, which are those whose links lose no data when nobody reserves. A reservation has
-// no loss to prevent there, so they're left at never in every plan. A fixed dial is never clean.
-import ./dials { Choices, Dials, Scope, is_from_fixed_radio }
+// The clean dials, which are those whose links lose no data in two runs: when nobody reserves, and
+// when the dials that failed that test do. A reservation has no loss to prevent there, so they're
+// left at never in every plan. A fixed dial is never clean.
+import ./dials { Choices, Dial, Dials, Scope, is_from_fixed_radio }
 import ./scenario { Scenario }
+import ./simulation { Plan }
 import ./stations { Tally }
-import ./threshold { Threshold, reserve_never }
+import ./threshold { Threshold, reserve_always, reserve_never }
 
 pub data CleanDials { is_clean: List<Bool> }
 
-// `tallies` are from the run in which nobody reserves.
-pub fn CleanDials.new(dials: Dials, tallies: [Tally]) -> CleanDials {
-  claim result.follow_from(dials, tallies)
+// `first` is from the run in which nobody reserves, and `second` from that of `second_plan`.
+pub fn CleanDials.new(dials: Dials, first: [Tally], second: [Tally]) -> CleanDials {
+  claim result.follow_from(dials, first, second)
 
-  CleanDials {
-    is_clean: dials.all.map(dial => {
-      not dial.is_fixed and dial.links.all(link => tallies[link].data_lost == 0)
-    }),
+  CleanDials { is_clean: dials.all.map(dial => passes(dial, first) and passes(dial, second)) }
+}
+
+// The dials that passed the first run stay at never, and the others reserve as much as they can.
+pub fn second_plan(dials: Dials, first: [Tally]) -> Plan {
+  claim dials.allow(result)
+  claim every link, dial in dials.of_link {
+    setting = dials.all[dial]
+    setting.is_fixed
+      or result[link] == if has_no_loss(setting, first) { reserve_never } else { setting.lowest }
   }
+
+  dials.plan(dials.all.map(dial => if passes(dial, first) {
+    reserve_never
+  } else {
+    reserve_always
+  }))
+}
+
+fn passes(dial: Dial, tallies: [Tally]) -> Bool {
+  not dial.is_fixed and dial.links.all(link => tallies[link].data_lost == 0)
 }
 
 pub fn CleanDials.count(self) -> Size { @is_clean.count(is_clean => is_clean) }
@@ -31,11 +49,14 @@ pub fn CleanDials.spare(self, choices: [Threshold]) -> Choices {
   })
 }
 
-pub spec fn CleanDials.follow_from(self, dials: Dials, tallies: [Tally]) -> Bool {
+pub spec fn CleanDials.follow_from(self, dials: Dials, first: [Tally], second: [Tally]) -> Bool {
   @is_clean.size == dials.all.size and every i, dial in dials.all {
-    @is_clean[i]
-      == (not dial.is_fixed and every link in dial.links { tallies.get(link)?.data_lost == 0 })
+    @is_clean[i] == (not dial.is_fixed and has_no_loss(dial, first) and has_no_loss(dial, second))
   }
+}
+
+pub spec fn has_no_loss(dial: Dial, tallies: [Tally]) -> Bool {
+  every link in dial.links { tallies.get(link)?.data_lost == 0 }
 }
 
 pub spec fn CleanDials.are_spared_by(self, choices: [Threshold]) -> Bool {
@@ -49,22 +70,30 @@ pub spec fn CleanDials.are_spared_in(self, dials: Dials, plan: [Threshold]) -> B
   }
 }
 
-// The rule in a scenario's own terms: a link that isn't fixed is at never if it loses no data, or
-// by radio, if none of its sender's links do.
+// The rule in a scenario's own terms: a link that isn't fixed is at never if it loses no data in
+// either run.
 pub spec fn spares_what_loses_nothing(
   scenario: Scenario,
   scope: Scope,
-  tallies: [Tally],
+  first: [Tally],
+  second: [Tally],
   plan: [Threshold],
 ) -> Bool {
   every i, link in scenario.links {
-    loses_nothing = match scope {
-      :per_link => tallies.get(i)?.data_lost == 0
-      :per_radio => every j, other in scenario.links {
-        other.from != link.from or tallies.get(j)?.data_lost == 0
-      }
-    }
+    is_clean =
+      loses_nothing(scenario, scope, first, i) and loses_nothing(scenario, scope, second, i)
+    not is_clean or is_from_fixed_radio(scenario, link) or plan.get(i) == reserve_never
+  }
+}
 
-    not loses_nothing or is_from_fixed_radio(scenario, link) or plan.get(i) == reserve_never
+// By radio, that has to be so of all its sender's links.
+spec fn loses_nothing(scenario: Scenario, scope: Scope, tallies: [Tally], link: Size) -> Bool {
+  require link < scenario.links.size
+
+  match scope {
+    :per_link => tallies.get(link)?.data_lost == 0
+    :per_radio => every j, other in scenario.links {
+      other.from != scenario.links[link].from or tallies.get(j)?.data_lost == 0
+    }
   }
 }

@@ -8,7 +8,7 @@ import leb128
 import parallel
 import random { Rng }
 import ./candidates
-import ./clean { CleanDials }
+import ./clean { CleanDials, second_plan }
 import ./dials { Choices, Dials, Scope, nobody_else_reserves }
 import ./groups { Groups }
 import ./medium { Medium }
@@ -67,15 +67,21 @@ type Packed = List<u8>
 
 pub fn search(bench: Bench, scope: Scope, rounds: Size) -> Search {
   claim result.dials.belong_to(bench.scenario, scope)
-  claim result.clean.follow_from(result.dials, bench.tallies(nobody_else_reserves(bench.scenario)))
+  claim {
+    first = bench.tallies(nobody_else_reserves(bench.scenario))
+    result.clean.follow_from(result.dials, first, bench.tallies(second_plan(result.dials, first)))
+  }
 
   dials = Dials(bench.scenario, scope)
 
-  // Never on every dial comes first, since it shows which are clean, and so that it wins a tie.
+  // Never on every dial comes first, since the second plan depends on it, and so that it wins a
+  // tie.
   nobody = dials.plan(dials.all_at(reserve_never))
   prove nobody == nobody_else_reserves(bench.scenario)
   tallies = bench.tallies(nobody)
-  clean = CleanDials(dials, tallies)
+  second = second_plan(dials, tallies)
+  second_tallies = if second == nobody { copy tallies } else { bench.tallies(second) }
+  clean = CleanDials(dials, tallies, second_tallies)
   first = Run(bench, nobody, tallies.map(tally => tally.bytes_delivered))
   neighbors = pairs.neighbors(bench.medium.channel, bench.scenario.links)
   var state = Search {
@@ -91,6 +97,10 @@ pub fn search(bench: Bench, scope: Scope, rounds: Size) -> Search {
   }
 
   state.note_result(nobody, first.result)
+  if second != nobody {
+    state.record(Run(bench, second, second_tallies.map(tally => tally.bytes_delivered)))
+  }
+
   common = candidates.common.map(bytes => dials.all_at(Threshold { bytes: u16(bytes) }))
   state.try_choices(common + [dials.each_at_its_own()])
   if scope is :per_radio and combinations(state.candidates, max_exhaustive_runs) is some(all) {

@@ -1,6 +1,6 @@
 // A recommendation, and what it takes to judge it.
 import parallel
-import ./clean { spares_what_loses_nothing }
+import ./clean { second_plan, spares_what_loses_nothing }
 import ./dials {
   Dials, Scope, has_nothing_below_lowest, has_one_threshold_per_radio, keeps_fixed_thresholds,
   nobody_else_reserves,
@@ -39,19 +39,22 @@ pub fn conduct(bench: Bench, scope: Scope, rounds: Size) -> Study {
   }
 
   // A link that isn't fixed is at never in all of them, if it loses no data when nobody else
-  // reserves. By radio, that has to be so of all its sender's links.
+  // reserves, nor when those that did lose some reserve. By radio, that goes by its sender.
   claim {
     nobody = nobody_else_reserves(bench.scenario)
-    tallies = simulation.run(bench.scenario, bench.medium, nobody, bench.seed, bench.length)
+    first = simulation.run(bench.scenario, bench.medium, nobody, bench.seed, bench.length)
+    others = second_plan(result.dials, first)
+    second = simulation.run(bench.scenario, bench.medium, others, bench.seed, bench.length)
     every trial in result.trials.all {
-      spares_what_loses_nothing(bench.scenario, scope, tallies, trial.plan)
+      spares_what_loses_nothing(bench.scenario, scope, first, second, trial.plan)
     }
   }
 
   found = search.search(bench, scope, rounds)
-  spec tallies = bench.tallies(nobody_else_reserves(bench.scenario))
+  spec first = bench.tallies(nobody_else_reserves(bench.scenario))
+  spec second = bench.tallies(second_plan(found.dials, first))
   prove every trial in found.trials.all {
-    spares_what_loses_nothing(bench.scenario, scope, tallies, trial.plan)
+    spares_what_loses_nothing(bench.scenario, scope, first, second, trial.plan)
   }
 
   fresh = Bench { ..bench, seed: bench.seed +% 1 }

@@ -15,7 +15,7 @@ awk -v side=16 -f "$(dirname "$0")/floor.awk" > large.txt
 expect_checksum "434252030 82046" cat small.txt
 expect_checksum "1481311168 337053" cat large.txt
 
-expect_checksum "1287529625 698708" "$PROGRAM" recommend small.txt --time 200ms --trials
+expect_checksum "3138459007 699528" "$PROGRAM" recommend small.txt --time 200ms --trials
 expect_checksum "1773845600 1897484" "$PROGRAM" simulate small.txt --trace --threshold 600 --time 200ms
 expect_checksum "4065908724 2121644" "$PROGRAM" pairs large.txt
 expect_checksum "86111017 285189" "$PROGRAM" simulate large.txt
