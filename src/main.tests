@@ -732,6 +732,125 @@ test "nor is a radio whose link does" with scenarios {
   })
 }
 
+test "the report warns of a link that the advice cuts off" with scenarios {
+  input = """
+    radio a 35 1
+    radio b 29 31
+    radio c -17 13
+    radio d -60 11
+    link a b rate 6
+    link c d rate 6
+    """
+  expected = """
+    link  threshold  Mbit/s  if nobody reserves  best score with each threshold
+    a>b   always      0.000               0.114  never=594942 always=688779
+    c>d   never       4.740               1.554  never=688779
+
+    plan                total Mbit/s   score  score with seed 2
+    recommended                4.740  688779             684066
+    nobody reserves            1.668  594942             678233
+    all others reserve         4.740  688779             684066
+
+    Tried 2 plans.
+    Links that lose no data, left at never in every plan: 1
+    Starved by the advice: a>b (19 packets to 0)
+
+    """
+  with_tool(() => {
+    expect run_command("recommend -", input: input) == CommandResult { stdout: expected }
+  })
+}
+
+test "the report warns if the scenario's own thresholds score higher" with scenarios {
+  input = """
+    radio a -34 -4 threshold always
+    radio b -18 17
+    radio c 21 -11 threshold always
+    radio d 19 -2
+    link a b rate 6
+    link c d rate 12
+    """
+  expected = """
+    link  threshold  Mbit/s  if nobody reserves  best score with each threshold
+    a>b   never       0.000               0.000  never=1002696 always=992719
+    c>d   never       9.954               9.954  never=1002696
+
+    plan                total Mbit/s    score  score with seed 2
+    recommended                9.954  1002696            1002397
+    nobody reserves            9.954  1002696            1002397
+    all others reserve         9.954   992719             992423
+
+    Tried 2 plans.
+    Links that lose no data, left at never in every plan: 1
+    The scenario's own thresholds score higher: 1852175 against 1002696.
+    Starved by the advice: a>b (53 packets to 0)
+
+    """
+  with_tool(() => {
+    expect run_command("recommend -", input: input) == CommandResult { stdout: expected }
+  })
+}
+
+test "a link that delivered fewer than ten packets isn't starved" with scenarios {
+  input = """
+    radio a 35 1
+    radio b 29 31
+    radio c -17 13
+    radio d -60 11
+    link a b rate 6
+    link c d rate 6
+    """
+  expected = """
+    link  threshold  Mbit/s  if nobody reserves  best score with each threshold
+    a>b   always      0.000               0.108  never=610521 always=700631
+    c>d   never       4.908               1.692  never=700631
+
+    plan                total Mbit/s   score  score with seed 6
+    recommended                4.908  700631             687069
+    nobody reserves            1.800  610521             612170
+    all others reserve         4.908  700631             687069
+
+    Tried 2 plans.
+    Links that lose no data, left at never in every plan: 1
+
+    """
+  with_tool(() => {
+    expect run_command("recommend - --seed 5 --time 1s", input: input)
+      == CommandResult { stdout: expected }
+  })
+}
+
+test "by radio, a starved link is still named, after the doubt" with scenarios {
+  input = """
+    radio a 35 1
+    radio b 29 31
+    radio c -17 13
+    radio d -60 11
+    link a b rate 6
+    link c d rate 6
+    """
+  expected = """
+    radio  threshold  Mbit/s  if nobody reserves  best score with each threshold
+    a      always      0.000               0.156  never=670474 always=681051
+    c      never       4.632               1.656  never=681051
+
+    plan                total Mbit/s   score  score with seed 3
+    recommended                4.632  681051             701470
+    nobody reserves            1.812  670474             752766
+    all others reserve         4.632  681051             701470
+
+    Tried 2 plans.
+    Radios that lose no data, left at never in every plan: 1
+    The best plan's lead didn't hold with seed 3, so it may be luck. Try a longer --time.
+    Starved by the advice: a>b (13 packets to 0)
+
+    """
+  with_tool(() => {
+    expect run_command("recommend - --per-radio --seed 2 --time 1s", input: input)
+      == CommandResult { stdout: expected }
+  })
+}
+
 // Runs this short are mostly luck, so that the best plan could be any of them.
 test "what's printed is the best trial, and doubt is voiced when it's due" with scenarios {
   with_tool(() => {
