@@ -1,4 +1,5 @@
 // These tests run the real main on a simulated machine.
+import random
 import server/scenarios { CommandResult, run_command, start_command }
 
 const example: Str = embed "../examples/hidden.txt"
@@ -878,6 +879,89 @@ test "what's printed is the best trial, and doubt is voiced when it's due" with 
 }
 
 fn row_score(row: [Str], column: Size) -> Int { row[column].to_int() else panic("not a score") }
+
+// Two to four links in a room, with thresholds of their own. Some radios are fixed or have a
+// lowest.
+fn busy_room(seed: Int) -> Text {
+  var rng = random.new(seed), radios = "", links = ""
+  count = 2 + rng.below(3)
+  for i in 0..count {
+    (x, y) = (rng.between(-40, 40), rng.between(-15, 15))
+    option = ["", "", "", "fixed", "lowest 100"][rng.below(5)]
+    radios.add("radio s{i} {x} {y} {option}\n")
+    radios.add("radio r{i} {x + rng.between(-25, 25)} {y + rng.between(-25, 25)}\n")
+    sender = if rng.chance(0.2) { rng.below(i + 1) } else { i }
+    (rate, threshold) = ([6, 12][rng.below(2)], ["never", "100", "100"][rng.below(3)])
+    sizes = ["600", "600", "60,600"][rng.below(3)]
+    links.add("link s{sender} r{i} rate {rate} sizes {sizes} threshold {threshold}\n")
+  }
+
+  radios + links
+}
+
+// The name of each link, and the packets that `simulate` says it delivers.
+fn deliveries(site: Str, options: Str) -> List<(Text, Int)> {
+  rows = run_command("simulate - {options}", input: site).stdout.lines().map(line => Text(line))
+  rows.filter(row => row.contains(">") and not row.contains(":")).map(row => {
+    words = row.words().list()
+    (Text(words[0]), row_score(words, 3))
+  })
+}
+
+fn recommended_score(report: Str) -> Int {
+  row = report.lines().first_where(line => line.starts_with("recommended"))
+    else panic("no such row")
+  row_score(row.words().list(), 2)
+}
+
+// The lines that follow the counts, apart from the links that are out of range.
+fn warnings_in(report: Str) -> List<Text> {
+  (_, some(rest)) = report.cut_text("\nTried ") else panic("no count of plans")
+  rest.lines()[1..].map(line => Text(line)).filter(line => {
+    not (line.is_empty() or line.contains("lose no data") or line.starts_with("Out of range"))
+  })
+}
+
+test "the report warns of just the harm that a user would find by trying the advice"
+    with scenarios {
+  set_time_limit(120s)
+  with_tool(() => {
+    var kinds_seen = Set<Text>()
+    for seed in 1..=80 {
+      (site, options) = (busy_room(seed), "--time 100ms --seed {seed}")
+      command = "recommend - {options} --rounds 0 {if seed % 2 == 0 { "--per-radio" } else { "" }}"
+      report = run_command(command, input: site).stdout
+      printed = run_command("{command} --scenario", input: site)
+      warnings = warnings_in(report)
+      var expected = warnings.filter(line => line.contains("may be luck"))
+
+      // With every radio fixed, the only plan is the scenario's own.
+      frozen = site.replace("fixed", "").lines().map(line => {
+        if line.starts_with("radio") { "{line} fixed\n" } else { "{line}\n" }
+      })
+
+      own = recommended_score(run_command(command, input: frozen.join("")).stdout)
+      advised = recommended_score(report)
+      if own > advised {
+        expected.push("The scenario's own thresholds score higher: {own} against {advised}.")
+      }
+
+      later = deliveries(printed.stdout, options)
+      var starved = List<Text>()
+      for i, (name, packets) in deliveries(site, options) {
+        if packets >= 10 and F64(later[i].1) < F64(packets) / 10.0 {
+          starved.push("{name} ({packets} packets to {later[i].1})")
+        }
+      }
+
+      if not starved.is_empty() { expected.push("Starved by the advice: {starved.join(", ")}") }
+      expect warnings == expected
+      for line in warnings { kinds_seen.add(line.first_bytes(7)) }
+    }
+
+    expect kinds_seen.size == 3
+  })
+}
 
 test "an empty scenario has empty reports" with scenarios {
   with_tool(() => {
