@@ -892,8 +892,16 @@ fn busy_room(seed: Int) -> Text {
     radios.add("radio r{i} {x + rng.between(-25, 25)} {y + rng.between(-25, 25)}\n")
     sender = if rng.chance(0.2) { rng.below(i + 1) } else { i }
     (rate, threshold) = ([6, 12][rng.below(2)], ["never", "100", "100"][rng.below(3)])
-    sizes = ["600", "600", "60,600"][rng.below(3)]
+    sizes = ["1500", "1500", "60,1500"][rng.below(3)]
     links.add("link s{sender} r{i} rate {rate} sizes {sizes} threshold {threshold}\n")
+  }
+
+  // Starving a link is rare there. So far away, a>b may depend on a clean link's reservations.
+  for i in 0..[0, 0, 1, 2][rng.below(4)] {
+    y = 10_000 * (i + 1)
+    radios.add("radio a{i} {rng.between(-36, -32)} {y - 4} {["", "fixed"][rng.below(2)]}\n")
+    radios.add("radio b{i} -18 {y + 17}\nradio c{i} 21 {y - 11}\nradio d{i} 19 {y - 2}\n")
+    links.add("link a{i} b{i} rate 6 threshold 0\nlink c{i} d{i} rate 12 threshold 0\n")
   }
 
   radios + links
@@ -926,9 +934,9 @@ test "the report warns of just the harm that a user would find by trying the adv
     with scenarios {
   set_time_limit(120s)
   with_tool(() => {
-    var kinds_seen = Set<Text>()
-    for seed in 1..=80 {
-      (site, options) = (busy_room(seed), "--time 100ms --seed {seed}")
+    var kinds_seen = Set<Text>(), most_starved = 0
+    for seed in 1..=60 {
+      (site, options) = (busy_room(seed), "--time 500ms --seed {seed}")
       command = "recommend - {options} --rounds 0 {if seed % 2 == 0 { "--per-radio" } else { "" }}"
       report = run_command(command, input: site).stdout
       printed = run_command("{command} --scenario", input: site)
@@ -957,9 +965,10 @@ test "the report warns of just the harm that a user would find by trying the adv
       if not starved.is_empty() { expected.push("Starved by the advice: {starved.join(", ")}") }
       expect warnings == expected
       for line in warnings { kinds_seen.add(line.first_bytes(7)) }
+      most_starved = max(most_starved, starved.size)
     }
 
-    expect kinds_seen.size == 3
+    expect kinds_seen.size == 3 and most_starved > 1
   })
 }
 

@@ -4,6 +4,7 @@ import ./channel { Channel }
 import ./columns { print_table }
 import ./dials { Dial, Dials, Scope }
 import ./frame { Frame }
+import ./harm { Starved }
 import ./pairs { Silenced, Victim }
 import ./phy { Micros }
 import ./scenario { Scenario }
@@ -171,7 +172,7 @@ pub fn recommendation<E>(bench: Bench, study: Study, print: fn([u8]) fails E) {
     print("{dials} that lose no data, left at never in every plan: {study.clean_count}\n")
   }
 
-  print(doubt(study))
+  for warning in warnings(bench.scenario, study) { print("{warning}\n") }
   print(out_of_range(bench.scenario, bench.medium.channel))
 }
 
@@ -198,9 +199,35 @@ fn add_dial_cell(bench: Bench, study: Study, dial: Dial, column: Size, edit cell
   }
 }
 
-fn doubt(study: Study) -> Text {
-  if not study.is_doubtful() { return "" }
-  "The best plan's lead didn't hold with seed {study.fresh_seed}, so it may be luck. Try a longer --time.\n"
+// Returns a line for each reason to think twice before following the advice.
+fn warnings(scenario: Scenario, study: Study) -> List<Text> {
+  harm = study.harm
+  var lines = List<Text>()
+  if study.is_doubtful() {
+    lines.push(
+      "The best plan's lead didn't hold with seed {study.fresh_seed}, so it may be luck. Try a longer --time."
+    )
+  }
+
+  if harm.own_score > harm.advised_score {
+    lines.push(
+      "The scenario's own thresholds score higher: {harm.own_score} against {harm.advised_score}."
+    )
+  }
+
+  if not harm.starved.is_empty() {
+    lines.push(
+      "Starved by the advice: {harm.starved.map(each => plight(scenario, each)).join(", ")}"
+    )
+  }
+
+  lines
+}
+
+fn plight(scenario: Scenario, starved: Starved) -> Text {
+  var name = ""
+  scenario.add_link_name(starved.link, edit name)
+  "{name} ({starved.own} packets to {starved.advised})"
 }
 
 fn best_scores(trials: Trials, dial: Dial) -> Text {

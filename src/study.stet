@@ -5,6 +5,7 @@ import ./dials {
   Dials, Scope, has_nothing_below_lowest, has_one_threshold_per_radio, keeps_fixed_thresholds,
   nobody_else_reserves,
 }
+import ./harm { Harm }
 import ./search { Bench, Search }
 import ./simulation { Plan }
 import ./threshold { reserve_always, reserve_never }
@@ -20,12 +21,14 @@ pub data Study {
   recommended: Outcome,
   none_reserve: Outcome,  // None but the fixed links.
   all_reserve: Outcome,   // All but the clean and the fixed links, as far as their radios allow.
+  harm: Harm,
   clean_count: Size,
   fresh_seed: Int,
 }
 
 pub fn conduct(bench: Bench, scope: Scope, rounds: Size) -> Study {
   claim result.recommended.plan == result.trials.best().plan
+  claim result.harm.is_done_by(bench, result.recommended.plan)
 
   // A fixed link has its own threshold in every plan that's tried.
   claim every trial in result.trials.all { keeps_fixed_thresholds(bench.scenario, trial.plan) }
@@ -68,6 +71,7 @@ pub fn conduct(bench: Bench, scope: Scope, rounds: Size) -> Study {
     recommended: outcome_of(found.trials.best().plan, bench, found, fresh_scores[0]),
     none_reserve: outcome_of(plans[1], bench, found, fresh_scores[1]),
     all_reserve: outcome_of(plans[2], bench, found, fresh_scores[2]),
+    harm: Harm(bench, found.trials.best().plan),
     clean_count: found.clean.count(),
     dials: found.dials,
     trials: found.trials,
