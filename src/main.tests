@@ -852,6 +852,57 @@ test "by radio, a starved link is still named, after the doubt" with scenarios {
   })
 }
 
+test "with --scenario, the doubt goes to standard error" with scenarios {
+  input = """
+    radio ap 0 0
+    radio ann -30 0
+    radio bob 30 0
+    link ann ap rate 12 load 1.5
+    link bob ap rate 12 load 1.5
+
+    """
+  expected = """
+    radio ap 0 0
+    radio ann -30 0
+    radio bob 30 0
+    link ann ap rate 12 load 1.5
+    link bob ap rate 12 load 1.5 threshold always
+
+    """
+  warning =
+    "The best plan's lead didn't hold with seed 2, so it may be luck. Try a longer --time.\n"
+  with_tool(() => {
+    expect run_command("recommend - --scenario", input: input)
+      == CommandResult { stdout: expected, stderr: warning }
+  })
+}
+
+test "with --scenario, so does a starved link" with scenarios {
+  input = """
+    radio a 35 1
+    radio b 29 31
+    radio c -17 13
+    radio d -60 11
+    link a b rate 6
+    link c d rate 6
+
+    """
+  expected = """
+    radio a 35 1
+    radio b 29 31
+    radio c -17 13
+    radio d -60 11
+    link a b rate 6 threshold always
+    link c d rate 6
+
+    """
+  warning = "Starved by the advice: a>b (19 packets to 0)\n"
+  with_tool(() => {
+    expect run_command("recommend - --scenario", input: input)
+      == CommandResult { stdout: expected, stderr: warning }
+  })
+}
+
 // Runs this short are mostly luck, so that the best plan could be any of them.
 test "what's printed is the best trial, and doubt is voiced when it's due" with scenarios {
   with_tool(() => {
