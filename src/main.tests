@@ -981,7 +981,7 @@ fn warnings_in(report: Str) -> List<Text> {
   })
 }
 
-test "the report warns of just the harm that a user would find by trying the advice"
+test "both outputs warn of just the harm that a user would find by trying the advice"
     with scenarios {
   set_time_limit(120s)
   with_tool(() => {
@@ -1015,6 +1015,8 @@ test "the report warns of just the harm that a user would find by trying the adv
 
       if not starved.is_empty() { expected.push("Starved by the advice: {starved.join(", ")}") }
       expect warnings == expected
+      expect printed.exit_code == 0
+      expect printed.stderr == expected.map(line => "{line}\n").join("")
       for line in warnings { kinds_seen.add(line.first_bytes(7)) }
       most_starved = max(most_starved, starved.size)
     }
