@@ -16,7 +16,7 @@ None.
 10. No plan changes a fixed radio's thresholds, and with `--per-radio` none gives two thresholds to any other radio.
 11. Simulating the scenario that `recommend --scenario` prints, with the same time and seed, gives exactly the throughputs of the recommended plan.
 12. No advice is below its radio's `lowest`, and the scenario that `recommend --scenario` prints is always accepted.
-13. Advice that starves a link, or scores below the scenario's own thresholds, always comes with its warning.
+13. Advice that starves a link, or scores below the scenario's own thresholds, always comes with its warning, in the report or beside the printed scenario.
 
 ## Other rules
 - The timing and rates are those of 802.11a, on one channel.

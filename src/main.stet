@@ -100,6 +100,8 @@ fn recommend(text: Str, options: Recommend, print: fn([u8]) fails io.Error) {
   scope: Scope = if options.per_radio { :per_radio } else { :per_link }
   found = study.conduct(bench, scope, options.rounds)
   if options.scenario {
+    // These go first, since a reader that goes away ends the program.
+    for warning in report.warnings(loaded, found) { io.print_error(warning) }
     return print(rewrite.apply(text, advice.edits(loaded, scope, found.recommended.plan)))
   }
 

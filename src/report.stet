@@ -200,7 +200,7 @@ fn add_dial_cell(bench: Bench, study: Study, dial: Dial, column: Size, edit cell
 }
 
 // Returns a line for each reason to think twice before following the advice.
-fn warnings(scenario: Scenario, study: Study) -> List<Text> {
+pub fn warnings(scenario: Scenario, study: Study) -> List<Text> {
   harm = study.harm
   var lines = List<Text>()
   if study.is_doubtful() {
