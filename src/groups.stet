@@ -3,8 +3,6 @@
 //
 // In a whole plan's score, a small group's gain is lost in the luck of a large one. So each group
 // remembers its own best, and they're put together into one plan.
-import bitset { BitSet }
-import graph { UnionFind }
 import ./score
 import ./simulation { Plan }
 import ./threshold { Threshold }
@@ -13,19 +11,11 @@ data Group { links: List<Size> = [], best_score: Int? = none }
 
 pub type Groups { all: List<Group>, pub readonly best_plan: Plan }
 
-// `neighbors` has a set for each link, and each of two neighbors is in the other's.
-pub fn Groups.new(neighbors: [BitSet]) -> Groups {
-  var joined = UnionFind()
-  for link, others in neighbors {
-    others.each_in(0, link, other => { _ = joined.union(link, other) })
-  }
-
-  var by_root = Map<Size, Group>()
-  for link, root in joined.labels(neighbors.size) {
-    by_root.get_or_insert(root, Group {}).links.push(link)
-  }
-
-  Groups { all: by_root.values(), best_plan: List.filled(neighbors.size, threshold.reserve_never) }
+// `labels` has one for each link, and those with the same one form a group.
+pub fn Groups.new(labels: [Size]) -> Groups {
+  var by_label = Map<Size, Group>()
+  for link, label in labels { by_label.get_or_insert(label, Group {}).links.push(link) }
+  Groups { all: by_label.values(), best_plan: List.filled(labels.size, threshold.reserve_never) }
 }
 
 // Takes the plan's thresholds for each group that did better with them than ever before.
@@ -40,9 +30,7 @@ pub fn Groups.record(edit self, plan: [Threshold], merits: [F64]) {
 
 test "each group keeps the first of its own best thresholds, even from a plan that's worse" {
   (on, off) = (threshold.reserve_always, threshold.reserve_never)
-
-  // The first and the last link are only joined through the third.
-  var groups = Groups([BitSet.of([0, 2]), BitSet.of([1]), BitSet.of([0, 2, 3]), BitSet.of([2, 3])])
+  var groups = Groups([0, 1, 0, 0])
   groups.record([on, on, on, on], [9.0, 5.0, 9.0, 9.0])
   groups.record([off, off, off, off], [10.0, 6.0, 9.0, 1.0])
   groups.record([on, on, off, on], [9.0, 6.0, 9.0, 9.0])

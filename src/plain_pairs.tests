@@ -63,6 +63,18 @@ pub fn neighbors(channel: Channel, links: [Link]) -> List<List<Size>> {
   })
 }
 
+// Returns the links that a chain of neighbors joins to `link`.
+pub fn group_of(link: Size, by_link: [List<Size>]) -> Set<Size> {
+  var group = Set.of([link]), waiting: List<Size> = [link]
+  while waiting.pop() is some(next) {
+    for other in by_link[next] {
+      if group.add(other) { waiting.push(other) }
+    }
+  }
+
+  group
+}
+
 fn disturbs(channel: Channel, other: Link, link: Link) -> Bool {
   is_in_range(channel, link) and not works_beside(channel, link, other)
 }

@@ -7,12 +7,13 @@ import bitset { BitSet }
 import leb128
 import parallel
 import random { Rng }
+import cpu/simd512
 import ./candidates
 import ./clean { CleanDials, second_plan }
 import ./dials { Choices, Dials, Scope, nobody_else_reserves }
 import ./groups { Groups }
 import ./medium { Medium }
-import ./pairs
+import ./pairs { Neighbors }
 import ./phy { Micros }
 import ./scenario { Scenario }
 import ./score
@@ -83,7 +84,7 @@ pub fn search(bench: Bench, scope: Scope, rounds: Size) -> Search {
   second_tallies = if second == nobody { copy tallies } else { bench.tallies(second) }
   clean = CleanDials(dials, tallies, second_tallies)
   first = Run(bench, nobody, tallies.map(tally => tally.bytes_delivered))
-  neighbors = pairs.neighbors(bench.medium.channel, bench.scenario.links)
+  neighbors = Neighbors(bench.medium.channel, bench.scenario.links)
   var state = Search {
     bench,
     dials,
@@ -92,7 +93,7 @@ pub fn search(bench: Bench, scope: Scope, rounds: Size) -> Search {
       if clean.is_clean[dial] { [reserve_never] } else { dials.all[dial].candidates() }
     }),
     trials: Trials(first.trial),
-    groups: Groups(neighbors),
+    groups: Groups(neighbors.groups()),
     results: Map(),
   }
 
@@ -176,12 +177,13 @@ fn combinations(by_dial: [List<Threshold>], limit: Size) -> List<Choices>? {
 
 // Each round varies the groups' best thresholds so far, and then tries the changes that the
 // evidence favors.
-fn Search.explore(edit self, neighbors: [BitSet], rounds: Size) {
+fn Search.explore(edit self, neighbors: Neighbors, rounds: Size) {
+  if rounds == 0 { return }
   var rng = random.new(@bench.seed)
-  neighborhoods = @dials.all.map(dial => {
-    var links = BitSet()
-    for link in dial.links { links.add_all(neighbors[link]) }
-    links
+
+  // A dial with only one candidate has nothing to judge, and most of a mesh's are like that.
+  neighborhoods = parallel.filled_by(@candidates.size, dial => {
+    if @candidates[dial].size > 1 { neighbors.of(@dials.all[dial].links) } else { BitSet() }
   })
 
   // For each dial and candidate, the neighborhood's mean merit, summed over the rounds.
@@ -195,17 +197,11 @@ fn Search.explore(edit self, neighbors: [BitSet], rounds: Size) {
       List.filled_by(leader.size, dial => schedule(@candidates[dial], leader[dial], edit rng))
     runs = List.filled_by(runs_per_round, run => schedules.map(thresholds => thresholds[run]))
     @try_choices(runs)
-    merits = @merits_by_link(runs)
-    for dial, thresholds in schedules {
-      var nearby = [0.0; runs_per_round]
-      neighborhoods[dial].each_in(0, merits.size, link => {
-        for run in 0..runs_per_round { nearby[run] += merits[link][run] }
-      })
-
+    for dial, nearby in sums_over(neighborhoods, @merits_by_link(runs)) {
       mean = nearby.sum() / F64(runs_per_round)
       scatter[dial] += nearby.sum(merit => (merit - mean) * (merit - mean))
       for index, option in @candidates[dial] {
-        evidence[dial][index] += mean_where(nearby, run => thresholds[run] == option)
+        evidence[dial][index] += mean_where(nearby, run => schedules[dial][run] == option)
       }
     }
 
@@ -213,7 +209,7 @@ fn Search.explore(edit self, neighbors: [BitSet], rounds: Size) {
   }
 }
 
-fn Search.merits_by_link(self, runs: [Choices]) -> List<[F64; runs_per_round]> {
+fn Search.merits_by_link(self, runs: [Choices]) -> List<Merits> {
   var merits = List.filled(@bench.scenario.links.size, [0.0; runs_per_round])
   for run, choices in runs {
     plan = @plan(choices)
@@ -221,6 +217,34 @@ fn Search.merits_by_link(self, runs: [Choices]) -> List<[F64; runs_per_round]> {
   }
 
   merits
+}
+
+// A link's merit in each run of a round, or the sum of several links'.
+type Merits = [F64; runs_per_round]
+
+const sets_per_task = 64
+const links_per_pass = 128  // Their merits fit in the nearest cache, for all a task's sets to use.
+
+// Adds up the merits of each set's links. Another order would round differently, and change advice.
+fn sums_over(sets: [BitSet], merits: [Merits]) -> List<Merits> {
+  var sums = List<Merits>.filled(sets.size, [0.0; runs_per_round])
+  sums.parallel_chunks(sets_per_task, (first, edit part) => {
+    for start in 0..merits.size by links_per_pass {
+      for i, edit sum in part { add_pass(sets[first + i], merits, start, edit sum) }
+    }
+  })
+
+  sums
+}
+
+simd fn add_pass(links: BitSet, merits: [Merits], start: Size, edit sum: Merits) {
+  simd512.enable()
+  var found = sum
+  links.each_in(start, start + links_per_pass, link => {
+    for run in 0..runs_per_round { found[run] += merits[link][run] }
+  })
+
+  sum = found
 }
 
 fn mean_where(values: [F64], is_included: fn(Int) -> Bool) -> F64 {
@@ -295,6 +319,7 @@ fn Search.polish(edit self) {
     leader = @trials.best_index
     var changed = List<Choices>()
     for dial, options in @candidates {
+      if options.size == 1 { continue }
       for option in options {
         var choices = @dials.choices_in(@trials.best().plan)
         choices[dial] = option
