@@ -90,6 +90,37 @@ test "no site is given worse thresholds than were tried there, for the sake of d
   }
 }
 
+// Districts that are too far apart for any signal to pass, each with `size` links. Some are one
+// site, and some are a row of sites that only reach each other faintly. The last link of each is to
+// the next district, and so never gets an answer.
+fn districts(seed: Int, count: Size, size: Size) -> Text {
+  var rng = random.new(seed), radios = "", links = ""
+  for district in 0..count {
+    (y, gap) = (10_000 * district, [0, 95, 105][rng.below(3)])
+    for i in 0..size {
+      (name, x) = ("{district}.{i}", i / 2 * gap)
+      radios.add("radio ap{name} {x} {y}\n")
+      radios.add("radio s{name} {x + rng.between(-5, 5)} {y + i % 2 * 60 - 30}\n")
+      to = if i + 1 == size { "{(district + 1) % count}.0" } else { "{district}.{i / 2 * 2}" }
+      links.add("link s{name} ap{to} rate 12 sizes 60,600,1500\n")
+    }
+  }
+
+  radios + links
+}
+
+test "nor is a district, even if the groups in another disturb one another" (seed: u16) {
+  size = 7
+  parsed = scenario.parse(districts(seed, 4, size))
+  channel = Channel(parsed)
+  bench = Bench { scenario: parsed, medium: Medium(channel, parsed.links), seed, length: 10_000 }
+  found = search(bench, Scope.all[seed % 2], seed / 2 % 2)
+  scores = site_scores(found, found.trials.best().plan, size)
+  for trial in found.trials.all {
+    for district, tried in site_scores(found, trial.plan, size) { expect tried <= scores[district] }
+  }
+}
+
 fn site_scores(found: Search, plan: Plan, size: Size) -> List<Int> {
   found.bench.merits(plan, found.delivered(plan)).chunks(size).map(site => score.of_merits(site))
 }
