@@ -6,7 +6,7 @@ None.
 ## Rules that must always hold
 1. A frame survives only if its signal stays far enough above the noise and the summed interference for its whole length.
 2. A radio never starts a new exchange during a reservation that it heard.
-3. Each recommended threshold scored best among those actually tried.
+3. Each recommended threshold scored best among those actually tried. Where no signal at all passes between some radios and the rest, the links from them get the thresholds with which they did best.
 4. A backoff counter stands still while the air is busy, and goes on from where it stopped.
 5. The running sum of interference is exactly what adding it up afresh would give, however long the run.
 6. A packet is counted as delivered once at most, however often it's sent.
@@ -36,10 +36,12 @@ None.
 - Positions are rounded to millimeters, and radios less than a meter apart lose as much as at a meter. A radio that's exactly on a wall isn't behind it.
 - A path that touches the very end of a wall takes half of that wall's loss, so one through a joint or a corner loses the mean of its two walls. Mirroring or turning a floor plan changes no signal.
 - A whole plan, with a threshold for every link, gets one score, which favors fair shares over the largest total. The report doesn't mark which thresholds matter, among the links that aren't clean.
-- The search always tries each link's own threshold, and plans with never, 0, 128, 256, 512, 1024 or 2048 on every link, except that the clean links stay at never, the fixed ones stay as they are, and a threshold below its radio's `lowest` is raised to that. With `--per-radio`, a radio's own threshold is its first link's, whether that's given, inherited or the default. Of plans that tie, the first wins, and never is tried first.
+- The search always tries each link's own threshold, and plans with never, 0, 128, 256, 512, 1024 or 2048 on every link, except that the clean links stay at never, the fixed ones stay as they are, and a threshold below its radio's `lowest` is raised to that. With `--per-radio`, a radio's own threshold is its first link's, whether that's given, inherited or the default. Of plans that tie, the first wins, and never is tried first. The exception is a plan that's better for radios which are cut off from the rest, by too little to show in the whole score.
 - Links that silence or disturb one another, directly or through others, form a group. The search also tries the plan that gives each group the thresholds with which it did best.
+- A radio that's no end of any link never sends, so it doesn't join those that are otherwise cut off from one another. Nor does a link over which no signal passes: it goes with its sender. Giving such radios their best thresholds may take more plans, which count as tried.
 - In a small network, the search ends by trying every change of one threshold until none is better. Whether it's small goes by its links, even with `--per-radio`: the links whose thresholds can vary have at most 64 possible changes in all, leaving out those that `lowest` rules out.
 - A recommended threshold is never, always, or the longest of the link's sizes that goes unreserved. If that's below the radio's `lowest`, it's `lowest` instead, or never if `lowest` reserves for none of the sizes. If a link has more than seven sizes, only some are tried, and sizes below `lowest` count toward the seven. With `--per-radio`, the same goes for the sizes of all a radio's links together, and the 64 plans or fewer that are all tried are those made of these thresholds.
+- If the second run for clean links would be the same plan as the first, it's counted once.
 - A link that loses data isn't counted as clean, even if `lowest` leaves it nothing but never.
 - A radio's links are those from it. A link to a fixed radio is set like any other, and `--scenario` leaves the line of a radio with no links alone.
 - With `--per-radio --scenario`, a link that isn't fixed loses its own threshold even if that agrees with the advice.

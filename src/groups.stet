@@ -1,5 +1,5 @@
-// The best thresholds so far for each group of links. Links are in one group if a chain of
-// neighbors joins them, so what suits one group has little or no effect on another.
+// The best thresholds so far for each group of links. They're grouped so that what suits one group
+// has little or no effect on another.
 //
 // In a whole plan's score, a small group's gain is lost in the luck of a large one. So each group
 // remembers its own best, and they're put together into one plan.
@@ -8,6 +8,8 @@ import ./simulation { Plan }
 import ./threshold { Threshold }
 
 data Group { links: List<Size> = [], best_score: Int? = none }
+
+fn Group.score(self, merits: [F64]) -> Int { score.of_merits(@links.map(link => merits[link])) }
 
 pub type Groups { all: List<Group>, pub readonly best_plan: Plan }
 
@@ -21,11 +23,22 @@ pub fn Groups.new(labels: [Size]) -> Groups {
 // Takes the plan's thresholds for each group that did better with them than ever before.
 pub fn Groups.record(edit self, plan: [Threshold], merits: [F64]) {
   for edit group in @all {
-    found = score.of_merits(group.links.map(link => merits[link]))
+    found = group.score(merits)
     if group.best_score is some(best) and found <= best { continue }
     group.best_score = found
     for link in group.links { @best_plan[link] = plan[link] }
   }
+}
+
+// Returns the plan with each group at its best thresholds, unless it did as well with the plan's.
+pub fn Groups.improve(self, take plan: Plan, merits: [F64]) -> Plan {
+  for group in @all {
+    if group.best_score is some(best) and group.score(merits) < best {
+      for link in group.links { plan[link] = @best_plan[link] }
+    }
+  }
+
+  plan
 }
 
 test "each group keeps the first of its own best thresholds, even from a plan that's worse" {
@@ -35,4 +48,5 @@ test "each group keeps the first of its own best thresholds, even from a plan th
   groups.record([off, off, off, off], [10.0, 6.0, 9.0, 1.0])
   groups.record([on, on, off, on], [9.0, 6.0, 9.0, 9.0])
   expect groups.best_plan == [on, off, on, on]
+  expect groups.improve([on, on, off, on], [9.0, 5.0, 9.0, 9.0]) == [on, off, off, on]
 }

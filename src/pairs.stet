@@ -201,3 +201,18 @@ pub fn Neighbors.groups(self) -> List<Size> {
 
   joined.labels(@link_count)
 }
+
+// Returns a label for each link. Two have different ones if no signal at all passes between their
+// senders, even by way of other links' ends. Neither can then have any effect on the other.
+pub fn islands(channel: Channel, links: [Link]) -> List<Size> {
+  ends = BitSet.of(links.map(link => link.from) + links.map(link => link.to))
+  any_signal = channel.floors(List.filled(channel.radio_count(), 1))
+  var joined = UnionFind()
+  for talker in ends.iter() {
+    channel.each_signal(talker, any_signal, (radio, _) => {
+      if ends.has(radio) { _ = joined.union(talker, radio) }
+    })
+  }
+
+  links.map(link => joined.find(link.from))
+}

@@ -74,6 +74,19 @@ test "links are neighbors if one silences or disturbs the other" {
     == if expected { [[0, 1], [0, 1]] } else { [[0], [1]] }
 }
 
+test "any signal joins two islands, even in one direction, unless it's at a radio with no links" {
+  (more, is_joined) = each(
+    ("radio b 2000 0", true),
+    ("radio b 4000 0", false),
+    ("radio b 4000 0 power 30", true),
+    ("radio b 4000 0\nradio idle 2000 0", false),
+    ("radio b 4000 0\nradio c 2000 0\nlink c a", true),
+  )
+  parsed = scenario.parse("radio a 0 0\n{more}\nlink a b\nlink b a")
+  labels = islands(Channel(parsed, many: each(0, 1024)), parsed.links)
+  expect labels.all(label => label == labels[0]) == is_joined
+}
+
 fn compare_with_plain(scenario: Scenario) {
   (channel, links) = (Channel(scenario), scenario.links)
   expect hidden(channel, links) == plain_pairs.hidden(channel, links)

@@ -55,7 +55,8 @@ pub type Search {
   pub readonly clean: CleanDials,
   candidates: List<List<Threshold>>,  // For each dial.
   pub readonly trials: Trials,
-  groups: Groups,
+  groups: Groups,  // Those that neighbors make. They may still reach one another faintly.
+  islands: Groups,  // Those between which no signal passes.
   results: Map<Plan, Packed>,  // For each plan that was tried, what each link delivered.
 }
   claim every i, dial in @dials.all { not dial.is_fixed or @clean.is_clean.get(i) == false }
@@ -94,6 +95,7 @@ pub fn search(bench: Bench, scope: Scope, rounds: Size) -> Search {
     }),
     trials: Trials(first.trial),
     groups: Groups(neighbors.groups()),
+    islands: Groups(pairs.islands(bench.medium.channel, bench.scenario.links)),
     results: Map(),
   }
 
@@ -106,13 +108,17 @@ pub fn search(bench: Bench, scope: Scope, rounds: Size) -> Search {
   state.try_choices(common + [dials.each_at_its_own()])
   if scope is :per_radio and combinations(state.candidates, max_exhaustive_runs) is some(all) {
     state.try_choices(all)
-    return state
+  } else {
+    state.explore(neighbors, rounds)
+    state.try_choices([dials.choices_in(state.groups.best_plan)])
   }
 
-  state.explore(neighbors, rounds)
-  state.try_choices([dials.choices_in(state.groups.best_plan)])
-  state.polish()
-  state
+  loop {
+    state.polish()
+    leader = state.trials.best_index
+    state.give_islands_their_best()
+    if state.trials.best_index == leader { return state }
+  }
 }
 
 // Returns the plan that's tried for these choices, in which the clean dials are at never.
@@ -154,7 +160,9 @@ fn Search.record(edit self, take run: Run) {
 
 fn Search.note_result(edit self, plan: Plan, take result: Packed) {
   @results[plan] = result
-  @groups.record(plan, @bench.merits(plan, @delivered(plan)))
+  merits = @bench.merits(plan, @delivered(plan))
+  @groups.record(plan, merits)
+  @islands.record(plan, merits)
 }
 
 // Runs the plans that are new, and records them in order.
@@ -330,4 +338,13 @@ fn Search.polish(edit self) {
     @try_choices(changed)
     if @trials.best_index == leader { return }
   }
+}
+
+// An island does just as well with its thresholds in any plan, so this one beats the best so far.
+// Its gain may be too small to show in the whole score, so it also wins a tie.
+fn Search.give_islands_their_best(edit self) {
+  best = @trials.best().plan
+  choices = @dials.choices_in(@islands.improve(best, @bench.merits(best, @delivered(best))))
+  @try_choices([choices])
+  @trials.break_tie_for(@plan(choices))
 }

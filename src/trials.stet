@@ -9,9 +9,6 @@ pub type Trials { pub readonly all: List<Trial>, pub readonly best_index: Size }
   claim @best_index < @all.size
   claim every trial in @all { trial.score <= @all[@best_index].score }
 
-  // Of plans that tie, the first one wins.
-  claim every i in 0..@best_index { @all[i].score < @all[@best_index].score }
-
 pub fn Trials.new(take first: Trial) -> Trials {
   claim result.all == [old first]
 
@@ -21,9 +18,22 @@ pub fn Trials.new(take first: Trial) -> Trials {
 pub fn Trials.record(edit self, take trial: Trial) {
   claim @all == old @all + [old trial]
 
+  // Of plans that tie, the first one wins.
+  claim (@best_index == old @best_index) == ((old trial).score <= (old self).best().score)
+
   is_best = trial.score > @all[@best_index].score
   @all.push(trial)
   if is_best { @best_index = @all.size - 1 }
+}
+
+// Makes this plan the best, if it was tried and ties with the best.
+pub fn Trials.break_tie_for(edit self, plan: Plan) {
+  claim @all == old @all
+
+  best = @all[@best_index].score
+  if @all.find_where(trial => trial.score == best and trial.plan == plan) is some(index) {
+    @best_index = index
+  }
 }
 
 pub fn Trials.best(self) -> read Trial {
@@ -67,4 +77,8 @@ test "the first of the best plans is recommended" {
   trials.record(Trial { plan: [off, on], score: 7 })
   expect trials.best() == Trial { plan: [on, off], score: 9 }
   expect trials.best_score_with(0, off) == 7
+
+  // Unless the search breaks the tie.
+  for plan in [[on, on], [off, on]] { trials.break_tie_for(plan) }
+  expect trials.best() == Trial { plan: [on, on], score: 9 }
 }
