@@ -55,8 +55,8 @@ pub type Search {
   pub readonly clean: CleanDials,
   candidates: List<List<Threshold>>,  // For each dial.
   pub readonly trials: Trials,
-  groups: Groups,  // Those that neighbors make. They may still reach one another faintly.
-  islands: Groups,  // Those between which no signal passes.
+  groups: Groups,              // Chains of neighbors, which may still reach one another faintly.
+  islands: Groups,             // Those between which no signal passes.
   results: Map<Plan, Packed>,  // For each plan that was tried, what each link delivered.
 }
   claim every i, dial in @dials.all { not dial.is_fixed or @clean.is_clean.get(i) == false }
@@ -76,8 +76,7 @@ pub fn search(bench: Bench, scope: Scope, rounds: Size) -> Search {
 
   dials = Dials(bench.scenario, scope)
 
-  // Never on every dial comes first, since the second plan depends on it, and so that it wins a
-  // tie.
+  // Never on every dial comes first, since the second plan needs it, and so that it wins a tie.
   nobody = dials.plan(dials.all_at(reserve_never))
   prove nobody == nobody_else_reserves(bench.scenario)
   tallies = bench.tallies(nobody)
