@@ -1,4 +1,3 @@
-import arrays
 import random
 import ./channel { Channel }
 import ./samples { Sample }
@@ -372,9 +371,10 @@ test "a link with every size there is can be searched" {
 
 test "each set's merits are added up in the order of its links" (seed: u16) {
   var rng = random.new(seed)
-  merits = List<Merits>.filled_by(rng.below(3 * links_per_pass), _ => {
-    arrays.map([0.0; runs_per_round], _ => rng.float())
-  })
+  var merits = List<Merits>.filled(rng.below(3 * links_per_pass), [0.0; runs_per_round])
+  for edit by_run in merits {
+    for edit merit in by_run { merit = rng.float() }
+  }
 
   all = List<Size>.filled_by(merits.size, link => link)
   sets = List.filled_by(rng.below(2 * sets_per_task), _ => all.filter(_ => rng.chance(0.2)))
