@@ -1,17 +1,14 @@
 # Notes
 
-## Open questions
-None.
-
 ## Rules that must always hold
 1. A frame survives only if its signal stays far enough above the noise and the summed interference for its whole length.
 2. A radio never starts a new exchange during a reservation that it heard.
-3. Each recommended threshold scored best among those actually tried. Where no signal at all passes between some radios and the rest, the links from them get the thresholds with which they did best.
+3. Each recommended threshold scored best among those actually tried. Where some radios are cut off from the rest, so that no signal at all passes, the links from them get the thresholds with which they did best. That may take more plans, which count as tried, and such a plan wins a tie, since its gain may be too small to show in the whole score. A radio that's no end of any link doesn't join radios that are otherwise cut off. Nor does a link over which no signal passes, which goes with its sender.
 4. A backoff counter stands still while the air is busy, and goes on from where it stopped.
 5. The running sum of interference is exactly what adding it up afresh would give, however long the run.
 6. A packet is counted as delivered once at most, however often it's sent.
 7. The same scenario, options and seed give the same report, on any number of cores, and with or without vector instructions.
-8. A clean link is never told to reserve. It's clean if it loses no data when only fixed links reserve, and none when the links that did lose some also reserve as much as they can. With `--per-radio` that goes by radio: one is clean if none of its links loses data in either run. A fixed link is told nothing.
+8. A clean link is never told to reserve. It's clean if it loses no data when only fixed links reserve, and none when the links that did lose some also reserve as much as they can. With `--per-radio` that goes by radio: one is clean if none of its links loses data in either run. A fixed link is told nothing. If the two runs would have the same plan, it's counted once.
 9. A scenario means the same, whichever line ends it has.
 10. No plan changes a fixed radio's thresholds, and with `--per-radio` none gives two thresholds to any other radio.
 11. Simulating the scenario that `recommend --scenario` prints, with the same time and seed, gives exactly the throughputs of the recommended plan.
@@ -19,31 +16,33 @@ None.
 13. Advice that starves a link, or scores below the scenario's own thresholds, always comes with its warning, in the report or beside the printed scenario.
 
 ## Other rules
+These are the ones that neither SPEC.md nor README.md gives.
+
+### Scenarios
+- A scenario is refused if it repeats a radio's name, a link, a setting or an option, or if a name holds `>` or a control character.
+- It's also refused outside these ranges: coordinates within 1,000 km of zero, power -40 to 40 dBm, noise and hearing -110 to -30 dBm, exponent 1 to 10, a wall's loss 0 to 1,000 dB, and load 0.000001 to 10,000 Mbit/s.
+
+### Signals
+- Positions are rounded to millimeters, and radios less than a meter apart lose as much as at a meter.
+- A path that touches the very end of a wall takes half of that wall's loss, so one through a joint or a corner loses the mean of its two walls. Mirroring or turning a floor plan changes no signal.
+
+### Simulating
 - The timing and rates are those of 802.11a, on one channel.
-- The margins are 6, 8, 9, 11, 15, 18, 22 and 24 dB, from the slowest rate to the fastest. An RTS, a CTS and an ACK go at 6 Mbit/s.
-- A frame that keeps its margin survives even if a weaker one began first. A radio receives nothing while it sends.
-- The air is busy at a radio when the signals there add up to `hearing`. It takes 4 us to notice, so a counter that runs out sooner still sends.
-- A radio has heard a reservation if it decoded the frame that carried it. It keeps the reservation to its end even if the request went unanswered, though 802.11 would let it drop that one.
-- Data frames reserve the air too, for their ACK. After a frame that it hears but can't decode, a radio waits 60 us longer.
-- During a reservation between two other radios, a radio doesn't answer an RTS. It still acknowledges data.
+- The margins are 6, 8, 9, 11, 15, 18, 22 and 24 dB, from the slowest rate to the fastest. An RTS, a CTS and an ACK go at 6 Mbit/s. A frame that keeps its margin survives even if a weaker one began first.
+- It takes a radio 4 us to notice that the air is busy, so a counter that runs out sooner still sends.
+- A radio has heard a reservation if it decoded the frame that carried it, and data frames carry one too, for their ACK. It keeps the reservation to its end even if the request went unanswered, though 802.11 would let it drop that one. During a reservation between two other radios it doesn't answer an RTS, but still acknowledges data.
+- After a frame that it hears but can't decode, a radio waits 60 us longer.
 - Every packet waits for a backoff of 0 to 15 slots, even on clear air. The range doubles with each failure, and a packet is given up after seven tries.
 - Queues have no limit, and a radio's links take turns, a packet each.
 - A packet is delivered when its data first arrives, even if the ACK is lost. It's dropped only if it never arrived. A frame that's still on the air when time runs out isn't counted.
-- Two senders are hidden if at least one can't hear the other, and one alone can ruin the other's data. Harm that takes several senders together, or that comes from a CTS or an ACK, is simulated but isn't listed as a pair.
+
+### Pairs
+- Two senders are hidden if at least one can't hear the other, and one alone can ruin the other's data. Harm that comes from a CTS or an ACK isn't listed.
 - Two links are needlessly silenced if a sender hears either end of the other link, and yet each link's data and ACK would survive whichever end of the other was sending.
-- A link that fails even in silence, in either direction, is reported as out of range, and is never a hidden sender's victim. That includes one whose data arrives but whose ACKs can't get back. It's still simulated, and its sender can still be hidden from others.
-- Each signal is rounded to a whole multiple of -130 dBm, so one below -133 dBm counts as nothing.
-- Positions are rounded to millimeters, and radios less than a meter apart lose as much as at a meter. A radio that's exactly on a wall isn't behind it.
-- A path that touches the very end of a wall takes half of that wall's loss, so one through a joint or a corner loses the mean of its two walls. Mirroring or turning a floor plan changes no signal.
-- A whole plan, with a threshold for every link, gets one score, which favors fair shares over the largest total. The report doesn't mark which thresholds matter, among the links that aren't clean.
-- The search always tries each link's own threshold, and plans with never, 0, 128, 256, 512, 1024 or 2048 on every link, except that the clean links stay at never, the fixed ones stay as they are, and a threshold below its radio's `lowest` is raised to that. With `--per-radio`, a radio's own threshold is its first link's, whether that's given, inherited or the default. Of plans that tie, the first wins, and never is tried first. The exception is a plan that's better for radios which are cut off from the rest, by too little to show in the whole score.
+- The sender of a link that's out of range can be hidden from others.
+
+### The search
+- It always tries each link's own threshold, and plans with never, 0, 128, 256, 512, 1024 or 2048 on every link, as far as rules 8, 10 and 12 allow. With `--per-radio`, a radio's own threshold is its first link's, whether that's given, inherited or the default.
+- Never is tried first. Of plans that tie, the first wins, unless rule 3 says otherwise.
 - Links that silence or disturb one another, directly or through others, form a group. The search also tries the plan that gives each group the thresholds with which it did best.
-- A radio that's no end of any link never sends, so it doesn't join those that are otherwise cut off from one another. Nor does a link over which no signal passes: it goes with its sender. Giving such radios their best thresholds may take more plans, which count as tried.
-- In a small network, the search ends by trying every change of one threshold until none is better. Whether it's small goes by its links, even with `--per-radio`: the links whose thresholds can vary have at most 64 possible changes in all, leaving out those that `lowest` rules out.
-- A recommended threshold is never, always, or the longest of the link's sizes that goes unreserved. If that's below the radio's `lowest`, it's `lowest` instead, or never if `lowest` reserves for none of the sizes. If a link has more than seven sizes, only some are tried, and sizes below `lowest` count toward the seven. With `--per-radio`, the same goes for the sizes of all a radio's links together, and the 64 plans or fewer that are all tried are those made of these thresholds.
-- If the second run for clean links would be the same plan as the first, it's counted once.
-- A link that loses data isn't counted as clean, even if `lowest` leaves it nothing but never.
-- A radio's links are those from it. A link to a fixed radio is set like any other, and `--scenario` leaves the line of a radio with no links alone.
-- With `--per-radio --scenario`, a link that isn't fixed loses its own threshold even if that agrees with the advice.
-- A scenario is refused if it repeats a radio's name, a link, a setting or an option, or if a name holds `>` or a control character.
-- It's also refused outside these ranges: coordinates within 1,000 km of zero, power -40 to 40 dBm, noise and hearing -110 to -30 dBm, exponent 1 to 10, a wall's loss 0 to 1,000 dB, and load 0.000001 to 10,000 Mbit/s.
+- In a small network, it ends by trying every change of one threshold until none is better. Whether it's small goes by its links, even with `--per-radio`: those whose thresholds can vary have at most 64 changes in all that their radios accept.
