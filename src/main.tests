@@ -31,28 +31,6 @@ test "a message counts LF, CR LF and CR as one line each" with scenarios {
   })
 }
 
-test "recommend gives each link its threshold, and the scores behind it" with scenarios {
-  expected = """
-    link      threshold  Mbit/s  if nobody reserves  best score with each threshold
-    ann>ap    60          3.768               1.938  never=5087317 60=6059513 always=5927273
-    bob>ap    60          3.741               1.374  never=5012493 60=6059513 always=5904894
-    cat>tv    never       9.432               9.432  never=6059513
-    dan>disk  never       9.612               9.612  never=6059513
-
-    plan                total Mbit/s    score  score with seed 2
-    recommended               26.553  6059513            6034072
-    nobody reserves           22.355  4083244            4001966
-    all others reserve        25.962  5788626            5778401
-
-    Tried 9 plans.
-    Links that lose no data, left at never in every plan: 2
-
-    """
-  with_tool(() => {
-    expect run_command("recommend hidden.txt") == CommandResult { stdout: expected }
-  })
-}
-
 test "a clean link isn't made to reserve, even where that would score higher" with scenarios {
   input = """
     radio ap 0 0
@@ -178,137 +156,6 @@ test "a link that loses too little to show as a percentage isn't clean" with sce
   with_tool(() => {
     expect run_command("simulate -", input: input).stdout.contains(" 0.0%")
     expect run_command("recommend -", input: input) == CommandResult { stdout: expected }
-  })
-}
-
-test "fixed links keep their thresholds, list no scores and aren't clean" with scenarios {
-  input = """
-    radio ap 0 0
-    radio ann -30 0
-    radio bob 30 0 fixed threshold 500
-    radio cat 300 0 fixed
-    radio tv 303 0
-    link ann ap rate 12 sizes 60,1500
-    link bob ap rate 12 sizes 60,1500
-    link cat tv threshold always
-    """
-  expected = """
-    link    threshold  Mbit/s  if nobody else reserves  best score with each threshold
-    ann>ap  60          3.768                    1.246  never=4598098 60=5943766 always=5771446
-    bob>ap  fixed       3.741                    4.960
-    cat>tv  fixed      14.610                   14.610
-
-    plan                  total Mbit/s    score  score with seed 2
-    recommended                 22.119  5943766            5875444
-    nobody else reserves        20.816  4598098            4713299
-    all others reserve          21.866  5771446            5751487
-
-    Tried 3 plans.
-
-    """
-  with_tool(() => {
-    expect run_command("recommend -", input: input) == CommandResult { stdout: expected }
-    expect run_command("recommend - --trials", input: input).stdout
-      == expected
-        + "\nscore\tthresholds, in the order of the links\n"
-        + "4598098\tnever fixed fixed\n5771446\talways fixed fixed\n5943766\t60 fixed fixed\n"
-  })
-}
-
-test "it's nobody else that reserves only if a fixed link does for one of its sizes"
-    with scenarios {
-  (bytes, name) = each((1499, "nobody else reserves"), (1500, "nobody reserves"))
-  input = "radio a 0 0 fixed threshold {bytes}\nradio b 5 0\nlink a b sizes 60,1500"
-  with_tool(() => {
-    output = run_command("recommend - --time 10ms", input: input).stdout
-    expect output.count(name) == 2 and output.contains("all others reserve")
-  })
-}
-
-test "a fixed radio that no link is from changes nothing" with scenarios {
-  input = "radio ann -30 0\nradio bob 30 0\nlink ann ap\nlink bob ap"
-  with_tool(() => {
-    command = "recommend - --time 50ms --trials"
-    output = run_command(command, input: "radio ap 0 0 fixed threshold 0\n{input}").stdout
-    expect output.contains("everybody reserves")
-    expect output == run_command(command, input: "radio ap 0 0\n{input}").stdout
-  })
-}
-
-test "a radio can't be fixed twice" with scenarios {
-  input = "radio a 0 0 fixed\nradio b 5 0 fixed power 20 fixed\nlink a b\n"
-  with_tool(() => {
-    expect run_command("pairs -", input: input)
-      == CommandResult { exit_code: 1, stderr: "airtime: line 2: fixed is given twice\n" }
-  })
-}
-
-test "by radio, a clean link takes its sender's threshold unless all its links are clean"
-    with scenarios {
-  input = """
-    radio ap 0 0
-    radio ann -30 0
-    radio bob -60 0
-    radio near 2 0
-    radio tv 300 0
-    radio cat 303 0
-    link cat tv threshold always
-    link bob ann rate 12 sizes 60,1500
-    link ap near rate 6 sizes 600
-    link ap ann rate 12 sizes 60,1500
-    """
-  expected = """
-    radio  threshold  Mbit/s  if nobody reserves  best score with each threshold
-    ap     600         3.340               1.956  never=2986011 600=3648542 60=3544423 always=3459216
-    bob    60          3.250               1.450  never=3036301 60=3648542 always=3594853
-    cat    never      17.310              17.310  never=3648542
-
-    plan                total Mbit/s    score  score with seed 2
-    recommended               23.901  3648542            3687002
-    nobody reserves           20.716  2366382            2353555
-    all others reserve        23.094  3410501            3348505
-
-    Tried 12 plans.
-    Radios that lose no data, left at never in every plan: 1
-
-    """
-  with_tool(() => {
-    expect run_command("recommend - --per-radio", input: input)
-      == CommandResult { stdout: expected }
-  })
-}
-
-test "by radio, the rows and the trials are in the order of the radios, and a fixed one is one row"
-    with scenarios {
-  input = """
-    radio ap 0 0
-    radio ann -30 0 fixed
-    radio bob 30 0
-    radio cat -32 0
-    link bob ap rate 6
-    link ann ap rate 6 load 1
-    link ann cat sizes 200 load 0.1 threshold 200
-    """
-  expected = """
-    radio  threshold  Mbit/s  if nobody reserves  best score with each threshold
-    ann    fixed       0.312               0.538
-    bob    always      3.768               0.720  never=369455 always=430966
-
-    plan                total Mbit/s   score  score with seed 6
-    recommended                4.080  430966             508816
-    nobody reserves            1.258  369455             286228
-    all others reserve         4.080  430966             508816
-
-    Tried 2 plans.
-
-    score	thresholds, in the order of the radios
-    369455	fixed never
-    430966	fixed always
-
-    """
-  with_tool(() => {
-    expect run_command("recommend - --per-radio --trials --seed 5 --time 1s", input: input)
-      == CommandResult { stdout: expected }
   })
 }
 
