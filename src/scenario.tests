@@ -99,6 +99,11 @@ test "a file from Windows reads the same" {
   expect parse("\u{feff}" + whole_format.replace("\n", "\r\n")) == parse(whole_format)
 }
 
+test "two byte order marks are skipped, but not three" {
+  expect parse("\u{feff}".repeat(2) + whole_format) == parse(whole_format)
+  expect parse("\u{feff}".repeat(3) + whole_format) fails BadLine { number: 1, .. }
+}
+
 table LineEnd | text: Str {
   lf          | "\n"
   cr_lf       | "\r\n"
@@ -178,6 +183,22 @@ test "a mistake is refused, with its line" {
   )
   text = "noise -90\nradio a 0 0\nradio b 5 0\nlink b a\n{line}"
   expect parse(text) fails BadLine { number: 5, message: found } and found == message
+}
+
+test "of two mistakes, a bad lowest comes first, then a missing value or a repeat, then the rest" {
+  (options, message) = each(
+    ("power 99 lowest many", "lowest must be a whole number from 0 to 2304, but is many"),
+    ("lowest many power", "lowest must be a whole number from 0 to 2304, but is many"),
+    ("power 1 power 2 lowest many", "lowest must be a whole number from 0 to 2304, but is many"),
+    ("power lowest fixed", "lowest must be a whole number from 0 to 2304, but is fixed"),
+    ("power lowest 5", "5 needs a value"),
+    ("gain 3 lowest", "lowest needs a value"),
+    ("threshold 3 lowest 5 power", "power needs a value"),
+    ("lowest 5 lowest many", "lowest is given twice"),
+    ("threshold 3 power 99 lowest 5", "threshold 3 is below c's lowest, which is 5"),
+    ("power 99 threshold 3 lowest 5", "power must be a number from -40 to 40, but is 99"),
+  )
+  expect parse("radio c 1 1 {options}") fails BadLine { message: found, .. } and found == message
 }
 
 test "a damaged file is read or refused, without a panic" (position: u16, new_byte: u8?) {

@@ -16,6 +16,10 @@ test "every command refuses a bad lowest, and a threshold below it" with scenari
       "radio ap 0 0 lowest 2305\n",
       "line 1: lowest must be a whole number from 0 to 2304, but is 2305",
     ),
+    (
+      "radio ann 10 0\nradio ap 0 0 power 99 lowest many\n",
+      "line 2: lowest must be a whole number from 0 to 2304, but is many",
+    ),
   )
   command = each("pairs -", "simulate -", "simulate - --threshold never", "recommend -")
   with_tool(() => {

@@ -74,3 +74,23 @@ test "the scenario can't be printed together with the trials" with scenarios {
     expect result.stderr.contains("--scenario can't be used with --trials")
   })
 }
+
+test "a radio can be named after a keyword or an option, whichever way its line ends"
+    with scenarios {
+  input = "\u{feff}radio link 0 0\r"
+    + "radio threshold -30 0\tlowest 256 # threshold 9\r"
+    + "radio lowest 30 0 threshold never\r\n\r"
+    + "# link lowest threshold\r"
+    + "link threshold link rate 12 threshold 700 sizes 60,1500\n"
+    + "link lowest link rate 12 sizes 60,1500"
+  expected = "\u{feff}radio link 0 0\r"
+    + "radio threshold -30 0\tlowest 256 threshold 256 # threshold 9\r"
+    + "radio lowest 30 0 threshold 60\r\n\r"
+    + "# link lowest threshold\r"
+    + "link threshold link rate 12 sizes 60,1500\n"
+    + "link lowest link rate 12 sizes 60,1500"
+  with_tool(() => {
+    expect run_command("recommend - --per-radio --scenario", input: input)
+      == CommandResult { stdout: expected }
+  })
+}

@@ -92,3 +92,37 @@ test "by radio, the rows and the trials are in the order of the radios, and a fi
       == CommandResult { stdout: expected }
   })
 }
+
+test "distant sites each get their own advice, though one radio has a lowest" with scenarios {
+  input = """
+    radio ap 0 0
+    radio ann -30 0
+    radio bob 30 0 lowest 256
+    radio hub 0 100000
+    radio cat -5 100000
+    radio dan 5 100000
+    link ann ap rate 12 sizes 60,1500
+    link bob ap rate 12 sizes 60,1500
+    link cat hub rate 54 threshold always
+    link dan hub rate 54
+    """
+  expected = """
+    radio  threshold  Mbit/s  if nobody reserves  best score with each threshold
+    ann    60          3.768               1.938  never=6177119 60=7488565 always=7325138
+    bob    256         3.741               1.374  never=6194620 256=7488565
+    cat    never      14.556              14.556  never=7488565 always=6972638
+    dan    never      14.634              14.634  never=7488565 always=6938994
+
+    plan                total Mbit/s    score  score with seed 2
+    recommended               36.699  7488565            7450406
+    nobody reserves           32.501  5046220            4941319
+    everybody reserves        30.128  6425637            6414083
+
+    Tried 24 plans.
+
+    """
+  with_tool(() => {
+    expect run_command("recommend - --per-radio", input: input)
+      == CommandResult { stdout: expected }
+  })
+}

@@ -61,3 +61,27 @@ test "a trace lists each frame as it ends" with scenarios {
       == CommandResult { stdout: expected.join("\n") + "\n" }
   })
 }
+
+test "a payload that's one byte over the threshold is reserved for" with scenarios {
+  input = """
+    radio ap 0 0
+    radio ann -30 0
+    radio bob 30 0
+    link ann ap rate 12 sizes 100 threshold 99
+    """
+  expected = [
+    "start\tend\tframe\tfrom\tto\treserves until\toutcome\tdecoded by",
+    "70\t122\trts\tann\tap\t366\tarrived\tap",
+    "138\t182\tcts\tap\tann\t366\tarrived\tann bob",
+    "198\t306\tdata\tann\tap\t366\tarrived\tap",
+    "322\t366\tack\tap\tann\t366\tarrived\tann bob",
+    "445\t497\trts\tann\tap\t741\tarrived\tap",
+    "513\t557\tcts\tap\tann\t741\tarrived\tann bob",
+    "573\t681\tdata\tann\tap\t741\tarrived\tap",
+    "697\t741\tack\tap\tann\t741\tarrived\tann bob",
+  ]
+  with_tool(() => {
+    expect run_command("simulate - --trace --time 800us", input: input)
+      == CommandResult { stdout: expected.join("\n") + "\n" }
+  })
+}

@@ -264,3 +264,50 @@ test "both outputs warn of just the harm that a user would find by trying the ad
     expect kinds_seen.size == 3 and most_starved > 1
   })
 }
+
+test "all three warnings come in their order, and a fixed link can be starved" with scenarios {
+  input = """
+    radio a -34 -4 threshold always
+    radio b -18 17
+    radio c 21 -11 threshold always
+    radio d 19 -2
+    radio e -34 9996 threshold always fixed
+    radio f -18 10017
+    radio g 21 9989 threshold always
+    radio h 19 9998
+    radio ap 0 20000
+    radio ann -30 20000
+    radio bob 30 20000
+    link a b rate 6
+    link c d rate 12
+    link e f rate 6
+    link g h rate 12
+    link ann ap rate 12 load 1.5
+    link bob ap rate 12 load 1.5
+    """
+  expected = """
+    radio  threshold  Mbit/s  if nobody else reserves  best score with each threshold
+    a      never       0.000                    0.000  never=1179169 always=1175245
+    c      never       9.948                    9.948  never=1179169
+    e      fixed       0.000                    0.000
+    g      never       9.948                    9.948  never=1179169
+    ann    always      1.500                    1.344  never=1172260 always=1179169
+    bob    never       1.632                    1.524  never=1179169 always=1175245
+
+    plan                  total Mbit/s    score  score with seed 13
+    recommended                 23.028  1179169             1146986
+    nobody else reserves        22.764  1150635             1091076
+    all others reserve          23.028  1171334             1148802
+
+    Tried 8 plans.
+    Radios that lose no data, left at never in every plan: 2
+    The best plan's lead didn't hold with seed 13, so it may be luck. Try a longer --time.
+    The scenario's own thresholds score higher: 1827856 against 1179169.
+    Starved by the advice: a>b (64 packets to 0), e>f (16 packets to 0)
+
+    """
+  with_tool(() => {
+    expect run_command("recommend - --per-radio --seed 12 --time 1s", input: input)
+      == CommandResult { stdout: expected }
+  })
+}
