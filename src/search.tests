@@ -1,5 +1,6 @@
 import random
 import ./channel { Channel }
+import ./logs { all_frames }
 import ./samples { Sample }
 import ./scenario { Link, Point, Radio, Sizes }
 import ./simulation { Simulation }
@@ -177,16 +178,14 @@ fn loses_data(bench: Bench, scope: Scope) -> List<Bool> {
 
 // Whether each link loses a data frame under the plan, going by the frames themselves.
 fn loses_frames(bench: Bench, plan: Plan) -> List<Bool> {
-  var running = Simulation(bench.scenario, bench.medium, plan, bench.seed, bench.length)
+  running = Simulation(bench.scenario, bench.medium, plan, bench.seed, bench.length)
   var loses = List.filled(plan.size, false)
-  loop {
-    entries = running.next_frames()
-    if entries.is_empty() { return loses }
-    for entry in entries {
-      frame = entry.frame
-      if frame.kind is :data and not entry.decoded_by.has(frame.to) { loses[frame.link] = true }
-    }
+  for entry in all_frames(running) {
+    frame = entry.frame
+    if frame.kind is :data and not entry.decoded_by.has(frame.to) { loses[frame.link] = true }
   }
+
+  loses
 }
 
 test "just the links that lose data are ever tried with a reservation" (sample: Sample, seed: u16) {

@@ -1,4 +1,5 @@
 import ./channel { Channel }
+import ./logs { all_frames }
 import ./model
 import ./samples { Sample }
 
@@ -57,12 +58,7 @@ test "a scenario with no links ends at once" {
 fn log_of(scenario: Scenario, channel: Channel, seed: Int, length: Micros) -> List<Logged> {
   plan = scenario.links.map(link => link.threshold)
   medium = Medium(channel, scenario.links)
-  var simulation = Simulation(scenario, medium, plan, seed, length), log = List<Logged>()
-  loop {
-    entries = simulation.next_frames()
-    if entries.is_empty() { return log }
-    log.append(entries)
-  }
+  all_frames(Simulation(scenario, medium, plan, seed, length))
 }
 
 // Checks the spec's first two rules against a log, knowing nothing of how it was made. A frame that

@@ -3,6 +3,7 @@
 // traffic almost never does. So these runs aim a close call at each microsecond in turn.
 import ./channel { Channel }
 import ./frame { Frame }
+import ./logs { all_frames }
 import ./medium { Medium }
 import ./model
 import ./scenario { Link, Scenario }
@@ -90,13 +91,7 @@ fn sweep(slots: Int, gap: Int, from: Int, to: Int) {
   plan = base.links.map(link => link.threshold)
   for clear_at in from..to {
     moved = aimed(base, seed, clear_at, gap)
-    var running = Simulation(moved, medium, plan, seed, clear_at + aftermath), log = List<Logged>()
-    loop {
-      entries = running.next_frames()
-      if entries.is_empty() { break }
-      log.append(entries)
-    }
-
+    log = all_frames(Simulation(moved, medium, plan, seed, clear_at + aftermath))
     expect log == expected.map(entry => delayed(entry, clear_at - 300))
   }
 }
