@@ -1,8 +1,5 @@
 import random { Rng }
-import ./channel { Channel }
-import ./medium { Medium }
-import ./search { Bench }
-import ./simulation
+import ./bench { with_bench }
 import ./study
 
 // A line of a scenario. `threshold` is that option with the blanks before each word, or is empty.
@@ -50,7 +47,7 @@ fn draw_lines(seed: Int, has_lowest: Bool) -> List<Drawn> {
   lines
 }
 
-// The ticket's rules, worked out on the parts of each line.
+// What README.md says that `--scenario` prints, worked out on the parts of each line.
 fn expected_text(take lines: List<Drawn>, site: Scenario, scope: Scope, plan: [Threshold]) -> Text {
   for i, link in site.links {
     radio = site.radios[link.from]
@@ -81,16 +78,14 @@ test "the printed scenario changes only what it has to, and runs just as the rec
   lines = draw_lines(seed, has_lowest: each(false, true))
   text = lines.map(line => line.text()).join("")
   site = scenario.parse(text)
-  channel = Channel(site)
-  bench = Bench { scenario: site, medium: Medium(channel, site.links), seed, length: 10_000 }
-  best = study.conduct(bench, scope, 0).recommended
+  length = 10_000
+  best = with_bench(site, seed, length, bench => study.conduct(bench, scope, 0).recommended)
   printed = rewrite.apply(text, edits(site, scope, best.plan))
   expect printed == expected_text(lines, site, scope, best.plan)
 
   advised = scenario.parse(printed)
   own = advised.links.map(link => link.threshold)
-  advised_channel = Channel(advised)
-  tallies = simulation.run(advised, Medium(advised_channel, advised.links), own, seed, bench.length)
+  tallies = with_bench(advised, seed, length, bench => bench.tallies(own))
   expect tallies.map(tally => tally.bytes_delivered) == best.delivered
 
   // Once the advice is in, there's nothing left to change.

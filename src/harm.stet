@@ -1,8 +1,8 @@
 // What the advice costs, compared with the scenario's own thresholds exactly as they're given. The
 // runs here are only for comparison, and aren't among the plans tried.
 import parallel
+import ./bench { Bench }
 import ./score { bits_per_second }
-import ./search { Bench }
 import ./simulation { Plan }
 import ./stations { Tally }
 

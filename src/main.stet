@@ -3,13 +3,13 @@ import cli
 import io
 import system
 import ./advice
+import ./bench { Bench }
 import ./channel { Channel }
 import ./dials { Scope }
 import ./medium { Medium }
 import ./report
 import ./rewrite
 import ./scenario { Scenario }
-import ./search { Bench }
 import ./simulation { Simulation }
 import ./study
 import ./threshold { Threshold }

@@ -1,5 +1,6 @@
 // Words the results for a reader.
 import unicode { Align }
+import ./bench { Bench }
 import ./channel { Channel }
 import ./columns { print_table }
 import ./dials { Dial, Dials, Scope }
@@ -9,7 +10,6 @@ import ./pairs { Silenced, Victim }
 import ./phy { Micros }
 import ./scenario { Scenario }
 import ./score { bits_per_second }
-import ./search { Bench }
 import ./stations { Tally }
 import ./study { Study }
 import ./threshold { Threshold }

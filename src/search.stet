@@ -8,6 +8,7 @@ import leb128
 import parallel
 import random { Rng }
 import cpu/simd512
+import ./bench { Bench }
 import ./candidates
 import ./clean { CleanDials, second_plan }
 import ./dials { Choices, Dials, Scope, nobody_else_reserves }
@@ -28,26 +29,6 @@ const max_exhaustive_runs = 64  // By radio, all the possible plans are tried if
 
 // Half of a round's runs have to be enough for all of a dial's candidates.
 expect candidates.max_count <= runs_per_round / 2
-
-// What every run of a study has in common.
-pub data Bench { scenario: read Scenario, medium: read Medium, seed: Int, length: Micros }
-
-pub fn Bench.tallies(self, plan: [Threshold]) -> List<Tally> {
-  simulation.run(@scenario, @medium, plan, @seed, @length)
-}
-
-// Returns the bytes that each link delivers.
-pub fn Bench.run(self, plan: [Threshold]) -> List<Int> {
-  @tallies(plan).map(tally => tally.bytes_delivered)
-}
-
-pub fn Bench.merits(self, plan: [Threshold], delivered: [Int]) -> List<F64> {
-  List.filled_by(plan.size, i => score.merit(@scenario.links[i], plan[i], delivered[i], @length))
-}
-
-pub fn Bench.score(self, plan: [Threshold], delivered: [Int]) -> Int {
-  score.of_merits(@merits(plan, delivered))
-}
 
 pub type Search {
   bench: Bench,

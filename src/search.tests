@@ -1,16 +1,20 @@
 import random
-import ./channel { Channel }
+import ./bench { with_bench }
 import ./logs { all_frames }
+import ./phy { Micros }
 import ./samples { Sample }
-import ./scenario { Link, Point, Radio, Sizes }
+import ./scenario { Link, Point, Radio, Scenario, Sizes }
 import ./simulation { Simulation }
-import ./study
+import ./study { Study }
+
+const brief = 3_000  // The length of a run, for tests that draw many scenarios.
+
+fn trials_of(site: Scenario, seed: Int, length: Micros, scope: Scope, rounds: Size) -> Trials {
+  with_bench(site, seed, length, bench => search(bench, scope, rounds).trials)
+}
 
 fn recommended(text: Str, seed: Int, length: Micros = 500_000) -> List<Text> {
-  parsed = scenario.parse(text)
-  channel = Channel(parsed)
-  medium = Medium(channel, parsed.links)
-  trials = search(Bench { scenario: parsed, medium, seed, length }, :per_link, 2).trials
+  trials = trials_of(scenario.parse(text), seed, length, :per_link, rounds: 2)
   trials.best().plan.map(threshold => "{threshold}")
 }
 
@@ -54,9 +58,7 @@ test "a link by itself isn't told to reserve because a crowd elsewhere should" {
     site.radios.push(Radio { name: "lone{y}", place: Point { x, y } })
   }
 
-  channel = Channel(site)
-  medium = Medium(channel, site.links)
-  trials = search(Bench { scenario: site, medium, seed, length: 100_000 }, :per_link, 1).trials
+  trials = trials_of(site, seed, 100_000, :per_link, rounds: 1)
   expect trials.best().plan.last() == threshold.reserve_never
 }
 
@@ -80,14 +82,7 @@ test "no site is given worse thresholds than were tried there, for the sake of d
   seed: u16,
 ) {
   size = 1 + Int(seed) % 4
-  parsed = scenario.parse(distant_sites(seed, 24 / size, size))
-  channel = Channel(parsed)
-  bench = Bench { scenario: parsed, medium: Medium(channel, parsed.links), seed, length: 10_000 }
-  found = search(bench, :per_link, seed / 4 % 3)
-  scores = site_scores(found, found.trials.best().plan, size)
-  for trial in found.trials.all {
-    for site, tried in site_scores(found, trial.plan, size) { expect tried <= scores[site] }
-  }
+  check_each_has_its_best(distant_sites(seed, 24 / size, size), size, seed, :per_link, seed / 4 % 3)
 }
 
 // Districts that are too far apart for any signal to pass, each with `size` links. Some are one
@@ -110,37 +105,41 @@ fn districts(seed: Int, count: Size, size: Size) -> Text {
 }
 
 test "nor is a district, even if the groups in another disturb one another" (seed: u16) {
-  size = 7
-  parsed = scenario.parse(districts(seed, 4, size))
-  channel = Channel(parsed)
-  bench = Bench { scenario: parsed, medium: Medium(channel, parsed.links), seed, length: 10_000 }
-  found = search(bench, Scope.all[seed % 2], seed / 2 % 2)
-  scores = site_scores(found, found.trials.best().plan, size)
-  for trial in found.trials.all {
-    for district, tried in site_scores(found, trial.plan, size) { expect tried <= scores[district] }
-  }
+  check_each_has_its_best(districts(seed, 4, 7), 7, seed, Scope.all[seed % 2], seed / 2 % 2)
 }
 
-fn site_scores(found: Search, plan: Plan, size: Size) -> List<Int> {
-  found.bench.merits(plan, found.delivered(plan)).chunks(size).map(site => score.of_merits(site))
+// The scenario is made of islands that have `size` links each, one island after another.
+fn check_each_has_its_best(text: Str, size: Size, seed: Int, scope: Scope, rounds: Size) {
+  with_bench(scenario.parse(text), seed, 10_000, bench => {
+    found = search(bench, scope, rounds)
+    scores = island_scores(found, found.trials.best().plan, size)
+    for trial in found.trials.all {
+      for island, tried in island_scores(found, trial.plan, size) { expect tried <= scores[island] }
+    }
+  })
+}
+
+fn island_scores(found: Search, plan: Plan, size: Size) -> List<Int> {
+  found.bench.merits(plan, found.delivered(plan)).chunks(size).map(links => score.of_merits(links))
 }
 
 test "each plan is recorded once, with the score that running it gives" (sample: Sample) {
   generated = sample.scenario()
-  channel = Channel(generated)
-  medium = Medium(channel, generated.links)
-  bench = Bench { scenario: generated, medium, seed: sample.seed, length: 3_000 }
-  found = search(bench, :per_link, 1)
-  trials = found.trials
+  trials = with_bench(generated, sample.seed, brief, bench => {
+    found = search(bench, :per_link, 1)
+    for trial in found.trials.all {
+      delivered = bench.run(trial.plan)
+      expect trial.score == score.of_merits(bench.merits(trial.plan, delivered))
+      expect found.delivered(trial.plan) == delivered
+    }
+
+    found.trials
+  })
+
   expect Set.of(trials.all.map(trial => trial.plan)).size == trials.all.size
-  for trial in trials.all {
-    delivered = bench.run(trial.plan)
-    expect trial.score == score.of_merits(bench.merits(trial.plan, delivered))
-    expect found.delivered(trial.plan) == delivered
-  }
 
   // In a network this small, no change of one link that loses data is left untried.
-  (best, loses) = (trials.best(), loses_data(bench, :per_link))
+  (best, loses) = (trials.best(), loses_data(generated, sample.seed, brief, :per_link))
   for link, settings in generated.links {
     if not loses[link] { continue }
     for option in candidates.for_sizes(
@@ -156,14 +155,13 @@ test "each plan is recorded once, with the score that running it gives" (sample:
 // Whether each link loses a data frame in either of two runs. In the first, only fixed links
 // reserve. In the second, so do those that lost data, or by radio their senders, as much as they
 // can.
-fn loses_data(bench: Bench, scope: Scope) -> List<Bool> {
-  site = bench.scenario
+fn loses_data(site: Scenario, seed: Int, length: Micros, scope: Scope) -> List<Bool> {
   nobody = site.links.map(link => {
     if site.radios[link.from].is_fixed { link.threshold } else { threshold.reserve_never }
   })
 
-  first = loses_frames(bench, nobody)
-  second = loses_frames(bench, List.filled_by(nobody.size, i => {
+  first = with_bench(site, seed, length, bench => loses_frames(bench, nobody))
+  others = List.filled_by(nobody.size, i => {
     sender = site.radios[site.links[i].from]
     has_lost = match scope {
       :per_link => first[i]
@@ -171,8 +169,9 @@ fn loses_data(bench: Bench, scope: Scope) -> List<Bool> {
     }
 
     if has_lost and not sender.is_fixed { sender.lowest } else { nobody[i] }
-  }))
+  })
 
+  second = with_bench(site, seed, length, bench => loses_frames(bench, others))
   List.filled_by(nobody.size, i => first[i] or second[i])
 }
 
@@ -190,10 +189,8 @@ fn loses_frames(bench: Bench, plan: Plan) -> List<Bool> {
 
 test "just the links that lose data are ever tried with a reservation" (sample: Sample, seed: u16) {
   site = each(sample.scenario(), samples.unusual(seed))
-  channel = Channel(site)
-  bench = Bench { scenario: site, medium: Medium(channel, site.links), seed, length: 3_000 }
-  plans = search(bench, :per_link, seed % 3).trials.all.map(trial => trial.plan)
-  loses = loses_data(bench, :per_link)
+  plans = trials_of(site, seed, brief, :per_link, seed % 3).all.map(trial => trial.plan)
+  loses = loses_data(site, seed, brief, :per_link)
   for link, is_lossy in loses {
     expect plans.any(plan => plan[link] != threshold.reserve_never) == is_lossy
   }
@@ -211,18 +208,21 @@ test "just the links that lose data are ever tried with a reservation" (sample: 
   }
 }
 
+// Also returns the plans that the study tried, and the two that it compares the best with.
+fn study_of(site: Scenario, seed: u16, scope: Scope) -> (Study, List<Plan>) {
+  found = with_bench(site, seed, brief, bench => study.conduct(bench, scope, seed % 3))
+  tried = found.trials.all.map(trial => trial.plan)
+  (found, tried + [found.none_reserve.plan, found.all_reserve.plan])
+}
+
 test "no plan changes a fixed link, which counts when the clean ones are found" (
   sample: Sample,
   seed: u16,
 ) {
   site = samples.partly_fixed(each(sample.scenario(), samples.unusual(seed)), seed)
-  channel = Channel(site)
-  bench = Bench { scenario: site, medium: Medium(channel, site.links), seed, length: 3_000 }
-  found = study.conduct(bench, :per_link, seed % 3)
-  plans =
-    found.trials.all.map(trial => trial.plan) + [found.none_reserve.plan, found.all_reserve.plan]
+  (found, plans) = study_of(site, seed, :per_link)
   var clean_count = 0
-  for i, is_lossy in loses_data(bench, :per_link) {
+  for i, is_lossy in loses_data(site, seed, brief, :per_link) {
     if site.radios[site.links[i].from].is_fixed {
       expect plans.all(plan => plan[i] == site.links[i].threshold)
     } else {
@@ -239,12 +239,8 @@ test "by radio, each has one threshold, and just those that lose data ever reser
   seed: u16,
 ) {
   site = samples.partly_fixed(each(sample.scenario(), samples.unusual(seed)), seed)
-  channel = Channel(site)
-  bench = Bench { scenario: site, medium: Medium(channel, site.links), seed, length: 3_000 }
-  found = study.conduct(bench, :per_radio, seed % 3)
-  plans =
-    found.trials.all.map(trial => trial.plan) + [found.none_reserve.plan, found.all_reserve.plan]
-  loses = loses_data(bench, :per_radio)
+  (found, plans) = study_of(site, seed, :per_radio)
+  loses = loses_data(site, seed, brief, :per_radio)
   var clean_count = 0, possible = 1.0
   for index, radio in site.radios {
     links = links_from(site, index)
@@ -284,20 +280,16 @@ test "by radio, 64 possible plans are all tried, whatever the rounds, and 65 are
     "radio ap 0 0\nradio ann -30 0\nradio bob 30 0\n"
       + "link ann ap rate 6 sizes {first}\nlink bob ap rate 6 sizes {second}"
   )
-  channel = Channel(site)
-  bench = Bench { scenario: site, medium: Medium(channel, site.links), seed: 1, length: 20_000 }
   possible = candidates_of(site, [0]).size * candidates_of(site, [1]).size
   expect possible == if is_exhaustive { 64 } else { 65 }
-  expect (search(bench, :per_radio, rounds).trials.all.size == possible) == is_exhaustive
-  expect search(bench, :per_link, 0).trials.all.size < possible
+  expect (trials_of(site, 1, 20_000, :per_radio, rounds).all.size == possible) == is_exhaustive
+  expect trials_of(site, 1, 20_000, :per_link, 0).all.size < possible
 }
 
 test "by radio, no change of one radio is left untried in a small network" {
   site = scenario.parse(distant_sites(each(1..=3), 2, 3))
-  channel = Channel(site)
-  bench = Bench { scenario: site, medium: Medium(channel, site.links), seed: 1, length: 50_000 }
-  trials = search(bench, :per_radio, 0).trials
-  lossy = loses_data(bench, :per_radio)
+  trials = trials_of(site, 1, 50_000, :per_radio, 0)
+  lossy = loses_data(site, 1, 50_000, :per_radio)
   expect lossy.count(is_lossy => is_lossy) > 3  // That makes more than 64 plans.
   for link, is_lossy in lossy {
     if not is_lossy { continue }
@@ -315,12 +307,8 @@ test "no plan goes below a radio's lowest, and a link that loses data is tried a
 ) {
   scope = each(Scope.all)
   site = samples.with_lowest(samples.partly_fixed(sample.scenario(), seed), seed)
-  channel = Channel(site)
-  bench = Bench { scenario: site, medium: Medium(channel, site.links), seed, length: 3_000 }
-  found = study.conduct(bench, scope, seed % 3)
-  plans =
-    found.trials.all.map(trial => trial.plan) + [found.none_reserve.plan, found.all_reserve.plan]
-  loses = loses_data(bench, scope)
+  (found, plans) = study_of(site, seed, scope)
+  loses = loses_data(site, seed, brief, scope)
   for i, link in site.links {
     radio = site.radios[link.from]
     expect plans.all(plan => plan[i].bytes >= radio.lowest.bytes)
@@ -343,9 +331,8 @@ test "a change that lowest rules out doesn't count toward a network's size" {
   (lowest, is_small) = each((0, false), (256, true))
   var site = scenario.parse(text)
   for edit radio in site.radios { radio.lowest = Threshold { bytes: u16(lowest) } }
-  channel = Channel(site)
-  bench = Bench { scenario: site, medium: Medium(channel, site.links), seed: 1, length: 20_000 }
-  expect search(bench, each(Scope.all), 0).is_small() == is_small
+  scope = each(Scope.all)
+  expect with_bench(site, 1, 20_000, bench => search(bench, scope, 0).is_small()) == is_small
 }
 
 fn links_from(site: Scenario, radio: Size) -> List<Size> {

@@ -1,12 +1,13 @@
 // A recommendation, and what it takes to judge it.
 import parallel
+import ./bench { Bench }
 import ./clean { second_plan, spares_what_loses_nothing }
 import ./dials {
   Dials, Scope, has_nothing_below_lowest, has_one_threshold_per_radio, keeps_fixed_thresholds,
   nobody_else_reserves,
 }
 import ./harm { Harm }
-import ./search { Bench, Search }
+import ./search { Search }
 import ./simulation { Plan }
 import ./threshold { reserve_always, reserve_never }
 import ./trials { Trials }
