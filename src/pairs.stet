@@ -1,11 +1,9 @@
 // Finds, from signal strengths alone, where listening before sending gives the wrong answer.
-//
-// Most signals are too weak to matter where they arrive. So this follows each radio's stronger ones
-// to the links that they reach, and never looks at the other pairs.
 import bitset { BitSet }
 import graph { UnionFind }
 import parallel
-import ./channel { Channel, Floors }
+import ./channel { Channel }
+import ./network { Network, tolerance_of }
 import ./phy
 import ./scenario { Link }
 
@@ -19,59 +17,9 @@ pub data Victim { radios: (u32, u32), link: u32, is_warned: Bool }
 // quiet for `talker`, which is an end of the other.
 pub data Silenced { links: (u32, u32), listener: u32, talker: u32 }
 
-// The most interference at each end with which a link's data gets there and its ACK gets back.
-data Tolerance { at_sender: Int, at_receiver: Int }
-
-fn tolerance_of(channel: Channel, link: Link) -> Tolerance {
-  Tolerance {
-    at_sender: channel.receiver.tolerance(channel.signal(link.to, link.from), phy.control_rate),
-    at_receiver: channel.receiver.tolerance(channel.signal(link.from, link.to), link.rate),
-  }
-}
-
-fn Tolerance.is_in_range(self) -> Bool { @at_sender >= 0 and @at_receiver >= 0 }
-
 // Whether the link works when nobody else sends.
 pub fn is_in_range(channel: Channel, link: Link) -> Bool {
   tolerance_of(channel, link).is_in_range()
-}
-
-type Network {
-  channel: read Channel,
-  links: [Link],
-  tolerances: List<Tolerance>,  // For each link.
-  links_at: List<List<Size>>,   // For each radio, the links that it's an end of.
-  floors: Floors,               // The weakest signal that each radio hears or suffers from.
-}
-
-fn Network.new(channel: Channel, links: [Link]) -> Network {
-  tolerances = links.map(link => tolerance_of(channel, link))
-  var links_at = List.filled(channel.radio_count(), List<Size>())
-  var floors = List<Int>.filled(channel.radio_count(), channel.receiver.hearing)
-  for index, link in links {
-    links_at[link.from].push(index)
-    links_at[link.to].push(index)
-    if not tolerances[index].is_in_range() { continue }
-    floors[link.from] = min(floors[link.from], tolerances[index].at_sender + 1)
-    floors[link.to] = min(floors[link.to], tolerances[index].at_receiver + 1)
-  }
-
-  Network { channel, links, tolerances, links_at, floors: channel.floors(floors) }
-}
-
-// Visits each link that the talker's signal may matter to, with the end that it reaches and its
-// strength there.
-inline fn Network.each_link_reached(self, talker: Size, visit: fn(Size, Size, Int)) {
-  @channel.each_signal(talker, @floors, (radio, signal) => {
-    for link in @links_at[radio] { visit(link, radio, signal) }
-  })
-}
-
-// Whether a link that works in silence fails with this much interference at one of its ends.
-fn Network.is_ruined(self, link: Size, end: Size, interference: Int) -> Bool {
-  tolerance = @tolerances[link]
-  most = if end == @links[link].from { tolerance.at_sender } else { tolerance.at_receiver }
-  tolerance.is_in_range() and interference > most
 }
 
 // Returns the victims in the order of their pairs of radios.
@@ -81,7 +29,7 @@ pub fn hidden(channel: Channel, links: [Link]) -> List<Victim> {
     channel.radio_count(),
     task_count(channel),
     List<Victim>(),
-    (edit found, radio) => network.add_victims(radio, edit found),
+    (edit found, radio) => add_victims(network, radio, edit found),
     (edit found, take later) => found.append(later),
   )
 
@@ -89,16 +37,17 @@ pub fn hidden(channel: Channel, links: [Link]) -> List<Victim> {
   victims
 }
 
-simd fn Network.add_victims(self, other: Size, edit victims: List<Victim>) {
-  if not @links_at[other].any(link => @links[link].from == other) { return }
-  @each_link_reached(other, (index, end, signal) => {
-    link = @links[index]
-    if end != link.to or not @is_ruined(index, end, signal) { return }
-    if @channel.hears(other, link.from) and @channel.hears(link.from, other) { return }
+simd fn add_victims(network: Network, other: Size, edit victims: List<Victim>) {
+  (channel, links) = (network.channel, network.links)
+  if not network.links_at[other].any(link => links[link].from == other) { return }
+  network.each_link_reached(other, (index, end, signal) => {
+    link = links[index]
+    if end != link.to or not network.is_ruined(index, end, signal) { return }
+    if channel.hears(other, link.from) and channel.hears(link.from, other) { return }
     victims.push(Victim {
       radios: (u32(min(link.from, other)), u32(max(link.from, other))),
       link: u32(index),
-      is_warned: @channel.receiver.decodes(@channel.signal(link.to, other), 0, phy.control_rate),
+      is_warned: channel.receiver.decodes(channel.signal(link.to, other), 0, phy.control_rate),
     })
   })
 }
@@ -109,7 +58,7 @@ pub fn silenced(channel: Channel, links: [Link]) -> List<Silenced> {
     channel.radio_count(),
     task_count(channel),
     List<Silenced>(),
-    (edit found, radio) => network.add_silenced(radio, edit found),
+    (edit found, radio) => add_silenced(network, radio, edit found),
     (edit found, take later) => found.append(later),
   )
 
@@ -117,16 +66,17 @@ pub fn silenced(channel: Channel, links: [Link]) -> List<Silenced> {
   pairs
 }
 
-simd fn Network.add_silenced(self, talker: Size, edit pairs: List<Silenced>) {
-  @each_link_reached(talker, (quiet, listener, signal) => {
-    if listener != @links[quiet].from or not @channel.receiver.hears(signal) { return }
-    if @is_ruined(quiet, listener, signal) { return }
-    for busy in @links_at[talker] {
-      if not (@works_beside(quiet, busy) and @works_beside(busy, quiet)) { continue }
+simd fn add_silenced(network: Network, talker: Size, edit pairs: List<Silenced>) {
+  (channel, links) = (network.channel, network.links)
+  network.each_link_reached(talker, (quiet, listener, signal) => {
+    if listener != links[quiet].from or not channel.receiver.hears(signal) { return }
+    if network.is_ruined(quiet, listener, signal) { return }
+    for busy in network.links_at[talker] {
+      if not (network.works_beside(quiet, busy) and network.works_beside(busy, quiet)) { continue }
 
       // A pair can be found in up to four ways, and is listed for the first.
       (a, b) = (min(quiet, busy), max(quiet, busy))
-      if who_keeps_quiet(@channel, @links[a], @links[b]) == (listener, talker) {
+      if who_keeps_quiet(channel, links[a], links[b]) == (listener, talker) {
         pairs.push(Silenced {
           links: (u32(a), u32(b)),
           listener: u32(listener),
@@ -142,64 +92,6 @@ fn who_keeps_quiet(channel: Channel, a: Link, b: Link) -> (Size, Size)? {
   [(a.from, b.from), (b.from, a.from), (a.from, b.to), (b.from, a.to)].first_where(
     ((listener, talker)) => channel.hears(listener, talker)
   )
-}
-
-// Whether a link works whichever end of `other` is sending. It never does if they share a radio.
-fn Network.works_beside(self, index: Size, other: Size) -> Bool {
-  (link, tolerance) = (@links[index], @tolerances[index])
-  [@links[other].from, @links[other].to].all(radio => {
-    @channel.signal(radio, link.to) <= tolerance.at_receiver
-      and @channel.signal(radio, link.from) <= tolerance.at_sender
-  })
-}
-
-// A link's neighbors are the links that its threshold is likely to matter to. Those are the ones
-// that it silences or disturbs, or that do so to it, and they include itself. A mesh has far too
-// many pairs of links to list, so they're kept by the radio that does the silencing or disturbing.
-pub type Neighbors { link_count: Size, talkers: List<Talker> }
-
-// Each link that a radio is an end of is a neighbor of each that it affects.
-data Talker { own: BitSet, affected: BitSet }
-
-pub fn Neighbors.new(channel: Channel, links: [Link]) -> Neighbors {
-  network = Network(channel, links)
-  var talkers = List<Talker>()
-  for radio, own in network.links_at {
-    var affected = BitSet()
-    network.each_link_reached(radio, (link, end, signal) => {
-      keeps_quiet = end == links[link].from and channel.receiver.hears(signal)
-      if keeps_quiet or network.is_ruined(link, end, signal) { affected.add(link) }
-    })
-
-    if not own.is_empty() and not affected.is_empty() {
-      talkers.push(Talker { own: BitSet.of(own), affected })
-    }
-  }
-
-  Neighbors { link_count: links.size, talkers }
-}
-
-// Returns the neighbors of any of these links.
-pub fn Neighbors.of(self, links: [Size]) -> BitSet {
-  var found = BitSet()
-  for talker in @talkers {
-    if links.any(link => talker.own.has(link)) { found.add_all(talker.affected) }
-    if links.any(link => talker.affected.has(link)) { found.add_all(talker.own) }
-  }
-
-  found
-}
-
-// Returns a label for each link. Two have the same one if a chain of neighbors joins them.
-pub fn Neighbors.groups(self) -> List<Size> {
-  var joined = UnionFind()
-  for talker in @talkers {
-    first = talker.own.first_from(0) else panic("a talker has a link")
-    for link in talker.own.iter() { _ = joined.union(first, link) }
-    for link in talker.affected.iter() { _ = joined.union(first, link) }
-  }
-
-  joined.labels(@link_count)
 }
 
 // Returns a label for each link. Two have different ones if no signal at all passes between their

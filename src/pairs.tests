@@ -65,15 +65,6 @@ test "links that would collide, or that don't hear each other, aren't needlessly
   expect silenced_in("radio a 0 0\nradio b 15 0\nradio x -15 0\nradio y 30 0\n{two_links}") == []
 }
 
-test "links are neighbors if one silences or disturbs the other" {
-  (b_at, expected) = each((30, true), (60, true), (200, false))
-  text = "radio a -10 0\nradio x 10 0\nradio b {b_at} 0\nradio y {b_at + 5} 0\nlink a x\nlink b y"
-  parsed = scenario.parse(text)
-  neighbors = Neighbors(Channel(parsed), parsed.links)
-  expect [0, 1].map(link => neighbors.of([link]).list())
-    == if expected { [[0, 1], [0, 1]] } else { [[0], [1]] }
-}
-
 test "any signal joins two islands, even in one direction, unless it's at a radio with no links" {
   (more, is_joined) = each(
     ("radio b 2000 0", true),
@@ -92,16 +83,6 @@ fn compare_with_plain(scenario: Scenario) {
   expect hidden(channel, links) == plain_pairs.hidden(channel, links)
   expect silenced(channel, links) == plain_pairs.silenced(channel, links)
   expect links.all(link => is_in_range(channel, link) == plain_pairs.is_in_range(channel, link))
-
-  (neighbors, plain) = (Neighbors(channel, links), plain_pairs.neighbors(channel, links))
-  labels = neighbors.groups()
-  expect labels.size == links.size
-  for link, expected in plain {
-    expect neighbors.of([link]).list() == expected
-    expect neighbors.of([0, link]).list() == Set.of(plain[0] + expected).keys().sorted()
-    group = plain_pairs.group_of(link, plain)
-    for other, label in labels { expect (label == labels[link]) == group.has(other) }
-  }
 }
 
 test "the pairs are those that trying every one finds" (sample: Sample) {

@@ -14,7 +14,8 @@ import ./clean { CleanDials, second_plan }
 import ./dials { Choices, Dials, Scope, nobody_else_reserves }
 import ./groups { Groups }
 import ./medium { Medium }
-import ./pairs { Neighbors }
+import ./neighbors { Neighbors }
+import ./pairs
 import ./phy { Micros }
 import ./scenario { Scenario }
 import ./score
