@@ -1,6 +1,4 @@
 // Finds, from signal strengths alone, where listening before sending gives the wrong answer.
-import bitset { BitSet }
-import graph { UnionFind }
 import parallel
 import ./channel { Channel }
 import ./network { Network, tolerance_of }
@@ -92,19 +90,4 @@ fn who_keeps_quiet(channel: Channel, a: Link, b: Link) -> (Size, Size)? {
   [(a.from, b.from), (b.from, a.from), (a.from, b.to), (b.from, a.to)].first_where(
     ((listener, talker)) => channel.hears(listener, talker)
   )
-}
-
-// Returns a label for each link. Two have different ones if no signal at all passes between their
-// senders, even by way of other links' ends. Neither can then have any effect on the other.
-pub fn islands(channel: Channel, links: [Link]) -> List<Size> {
-  ends = BitSet.of(links.map(link => link.from) + links.map(link => link.to))
-  any_signal = channel.floors(List.filled(channel.radio_count(), 1))
-  var joined = UnionFind()
-  for talker in ends.iter() {
-    channel.each_signal(talker, any_signal, (radio, _) => {
-      if ends.has(radio) { _ = joined.union(talker, radio) }
-    })
-  }
-
-  links.map(link => joined.find(link.from))
 }

@@ -65,19 +65,6 @@ test "links that would collide, or that don't hear each other, aren't needlessly
   expect silenced_in("radio a 0 0\nradio b 15 0\nradio x -15 0\nradio y 30 0\n{two_links}") == []
 }
 
-test "any signal joins two islands, even in one direction, unless it's at a radio with no links" {
-  (more, is_joined) = each(
-    ("radio b 2000 0", true),
-    ("radio b 4000 0", false),
-    ("radio b 4000 0 power 30", true),
-    ("radio b 4000 0\nradio idle 2000 0", false),
-    ("radio b 4000 0\nradio c 2000 0\nlink c a", true),
-  )
-  parsed = scenario.parse("radio a 0 0\n{more}\nlink a b\nlink b a")
-  labels = islands(Channel(parsed, many: each(0, 1024)), parsed.links)
-  expect labels.all(label => label == labels[0]) == is_joined
-}
-
 fn compare_with_plain(scenario: Scenario) {
   (channel, links) = (Channel(scenario), scenario.links)
   expect hidden(channel, links) == plain_pairs.hidden(channel, links)

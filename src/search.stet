@@ -9,13 +9,13 @@ import parallel
 import random { Rng }
 import cpu/simd512
 import ./bench { Bench }
+import ./bests { Bests }
 import ./candidates
 import ./clean { CleanDials, second_plan }
 import ./dials { Choices, Dials, Scope, nobody_else_reserves }
-import ./groups { Groups }
+import ./islands { Islands }
 import ./medium { Medium }
 import ./neighbors { Neighbors }
-import ./pairs
 import ./phy { Micros }
 import ./scenario { Scenario }
 import ./score
@@ -37,8 +37,8 @@ pub type Search {
   pub readonly clean: CleanDials,
   candidates: List<List<Threshold>>,  // For each dial.
   pub readonly trials: Trials,
-  groups: Groups,              // Chains of neighbors, which may still reach one another faintly.
-  islands: Groups,             // Those between which no signal passes.
+  groups: Bests,  // For each group of neighbors.
+  islands: Islands,
   results: Map<Plan, Packed>,  // For each plan that was tried, what each link delivered.
 }
   claim every i, dial in @dials.all { not dial.is_fixed or @clean.is_clean.get(i) == false }
@@ -75,8 +75,8 @@ pub fn search(bench: Bench, scope: Scope, rounds: Size) -> Search {
       if clean.is_clean[dial] { [reserve_never] } else { dials.all[dial].candidates() }
     }),
     trials: Trials(first.trial),
-    groups: Groups(neighbors.groups()),
-    islands: Groups(pairs.islands(bench.medium.channel, bench.scenario.links)),
+    groups: Bests(neighbors.groups()),
+    islands: Islands(bench.medium.channel, bench.scenario.links),
     results: Map(),
   }
 
@@ -91,7 +91,7 @@ pub fn search(bench: Bench, scope: Scope, rounds: Size) -> Search {
     state.try_choices(all)
   } else {
     state.explore(neighbors, rounds)
-    state.try_choices([dials.choices_in(state.groups.best_plan)])
+    state.try_choices([dials.choices_in(state.groups.plan)])
   }
 
   loop {
@@ -181,7 +181,7 @@ fn Search.explore(edit self, neighbors: Neighbors, rounds: Size) {
   // For each dial, the squares of how far that merit strayed from its round's mean, summed too.
   var scatter = List.filled(@candidates.size, 0.0)
   for _ in 0..rounds {
-    leader = @dials.choices_in(@groups.best_plan)
+    leader = @dials.choices_in(@groups.plan)
     schedules =
       List.filled_by(leader.size, dial => schedule(@candidates[dial], leader[dial], edit rng))
     runs = List.filled_by(runs_per_round, run => schedules.map(thresholds => thresholds[run]))
