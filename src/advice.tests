@@ -79,14 +79,14 @@ test "the printed scenario changes only what it has to, and runs just as the rec
   text = lines.map(line => line.text()).join("")
   site = scenario.parse(text)
   length = 10_000
-  best = with_bench(site, seed, length, bench => study.conduct(bench, scope, 0).recommended)
+  best = with_bench(site, seed, length, bench => study.conduct(bench, scope, 0).recommended.outcome)
   printed = rewrite.apply(text, edits(site, scope, best.plan))
   expect printed == expected_text(lines, site, scope, best.plan)
 
   advised = scenario.parse(printed)
   own = advised.links.map(link => link.threshold)
-  tallies = with_bench(advised, seed, length, bench => bench.tallies(own))
-  expect tallies.map(tally => tally.bytes_delivered) == best.delivered
+  tallies = with_bench(advised, seed, length, bench => bench.run(own))
+  expect tallies.map(tally => tally.bytes_delivered) == best.delivered()
 
   // Once the advice is in, there's nothing left to change.
   expect rewrite.apply(printed, edits(advised, scope, best.plan)) == printed

@@ -19,7 +19,7 @@ pub fn Harm.new(bench: Bench, advice: Plan) -> Harm {
   claim result.is_done_by(bench, advice)
 
   own = bench.scenario.links.map(link => link.threshold)
-  (before, after) = parallel.both_complete(() => bench.tallies(own), () => bench.tallies(advice))
+  (before, after) = parallel.both_complete(() => bench.run(own), () => bench.run(advice))
   Harm {
     own_score: printed_score(bench, own, before),
     advised_score: printed_score(bench, advice, after),
@@ -28,7 +28,7 @@ pub fn Harm.new(bench: Bench, advice: Plan) -> Harm {
 }
 
 fn printed_score(bench: Bench, plan: Plan, tallies: [Tally]) -> Int {
-  bits_per_second(bench.score(plan, tallies.map(tally => tally.bytes_delivered)))
+  bits_per_second(bench.judge(plan, tallies).score)
 }
 
 fn find_starved(before: [Tally], after: [Tally]) -> List<Starved> {
@@ -43,7 +43,7 @@ fn find_starved(before: [Tally], after: [Tally]) -> List<Starved> {
 
 pub spec fn Harm.is_done_by(self, bench: Bench, advice: Plan) -> Bool {
   own = bench.scenario.links.map(link => link.threshold)
-  (before, after) = (bench.tallies(own), bench.tallies(advice))
+  (before, after) = (bench.run(own), bench.run(advice))
   @own_score == printed_score(bench, own, before)
     and @advised_score == printed_score(bench, advice, after)
     and are_the_starved(@starved, before, after)

@@ -102,7 +102,7 @@ fn recommend(text: Str, options: Recommend, print: fn([u8]) fails io.Error) {
   if options.scenario {
     // These go first, since a reader that goes away ends the program.
     for warning in report.warnings(loaded, found) { io.print_error(warning) }
-    return print(rewrite.apply(text, advice.edits(loaded, scope, found.recommended.plan)))
+    return print(rewrite.apply(text, advice.edits(loaded, scope, found.recommended.outcome.plan)))
   }
 
   report.recommendation(bench, found, print)

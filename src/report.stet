@@ -129,39 +129,20 @@ pub fn recommendation<E>(bench: Bench, study: Study, print: fn([u8]) fails E) {
     "nobody reserves"
   }
 
-  print_table(
-    [
-      dial_noun(study.dials.scope),
-      "threshold",
-      "Mbit/s",
-      "if {nobody}",
-      "best score with each threshold",
-    ],
-    [:left, :left, :right, :right, :left],
-    study.dials.all.size,
-    (row, column, edit cell) => add_dial_cell(
-      bench,
-      study,
-      study.dials.all[row],
-      column,
-      edit cell,
-    ),
-    print,
-  )
-
+  dial_table(bench, study, nobody, print)
   print("\n")
-  outcomes = [study.recommended, study.none_reserve, study.all_reserve]
+  finalists = [study.recommended, study.none_reserve, study.all_reserve]
   has_exceptions = study.clean_count > 0 or study.dials.all.any(dial => dial.is_fixed)
   last_name = if has_exceptions { "all others reserve" } else { "everybody reserves" }
   print_table(
     ["plan", "total Mbit/s", "score", "score with seed {study.fresh_seed}"],
     [:left, :right, :right, :right],
-    outcomes.size,
+    finalists.size,
     (row, column, edit cell) => match column {
       0 => cell.add(["recommended", nobody, last_name][row])
-      1 => cell.add(megabits(outcomes[row].delivered.sum(), bench.length))
-      2 => cell.add_int(bits_per_second(outcomes[row].score))
-      else => cell.add_int(bits_per_second(outcomes[row].fresh_score))
+      1 => cell.add(megabits(finalists[row].outcome.delivered().sum(), bench.length))
+      2 => cell.add_int(bits_per_second(finalists[row].outcome.score))
+      else => cell.add_int(bits_per_second(finalists[row].fresh_score))
     },
     print,
   )
@@ -186,16 +167,36 @@ fn setting(dial: Dial, plan: [Threshold]) -> Text {
   if dial.is_fixed { "fixed" } else { "{dial.threshold_in(plan)}" }
 }
 
-fn add_dial_cell(bench: Bench, study: Study, dial: Dial, column: Size, edit cell: Text) {
-  match column {
-    0 => match study.dials.scope {
-      :per_link => bench.scenario.add_link_name(dial.links[0], edit cell)
-      :per_radio => cell.add(bench.scenario.radios[bench.scenario.links[dial.links[0]].from].name)
-    }
-    1 => cell.add(setting(dial, study.recommended.plan))
-    2 => cell.add(megabits(dial.links.sum(i => study.recommended.delivered[i]), bench.length))
-    3 => cell.add(megabits(dial.links.sum(i => study.none_reserve.delivered[i]), bench.length))
-    else => if not dial.is_fixed { cell.add(best_scores(study.trials, dial)) }
+// `nobody` is the name of the plan in which only fixed links reserve.
+fn dial_table<E>(bench: Bench, study: Study, nobody: Str, print: fn([u8]) fails E) {
+  (dials, advice) = (study.dials.all[..], study.recommended.outcome.plan[..])
+  with_advice = study.recommended.outcome.delivered()
+  without = study.none_reserve.outcome.delivered()
+  print_table(
+    [
+      dial_noun(study.dials.scope),
+      "threshold",
+      "Mbit/s",
+      "if {nobody}",
+      "best score with each threshold",
+    ],
+    [:left, :left, :right, :right, :left],
+    dials.size,
+    (row, column, edit cell) => match column {
+      0 => add_dial_name(bench.scenario, study.dials.scope, dials[row], edit cell)
+      1 => cell.add(setting(dials[row], advice))
+      2 => cell.add(megabits(dials[row].links.sum(link => with_advice[link]), bench.length))
+      3 => cell.add(megabits(dials[row].links.sum(link => without[link]), bench.length))
+      else => if not dials[row].is_fixed { cell.add(best_scores(study.trials, dials[row])) }
+    },
+    print,
+  )
+}
+
+fn add_dial_name(scenario: Scenario, scope: Scope, dial: Dial, edit cell: Text) {
+  match scope {
+    :per_link => scenario.add_link_name(dial.links[0], edit cell)
+    :per_radio => cell.add(scenario.radios[scenario.links[dial.links[0]].from].name)
   }
 }
 

@@ -4,7 +4,6 @@
 // would be lost in the noise. So each run varies all the dials at once, at random, and a dial
 // judges its thresholds by how its links and their neighbors did over all the runs.
 import bitset { BitSet }
-import leb128
 import parallel
 import random { Rng }
 import cpu/simd512
@@ -16,13 +15,14 @@ import ./dials { Choices, Dials, Scope, nobody_else_reserves }
 import ./islands { Islands }
 import ./medium { Medium }
 import ./neighbors { Neighbors }
+import ./outcome { Outcome }
 import ./phy { Micros }
 import ./scenario { Scenario }
 import ./score
 import ./simulation { Plan }
 import ./stations { Tally }
 import ./threshold { Threshold, reserve_never }
-import ./trials { Trial, Trials }
+import ./trials { Trials }
 
 const runs_per_round = 32
 const max_polishing_runs = 64
@@ -39,21 +39,17 @@ pub type Search {
   pub readonly trials: Trials,
   groups: Bests,  // For each group of neighbors.
   islands: Islands,
-  results: Map<Plan, Packed>,  // For each plan that was tried, what each link delivered.
 }
   claim every i, dial in @dials.all { not dial.is_fixed or @clean.is_clean.get(i) == false }
   claim every trial in @trials.all { @dials.allow(trial.plan) }
   claim every trial in @trials.all { @clean.are_spared_in(@dials, trial.plan) }
   claim every method { @dials == old @dials and @clean == old @clean }
 
-// Numbers in LEB128, which takes about a third of the room.
-type Packed = List<u8>
-
 pub fn search(bench: Bench, scope: Scope, rounds: Size) -> Search {
   claim result.dials.belong_to(bench.scenario, scope)
   claim {
-    first = bench.tallies(nobody_else_reserves(bench.scenario))
-    result.clean.follow_from(result.dials, first, bench.tallies(second_plan(result.dials, first)))
+    first = bench.run(nobody_else_reserves(bench.scenario))
+    result.clean.follow_from(result.dials, first, bench.run(second_plan(result.dials, first)))
   }
 
   dials = Dials(bench.scenario, scope)
@@ -61,11 +57,11 @@ pub fn search(bench: Bench, scope: Scope, rounds: Size) -> Search {
   // Never on every dial comes first, since the second plan needs it, and so that it wins a tie.
   nobody = dials.plan(dials.all_at(reserve_never))
   prove nobody == nobody_else_reserves(bench.scenario)
-  tallies = bench.tallies(nobody)
+  tallies = bench.run(nobody)
   second = second_plan(dials, tallies)
-  second_tallies = if second == nobody { copy tallies } else { bench.tallies(second) }
+  second_tallies = if second == nobody { copy tallies } else { bench.run(second) }
   clean = CleanDials(dials, tallies, second_tallies)
-  first = Run(bench, nobody, tallies.map(tally => tally.bytes_delivered))
+  first = bench.judge(nobody, tallies)
   neighbors = Neighbors(bench.medium.channel, bench.scenario.links)
   var state = Search {
     bench,
@@ -74,16 +70,13 @@ pub fn search(bench: Bench, scope: Scope, rounds: Size) -> Search {
     candidates: List.filled_by(dials.all.size, dial => {
       if clean.is_clean[dial] { [reserve_never] } else { dials.all[dial].candidates() }
     }),
-    trials: Trials(first.trial),
+    trials: Trials(first),
     groups: Bests(neighbors.groups()),
     islands: Islands(bench.medium.channel, bench.scenario.links),
-    results: Map(),
   }
 
-  state.note_result(nobody, first.result)
-  if second != nobody {
-    state.record(Run(bench, second, second_tallies.map(tally => tally.bytes_delivered)))
-  }
+  state.note_bests(first)
+  if second != nobody { state.record(bench.judge(second, second_tallies)) }
 
   common = candidates.common.map(bytes => dials.all_at(Threshold { bytes: u16(bytes) }))
   state.try_choices(common + [dials.each_at_its_own()])
@@ -103,54 +96,41 @@ pub fn search(bench: Bench, scope: Scope, rounds: Size) -> Search {
 }
 
 // Returns the plan that's tried for these choices, in which the clean dials are at never.
-pub fn Search.plan(self, choices: [Threshold]) -> Plan {
+fn Search.plan(self, choices: [Threshold]) -> Plan {
   claim @dials.allow(result) and @clean.are_spared_in(@dials, result)
 
   @dials.plan(@clean.spare(choices))
 }
 
-// Returns the bytes that each link delivered under a plan that was tried.
-pub fn Search.delivered(self, plan: Plan) -> List<Int> {
-  packed = @results.get(plan) else panic("the plan was tried")
-  var at = 0
-  List.filled_by(plan.size, _ => Int(leb128.read(packed, edit at) else panic("each link has one")))
+// Returns how the network did with this threshold, which is a common one, on every dial.
+pub fn Search.outcome_with_all_at(self, common: Threshold) -> read Outcome {
+  @trials.outcome_of(@plan(@dials.all_at(common)))
 }
 
-data Run { trial: Trial, result: Packed }
+fn Search.record(edit self, take trial: Outcome) {
+  proved require @dials.allow(trial.plan), @clean.are_spared_in(@dials, trial.plan)
 
-fn Run.new(bench: Bench, plan: Plan, delivered: [Int]) -> Run {
-  var result = Packed()
-  for bytes in delivered { leb128.put(edit result, u64(bytes)) }
-  result.shrink_to_fit()
-  Run { trial: Trial { plan, score: bench.score(plan, delivered) }, result }
-}
-
-fn run_side_by_side(bench: Bench, plans: [Plan]) -> List<Run> {
-  claim every run in result { plans.has(run.trial.plan) }
-
-  parallel.map(plans, plan => Run(bench, plan, bench.run(plan)))
-}
-
-fn Search.record(edit self, take run: Run) {
-  proved require @dials.allow(run.trial.plan), @clean.are_spared_in(@dials, run.trial.plan)
-
-  Run { trial, result } = take run
-  @note_result(trial.plan, result)
+  @note_bests(trial)
   @trials.record(trial)
 }
 
-fn Search.note_result(edit self, plan: Plan, take result: Packed) {
-  @results[plan] = result
-  merits = @bench.merits(plan, @delivered(plan))
-  @groups.record(plan, merits)
-  @islands.record(plan, merits)
+fn Search.note_bests(edit self, trial: Outcome) {
+  merits = @bench.merits(trial)
+  @groups.record(trial.plan, merits)
+  @islands.record(trial.plan, merits)
 }
 
-// Runs the plans that are new, and records them in order.
+// Runs the plans that are new side by side, and records them in order.
 fn Search.try_choices(edit self, all: [Choices]) {
   plans = all.map(choices => @plan(choices))
-  fresh = Set.of(plans.filter(plan => not @results.has(plan))).keys()
-  for run in take run_side_by_side(@bench, fresh) { @record(run) }
+  fresh = Set.of(plans.filter(plan => not @trials.has(plan))).keys()
+  for trial in take try_side_by_side(@bench, fresh) { @record(trial) }
+}
+
+fn try_side_by_side(bench: Bench, plans: [Plan]) -> List<Outcome> {
+  claim every trial in result { plans.has(trial.plan) }
+
+  parallel.map(plans, plan => bench.try_out(plan))
 }
 
 // Returns every way to choose a candidate for each dial, or none if there are more than `limit`.
@@ -201,8 +181,8 @@ fn Search.explore(edit self, neighbors: Neighbors, rounds: Size) {
 fn Search.merits_by_link(self, runs: [Choices]) -> List<Merits> {
   var merits = List.filled(@bench.scenario.links.size, [0.0; runs_per_round])
   for run, choices in runs {
-    plan = @plan(choices)
-    for link, merit in @bench.merits(plan, @delivered(plan)) { merits[link][run] = merit }
+    trial = @trials.outcome_of(@plan(choices))
+    for link, merit in @bench.merits(trial) { merits[link][run] = merit }
   }
 
   merits
@@ -324,8 +304,8 @@ fn Search.polish(edit self) {
 // An island does just as well with its thresholds in any plan, so this one beats the best so far.
 // Its gain may be too small to show in the whole score, so it also wins a tie.
 fn Search.give_islands_their_best(edit self) {
-  best = @trials.best().plan
-  choices = @dials.choices_in(@islands.improve(best, @bench.merits(best, @delivered(best))))
+  best = @trials.best()
+  choices = @dials.choices_in(@islands.improve(best.plan, @bench.merits(best)))
   @try_choices([choices])
   @trials.break_tie_for(@plan(choices))
 }

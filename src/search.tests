@@ -111,16 +111,16 @@ test "nor is a district, even if the groups in another disturb one another" (see
 // The scenario is made of islands that have `size` links each, one island after another.
 fn check_each_has_its_best(text: Str, size: Size, seed: Int, scope: Scope, rounds: Size) {
   with_bench(scenario.parse(text), seed, 10_000, bench => {
-    found = search(bench, scope, rounds)
-    scores = island_scores(found, found.trials.best().plan, size)
-    for trial in found.trials.all {
-      for island, tried in island_scores(found, trial.plan, size) { expect tried <= scores[island] }
+    trials = search(bench, scope, rounds).trials
+    scores = island_scores(bench, trials.best(), size)
+    for trial in trials.all {
+      for island, tried in island_scores(bench, trial, size) { expect tried <= scores[island] }
     }
   })
 }
 
-fn island_scores(found: Search, plan: Plan, size: Size) -> List<Int> {
-  found.bench.merits(plan, found.delivered(plan)).chunks(size).map(links => score.of_merits(links))
+fn island_scores(bench: Bench, trial: Outcome, size: Size) -> List<Int> {
+  bench.merits(trial).chunks(size).map(links => score.of_merits(links))
 }
 
 test "each plan is recorded once, with the score that running it gives" (sample: Sample) {
@@ -128,9 +128,10 @@ test "each plan is recorded once, with the score that running it gives" (sample:
   trials = with_bench(generated, sample.seed, brief, bench => {
     found = search(bench, :per_link, 1)
     for trial in found.trials.all {
-      delivered = bench.run(trial.plan)
-      expect trial.score == score.of_merits(bench.merits(trial.plan, delivered))
-      expect found.delivered(trial.plan) == delivered
+      delivered = bench.run(trial.plan).map(tally => tally.bytes_delivered)
+      expect trial.delivered() == delivered
+      expect trial.score == score.of_merits(bench.merits(trial))
+      expect found.trials.outcome_of(trial.plan) == trial
     }
 
     found.trials
@@ -212,7 +213,7 @@ test "just the links that lose data are ever tried with a reservation" (sample: 
 fn study_of(site: Scenario, seed: u16, scope: Scope) -> (Study, List<Plan>) {
   found = with_bench(site, seed, brief, bench => study.conduct(bench, scope, seed % 3))
   tried = found.trials.all.map(trial => trial.plan)
-  (found, tried + [found.none_reserve.plan, found.all_reserve.plan])
+  (found, tried + [found.none_reserve.outcome.plan, found.all_reserve.outcome.plan])
 }
 
 test "no plan changes a fixed link, which counts when the clean ones are found" (
@@ -317,7 +318,7 @@ test "no plan goes below a radio's lowest, and a link that loses data is tried a
     together: List<Size> = if scope is :per_radio { links_from(site, link.from) } else { [i] }
     can_reserve = sizes_of(site, together).any(size => size > radio.lowest.bytes)
     is_tried = can_reserve and together.any(other => loses[other])
-    expect found.all_reserve.plan[i]
+    expect found.all_reserve.outcome.plan[i]
       == if is_tried { radio.lowest } else { threshold.reserve_never }
 
     // The report lists the scores of just the candidates.

@@ -7,29 +7,30 @@ import ./dials {
   nobody_else_reserves,
 }
 import ./harm { Harm }
-import ./search { Search }
-import ./simulation { Plan }
+import ./outcome { Outcome }
+import ./search
+import ./simulation
 import ./threshold { reserve_always, reserve_never }
 import ./trials { Trials }
 
-// How a plan did. The best of many scores is partly luck, so `fresh_score` is from a seed that
-// played no part in the choice.
-pub data Outcome { plan: Plan, delivered: List<Int>, score: Int, fresh_score: Int }
+// One of the plans that the report compares. The best of many scores is partly luck, so
+// `fresh_score` is from a seed that played no part in the choice.
+pub data Finalist { outcome: Outcome, fresh_score: Int }
 
 pub data Study {
   dials: Dials,
   trials: Trials,
-  recommended: Outcome,
-  none_reserve: Outcome,  // None but the fixed links.
-  all_reserve: Outcome,   // All but the clean and the fixed links, as far as their radios allow.
+  recommended: Finalist,
+  none_reserve: Finalist,  // None but the fixed links.
+  all_reserve: Finalist,   // All but the clean and the fixed links, as far as their radios allow.
   harm: Harm,
   clean_count: Size,
   fresh_seed: Int,
 }
 
 pub fn conduct(bench: Bench, scope: Scope, rounds: Size) -> Study {
-  claim result.recommended.plan == result.trials.best().plan
-  claim result.harm.is_done_by(bench, result.recommended.plan)
+  claim result.recommended.outcome == result.trials.best()
+  claim result.harm.is_done_by(bench, result.recommended.outcome.plan)
 
   // A fixed link has its own threshold in every plan that's tried.
   claim every trial in result.trials.all { keeps_fixed_thresholds(bench.scenario, trial.plan) }
@@ -55,23 +56,25 @@ pub fn conduct(bench: Bench, scope: Scope, rounds: Size) -> Study {
   }
 
   found = search.search(bench, scope, rounds)
-  spec first = bench.tallies(nobody_else_reserves(bench.scenario))
-  spec second = bench.tallies(second_plan(found.dials, first))
+  spec first = bench.run(nobody_else_reserves(bench.scenario))
+  spec second = bench.run(second_plan(found.dials, first))
   prove every trial in found.trials.all {
     spares_what_loses_nothing(bench.scenario, scope, first, second, trial.plan)
   }
 
   fresh = Bench { ..bench, seed: bench.seed +% 1 }
-  plans = [
-    found.trials.best().plan,
-    found.plan(found.dials.all_at(reserve_never)),
-    found.plan(found.dials.all_at(reserve_always)),
-  ]
-  fresh_scores = parallel.map(plans, plan => fresh.score(plan, fresh.run(plan)))
+  (recommended, (none_reserve, all_reserve)) = parallel.both_complete(
+    () => retest(found.trials.best(), fresh),
+    () => parallel.both_complete(
+      () => retest(found.outcome_with_all_at(reserve_never), fresh),
+      () => retest(found.outcome_with_all_at(reserve_always), fresh),
+    ),
+  )
+
   Study {
-    recommended: outcome_of(found.trials.best().plan, bench, found, fresh_scores[0]),
-    none_reserve: outcome_of(plans[1], bench, found, fresh_scores[1]),
-    all_reserve: outcome_of(plans[2], bench, found, fresh_scores[2]),
+    recommended,
+    none_reserve,
+    all_reserve,
     harm: Harm(bench, found.trials.best().plan),
     clean_count: found.clean.count(),
     dials: found.dials,
@@ -85,9 +88,6 @@ pub fn Study.is_doubtful(self) -> Bool {
   @recommended.fresh_score < max(@none_reserve.fresh_score, @all_reserve.fresh_score)
 }
 
-fn outcome_of(plan: Plan, bench: Bench, found: Search, fresh_score: Int) -> Outcome {
-  claim result.plan == plan
-
-  delivered = found.delivered(plan)
-  Outcome { plan, score: bench.score(plan, delivered), fresh_score, delivered }
+fn retest(outcome: Outcome, fresh: Bench) -> Finalist {
+  Finalist { outcome, fresh_score: fresh.try_out(outcome.plan).score }
 }

@@ -1,29 +1,39 @@
 // The record of every plan that was tried. The recommendation is read from here and nowhere else,
 // so the search that proposes plans can be as clever as it likes without breaking the rule.
+import ./outcome { Outcome }
 import ./simulation { Plan }
 import ./threshold { Threshold }
 
-pub data Trial { plan: Plan, score: Int }
-
-pub type Trials { pub readonly all: List<Trial>, pub readonly best_index: Size }
+pub type Trials {
+  pub readonly all: List<Outcome>,
+  pub readonly best_index: Size,
+  positions: Map<Plan, Size>,  // Where each plan is in `all`.
+}
   claim @best_index < @all.size
   claim every trial in @all { trial.score <= @all[@best_index].score }
 
-pub fn Trials.new(take first: Trial) -> Trials {
+pub fn Trials.new(take first: Outcome) -> Trials {
   claim result.all == [old first]
 
-  Trials { all: [first], best_index: 0 }
+  Trials { positions: Map.of_pairs([(first.plan, 0)]), all: [first], best_index: 0 }
 }
 
-pub fn Trials.record(edit self, take trial: Trial) {
+pub fn Trials.record(edit self, take trial: Outcome) {
   claim @all == old @all + [old trial]
 
   // Of plans that tie, the first one wins.
   claim (@best_index == old @best_index) == ((old trial).score <= (old self).best().score)
 
   is_best = trial.score > @all[@best_index].score
+  @positions[trial.plan] = @all.size
   @all.push(trial)
   if is_best { @best_index = @all.size - 1 }
+}
+
+pub fn Trials.has(self, plan: Plan) -> Bool { @positions.has(plan) }
+
+pub fn Trials.outcome_of(self, plan: Plan) -> read Outcome {
+  @all[@positions.get(plan) else panic("the plan was tried")]
 }
 
 // Makes this plan the best, if it was tried and ties with the best.
@@ -36,7 +46,7 @@ pub fn Trials.break_tie_for(edit self, plan: Plan) {
   }
 }
 
-pub fn Trials.best(self) -> read Trial {
+pub fn Trials.best(self) -> read Outcome {
   claim @all.has(result)
   claim every trial in @all { trial.score <= result.score }
 
@@ -70,15 +80,15 @@ pub proof fn recommended_scored_best(trials: Trials, link: Size, other: Threshol
 
 test "the first of the best plans is recommended" {
   (on, off) = (threshold.reserve_always, threshold.reserve_never)
-  var trials = Trials(Trial { plan: [off, off], score: 5 })
+  var trials = Trials(Outcome([off, off], 5, [0, 0]))
   expect trials.best_score_with(0, on) is none
-  trials.record(Trial { plan: [on, off], score: 9 })
-  trials.record(Trial { plan: [on, on], score: 9 })
-  trials.record(Trial { plan: [off, on], score: 7 })
-  expect trials.best() == Trial { plan: [on, off], score: 9 }
+  trials.record(Outcome([on, off], 9, [0, 0]))
+  trials.record(Outcome([on, on], 9, [0, 0]))
+  trials.record(Outcome([off, on], 7, [0, 0]))
+  expect trials.best() == Outcome([on, off], 9, [0, 0])
   expect trials.best_score_with(0, off) == 7
 
   // Unless the search breaks the tie.
   for plan in [[on, on], [off, on]] { trials.break_tie_for(plan) }
-  expect trials.best() == Trial { plan: [on, on], score: 9 }
+  expect trials.best() == Outcome([on, on], 9, [0, 0])
 }
