@@ -22,6 +22,11 @@ pub fn Bench.judge(self, plan: Plan, tallies: [Tally]) -> Outcome {
 
 pub fn Bench.try_out(self, plan: Plan) -> Outcome { @judge(plan, @run(plan)) }
 
+// Whether the outcome's score is what its plan gets on this bench.
+pub spec fn Bench.gives_score(self, outcome: Outcome) -> Bool {
+  outcome.score == @try_out(outcome.plan).score
+}
+
 // Returns each link's part in the score.
 pub fn Bench.merits(self, outcome: Outcome) -> List<F64> {
   @merits_for(outcome.plan, outcome.delivered())

@@ -101,7 +101,7 @@ fn recommend(text: Str, options: Recommend, print: fn([u8]) fails io.Error) {
   found = study.conduct(bench, scope, options.rounds)
   if options.scenario {
     // These go first, since a reader that goes away ends the program.
-    for warning in report.warnings(loaded, found) { io.print_error(warning) }
+    for warning in report.warning_lines(loaded, found) { io.print_error(warning) }
     return print(rewrite.apply(text, advice.edits(loaded, scope, found.recommended.outcome.plan)))
   }
 

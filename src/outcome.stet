@@ -22,6 +22,10 @@ pub fn Outcome.delivered(self) -> List<Int> {
   @plan.map(_ => Int(leb128.read(@packed, edit at) else panic("each link has a count")))
 }
 
+// One of the plans that the report compares. The best of many scores is partly luck, so
+// `fresh_score` is from a seed that played no part in the choice.
+pub data Finalist { outcome: Outcome, fresh_score: Int }
+
 test "packing loses nothing" (delivered: List<Size>) {
   expected: List<Int> = delivered.map(bytes => Int(bytes))
   expect Outcome(delivered.map(_ => threshold.reserve_never), 0, expected).delivered() == expected

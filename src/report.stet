@@ -5,7 +5,6 @@ import ./channel { Channel }
 import ./columns { print_table }
 import ./dials { Dial, Dials, Scope }
 import ./frame { Frame }
-import ./harm { Starved }
 import ./pairs { Silenced, Victim }
 import ./phy { Micros }
 import ./scenario { Scenario }
@@ -14,6 +13,7 @@ import ./stations { Tally }
 import ./study { Study }
 import ./threshold { Threshold }
 import ./trials { Trials }
+import ./warnings { Starved }
 
 pub fn problem_pairs<E>(scenario: Scenario, channel: Channel, print: fn([u8]) fails E) {
   hidden_pairs(scenario, channel, print)
@@ -153,7 +153,7 @@ pub fn recommendation<E>(bench: Bench, study: Study, print: fn([u8]) fails E) {
     print("{dials} that lose no data, left at never in every plan: {study.clean_count}\n")
   }
 
-  for warning in warnings(bench.scenario, study) { print("{warning}\n") }
+  for warning in warning_lines(bench.scenario, study) { print("{warning}\n") }
   print(out_of_range(bench.scenario, bench.medium.channel))
 }
 
@@ -200,28 +200,21 @@ fn add_dial_name(scenario: Scenario, scope: Scope, dial: Dial, edit cell: Text) 
   }
 }
 
-// Returns a line for each reason to think twice before following the advice.
-pub fn warnings(scenario: Scenario, study: Study) -> List<Text> {
-  harm = study.harm
+pub fn warning_lines(scenario: Scenario, study: Study) -> List<Text> {
   var lines = List<Text>()
-  if study.is_doubtful() {
+  if study.warnings.may_be_luck {
     lines.push(
       "The best plan's lead didn't hold with seed {study.fresh_seed}, so it may be luck. Try a longer --time."
     )
   }
 
-  if harm.own_score > harm.advised_score {
-    lines.push(
-      "The scenario's own thresholds score higher: {harm.own_score} against {harm.advised_score}."
-    )
+  if study.warnings.higher_own_score is some(own_score) {
+    (own, advised) = (bits_per_second(own_score), bits_per_second(study.recommended.outcome.score))
+    lines.push("The scenario's own thresholds score higher: {own} against {advised}.")
   }
 
-  if not harm.starved.is_empty() {
-    lines.push(
-      "Starved by the advice: {harm.starved.map(each => plight(scenario, each)).join(", ")}"
-    )
-  }
-
+  plights = study.warnings.starved.map(each => plight(scenario, each))
+  if not plights.is_empty() { lines.push("Starved by the advice: {plights.join(", ")}") }
   lines
 }
 

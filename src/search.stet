@@ -43,10 +43,14 @@ pub type Search {
   claim every i, dial in @dials.all { not dial.is_fixed or @clean.is_clean.get(i) == false }
   claim every trial in @trials.all { @dials.allow(trial.plan) }
   claim every trial in @trials.all { @clean.are_spared_in(@dials, trial.plan) }
-  claim every method { @dials == old @dials and @clean == old @clean }
+  claim every trial in @trials.all { @bench.gives_score(trial) }
+  claim every method {
+    identical(@bench, old @bench) and @dials == old @dials and @clean == old @clean
+  }
 
 pub fn search(bench: Bench, scope: Scope, rounds: Size) -> Search {
   claim result.dials.belong_to(bench.scenario, scope)
+  claim every trial in result.trials.all { bench.gives_score(trial) }
   claim {
     first = bench.run(nobody_else_reserves(bench.scenario))
     result.clean.follow_from(result.dials, first, bench.run(second_plan(result.dials, first)))
@@ -109,6 +113,7 @@ pub fn Search.outcome_with_all_at(self, common: Threshold) -> read Outcome {
 
 fn Search.record(edit self, take trial: Outcome) {
   proved require @dials.allow(trial.plan), @clean.are_spared_in(@dials, trial.plan)
+  proved require @bench.gives_score(trial)
 
   @note_bests(trial)
   @trials.record(trial)
@@ -128,7 +133,7 @@ fn Search.try_choices(edit self, all: [Choices]) {
 }
 
 fn try_side_by_side(bench: Bench, plans: [Plan]) -> List<Outcome> {
-  claim every trial in result { plans.has(trial.plan) }
+  claim every trial in result { plans.has(trial.plan) and bench.gives_score(trial) }
 
   parallel.map(plans, plan => bench.try_out(plan))
 }

@@ -6,16 +6,12 @@ import ./dials {
   Dials, Scope, has_nothing_below_lowest, has_one_threshold_per_radio, keeps_fixed_thresholds,
   nobody_else_reserves,
 }
-import ./harm { Harm }
-import ./outcome { Outcome }
+import ./outcome { Finalist, Outcome }
 import ./search
 import ./simulation
 import ./threshold { reserve_always, reserve_never }
 import ./trials { Trials }
-
-// One of the plans that the report compares. The best of many scores is partly luck, so
-// `fresh_score` is from a seed that played no part in the choice.
-pub data Finalist { outcome: Outcome, fresh_score: Int }
+import ./warnings { Warnings }
 
 pub data Study {
   dials: Dials,
@@ -23,14 +19,15 @@ pub data Study {
   recommended: Finalist,
   none_reserve: Finalist,  // None but the fixed links.
   all_reserve: Finalist,   // All but the clean and the fixed links, as far as their radios allow.
-  harm: Harm,
+  warnings: Warnings,
   clean_count: Size,
   fresh_seed: Int,
 }
 
 pub fn conduct(bench: Bench, scope: Scope, rounds: Size) -> Study {
   claim result.recommended.outcome == result.trials.best()
-  claim result.harm.is_done_by(bench, result.recommended.outcome.plan)
+  claim every trial in result.trials.all { bench.gives_score(trial) }
+  claim result.warnings.tell_harm_of(bench, result.recommended.outcome.plan)
 
   // A fixed link has its own threshold in every plan that's tried.
   claim every trial in result.trials.all { keeps_fixed_thresholds(bench.scenario, trial.plan) }
@@ -72,20 +69,15 @@ pub fn conduct(bench: Bench, scope: Scope, rounds: Size) -> Study {
   )
 
   Study {
+    warnings: Warnings(bench, recommended, simpler: [none_reserve, all_reserve]),
     recommended,
     none_reserve,
     all_reserve,
-    harm: Harm(bench, found.trials.best().plan),
     clean_count: found.clean.count(),
     dials: found.dials,
     trials: found.trials,
     fresh_seed: fresh.seed,
   }
-}
-
-// Whether a simpler plan comes out ahead once the luck of the search is taken away.
-pub fn Study.is_doubtful(self) -> Bool {
-  @recommended.fresh_score < max(@none_reserve.fresh_score, @all_reserve.fresh_score)
 }
 
 fn retest(outcome: Outcome, fresh: Bench) -> Finalist {
