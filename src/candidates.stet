@@ -1,6 +1,6 @@
 // Which thresholds are worth trying on packets of some sizes. Two that reserve for the same packets
 // are the same threshold, so each goes by one name: never, always, or the longest size that it
-// leaves unreserved. A name that's below the lowest that the radio accepts is raised to that.
+// leaves unreserved. A name that's below the floor is raised to that.
 import ./scenario { Sizes }
 import ./threshold { Threshold, reserve_always, reserve_never }
 
@@ -21,27 +21,28 @@ pub fn usual_name(sizes: Sizes, threshold: Threshold) -> Threshold {
   Threshold { bytes: u16(longest) }
 }
 
-// What a usual name is raised to, on a radio that accepts nothing below `lowest`.
-pub fn lowest_name(sizes: Sizes, lowest: Threshold) -> Threshold {
+// The floor is the smallest name that a radio accepts for these sizes. That's its `lowest`, or
+// never if that reserves for none of them.
+pub fn floor_for(sizes: Sizes, lowest: Threshold) -> Threshold {
   claim result.bytes >= lowest.bytes
   claim every size in sizes { result.reserves(size) == lowest.reserves(size) }
 
   if sizes.any(size => lowest.reserves(size)) { lowest } else { reserve_never }
 }
 
-// Returns them from never down to the lowest. If there are many sizes, only some are used.
-pub fn for_sizes(sizes: Sizes, own: Threshold, lowest: Threshold) -> List<Threshold> {
+// Returns them from never down to the floor. If there are many sizes, only some are used.
+pub fn for_sizes(sizes: Sizes, own: Threshold, floor: Threshold) -> List<Threshold> {
   steps = Set<Int>.of(sizes.map(size => Int(size)) + [0]).keys().sorted()
   spread = List.filled_by(max_spread, i => steps[i * (steps.size - 1) / (max_spread - 1)])
   wanted = (spread + common + [Int(own.bytes)]).sorted().reversed()
-  floor = lowest_name(sizes, lowest)
   var all = wanted.map(bytes => usual_name(sizes, Threshold { bytes: u16(bytes) }).raised_to(floor))
   all.dedup()
   all
 }
 
 fn names_for(sizes: Sizes, lowest: Int = 0) -> Text {
-  for_sizes(sizes, reserve_never, Threshold { bytes: u16(lowest) }).map(each => "{each}").join(" ")
+  floor = floor_for(sizes, Threshold { bytes: u16(lowest) })
+  for_sizes(sizes, reserve_never, floor).map(each => "{each}").join(" ")
 }
 
 expect names_for([1500]) == "never always"
@@ -73,5 +74,5 @@ test "lowest raises the candidates that are below it, and keeps the rest" (
   usual = for_sizes(sizes, own, reserve_always)
   var expected = usual.filter(option => option.bytes >= lowest.bytes)
   if expected != usual and sizes.any(size => size > lowest.bytes) { expected.push_unique(lowest) }
-  expect for_sizes(sizes, own, lowest) == expected
+  expect for_sizes(sizes, own, floor_for(sizes, lowest)) == expected
 }

@@ -22,7 +22,7 @@ pub fn second_plan(dials: Dials, first: [Tally]) -> Plan {
   claim every link, dial in dials.of_link {
     setting = dials.all[dial]
     setting.is_fixed
-      or result[link] == if has_no_loss(setting, first) { reserve_never } else { setting.lowest }
+      or result[link] == if has_no_loss(setting, first) { reserve_never } else { setting.floor }
   }
 
   dials.plan(dials.all.map(dial => if passes(dial, first) {

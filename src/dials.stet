@@ -11,23 +11,23 @@ pub type Scope = per_link | per_radio
 // A threshold for each dial.
 pub type Choices = List<Threshold>
 
-// `sizes` are those of all its links together, and `own` is its first link's threshold. `lowest`
-// is its radio's, or never if that reserves for none of those sizes.
-pub data Dial { links: List<Size>, sizes: Sizes, own: Threshold, lowest: Threshold, is_fixed: Bool }
+// `sizes` are those of all its links together, and `own` is its first link's threshold. No plan
+// sets it below `floor`.
+pub data Dial { links: List<Size>, sizes: Sizes, own: Threshold, floor: Threshold, is_fixed: Bool }
 
-fn Dial.new(scenario: Scenario, take links: List<Size>) -> Dial {
+pub fn Dial.new(scenario: Scenario, take links: List<Size>) -> Dial {
   sizes = links.flat_map(link => scenario.links[link].sizes)
   Dial {
     sizes,
     own: scenario.links[links[0]].threshold,
-    lowest: candidates.lowest_name(sizes, scenario.lowest_for_link(links[0])),
+    floor: candidates.floor_for(sizes, scenario.lowest_for_link(links[0])),
     is_fixed: scenario.is_link_fixed(links[0]),
     links,
   }
 }
 
 pub fn Dial.candidates(self) -> List<Threshold> {
-  if @is_fixed { [@own] } else { candidates.for_sizes(@sizes, @own, @lowest) }
+  if @is_fixed { [@own] } else { candidates.for_sizes(@sizes, @own, @floor) }
 }
 
 pub fn Dial.threshold_in(self, plan: [Threshold]) -> Threshold { plan[@links[0]] }
@@ -73,13 +73,13 @@ pub fn Dials.each_at_its_own(self) -> Choices {
 }
 
 // A fixed link keeps its threshold, whatever is chosen for its dial. A choice that's below its
-// dial's lowest is raised to that.
+// dial's floor is raised to that.
 pub fn Dials.plan(self, choices: [Threshold]) -> Plan {
   claim @allow(result)
 
   List.filled_by(@of_link.size, link => {
     dial = @of_link[link]
-    @kept[link] else choices[dial].raised_to(@all[dial].lowest)
+    @kept[link] else choices[dial].raised_to(@all[dial].floor)
   })
 }
 
@@ -93,7 +93,7 @@ pub spec fn Dials.allow(self, plan: [Threshold]) -> Bool {
     if @kept[i] is some(own) {
       plan[i] == own
     } else {
-      plan[i].bytes >= @all[dial].lowest.bytes
+      plan[i].bytes >= @all[dial].floor.bytes
         and every j, other in @of_link { other != dial or plan[j] == plan[i] }
     }
   }
@@ -110,7 +110,7 @@ pub spec fn Dials.belong_to(self, scenario: Scenario, scope: Scope) -> Bool {
     }
 
     is_grouped
-      and is_accepted_by_sender(scenario, link, @all[@of_link[i]].lowest)
+      and is_accepted_by_sender(scenario, link, @all[@of_link[i]].floor)
       and @kept[i] == if is_from_fixed_radio(scenario, link) { some(link.threshold) } else { none }
   }
 }

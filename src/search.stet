@@ -11,7 +11,7 @@ import ./bench { Bench }
 import ./bests { Bests }
 import ./candidates
 import ./clean { CleanDials, second_plan }
-import ./dials { Choices, Dials, Scope, nobody_else_reserves }
+import ./dials { Choices, Dial, Dials, Scope, nobody_else_reserves }
 import ./islands { Islands }
 import ./medium { Medium }
 import ./neighbors { Neighbors }
@@ -277,10 +277,9 @@ fn schedule(options: [Threshold], favorite: Threshold, edit rng: Rng) -> List<Th
 // radios to set, but its runs are slow, and luck would keep the polishing going.
 fn Search.is_small(self) -> Bool {
   var changes = 0
-  for index, link in @bench.scenario.links {
-    if @candidates[@dials.of_link[index]].size == 1 { continue }
-    lowest = @bench.scenario.lowest_for_link(index)
-    changes += candidates.for_sizes(link.sizes, link.threshold, lowest).size - 1
+  for link, dial in @dials.of_link {
+    if @candidates[dial].size == 1 { continue }
+    changes += Dial(@bench.scenario, [link]).candidates().size - 1
   }
 
   changes <= max_polishing_runs

@@ -343,11 +343,9 @@ fn links_from(site: Scenario, radio: Size) -> List<Size> {
 fn sizes_of(site: Scenario, links: [Size]) -> Sizes { links.flat_map(i => site.links[i].sizes) }
 
 fn candidates_of(site: Scenario, links: [Size]) -> List<Threshold> {
-  candidates.for_sizes(
-    sizes_of(site, links),
-    site.links[links[0]].threshold,
-    site.lowest_for_link(links[0]),
-  )
+  sizes = sizes_of(site, links)
+  floor = candidates.floor_for(sizes, site.lowest_for_link(links[0]))
+  candidates.for_sizes(sizes, site.links[links[0]].threshold, floor)
 }
 
 test "a link with every size there is can be searched" {
