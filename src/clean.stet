@@ -38,6 +38,13 @@ fn passes(dial: Dial, tallies: [Tally]) -> Bool {
 
 pub fn CleanDials.count(self) -> Size { @is_clean.count(is_clean => is_clean) }
 
+// Returns the thresholds that the search may choose for each dial.
+pub fn CleanDials.options(self, dials: Dials) -> List<List<Threshold>> {
+  List.filled_by(@is_clean.size, dial => {
+    if @is_clean[dial] { [reserve_never] } else { dials.all[dial].candidates() }
+  })
+}
+
 // Returns the choices with the clean dials at never.
 pub fn CleanDials.spare(self, choices: [Threshold]) -> Choices {
   claim @are_spared_by(result)

@@ -4,7 +4,8 @@ import ./bench { Bench }
 import ./bests { Bests }
 import ./candidates
 import ./clean { CleanDials, second_plan }
-import ./dials { Choices, Dial, Dials, Scope, nobody_else_reserves }
+import ./dials { Choices, Dials, Scope, nobody_else_reserves }
+import ./exhaustive
 import ./explorer { Explorer }
 import ./islands { Islands }
 import ./medium { Medium }
@@ -18,14 +19,10 @@ import ./stations { Tally }
 import ./threshold { Threshold, reserve_never }
 import ./trials { Trials }
 
-const max_polishing_runs = 64
-const max_exhaustive_runs = 64  // By radio, all the possible plans are tried if there are so few.
-
 pub type Search {
   bench: Bench,
   pub readonly dials: Dials,
   pub readonly clean: CleanDials,
-  candidates: List<List<Threshold>>,  // For each dial.
   pub readonly trials: Trials,
   groups: Bests,  // For each group of neighbors.
   islands: Islands,
@@ -61,9 +58,6 @@ pub fn search(bench: Bench, scope: Scope, rounds: Size) -> Search {
     bench,
     dials,
     clean,
-    candidates: List.filled_by(dials.all.size, dial => {
-      if clean.is_clean[dial] { [reserve_never] } else { dials.all[dial].candidates() }
-    }),
     trials: Trials(first),
     groups: Bests(neighbors.groups()),
     islands: Islands(bench.medium.channel, bench.scenario.links),
@@ -74,19 +68,16 @@ pub fn search(bench: Bench, scope: Scope, rounds: Size) -> Search {
 
   common = candidates.common.map(bytes => dials.all_at(Threshold { bytes: u16(bytes) }))
   state.try_choices(common + [dials.each_at_its_own()])
-  if scope is :per_radio and combinations(state.candidates, max_exhaustive_runs) is some(all) {
+  options = clean.options(dials)
+  if scope is :per_radio and exhaustive.combinations(options) is some(all) {
     state.try_choices(all)
   } else {
-    state.explore(copy state.candidates, neighbors, rounds)
+    state.explore(options, neighbors, rounds)
     state.try_choices([dials.choices_in(state.groups.plan)])
   }
 
-  loop {
-    state.polish()
-    leader = state.trials.best_index
-    state.give_islands_their_best()
-    if state.trials.best_index == leader { return state }
-  }
+  state.finish(options)
+  state
 }
 
 // Returns the plan that's tried for these choices, in which the clean dials are at never.
@@ -128,17 +119,6 @@ fn try_side_by_side(bench: Bench, plans: [Plan]) -> List<Outcome> {
   parallel.map(plans, plan => bench.try_out(plan))
 }
 
-// Returns every way to choose a candidate for each dial, or none if there are more than `limit`.
-fn combinations(by_dial: [List<Threshold>], limit: Size) -> List<Choices>? {
-  var all: List<Choices> = [Choices()]
-  for options in by_dial {
-    if all.size * options.size > limit { return none }
-    all = all.flat_map(start => options.map(option => start + [option]))
-  }
-
-  all
-}
-
 // Each round varies the groups' best thresholds so far, and then tries the changes that the
 // evidence favors.
 fn Search.explore(edit self, options: [List<Threshold>], neighbors: Neighbors, rounds: Size) {
@@ -153,40 +133,30 @@ fn Search.explore(edit self, options: [List<Threshold>], neighbors: Neighbors, r
   }
 }
 
-// This counts the changes link by link, even if the dials are radios. A large office may have few
-// radios to set, but its runs are slow, and luck would keep the polishing going.
-fn Search.is_small(self) -> Bool {
-  var changes = 0
-  for link, dial in @dials.of_link {
-    if @candidates[dial].size == 1 { continue }
-    changes += Dial(@bench.scenario, [link]).candidates().size - 1
-  }
-
-  changes <= max_polishing_runs
-}
-
-// In a small network, tries every change of one dial in the best plan, until none is better.
-fn Search.polish(edit self) {
-  if not @is_small() { return }
+// Polishes the best plan if the network is small, and gives the islands their best thresholds. Each
+// of those can leave the other more to do. Polishing tries plans that may suit an island better,
+// and the islands may make a plan that hasn't been polished. So they take turns until neither does.
+fn Search.finish(edit self, options: [List<Threshold>]) {
+  is_small = exhaustive.is_small(@bench.scenario, @dials, options)
   loop {
+    if is_small { @polish(options) }
     leader = @trials.best_index
-    var changed = List<Choices>()
-    for dial, options in @candidates {
-      if options.size == 1 { continue }
-      for option in options {
-        var choices = @dials.choices_in(@trials.best().plan)
-        choices[dial] = option
-        changed.push(choices)
-      }
-    }
-
-    @try_choices(changed)
+    @give_islands_their_best()
     if @trials.best_index == leader { return }
   }
 }
 
-// An island does just as well with its thresholds in any plan, so this one beats the best so far.
-// Its gain may be too small to show in the whole score, so it also wins a tie.
+// Tries every change of one dial in the best plan, until none is better.
+fn Search.polish(edit self, options: [List<Threshold>]) {
+  loop {
+    leader = @trials.best_index
+    @try_choices(exhaustive.single_changes(@dials.choices_in(@trials.best().plan), options))
+    if @trials.best_index == leader { return }
+  }
+}
+
+// The islands' gain is sure, but may be too small to show in the whole score. So it also wins a
+// tie.
 fn Search.give_islands_their_best(edit self) {
   best = @trials.best()
   choices = @dials.choices_in(@islands.improve(best.plan, @bench.merits(best)))

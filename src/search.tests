@@ -333,7 +333,10 @@ test "a change that lowest rules out doesn't count toward a network's size" {
   var site = scenario.parse(text)
   for edit radio in site.radios { radio.lowest = Threshold { bytes: u16(lowest) } }
   scope = each(Scope.all)
-  expect with_bench(site, 1, 20_000, bench => search(bench, scope, 0).is_small()) == is_small
+  with_bench(site, 1, 20_000, bench => {
+    found = search(bench, scope, 0)
+    expect exhaustive.is_small(site, found.dials, found.clean.options(found.dials)) == is_small
+  })
 }
 
 fn links_from(site: Scenario, radio: Size) -> List<Size> {
