@@ -1,7 +1,9 @@
 // The clean dials, which are those whose links lose no data in two runs: when nobody reserves, and
 // when the dials that failed that test do. A reservation has no loss to prevent there, so they're
 // left at never in every plan. A fixed dial is never clean.
+import ./bench { Bench }
 import ./dials { Choices, Dial, Dials, Scope, is_from_fixed_radio }
+import ./outcome { Outcome }
 import ./scenario { Scenario }
 import ./simulation { Plan }
 import ./stations { Tally }
@@ -9,12 +11,33 @@ import ./threshold { Threshold, reserve_always, reserve_never }
 
 pub data CleanDials { is_clean: List<Bool> }
 
-// `first` is from the run in which nobody reserves, and `second` from that of `second_plan`.
-pub fn CleanDials.new(dials: Dials, first: [Tally], second: [Tally]) -> CleanDials {
+// Makes the two runs, or just one if they'd be the same. Also returns how each did, in order.
+pub fn CleanDials.find(bench: Bench, dials: Dials) -> (CleanDials, List<Outcome>) {
+  claim result.0.are_found_on(bench, dials)
+  claim result.1.size > 0
+  claim every run in result.1 {
+    dials.allow(run.plan) and result.0.are_spared_in(dials, run.plan) and bench.gives_score(run)
+  }
+
+  nobody = first_plan(dials)
+  first = bench.run(nobody)
+  others = second_plan(dials, first)
+  if others == nobody {
+    return (CleanDials(dials, first, first), [bench.judge(nobody, first)])
+  }
+
+  second = bench.run(others)
+  (CleanDials(dials, first, second), [bench.judge(nobody, first), bench.judge(others, second)])
+}
+
+fn CleanDials.new(dials: Dials, first: [Tally], second: [Tally]) -> CleanDials {
   claim result.follow_from(dials, first, second)
 
   CleanDials { is_clean: dials.all.map(dial => passes(dial, first) and passes(dial, second)) }
 }
+
+// Nobody reserves, apart from the fixed links.
+pub fn first_plan(dials: Dials) -> Plan { dials.plan(dials.all_at(reserve_never)) }
 
 // The dials that passed the first run stay at never, and the others reserve as much as they can.
 pub fn second_plan(dials: Dials, first: [Tally]) -> Plan {
@@ -54,6 +77,11 @@ pub fn CleanDials.spare(self, choices: [Threshold]) -> Choices {
   } else {
     choices[dial]
   })
+}
+
+pub spec fn CleanDials.are_found_on(self, bench: Bench, dials: Dials) -> Bool {
+  first = bench.run(first_plan(dials))
+  @follow_from(dials, first, bench.run(second_plan(dials, first)))
 }
 
 pub spec fn CleanDials.follow_from(self, dials: Dials, first: [Tally], second: [Tally]) -> Bool {

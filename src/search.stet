@@ -1,22 +1,18 @@
-// Proposes plans, and tries them.
+// Decides which plans to try, and in what order. Every plan goes through `Search.plan`, so none of
+// the modules that propose thresholds can break a rule.
 import parallel
 import ./bench { Bench }
 import ./bests { Bests }
 import ./candidates
-import ./clean { CleanDials, second_plan }
+import ./clean { CleanDials, first_plan, second_plan }
 import ./dials { Choices, Dials, Scope, nobody_else_reserves }
 import ./exhaustive
 import ./explorer { Explorer }
 import ./islands { Islands }
-import ./medium { Medium }
 import ./neighbors { Neighbors }
 import ./outcome { Outcome }
-import ./phy { Micros }
-import ./scenario { Scenario }
-import ./score
 import ./simulation { Plan }
-import ./stations { Tally }
-import ./threshold { Threshold, reserve_never }
+import ./threshold { Threshold }
 import ./trials { Trials }
 
 pub type Search {
@@ -44,27 +40,19 @@ pub fn search(bench: Bench, scope: Scope, rounds: Size) -> Search {
   }
 
   dials = Dials(bench.scenario, scope)
-
-  // Never on every dial comes first, since the second plan needs it, and so that it wins a tie.
-  nobody = dials.plan(dials.all_at(reserve_never))
-  prove nobody == nobody_else_reserves(bench.scenario)
-  tallies = bench.run(nobody)
-  second = second_plan(dials, tallies)
-  second_tallies = if second == nobody { copy tallies } else { bench.run(second) }
-  clean = CleanDials(dials, tallies, second_tallies)
-  first = bench.judge(nobody, tallies)
+  prove first_plan(dials) == nobody_else_reserves(bench.scenario)
+  (clean, clean_runs) = CleanDials.find(bench, dials)
   neighbors = Neighbors(bench.medium.channel, bench.scenario.links)
   var state = Search {
     bench,
     dials,
     clean,
-    trials: Trials(first),
+    trials: Trials(clean_runs),  // Never on every dial comes first, and so wins a tie.
     groups: Bests(neighbors.groups()),
     islands: Islands(bench.medium.channel, bench.scenario.links),
   }
 
-  state.note_bests(first)
-  if second != nobody { state.record(bench.judge(second, second_tallies)) }
+  for trial in clean_runs { state.note_bests(trial) }
 
   common = candidates.common.map(bytes => dials.all_at(Threshold { bytes: u16(bytes) }))
   state.try_choices(common + [dials.each_at_its_own()])

@@ -6,6 +6,7 @@ import ./samples { Sample }
 import ./scenario { Link, Point, Radio, Scenario, Sizes }
 import ./simulation { Simulation }
 import ./study { Study }
+import ./score
 
 const brief = 3_000  // The length of a run, for tests that draw many scenarios.
 

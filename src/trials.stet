@@ -12,10 +12,18 @@ pub type Trials {
   claim @best_index < @all.size
   claim every trial in @all { trial.score <= @all[@best_index].score }
 
-pub fn Trials.new(take first: Outcome) -> Trials {
-  claim result.all == [old first]
+pub fn Trials.new(first_runs: [Outcome]) -> Trials {
+  require first_runs.size > 0
+  claim result.all == first_runs
 
-  Trials { positions: Map.of_pairs([(first.plan, 0)]), all: [first], best_index: 0 }
+  var trials = Trials {
+    all: [first_runs[0]],
+    best_index: 0,
+    positions: Map.of_pairs([(first_runs[0].plan, 0)]),
+  }
+
+  for trial in first_runs[1..] { trials.record(trial) }
+  trials
 }
 
 pub fn Trials.record(edit self, take trial: Outcome) {
@@ -80,7 +88,7 @@ pub proof fn recommended_scored_best(trials: Trials, link: Size, other: Threshol
 
 test "the first of the best plans is recommended" {
   (on, off) = (threshold.reserve_always, threshold.reserve_never)
-  var trials = Trials(Outcome([off, off], 5, [0, 0]))
+  var trials = Trials([Outcome([off, off], 5, [0, 0])])
   expect trials.best_score_with(0, on) is none
   trials.record(Outcome([on, off], 9, [0, 0]))
   trials.record(Outcome([on, on], 9, [0, 0]))
