@@ -1,5 +1,6 @@
 // Reads a scenario: where the radios and the walls are, and who sends what to whom. README.md
 // describes the format.
+import ./layout { Line }
 import ./phy { Payload, Rate }
 import ./threshold { Threshold }
 
@@ -53,12 +54,9 @@ pub data BadLine { number: Int, message: Text }
 
 pub fn parse(text: Str) -> Scenario {
   var reader = Reader {}
-
-  // `lines` doesn't end a line at a CR by itself.
-  plain = text.trim_prefix("\u{feff}").replace("\r\n", "\n").replace("\r", "\n")
-  for index, line in plain.lines() {
-    (content, _) = line.cut('#')
-    reader.add_line(content.words().list()) catch mistake {
+  (_, lines) = layout.split(text)
+  for index, line in lines {
+    reader.add_line(Line(line)) catch mistake {
       fail BadLine { number: index + 1, message: mistake.message }
     }
   }
@@ -75,18 +73,19 @@ type Reader {
   settings_given: Set<Text> = Set(),
 }
 
-fn Reader.add_line(edit self, words: [Str]) {
-  keyword = words.first() else return
-  match keyword {
-    "radio" => @add_radio(words[1..])
-    "wall" => @add_wall(words[1..])
-    "link" => @add_link(words[1..])
-    "noise" => @scenario.noise_dbm = @read_setting(words, -110.0, -30.0)
-    "hearing" => @scenario.hearing_dbm = @read_setting(words, -110.0, -30.0)
-    "exponent" => @scenario.exponent = @read_setting(words, 1.0, 10.0)
-    else => fail Mistake {
-      message: "expected radio, wall, link, noise, hearing or exponent, but found {keyword}",
-    }
+fn Reader.add_line(edit self, line: Line) {
+  keyword = line.words.first() else return
+  item = line.item else fail Mistake {
+    message: "expected radio, wall, link, noise, hearing or exponent, but found {keyword}",
+  }
+
+  match item {
+    :radio => @add_radio(line)
+    :wall => @add_wall(line.operands())
+    :link => @add_link(line)
+    :noise => @scenario.noise_dbm = @read_setting(line.words, -110.0, -30.0)
+    :hearing => @scenario.hearing_dbm = @read_setting(line.words, -110.0, -30.0)
+    :exponent => @scenario.exponent = @read_setting(line.words, 1.0, 10.0)
   }
 }
 
@@ -96,8 +95,9 @@ fn Reader.read_setting(edit self, words: [Str], low: F64, high: F64) -> F64 {
   read_number(name, value, low, high)
 }
 
-fn Reader.add_radio(edit self, words: [Str]) {
-  [name, x, y, ..] = words else fail Mistake { message: "expected: radio NAME X Y [power DBM]" }
+fn Reader.add_radio(edit self, line: Line) {
+  [name, x, y] = line.operands()
+    else fail Mistake { message: "expected: radio NAME X Y [power DBM]" }
   if name.has('>') or name.char_list().any(c => c.is_unsafe_to_print()) {
     fail Mistake { message: "a name can't hold > or a control character" }
   }
@@ -106,8 +106,8 @@ fn Reader.add_radio(edit self, words: [Str]) {
     fail Mistake { message: "there's already a radio named {name}" }
   }
 
-  var radio = Radio { name, place: read_point(x, y), lowest: read_lowest(words[3..]) }
-  for option, value in read_options(words[3..], flags: ["fixed"]) {
+  var radio = Radio { name, place: read_point(x, y), lowest: read_lowest(line.options()) }
+  for option, value in read_options(line.options(), flags: ["fixed"]) {
     match option {
       "power" => radio.power_dbm = read_number("power", value, -40.0, 40.0)
       "threshold" => radio.threshold = read_threshold(value, radio)
@@ -133,8 +133,9 @@ fn Reader.add_wall(edit self, words: [Str]) {
   @scenario.walls.push(wall)
 }
 
-fn Reader.add_link(edit self, words: [Str]) {
-  [from, to, ..] = words else fail Mistake { message: "expected: link FROM TO [OPTION VALUE]..." }
+fn Reader.add_link(edit self, line: Line) {
+  [from, to] = line.operands()
+    else fail Mistake { message: "expected: link FROM TO [OPTION VALUE]..." }
   var link = Link { from: @radio_id(from), to: @radio_id(to) }
   if link.from == link.to { fail Mistake { message: "a radio can't send to itself" } }
   if not @linked.add((link.from, link.to)) {
@@ -142,7 +143,7 @@ fn Reader.add_link(edit self, words: [Str]) {
   }
 
   link.threshold = @scenario.radios[link.from].threshold
-  for option, value in read_options(words[2..], flags: []) {
+  for option, value in read_options(line.options(), flags: []) {
     match option {
       "rate" => link.rate = read_rate(value)
       "sizes" => link.sizes = read_sizes(value)
