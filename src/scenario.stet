@@ -106,16 +106,15 @@ fn Reader.add_radio(edit self, line: Line) {
     fail Mistake { message: "there's already a radio named {name}" }
   }
 
-  var radio = Radio { name, place: read_point(x, y), lowest: read_lowest(line.options()) }
-  for option, value in read_options(line.options(), flags: ["fixed"]) {
-    match option {
-      "power" => radio.power_dbm = read_number("power", value, -40.0, 40.0)
-      "threshold" => radio.threshold = read_threshold(value, radio)
-      "lowest" => {}  // It was read first, since the threshold has to respect it.
-      "fixed" => radio.is_fixed = true
-      else => fail Mistake { message: "a radio has no option {option}" }
-    }
-  }
+  // A threshold has to respect `lowest`, whichever comes first on the line.
+  var radio = Radio { name, place: read_point(x, y) }
+  read_options(line, flags: ["fixed"], first: "lowest", apply: (option, value) => match option {
+    "power" => radio.power_dbm = read_number("power", value, -40.0, 40.0)
+    "threshold" => radio.threshold = read_threshold(value, radio)
+    "lowest" => radio.lowest = read_lowest(value)
+    "fixed" => radio.is_fixed = true
+    else => fail Mistake { message: "a radio has no option {option}" }
+  })
 
   @radio_ids[name] = @scenario.radios.size
   @scenario.radios.push(radio)
@@ -143,15 +142,13 @@ fn Reader.add_link(edit self, line: Line) {
   }
 
   link.threshold = @scenario.radios[link.from].threshold
-  for option, value in read_options(line.options(), flags: []) {
-    match option {
-      "rate" => link.rate = read_rate(value)
-      "sizes" => link.sizes = read_sizes(value)
-      "load" => link.load_megabits = read_number("load", value, 0.000001, 10_000.0)
-      "threshold" => link.threshold = read_threshold(value, @scenario.radios[link.from])
-      else => fail Mistake { message: "a link has no option {option}" }
-    }
-  }
+  read_options(line, apply: (option, value) => match option {
+    "rate" => link.rate = read_rate(value)
+    "sizes" => link.sizes = read_sizes(value)
+    "load" => link.load_megabits = read_number("load", value, 0.000001, 10_000.0)
+    "threshold" => link.threshold = read_threshold(value, @scenario.radios[link.from])
+    else => fail Mistake { message: "a link has no option {option}" }
+  })
 
   @scenario.links.push(link)
 }
@@ -160,8 +157,23 @@ fn Reader.radio_id(self, name: Str) -> Size {
   @radio_ids.get(name) else fail Mistake { message: "no radio named {name} is above this line" }
 }
 
+// Passes each option and its value to `apply`, in order. The one named `first` goes ahead of them,
+// and ahead of the test that their words pair up, so a bad value there is the mistake that's
+// reported.
+fn read_options(
+  line: Line,
+  flags: [Str] = [],
+  first: Str? = none,
+  apply: fn(Str, Str) fails Mistake,
+) {
+  if first is some(option) and line.find_value(option) is some(at) { apply(option, line.words[at]) }
+  for option, value in pair_up(line.options(), flags) {
+    if first != option[..] { apply(option, value) }
+  }
+}
+
 // `flags` are the options that take no value. They're given an empty one.
-fn read_options(words: [Str], flags: [Str]) -> Map<Text, Text> {
+fn pair_up(words: [Str], flags: [Str]) -> Map<Text, Text> {
   var options = Map<Text, Text>(), at = 0
   while at < words.size {
     name = words[at]
@@ -208,10 +220,7 @@ fn read_threshold(word: Str, sender: Radio) -> Threshold {
   given
 }
 
-// `options` are the words of a radio's options. If the last is `lowest`, `read_options` refuses it.
-fn read_lowest(options: [Str]) -> Threshold {
-  at = options.find("lowest") else return threshold.reserve_always
-  word = options.get(at + 1) else return threshold.reserve_always
+fn read_lowest(word: Str) -> Threshold {
   threshold.parse_number(word)
     else fail Mistake { message: "lowest must be a whole number from 0 to 2304, but is {word}" }
 }
