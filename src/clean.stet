@@ -15,9 +15,9 @@ pub data CleanDials { is_clean: List<Bool> }
 pub fn CleanDials.find(bench: Bench, dials: Dials) -> (CleanDials, List<Outcome>) {
   claim result.0.are_found_on(bench, dials)
   claim result.1.size > 0
-  claim every run in result.1 {
-    dials.allow(run.plan) and result.0.are_spared_in(dials, run.plan) and bench.gives_score(run)
-  }
+  claim every run in result.1 { dials.allow(run.plan) }
+  claim every run in result.1 { result.0.are_spared_in(dials, run.plan) }
+  claim every run in result.1 { bench.gives_score(run) }
 
   nobody = first_plan(dials)
   first = bench.run(nobody)

@@ -30,8 +30,7 @@ pub fn split(text: Str) -> (Str, List<Str>) {
   (marks, lines)
 }
 
-// The words are those before any comment. `item` is none if there are none, or the first is
-// unknown.
+// The words are those before any comment. A line that's blank or unknown has no item.
 pub type Line { pub readonly text: Str, pub readonly words: List<Str>, pub readonly item: Item? }
 
 pub fn Line.new(text: Str) -> Line {

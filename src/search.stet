@@ -1,5 +1,5 @@
-// Decides which plans to try, and in what order. Every plan goes through `Search.plan`, so none of
-// the modules that propose thresholds can break a rule.
+// Decides which plans to try, and in what order. The explorer, the groups and the islands only
+// propose choices. `Search.plan` makes each into a plan, so they can't break a rule.
 import parallel
 import ./bench { Bench }
 import ./bests { Bests }
@@ -143,8 +143,7 @@ fn Search.polish(edit self, options: [List<Threshold>]) {
   }
 }
 
-// The islands' gain is sure, but may be too small to show in the whole score. So it also wins a
-// tie.
+// The islands' gain is sure, but may be too small to show in the whole score, so it wins a tie too.
 fn Search.give_islands_their_best(edit self) {
   best = @trials.best()
   choices = @dials.choices_in(@islands.improve(best.plan, @bench.merits(best)))
