@@ -1,6 +1,8 @@
 // The report of `recommend`, by link and by radio.
 import server/scenarios { CommandResult, run_command }
-import ./tool { with_tool }
+import ./tool { example, with_tool }
+
+const readme: Str = embed "../../README.md"
 
 test "recommend gives each link its threshold, and the scores behind it" with scenarios {
   expected = """
@@ -21,6 +23,15 @@ test "recommend gives each link its threshold, and the scores behind it" with sc
     """
   with_tool(() => {
     expect run_command("recommend hidden.txt") == CommandResult { stdout: expected }
+  })
+}
+
+test "the README's example runs as shown" with scenarios {
+  shown = readme.replace("\n    ", "\n")
+  expect shown.contains(example)
+  with_tool(() => {
+    printed = run_command("{each("recommend", "pairs")} hidden.txt").stdout
+    expect not printed.is_empty() and shown.contains(printed)
   })
 }
 
